@@ -1,0 +1,58 @@
+// How far each motif has got, and the one dye lot that its stitches are in.
+import ./units { LotId, MotifId, StitchCount }
+
+pub data Begun { done: StitchCount, lot: LotId }
+
+// A motif with no stitches on the cloth isn't listed, so it's free to take any lot.
+pub type Progress { pub readonly begun: Map<MotifId, Begun> }
+
+pub type Misstep = more_than_remain(remaining: Int) | more_than_done(done: Int) | mixes_lots(LotId)
+
+pub fn Progress.new() -> Progress { Progress { begun: Map() } }
+
+pub fn Progress.done(self, motif: MotifId) -> Int { @begun.get(motif)?.done else 0 }
+
+pub fn Progress.lot(self, motif: MotifId) -> LotId? { @begun.get(motif)?.lot }
+
+// Adds stitches in `lot` to a motif that has `total` when it's finished.
+pub fn Progress.stitch(
+  edit self,
+  motif: MotifId,
+  count: StitchCount,
+  lot: LotId,
+  total: StitchCount,
+) {
+  spec is_same_lot = old @lot(motif) is none or old @lot(motif) == lot
+  claim succeeds == (is_same_lot and old @done(motif) + count <= total)
+  claim if succeeds {
+    @done(motif) == old @done(motif) + count and @lot(motif) == lot
+  }
+
+  claim if fails { identical(self, old self) }
+  claim every other: MotifId {
+    other == motif or @begun.get(other) == (old @begun).get(other)
+  }
+
+  if @lot(motif) is some(first) and first != lot { fail Misstep.mixes_lots(first) }
+  done = @done(motif)
+  if count > total - done { fail Misstep.more_than_remain(total - done) }
+  @begun[motif] = Begun { done: done + count, lot }
+}
+
+pub fn Progress.unpick(edit self, motif: MotifId, count: StitchCount) {
+  claim succeeds == (count <= old @done(motif))
+  claim if succeeds { @done(motif) == old @done(motif) - count }
+  claim if fails { identical(self, old self) }
+  claim @lot(motif) == if @done(motif) > 0 { old @lot(motif) } else { none }
+  claim every other: MotifId {
+    other == motif or @begun.get(other) == (old @begun).get(other)
+  }
+
+  Begun { done, lot } = @begun.get(motif) else fail Misstep.more_than_done(0)
+  if count > done { fail Misstep.more_than_done(done) }
+  if count == done {
+    @begun.swap_remove(motif)
+  } else {
+    @begun[motif] = Begun { done: done - count, lot }
+  }
+}
