@@ -1,12 +1,11 @@
 // How far each motif has got, and the one dye lot that its stitches are in.
+import ./refusal { Refusal }
 import ./units { LotId, MotifId, StitchCount }
 
 pub data Begun { done: StitchCount, lot: LotId }
 
 // A motif with no stitches on the cloth isn't listed, so it's free to take any lot.
 pub type Progress { pub readonly begun: Map<MotifId, Begun> }
-
-pub type Misstep = more_than_remain(remaining: Int) | more_than_done(done: Int) | mixes_lots(LotId)
 
 pub fn Progress.new() -> Progress { Progress { begun: Map() } }
 
@@ -33,9 +32,9 @@ pub fn Progress.stitch(
     other == motif or @begun.get(other) == (old @begun).get(other)
   }
 
-  if @lot(motif) is some(first) and first != lot { fail Misstep.mixes_lots(first) }
+  if @lot(motif) is some(first) and first != lot { fail Refusal.mixes_lots(first) }
   done = @done(motif)
-  if count > total - done { fail Misstep.more_than_remain(total - done) }
+  if count > total - done { fail Refusal.more_than_remain(total - done) }
   @begun[motif] = Begun { done: done + count, lot }
 }
 
@@ -48,8 +47,8 @@ pub fn Progress.unpick(edit self, motif: MotifId, count: StitchCount) {
     other == motif or @begun.get(other) == (old @begun).get(other)
   }
 
-  Begun { done, lot } = @begun.get(motif) else fail Misstep.more_than_done(0)
-  if count > done { fail Misstep.more_than_done(done) }
+  Begun { done, lot } = @begun.get(motif) else fail Refusal.more_than_done(0)
+  if count > done { fail Refusal.more_than_done(done) }
   if count == done {
     @begun.swap_remove(motif)
   } else {

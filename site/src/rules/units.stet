@@ -5,7 +5,6 @@ pub type LotId = distinct Int
 pub type SkeinId = distinct Int
 pub type CommissionId = distinct Int
 pub type MotifId = distinct Int
-pub type EntryId = distinct Int
 
 pub const max_stitches = 1_000_000
 pub const max_length = 1_000_000

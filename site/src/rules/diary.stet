@@ -1,0 +1,97 @@
+// Everything that the stitcher has written down. All the rest is worked out from this.
+import colors
+import json { Json }
+import time
+import ./units {
+  ColorId, CommissionId, Length, LotId, MotifId, SkeinId, Stitch, StitchCount, Strands,
+}
+
+// Every design is sketched on a cloth of this many units, whatever its real size.
+pub const cloth_width = 120
+pub const cloth_height = 90
+
+pub type SkeinLength = Int where 1 <= it <= units.max_length
+
+// How a lot looks beside the others of its color, from darker to lighter.
+pub type Shade = Int where -2 <= it <= 2
+
+pub data Color { name: Text, swatch: colors.Color }
+pub data Lot { color: ColorId, label: Text, shade: Shade }
+pub data Skein { lot: LotId, length: SkeinLength }
+
+// A commission that's put away is promised no thread.
+pub data Commission { name: Text, client: Text, due: time.Date, is_put_away: Bool = false }
+
+pub type Shape = rose | daisy | leaf | sprig | berries | star | heart | butterfly
+
+// Where a motif's middle is on the cloth, how far it reaches, and how many degrees it's turned.
+pub data Spot { x: Int, y: Int, radius: Int, turn: Int = 0 }
+  where 0 <= x <= cloth_width
+    and 0 <= y <= cloth_height
+    and 1 <= radius <= 30
+    and -180 <= turn <= 180
+
+// A motif that's dropped from its design is kept for the sake of the thread that went into it.
+pub data Motif {
+  commission: CommissionId,
+  name: Text,
+  color: ColorId,
+  stitch: Stitch,
+  strands: Strands,
+  stitches: StitchCount,
+  shape: Shape,
+  spot: Spot,
+  is_dropped: Bool = false,
+}
+
+pub type Event =
+  | stitched(motif: MotifId, skein: SkeinId, count: StitchCount)
+  | unpicked(motif: MotifId, count: StitchCount)
+  | opened(skein: SkeinId)
+  | measured(skein: SkeinId, left: Length, teaches: Bool)
+
+pub data Entry { day: time.Date, event: Event, note: Text = "" }
+
+// No field has a default, so that some other JSON file can't pass for an empty diary.
+pub data Diary {
+  colors: Map<ColorId, Color>,
+  lots: Map<LotId, Lot>,
+  skeins: Map<SkeinId, Skein>,
+  commissions: Map<CommissionId, Commission>,
+  motifs: Map<MotifId, Motif>,
+  entries: List<Entry>,
+}
+
+pub Diary is Json { is_saved = true }
+
+pub fn Diary.new() -> Diary {
+  Diary {
+    colors: Map(),
+    lots: Map(),
+    skeins: Map(),
+    commissions: Map(),
+    motifs: Map(),
+    entries: [],
+  }
+}
+
+// Whether every lot, skein and motif belongs to something that's in the diary.
+pub fn Diary.is_whole(self) -> Bool {
+  @lots.all((_, lot) => @colors.has(lot.color))
+    and @skeins.all((_, skein) => @lots.has(skein.lot))
+    and @motifs.all((_, motif) => @colors.has(motif.color) and @commissions.has(motif.commission))
+}
+
+pub fn Event.motif(self) -> MotifId? {
+  match self {
+    :stitched(motif, _, _) | :unpicked(motif, _) => motif
+    :opened(_) | :measured(_, _, _) => none
+  }
+}
+
+pub fn Event.skein(self) -> SkeinId? {
+  match self {
+    :stitched(_, skein, _) | :opened(skein) | :measured(skein, _, _) => skein
+    :unpicked(_, _) => none
+  }
+}

@@ -1,0 +1,84 @@
+// The ways to change a diary.
+import time
+import ./diary { Color, Commission, Diary, Entry, Event, Lot, Motif, Skein, SkeinLength }
+import ./refusal { Refusal }
+import ./tally { Tally }
+import ./units { ColorId, CommissionId, LotId, MotifId, SkeinId }
+
+// Makes a change, unless it would leave a diary that tells of something impossible.
+pub fn attempt<R: Owned>(edit diary: Diary, change: fn(edit Diary) -> R fails Refusal) -> R {
+  claim if fails { identical(diary, old diary) }
+
+  var changed = copy diary
+  answer = change(edit changed)
+  _ = Tally.of(changed)
+  diary = changed
+  answer
+}
+
+fn after(ids: [Int]) -> Int { (ids.max() else 0) + 1 }
+
+pub fn add_color(edit diary: Diary, color: Color) -> ColorId {
+  id = ColorId(after(diary.colors.map((used, _) => Int(used))))
+  diary.colors[id] = color
+  id
+}
+
+pub fn add_lot(edit diary: Diary, lot: Lot) -> LotId {
+  id = LotId(after(diary.lots.map((used, _) => Int(used))))
+  diary.lots[id] = lot
+  id
+}
+
+pub fn add_skeins(edit diary: Diary, lot: LotId, count: Int, length: SkeinLength) {
+  first = after(diary.skeins.map((used, _) => Int(used)))
+  for id in first..first + count { diary.skeins[SkeinId(id)] = Skein { lot, length } }
+}
+
+pub fn add_commission(edit diary: Diary, commission: Commission) -> CommissionId {
+  id = CommissionId(after(diary.commissions.map((used, _) => Int(used))))
+  diary.commissions[id] = commission
+  id
+}
+
+pub fn add_motif(edit diary: Diary, motif: Motif) -> MotifId {
+  id = MotifId(after(diary.motifs.map((used, _) => Int(used))))
+  diary.motifs[id] = motif
+  id
+}
+
+pub fn log(edit diary: Diary, day: time.Date, event: Event, note: Str = "") {
+  diary.entries.push(Entry { day, event, note })
+}
+
+// A motif that was ever stitched is only marked as dropped, so that its thread stays spent.
+pub fn remove_motif(edit diary: Diary, id: MotifId) {
+  if diary.entries.any(entry => entry.event.motif() == id) {
+    edit motif = diary.motifs.get(id) else fail Refusal.missing
+    motif.is_dropped = true
+  } else {
+    diary.motifs.retain((other, _) => other != id)
+  }
+}
+
+// `attempt` refuses each of the next three if the log or a motif still names what's removed.
+pub fn remove_commission(edit diary: Diary, id: CommissionId) {
+  diary.commissions.retain((other, _) => other != id)
+  diary.motifs.retain((_, motif) => motif.commission != id)
+}
+
+pub fn remove_lot(edit diary: Diary, id: LotId) {
+  diary.lots.retain((other, _) => other != id)
+  diary.skeins.retain((_, skein) => skein.lot != id)
+}
+
+pub fn remove_color(edit diary: Diary, id: ColorId) {
+  diary.colors.retain((other, _) => other != id)
+  for lot in diary.lots.filter((_, lot) => lot.color == id).keys() { remove_lot(edit diary, lot) }
+}
+
+// Takes out an entry that was a mistake. Another tab may have moved it since it was seen.
+pub fn remove_entry(edit diary: Diary, position: Int, seen: Entry) {
+  if diary.entries.get(position) != seen { fail Refusal.missing }
+  _ = diary.entries.remove(position)
+}

@@ -1,0 +1,50 @@
+import colors
+import json
+import ./fixtures { banner, begun_rose, january, old_lot, old_skein, one_rose, red, rose }
+import ./rates { learn }
+
+fn left(diary: Diary) -> Int {
+  usage = Tally.of(diary).usage
+  usage.left(old_skein, 8000, learn(usage.samples))
+}
+
+test "unpicking takes back stitches and no thread, so doing them again costs twice" {
+  var diary = begun_rose()
+  log(edit diary, january(2), :unpicked(rose, 40))
+  expect (Tally.of(diary).progress.done(rose), left(diary)) == (60, 7000)
+  log(edit diary, january(2), :stitched(rose, old_skein, 40))
+  expect (Tally.of(diary).progress.done(rose), left(diary)) == (100, 6600)
+}
+
+test "a stitched motif that's removed keeps its thread spent" {
+  var stitched = begun_rose(), untouched = one_rose()
+  attempt(edit stitched, it => remove_motif(edit it, rose))
+  attempt(edit untouched, it => remove_motif(edit it, rose))
+  expect stitched.motifs[rose].is_dropped and left(stitched) == 7000
+  expect untouched.motifs.is_empty()
+}
+
+test "a change that contradicts the log is refused" {
+  var diary = begun_rose()
+  opening = copy diary.entries[0]
+  blue = add_color(edit diary, Color { name: "Blue", swatch: colors.rgb(0, 0, 200) })
+  expect attempt(edit diary, it => it.motifs[rose].stitches = 99) fails :more_than_remain(99)
+  expect attempt(edit diary, it => it.motifs[rose].color = blue) fails :wrong_color
+  expect attempt(edit diary, it => remove_entry(edit it, 0, opening)) fails :not_open
+  expect attempt(edit diary, it => remove_entry(edit it, 1, opening)) fails :missing
+  expect attempt(edit diary, it => remove_lot(edit it, old_lot)) fails :missing
+  expect attempt(edit diary, it => remove_color(edit it, red)) fails :missing
+  expect attempt(edit diary, it => remove_commission(edit it, banner)) fails :missing
+}
+
+test "what was never used can be removed, with all that belongs to it" {
+  var diary = one_rose()
+  attempt(edit diary, it => remove_commission(edit it, banner))
+  attempt(edit diary, it => remove_color(edit it, red))
+  expect diary == Diary()
+}
+
+test "a diary reads back from its JSON, and other JSON isn't one" {
+  expect json.try_decode<Diary>(json.encode(begun_rose())) == begun_rose()
+  expect json.try_decode<Diary>(`{"name": "something else"}`) is none
+}

@@ -1,0 +1,39 @@
+// Small diaries for the tests, with round numbers. By the rule of thumb, a satin stitch of two
+// strands takes 10 mm, and the plan adds a tenth to that.
+import colors
+import time
+import ./diary { Color, Commission, Diary, Lot, Motif, Spot }
+import ./edits
+import ./units { ColorId, CommissionId, LotId, MotifId, SkeinId, StitchCount }
+
+pub const red = ColorId(1)
+pub const old_lot = LotId(1)
+pub const old_skein = SkeinId(1)
+pub const banner = CommissionId(1)
+pub const rose = MotifId(1)
+
+pub fn january(day: Int) -> time.Date { time.Date.of(2027, 1, day) else panic("not in January") }
+
+pub fn satin(commission: CommissionId, name: Str, stitches: StitchCount, x: Int) -> Motif {
+  spot = Spot { x, y: 45, radius: 5 }
+  Motif { commission, name, color: red, stitch: :satin, strands: 2, stitches, shape: :rose, spot }
+}
+
+// One sealed skein of red, and a banner that has a rose of 300 stitches.
+pub fn one_rose() -> Diary {
+  var diary = Diary()
+  _ = edits.add_color(edit diary, Color { name: "Red", swatch: colors.rgb(200, 30, 50) })
+  _ = edits.add_lot(edit diary, Lot { color: red, label: "A1", shade: 0 })
+  edits.add_skeins(edit diary, old_lot, 1, 8000)
+  _ = edits.add_commission(edit diary, Commission { name: "Banner", client: "", due: january(20) })
+  _ = edits.add_motif(edit diary, satin(banner, "Rose", 300, 20))
+  diary
+}
+
+// The same, with the skein open and 100 of the rose's stitches done.
+pub fn begun_rose() -> Diary {
+  var diary = one_rose()
+  edits.log(edit diary, january(1), :opened(old_skein))
+  edits.log(edit diary, january(1), :stitched(rose, old_skein, 100))
+  diary
+}

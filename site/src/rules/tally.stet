@@ -1,0 +1,44 @@
+// Plays the diary's entries in order, to find where the motifs and the skeins stand.
+import ./diary { Diary, Event }
+import ./progress { Progress }
+import ./refusal { Refusal }
+import ./usage { Usage }
+
+pub type Tally { pub readonly progress: Progress, pub readonly usage: Usage }
+
+// Fails if the diary tells of something that can't have happened.
+pub fn Tally.of(diary: Diary) -> Tally {
+  if not diary.is_whole() { fail Refusal.missing }
+  var tally = Tally { progress: Progress(), usage: Usage() }
+  for entry in diary.entries { tally.record(diary, entry.event) }
+
+  tally
+}
+
+fn Tally.record(edit self, diary: Diary, event: Event) {
+  // Unpicked stitches reduce progress without returning thread.
+  claim if event is :unpicked(motif, count) {
+    identical(@usage, old @usage)
+      and succeeds == (count <= old @progress.done(motif))
+      and (fails or @progress.done(motif) == old @progress.done(motif) - count)
+  }
+
+  // Stitches go on a motif only from a skein of the lot that it was begun in.
+  claim if succeeds and event is :stitched(motif, skein, _) {
+    @progress.lot(motif) == diary.skeins[skein].lot
+      and (old @progress.lot(motif) is none or old @progress.lot(motif) == diary.skeins[skein].lot)
+  }
+
+  match event {
+    :stitched(motif_id, skein_id, count) => {
+      motif = diary.motifs.get(motif_id) else fail Refusal.missing
+      skein = diary.skeins.get(skein_id) else fail Refusal.missing
+      if diary.lots.get(skein.lot)?.color != motif.color { fail Refusal.wrong_color }
+      @progress.stitch(motif_id, count, skein.lot, motif.stitches)
+      @usage.spend(skein_id, motif.stitch, count * motif.strands)
+    }
+    :unpicked(motif, count) => @progress.unpick(motif, count)
+    :opened(skein) => @usage.open(skein, diary.skeins.get(skein)?.length else fail Refusal.missing)
+    :measured(skein, left, teaches) => @usage.measure(skein, left, teaches)
+  }
+}
