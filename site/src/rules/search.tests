@@ -1,0 +1,89 @@
+fn supply(lot: Int, room: Int, shade: Shade = 0) -> Supply {
+  Supply { lot: LotId(lot), shade, room }
+}
+
+fn job(x: Int, need: Int, rank: Size = 0, y: Int = 45) -> Job {
+  Job { rank, spot: Spot { x, y, radius: 3 }, need }
+}
+
+// A motif that has to wait gets 0.
+fn lots(jobs: [Job], supplies: [Supply], stitched: [Stitched] = []) -> List<Int> {
+  choose_lots(jobs, stitched, supplies).map(lot => Int(lot else LotId(0)))
+}
+
+test "a design stays in one lot if any lot can do it all" {
+  expect lots([job(10, 50), job(90, 50)], [supply(1, 60), supply(2, 100)]) == [2, 2]
+}
+
+test "the motif that stands alone takes the change of lot" {
+  jobs = [job(100, 50), job(10, 50), job(16, 50)]
+  expect lots(jobs, [supply(1, 100), supply(2, 50)]) == [2, 1, 1]
+  expect lots(jobs, [supply(1, 100)]) == [0, 1, 1]
+}
+
+test "the last of a lot goes beside what's stitched in it, and the nearest shade does the rest" {
+  stitched = [Stitched { rank: 0, spot: job(10, 0).spot, lot: LotId(1) }]
+  supplies = [supply(1, 50), supply(2, 500, shade: 2), supply(3, 500, shade: -1)]
+  expect lots([job(100, 50), job(16, 50)], supplies, stitched) == [3, 1]
+}
+
+test "an earlier commission has first call, but makes way if that covers both" {
+  jobs = [job(10, 50), job(10, 100, rank: 1)]
+  expect lots(jobs, [supply(1, 100)]) == [1, 0]
+  expect lots(jobs, [supply(1, 100), supply(2, 50)]) == [2, 1]
+}
+
+test "there may be no motifs, or no lots" {
+  expect lots([], [supply(1, 5)]).is_empty()
+  expect lots([job(10, 50)], []) == [0]
+}
+
+test "sixty motifs in four clumps change lot only between clumps" {
+  jobs = List.filled_by(60, at => job(at % 4 * 34 + at / 4 % 3 * 6, 10, y: 10 + at / 12 * 6))
+  chosen = lots(jobs, [supply(1, 330), supply(2, 330)])
+  expect every at, lot in chosen { lot != 0 and lot == chosen[at % 4] }
+}
+
+// The plain model scores whole arrangements, and tries every one.
+type Small = Int where 0 <= it <= 9
+data Piece { is_later: Bool, x: Small, need: Small }
+
+fn score(jobs: [Job], supplies: [Supply], chosen: [Int]) -> (List<Bool>, Int, Int)? {
+  var rooms = supplies.map(it => it.room), is_short = [false, false], shows = 0, to_buy = 0
+  for rank in 0..2 {
+    for at, it in jobs {
+      if it.rank == rank and chosen[at] > 0 { rooms[chosen[at] - 1] -= it.need }
+    }
+
+    for at, it in jobs {
+      if it.rank != rank or chosen[at] > 0 { continue }
+      if rooms.any(room => room >= it.need) { return none }
+      is_short[rank] = true
+      to_buy += it.need
+    }
+  }
+
+  if rooms.any(room => room < 0) { return none }
+  for a, one in jobs {
+    for b, other in jobs[..a] {
+      if one.rank != other.rank or chosen[a] == chosen[b] { continue }
+      shades = [a, b].map(at => supplies.get(chosen[at] - 1)?.shade)
+      shows += seams.nearness(one.spot, other.spot) * seams.contrast(shades[0], shades[1])
+    }
+  }
+
+  (is_short.map(it => it), shows, to_buy)
+}
+
+test "the search finds the best arrangement of six motifs" (
+  pieces: [Piece; 6],
+  stock: [(Small, Shade); 3],
+) {
+  jobs = pieces
+    .map(piece => job(piece.x * 7, piece.need + 1, rank: if piece.is_later { 1 } else { 0 }))
+    .sorted_by(it => it.rank)
+  supplies = List.filled_by(3, at => supply(at + 1, stock[at].0 * 2, shade: stock[at].1))
+  arrangements = List.filled_by(4096, number => List.filled_by(6, at => (number >> (2 * at)) & 3))
+  best = arrangements.filter_map(chosen => score(jobs, supplies, chosen)).min()
+  expect best is not none and score(jobs, supplies, lots(jobs, supplies)) == best
+}
