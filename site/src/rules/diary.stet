@@ -95,3 +95,23 @@ pub fn Event.skein(self) -> SkeinId? {
     :unpicked(_, _) => none
   }
 }
+
+pub fn Event.stitches_made(self) -> Int {
+  if self is :stitched(_, _, count) { count } else { 0 }
+}
+
+pub fn Event.stitches_unpicked(self) -> Int {
+  if self is :unpicked(_, count) { count } else { 0 }
+}
+
+// Whether a motif is part of a design that's being worked on.
+pub fn Diary.is_wanted(self, motif: Motif) -> Bool {
+  not motif.is_dropped and @commissions.get(motif.commission)?.is_put_away == false
+}
+
+// The commissions in the order that they have call on the thread, which is the earliest due first.
+pub fn Diary.queue(self) -> List<CommissionId> {
+  @commissions.keys().sorted_by(id => (@commissions[id].is_put_away, @commissions[id].due))
+}
+
+pub fn Diary.color_of(self, skein: Skein) -> ColorId? { @lots.get(skein.lot)?.color }

@@ -2,7 +2,7 @@
 // strands takes 10 mm, and the plan adds a tenth to that.
 import colors
 import time
-import ./diary { Color, Commission, Diary, Lot, Motif, Spot }
+import ./diary { Color, Commission, Diary, Lot, Motif, SkeinLength, Spot }
 import ./edits
 import ./units { ColorId, CommissionId, LotId, MotifId, SkeinId, StitchCount }
 
@@ -36,4 +36,15 @@ pub fn begun_rose() -> Diary {
   edits.log(edit diary, january(1), :opened(old_skein))
   edits.log(edit diary, january(1), :stitched(rose, old_skein, 100))
   diary
+}
+
+// Adds a lot of red that has one skein.
+pub fn buy(edit diary: Diary, label: Str, length: SkeinLength) -> LotId {
+  lot = edits.add_lot(edit diary, Lot { color: red, label, shade: 1 })
+  edits.add_skeins(edit diary, lot, 1, length)
+  lot
+}
+
+pub fn add_commission(edit diary: Diary, name: Str, due_day: Int) -> CommissionId {
+  edits.add_commission(edit diary, Commission { name, client: "", due: january(due_day) })
 }

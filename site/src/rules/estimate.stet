@@ -1,0 +1,40 @@
+// Turns the log into lengths: what each motif still needs, and what each skein has left.
+import ./diary { Diary, Motif, Skein }
+import ./rates { Rates }
+import ./tally { Tally }
+import ./units { Length, MotifId, SkeinId }
+
+// An estimate can be wrong, and running out in the middle of a motif costs more than a leftover.
+pub const spare_percent = 10
+
+// One bad evening early on shouldn't double every order.
+pub const max_redo_percent = 25
+
+// `redo_percent` is the share of her stitches that she has unpicked.
+pub type Estimate {
+  pub readonly tally: Tally,
+  pub readonly rates: Rates,
+  pub readonly redo_percent: Size,
+}
+
+pub fn Estimate.of(diary: Diary) -> Estimate {
+  tally = Tally.of(diary)
+  stitched = diary.entries.sum(entry => entry.event.stitches_made())
+  unpicked = diary.entries.sum(entry => entry.event.stitches_unpicked())
+  redo_percent = if stitched == 0 { 0 } else { min(unpicked * 100 / stitched, max_redo_percent) }
+  Estimate { rates: rates.learn(tally.usage.samples), tally, redo_percent }
+}
+
+pub fn Estimate.left(self, id: SkeinId, skein: Skein) -> Length {
+  @tally.usage.left(id, skein.length, @rates)
+}
+
+pub fn Estimate.stitches_to_do(self, id: MotifId, motif: Motif) -> Size {
+  motif.stitches - @tally.progress.done(id)
+}
+
+// The millimeters to set aside for the rest of a motif.
+pub fn Estimate.need(self, id: MotifId, motif: Motif) -> Size {
+  micrometers = @stitches_to_do(id, motif) * motif.strands * @rates.of(motif.stitch).rate
+  (micrometers * (100 + spare_percent + @redo_percent)).ceil_div(100_000)
+}

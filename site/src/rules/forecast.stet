@@ -1,0 +1,82 @@
+// A diary, with all that follows from it. This is what the page draws.
+import ./diary { Diary }
+import ./estimate { Estimate }
+import ./plan { Booking, Plan }
+import ./planning
+import ./units { ColorId, CommissionId, LotId, MotifId }
+
+pub type Forecast {
+  pub readonly diary: Diary,
+  pub readonly estimate: Estimate,
+  pub readonly plans: Map<ColorId, Plan>,
+}
+  claim every color, _ in @diary.colors { @plans.has(color) }
+  claim every color, plan in @plans {
+    planning.lists_the_skeins(@diary, @estimate, color, plan.stock)
+      and planning.lists_the_motifs(
+        @diary,
+        @estimate,
+        color,
+        plan.bookings.map(booking => booking.demand),
+      )
+  }
+
+pub type Standing =
+  | finished(LotId)
+  | under_way(LotId)
+  | planned(LotId)
+  | stranded(lot: LotId, missing: Int)  // It's begun, and its lot is too short to finish it.
+  | uncovered(need: Int)                // It isn't begun, and no one lot has enough for it.
+  | put_away(LotId?)
+
+pub fn Forecast.of(diary: Diary) -> Forecast {
+  estimate = Estimate.of(diary)
+  var plans = Map<ColorId, Plan>()
+  for color, _ in diary.colors { plans[color] = planning.plan_color(diary, estimate, color) }
+
+  Forecast { diary, estimate, plans }
+}
+
+pub fn Forecast.done(self, motif: MotifId) -> Int { @estimate.tally.progress.done(motif) }
+
+pub fn Forecast.standing(self, id: MotifId) -> Standing {
+  motif = @diary.motifs[id]
+  begun_in = @estimate.tally.progress.lot(id)
+  if begun_in is some(lot) and @done(id) == motif.stitches { return :finished(lot) }
+  if not @diary.is_wanted(motif) { return :put_away(begun_in) }
+  standing_of(
+    @plans[motif.color].bookings.first_where(booking => booking.demand.motif == id)
+      else panic("every unfinished motif is booked")
+  )
+}
+
+fn standing_of(booking: Booking) -> Standing {
+  claim if booking.missing > 0 { result.is_short() }
+  claim result.lot() == booking.lot
+
+  lot = booking.lot else return :uncovered(booking.missing)
+  if booking.missing > 0 { return :stranded(lot, booking.missing) }
+  if booking.demand.begun_in is none { :planned(lot) } else { :under_way(lot) }
+}
+
+pub fn Standing.lot(self) -> LotId? {
+  match self {
+    :finished(lot) | :under_way(lot) | :planned(lot) | :stranded(lot, _) => lot
+    :put_away(lot) => lot
+    :uncovered(_) => none
+  }
+}
+
+pub fn Standing.is_short(self) -> Bool { self is :stranded(_, _) | :uncovered(_) }
+
+// The motifs that a commission's design has now.
+pub fn Forecast.motifs_of(self, commission: CommissionId) -> List<MotifId> {
+  @diary.motifs.filter((_, motif) => motif.commission == commission and not motif.is_dropped).keys()
+}
+
+// This rounds down, so that 100 means finished.
+pub fn Forecast.percent_done(self, commission: CommissionId) -> Int {
+  motifs = @motifs_of(commission)
+  if motifs.is_empty() { return 0 }
+  motifs.sum(id => @done(id)) * 100 / motifs.sum(id => Int(@diary.motifs[id].stitches))
+}

@@ -1,0 +1,94 @@
+import ./edits { add_motif, attempt, log }
+import ./fixtures {
+  add_commission, banner, begun_rose, buy, january, old_lot, old_skein, one_rose, red, rose, satin,
+}
+import ./units { SkeinId }
+
+fn need(diary: Diary) -> Int { Estimate.of(diary).need(rose, diary.motifs[rose]) }
+
+test "a motif needs its remaining stitches, a tenth to spare, and her share of unpicking" {
+  var diary = begun_rose()
+  expect need(diary) == 2200
+  log(edit diary, january(2), :unpicked(rose, 20))
+  expect need(diary) == 2860  // That's 220 stitches and 30% more.
+  log(edit diary, january(2), :unpicked(rose, 80))
+  expect need(diary) == 4050  // The share for unpicking stops at 25%.
+}
+
+test "a measurement that shows heavier use can strand a motif" {
+  var diary = begun_rose()
+  expect Forecast.of(diary).standing(rose) == :under_way(old_lot)
+  log(edit diary, january(2), :measured(old_skein, 3000, true))
+  _ = buy(edit diary, "B2", 20_000)
+
+  // A strand of satin is now 6 m for 400, so the other 200 stitches need 6.6 m.
+  expect Forecast.of(diary).standing(rose) == :stranded(old_lot, 3600)
+}
+
+test "of two commissions that want one skein, the earlier gets it, unless the other has begun" {
+  var diary = one_rose()
+  poppy = add_motif(edit diary, satin(add_commission(edit diary, "Cushion", 10), "Poppy", 600, 20))
+  expect Forecast.of(diary).standing(poppy) == :planned(old_lot)
+  expect Forecast.of(diary).standing(rose) == :uncovered(3300)
+  diary.entries = begun_rose().entries
+  expect Forecast.of(diary).standing(poppy) == :uncovered(6600)
+  diary.commissions[banner].is_put_away = true
+  expect Forecast.of(diary).standing(poppy) == :planned(old_lot)
+  expect Forecast.of(diary).standing(rose) == :put_away(old_lot)
+}
+
+test "an open skein is promised before a sealed one" {
+  var diary = one_rose()
+  edits.add_skeins(edit diary, old_lot, 1, 8000)
+  log(edit diary, january(1), :opened(SkeinId(2)))
+  expect Forecast.of(diary).plans[red].stock.map(skein => (Int(skein.id), Int(skein.free)))
+    == [(2, 4700), (1, 8000)]
+}
+
+type Few = Int where 1 <= it <= 4
+
+type Step =
+  | draw(hundreds: Few, is_later: Bool, x: Few)
+  | shop(meters: Few)
+  | open(Few)
+  | stitch(motif: Few, skein: Few, fifties: Few)
+  | unpick(motif: Few, fifties: Few)
+  | measure(skein: Few, meters: Few)
+
+fn take_step(edit diary: Diary, step: Step) {
+  day = january(3)
+  match step {
+    :draw(hundreds, is_later, x) => {
+      commission = if is_later { CommissionId(2) } else { banner }
+      _ = add_motif(edit diary, satin(commission, "Bud", hundreds * 100, x * 20))
+    }
+    :shop(meters) => _ = buy(edit diary, "New", meters * 1000)
+    :open(skein) => log(edit diary, day, :opened(SkeinId(skein)))
+    :stitch(motif, skein, fifties) =>
+      log(edit diary, day, :stitched(MotifId(motif), SkeinId(skein), fifties * 50))
+    :unpick(motif, fifties) => log(edit diary, day, :unpicked(MotifId(motif), fifties * 50))
+    :measure(skein, meters) =>
+      log(edit diary, day, :measured(SkeinId(skein), (meters - 1) * 1000, true))
+  }
+}
+
+fn lengths_left(forecast: Forecast) -> List<Int> {
+  forecast.plans[red].stock.map(skein => Int(skein.left))
+}
+
+test "whatever she does, unpicking returns nothing and a stranded motif loses no thread" (
+  steps: List<Step>,
+) {
+  var diary = begun_rose()
+  _ = add_commission(edit diary, "Cushion", 30)
+  for step in steps[..min(steps.size, 20)] {
+    before = Forecast.of(diary)
+    attempt(edit diary, it => take_step(edit it, step)) catch _ { continue }
+    after = Forecast.of(diary)
+    if step is :unpick(_, _) { expect lengths_left(after) == lengths_left(before) }
+    standings = diary.motifs.keys().map(id => after.standing(id))
+    for standing in standings {
+      if standing is :stranded(lot, _) { expect not standings.has(:planned(lot)) }
+    }
+  }
+}

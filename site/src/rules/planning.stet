@@ -1,0 +1,140 @@
+// Makes a color's plan from the diary. Every commission is in the one plan, so they can't each
+// count on the same thread.
+import ./diary { Diary, Motif }
+import ./estimate { Estimate }
+import ./plan { Demand, Plan, Stock }
+import ./search { Job, Stitched, Supply }
+import ./units { ColorId, LotId, MotifId }
+
+pub fn plan_color(diary: Diary, estimate: Estimate, color: ColorId) -> Plan {
+  claim lists_the_skeins(diary, estimate, color, result.stock)
+  claim lists_the_motifs(diary, estimate, color, result.bookings.map(booking => booking.demand))
+
+  stock = stock_of(diary, estimate, color)
+  demands = demands_of(diary, estimate, color)
+  Plan(stock, with_wishes(demands, find_wishes(diary, estimate, color, stock, demands)))
+}
+
+// A plan draws on all the skeins of its color as they are now, on no others, and on none twice.
+pub spec fn lists_the_skeins(
+  diary: Diary,
+  estimate: Estimate,
+  color: ColorId,
+  stock: [Stock],
+) -> Bool {
+  are_real = every listed in stock {
+    diary.skeins.get(listed.id) is some(skein)
+      and diary.color_of(skein) == color
+      and listed.lot == skein.lot
+      and listed.left == estimate.left(listed.id, skein)
+  }
+
+  are_all = every id, skein in diary.skeins {
+    diary.color_of(skein) != color or stock.any(listed => listed.id == id)
+  }
+
+  are_distinct = every at, listed in stock {
+    every earlier in 0..at { stock[earlier].id != listed.id }
+  }
+
+  are_real and are_all and are_distinct
+}
+
+// Every unfinished motif of the color is in its plan, so it's either covered or marked as short.
+pub spec fn lists_the_motifs(
+  diary: Diary,
+  estimate: Estimate,
+  color: ColorId,
+  demands: [Demand],
+) -> Bool {
+  every id, motif in diary.motifs {
+    if motif.color == color and diary.is_wanted(motif) and estimate.stitches_to_do(id, motif) > 0 {
+      any demand in demands {
+        demand.motif == id
+          and demand.need == estimate.need(id, motif)
+          and demand.begun_in == estimate.tally.progress.lot(id)
+      }
+    }
+  }
+}
+
+// Open skeins come first, so that they're used up before another is opened.
+fn stock_of(diary: Diary, estimate: Estimate, color: ColorId) -> List<Stock> {
+  claim lists_the_skeins(diary, estimate, color, result)
+  claim every skein in result { skein.free == skein.left }
+
+  var stock = List<Stock>()
+  for id, skein in diary.skeins {
+    if diary.color_of(skein) != color { continue }
+    left = estimate.left(id, skein)
+    stock.push(Stock { id, lot: skein.lot, left, free: left })
+  }
+
+  stock.sorted_by(skein => estimate.tally.usage.state(skein.id) == :sealed)
+}
+
+// The earliest commission comes first, and within it the motif that's hardest to fit.
+fn demands_of(diary: Diary, estimate: Estimate, color: ColorId) -> List<Demand> {
+  claim lists_the_motifs(diary, estimate, color, result)
+
+  var demands = List<Demand>()
+  for id, motif in diary.motifs {
+    if motif.color == color and diary.is_wanted(motif) and estimate.stitches_to_do(id, motif) > 0 {
+      begun_in = estimate.tally.progress.lot(id)
+      demands.push(Demand { motif: id, need: estimate.need(id, motif), begun_in })
+    }
+  }
+
+  demands.sorted_by(demand => (rank(diary, diary.motifs[demand.motif]), -demand.need))
+}
+
+// Begun motifs come first, since they have no choice. Those that the search left waiting come
+// last, so that they can't take what it meant for others.
+fn with_wishes(demands: [Demand], wishes: Map<MotifId, LotId>) -> List<Demand> {
+  claim every demand in demands {
+    result.has(Demand { ..demand, wish: wishes.get(demand.motif) })
+  }
+
+  demands
+    .map(demand => Demand { ..demand, wish: wishes.get(demand.motif) })
+    .sorted_by(demand => (demand.begun_in is none, demand.wish is none))
+}
+
+fn rank(diary: Diary, motif: Motif) -> Size {
+  diary.queue().find(motif.commission) else panic("a motif has no commission")
+}
+
+fn find_wishes(
+  diary: Diary,
+  estimate: Estimate,
+  color: ColorId,
+  stock: [Stock],
+  demands: [Demand],
+) -> Map<MotifId, LotId> {
+  supplies = diary.lots.filter((_, lot) => lot.color == color).map((id, lot) => {
+    owed = demands.filter(demand => demand.begun_in == id).sum(demand => Int(demand.need))
+    Supply { lot: id, shade: lot.shade, room: max(0, plan.unpromised(stock, id) - owed) }
+  })
+
+  stitched = diary.motifs.filter_map((id, motif) => {
+    if motif.color != color or not diary.is_wanted(motif) { return none }
+    Stitched {
+      rank: rank(diary, motif),
+      spot: motif.spot,
+      lot: try estimate.tally.progress.lot(id),
+    }
+  })
+
+  unbegun = demands.filter(demand => demand.begun_in is none)
+  jobs = unbegun.map(demand => {
+    motif = diary.motifs[demand.motif]
+    Job { rank: rank(diary, motif), spot: motif.spot, need: demand.need }
+  })
+
+  var wishes = Map<MotifId, LotId>()
+  for at, choice in search.choose_lots(jobs, stitched, supplies) {
+    if choice is some(lot) { wishes[unbegun[at].motif] = lot }
+  }
+
+  wishes
+}
