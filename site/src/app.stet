@@ -1,11 +1,11 @@
 // A stitching log that learns how far a skein goes, and plans where a change of dye lot will hide.
-import ./store
-import ./views/cloth { Cloth }
+import ./views/worktable { Worktable }
 
 view Page() {
-  <main class="flow">
-    for id in store.forecast.diary.queue() key id {
-      <Cloth forecast={store.forecast} commission={id}/>
-    }
-  </main>
+  <div class="page">
+    <header>
+      <h1><img src="/icon.svg" alt=""/>"Thread Diary"</h1>
+    </header>
+    <main><Worktable/></main>
+  </div>
 }

@@ -1,5 +1,33 @@
 import test_tabs { css, open_tab }
+import ./pages { motif_figures, open_with }
+import ./rules/edits { add_motif }
+import ./rules/fixtures { add_commission, banner, begun_rose, satin }
 
-test "a first visit draws the sample's motifs" with test_tabs {
-  expect open_tab("/").count(css(".motif")) == 25
+with test_tabs
+
+test "a first visit shows the sample, with the latest motif in the hoop" {
+  tab = open_tab("/")
+  expect tab.count(css(".motif")) == 17
+  expect tab.texts(css("#motif-panel h2")) == ["Left rose"]
+  tab.click(css(".commission", showing: "Choir banner"))
+  expect tab.count(css(".motif")) == 8
+  tab.click("Far star on the cloth")
+  expect tab.texts(css("#motif-panel .standing")) == ["Not covered"]
+}
+
+test "the worktable shows each motif's progress, need and lot" {
+  var diary = begun_rose()
+  _ = add_motif(edit diary, satin(banner, "Peony", 500, 80))
+  _ = add_commission(edit diary, "Cushion", 25)
+  tab = open_with(diary)
+  expect tab.texts(css(".commission small"))
+    == ["Due Jan 20, 2027 · 12% stitched", "Due Jan 25, 2027 · 0% stitched"]
+  expect tab.texts(css(".commission .badge")) == ["1 not covered"]
+  expect motif_figures(tab) == ["100 of 300 stitches", "needs 2.2 m"]
+  expect tab.texts(css(".motifs tbody td")) == [
+    "Rose", "Red", "200", "2.2 m", "Under way in lot A1",
+    "Peony", "Red", "500", "5.5 m", "Not covered",
+  ]
+  tab.click("Peony")
+  expect motif_figures(tab) == ["0 of 500 stitches", "needs 5.5 m"]
 }

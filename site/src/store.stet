@@ -20,7 +20,8 @@ live slot = storage.slot(
   area: :unsent,
 )
 
-pub live forecast = Forecast.of(@slot.value.diary) catch _ { panic("a saved diary was checked") }
+pub live forecast = Forecast.of(@diary) catch _ { panic("a saved diary was checked") }
+pub live diary = @slot.value.diary
 pub live is_sample = @slot.value.is_sample
 
 pub fn date_now() -> time.Date { locale.local_date(Clock.now()) else time.date(Clock.now()) }

@@ -11,3 +11,14 @@
 }
 
 svg { display: block; width: 100%; outline: 1.5px dashed #b49b72; outline-offset: 3px; user-select: none }
+
+.motif { cursor: pointer; outline: none }
+.motif > g { pointer-events: none }
+.reach { fill: transparent; stroke-width: 0.25; stroke-dasharray: 0.8 0.6 }
+.motif:hover .reach { stroke: #b49b72 }
+.motif:focus-visible .reach { stroke: #2b2118; stroke-width: 0.4 }
+
+.hoop { filter: drop-shadow(0 0.3px 0.3px #4a301066) }
+.outer-ring { fill: #fffcf3; stroke: #c9975a; stroke-width: 0.9 }
+.inner-ring { fill: none; stroke: #e6c48f; stroke-width: 0.5 }
+.hoop rect { fill: #b08d3c }

@@ -1,0 +1,15 @@
+.page { max-width: 80rem; margin: 0 auto; padding: 0 clamp(0.75rem, 3vw, 2rem) 4rem }
+
+header {
+  display: flex;
+  flex-wrap: wrap;
+  align-items: center;
+  gap: 0.25rem 2rem;
+  padding-block: 0.75rem;
+  margin-bottom: 1rem;
+  border-bottom: var(--stitch-line);
+}
+
+h1 { display: flex; align-items: center; gap: 0.6rem; margin: 0; font-size: 1.5rem }
+h1 img { width: 1.9rem }
+main { display: grid; grid-template-columns: minmax(0, 1fr); gap: 1rem }

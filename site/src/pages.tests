@@ -1,0 +1,14 @@
+// Helpers for the tests that open the page.
+import json
+import test_tabs { BrowserTab, css, open_tab }
+import ./rules/diary { Diary }
+import ./store { Saved }
+
+pub fn open_with(diary: Diary) -> BrowserTab {
+  tab = open_tab("/")
+  tab.store(:unsent, "thread-diary", json.encode(Saved { diary }))
+  tab.reload()
+  tab
+}
+
+pub fn motif_figures(tab: BrowserTab) -> List<Text> { tab.texts(css("#motif-panel .figures span")) }
