@@ -37,3 +37,4 @@ progress { width: 100%; height: 6px }
 
 /* A table sits on a card, and takes its color. */
 .ledger { --background: var(--card); padding: 0.5rem 1rem }
+dialog footer .aside { margin-inline-end: auto }

@@ -13,3 +13,4 @@ header {
 h1 { display: flex; align-items: center; gap: 0.6rem; margin: 0; font-size: 1.5rem }
 h1 img { width: 1.9rem }
 main { display: grid; grid-template-columns: minmax(0, 1fr); gap: 1rem }
+.tools { display: flex; gap: 0.15rem; margin-inline-start: auto }

@@ -12,3 +12,12 @@ pub fn open_with(diary: Diary) -> BrowserTab {
 }
 
 pub fn motif_figures(tab: BrowserTab) -> List<Text> { tab.texts(css("#motif-panel .figures span")) }
+
+pub fn log_stitches(tab: BrowserTab, count: Str, button: Str = "Log stitches") {
+  tab.type("Stitches", count)
+  tab.click(button)
+}
+
+pub fn skein_choices(tab: BrowserTab) -> List<Text> { tab.texts(css(".log option")) }
+
+pub fn problems(tab: BrowserTab) -> List<Text> { tab.texts(css("form [role=alert]")) }

@@ -3,8 +3,11 @@ import json { Json }
 import locale
 import storage
 import time
-import ./rules/diary { Diary }
+import extra/undo
+import ./rules/diary { Diary, Event }
+import ./rules/edits
 import ./rules/forecast { Forecast }
+import ./rules/refusal { Refusal }
 import ./rules/tally { Tally }
 import ./sample
 
@@ -12,17 +15,22 @@ pub data Saved { diary: Diary, is_sample: Bool = false }
 pub Saved is Json
 
 var opened_on = date_now()
+var history = undo.History<Saved>.new(max_steps: 50)
 
 live slot = storage.slot(
   "thread-diary",
   Saved { diary: sample.diary(@opened_on), is_sample: true },
   from_text: read_saved,
   area: :unsent,
+  // Undo would otherwise erase what another tab has just written.
+  on.outside_change: @history.clear(),
 )
 
 pub live forecast = Forecast.of(@diary) catch _ { panic("a saved diary was checked") }
 pub live diary = @slot.value.diary
 pub live is_sample = @slot.value.is_sample
+pub live can_undo = @history.can_undo()
+pub live can_redo = @history.can_redo()
 
 pub fn date_now() -> time.Date { locale.local_date(Clock.now()) else time.date(Clock.now()) }
 
@@ -31,4 +39,27 @@ pub fn read_saved(text: Str) -> Saved? {
   saved = try json.try_decode<Saved>(text)
   _ = Tally.of(saved.diary) catch _ { return none }
   saved
+}
+
+pub fn change<R: Owned>(make_change: pure fn(edit Diary) -> R fails Refusal) -> R {
+  (before, answer) =
+    @slot.change(saved => (copy saved, edits.attempt(edit saved.diary, make_change)))
+  if before != @slot.value { @history.record(before) }
+  answer
+}
+
+// Writes events under today's date, all or none, as one step for Undo.
+pub fn log(events: [Event], note: Str = "") {
+  today = date_now()
+  change(it => for event in events { edits.log(edit it, today, event, note: note) })
+}
+
+pub fn step_back() {
+  var saved = copy @slot.value
+  if @history.undo(edit saved) { @slot.set(saved) }
+}
+
+pub fn step_forward() {
+  var saved = copy @slot.value
+  if @history.redo(edit saved) { @slot.set(saved) }
 }

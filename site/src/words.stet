@@ -1,7 +1,8 @@
 // How the page words lengths, names and the state of things.
 import ./rules/diary { Diary }
 import ./rules/forecast { Standing }
-import ./rules/units { LotId }
+import ./rules/refusal { Refusal }
+import ./rules/units { LotId, SkeinId }
 
 // A length that's more than nothing is never shown as nothing.
 pub fn length(millimeters: Int) -> Text {
@@ -28,5 +29,34 @@ pub fn standing(diary: Diary, state: Standing) -> Text {
     :stranded(id, missing) => "{length(missing)} short in {lot(diary, id)}"
     :uncovered(_) => "Not covered"
     :put_away(_) => "Put away"
+  }
+}
+
+// A lot's skeins are numbered in the order that they were added.
+pub fn skein_number(diary: Diary, id: SkeinId) -> Int {
+  diary.skeins.count((other, it) => it.lot == diary.skeins[id].lot and Int(other) <= Int(id))
+}
+
+pub fn skein(diary: Diary, id: SkeinId) -> Text {
+  "skein {skein_number(diary, id)} of {lot(diary, diary.skeins[id].lot)}"
+}
+
+pub fn capitalized(text: Str) -> Text {
+  first = text.first_bytes(1)
+  "{first.upper_ascii()}{text[first.size..]}"
+}
+
+// Why an entry can't be added to the log.
+pub fn refusal(diary: Diary, reason: Refusal) -> Text {
+  match reason {
+    :more_than_remain(count) => "This motif has only {stitches(count)} to go."
+    :more_than_done(count) => "This motif has only {stitches(count)} to unpick."
+    :mixes_lots(id) =>
+      "This motif was begun in {lot(diary, id)}. To change lots, unpick all of it first."
+    :wrong_color => "That skein is of another color."
+    :not_open => "That skein isn't open."
+    :opened_twice => "That skein has been opened already."
+    :longer_than_before(known) => "This skein had only {length(known)}, and can't have grown."
+    :missing => "Something that this needs is no longer in the diary."
   }
 }

@@ -3,7 +3,8 @@ import ./diary { Diary }
 import ./estimate { Estimate }
 import ./plan { Booking, Plan }
 import ./planning
-import ./units { ColorId, CommissionId, LotId, MotifId }
+import ./units { ColorId, CommissionId, Length, LotId, MotifId, SkeinId }
+import ./usage { SkeinState }
 
 pub type Forecast {
   pub readonly diary: Diary,
@@ -80,3 +81,11 @@ pub fn Forecast.percent_done(self, commission: CommissionId) -> Int {
   if motifs.is_empty() { return 0 }
   motifs.sum(id => @done(id)) * 100 / motifs.sum(id => Int(@diary.motifs[id].stitches))
 }
+
+pub fn Forecast.left(self, skein: SkeinId) -> Length { @estimate.left(skein, @diary.skeins[skein]) }
+
+pub fn Forecast.skeins_of(self, color: ColorId, state: SkeinState) -> List<SkeinId> {
+  @plans[color].stock.map(skein => skein.id).filter(id => @estimate.tally.usage.state(id) == state)
+}
+
+pub fn Forecast.lot_of(self, skein: SkeinId) -> LotId { @diary.skeins[skein].lot }

@@ -3,6 +3,7 @@ import ../rules/units { MotifId }
 import ../store
 import ../words
 import ./floss
+import ./log_form { LogForm }
 import ./parts { StandingBadge, Swatch }
 
 pub view MotifPanel(id: MotifId) {
@@ -28,5 +29,6 @@ pub view MotifPanel(id: MotifId) {
       </p>
       <progress aria-label="Stitches done" max={@motif.stitches} value={@done}></progress>
     </div>
+    <LogForm id={id}/>
   </section>
 }

@@ -1,5 +1,6 @@
 // Small pieces that several screens share.
 import colors { Color }
+import widgets/dialog
 import ../rules/forecast { Standing }
 import ../store
 import ../words
@@ -16,4 +17,32 @@ pub view StandingBadge(standing: Standing) {
   >
     {words.standing(store.diary, standing)}
   </span>
+}
+
+pub view Problem(message: Text?) {
+  if message is some(text) { <p class="alert danger" role="alert">{text}</p> }
+}
+
+// A form in a dialog. A stray click outside it doesn't throw away what's been typed.
+pub view FormDialog(
+  title: Str,
+  accept: Str,
+  problem: Text?,
+  children: view(),
+  on.submit,
+  on.close,
+  other_buttons: view() = view() {},
+) {
+  <dialog.AlertDialog role="dialog" aria-label={title} on.close={on.close()}>
+    <form class="stack" on.submit={on.submit()}>
+      <h2>{title}</h2>
+      children()
+      <Problem message={problem}/>
+      <footer>
+        other_buttons()
+        <button type="button" on.click={on.close()}>"Cancel"</button>
+        <button class="primary">{accept}</button>
+      </footer>
+    </form>
+  </dialog.AlertDialog>
 }

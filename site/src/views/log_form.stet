@@ -1,0 +1,136 @@
+// Where a sitting's stitches, or its unpicking, are written down.
+import widgets/toasts
+import ../rules/diary { Event }
+import ../rules/units { MotifId, SkeinId, StitchCount }
+import ../selection
+import ../store
+import ../words
+import ./parts { Problem }
+import ./skein_dialogs { MeasureDialog, OpenDialog }
+
+pub view LogForm(id: MotifId) {
+  var count: Int? = none
+  var note = ""
+  var picked: SkeinId? = none
+  var problem: Text? = none
+  var is_opening = false
+  var measuring: SkeinId? = none
+
+  live color = store.diary.motifs[id].color
+  live standing = store.forecast.standing(id)
+  live is_finished = @standing is :finished(_)
+  live is_begun = store.forecast.done(id) > 0
+  live open = usable(store.forecast.skeins_of(@color, :open))
+  live sealed = usable(store.forecast.skeins_of(@color, :sealed))
+
+  // A skein from outside the plan is never picked for her.
+  live skein = if @picked is some(it) and @open.has(it) { some(it) } else { in_planned_lot(@open) }
+
+  fn usable(skeins: [SkeinId]) -> List<SkeinId> {
+    skeins.filter(it => not @is_begun or store.forecast.lot_of(it) == @standing.lot())
+  }
+
+  fn in_planned_lot(skeins: [SkeinId]) -> SkeinId? {
+    skeins.first_where(it => store.forecast.lot_of(it) == @standing.lot())
+  }
+
+  // Until a motif is picked, the hoop follows the log, and another tab could move it mid-entry.
+  fn start_typing() {
+    @problem = none
+    selection.pick_motif(id)
+  }
+
+  fn typed_count() -> StitchCount? {
+    if @count is some(number) and StitchCount.of(number) is some(valid) { return valid }
+    @problem = "Enter a number of stitches, from 1 to {units.max_stitches.with_commas()}."
+    none
+  }
+
+  fn save(event: Event, message: Str) {
+    store.log([event], note: @note.trim()) catch reason {
+      @problem = words.refusal(store.diary, reason)
+      return
+    }
+
+    (@count, @note, @problem) = (none, "", none)
+    toasts.show(message)
+  }
+
+  fn stitch() {
+    if @is_finished { return }
+    made = typed_count() else return
+    from = @skein else {
+      @problem = "Choose or open the skein that these stitches came from."
+      return
+    }
+
+    save(:stitched(id, from, made), "Logged {words.stitches(made)}.")
+  }
+
+  fn unpick() {
+    undone = typed_count() else return
+    save(:unpicked(id, undone), "Unpicked {words.stitches(undone)}. That thread stays spent.")
+  }
+
+  <form class="log" on.submit={stitch()} on.input={start_typing()}>
+    if not @is_finished {
+      <SkeinChoice skeins={@open} chosen={@skein} on.pick={@picked = value}/>
+      <div class="skein-buttons">
+        <button
+          type="button"
+          class="small"
+          disabled={@sealed.is_empty()}
+          on.click={@is_opening = true}
+        >
+          "Open a skein…"
+        </button>
+        <button
+          type="button"
+          class="small"
+          disabled={@skein is none}
+          on.click={@measuring = @skein}
+        >
+          "Measure or use up…"
+        </button>
+      </div>
+    }
+    <div class="sitting">
+      <label>"Stitches" <input inputmode="numeric" autocomplete="off" value={edit @count}/></label>
+      <label>"Note" <input placeholder="Optional" autocomplete="off" value={edit @note}/></label>
+    </div>
+    <Problem message={@problem}/>
+    <div class="buttons">
+      <button class="primary" disabled={@is_finished}>"Log stitches"</button>
+      <button type="button" disabled={not @is_begun} on.click={unpick()}>"Unpick"</button>
+    </div>
+  </form>
+  if @is_opening and @sealed.first() is some(first) {
+    <OpenDialog
+      sealed={@sealed}
+      suggested={in_planned_lot(@sealed) else first}
+      on.open={(@picked, @problem) = (some(value), none)}
+      on.close={@is_opening = false}
+    />
+  }
+  if @measuring is some(it) and @open.has(it) {
+    <MeasureDialog skein={it} on.close={@measuring = none}/>
+  }
+}
+
+view SkeinChoice(skeins: [SkeinId], chosen: SkeinId?, on.pick: SkeinId?) {
+  <label>
+    "From"
+    <select value={chosen.map(id => Int(id))} on.change={on.pick(value.map(id => SkeinId(id)))}>
+      if chosen is none {
+        <option value="">
+          if skeins.is_empty() { "No open skein" } else { "Choose a skein" }
+        </option>
+      }
+      for id in skeins key id {
+        <option value={Int(id)}>
+          "{words.capitalized(words.skein(store.diary, id))} (about {words.length(store.forecast.left(id))} left)"
+        </option>
+      }
+    </select>
+  </label>
+}

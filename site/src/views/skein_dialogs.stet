@@ -1,0 +1,114 @@
+// Opening a skein and measuring one, which are how the diary learns.
+import widgets/toasts
+import ../rules/diary { Event }
+import ../rules/units { Length, SkeinId }
+import ../store
+import ../words
+import ./parts { FormDialog }
+
+pub type Meters = Decimal(2)
+
+pub fn to_length(meters: Meters?) -> Length? { Length.of(try (try meters).units.checked_mul(10)) }
+
+pub view OpenDialog(sealed: [SkeinId], suggested: SkeinId, on.open: SkeinId, on.close) {
+  var picked = Int(suggested)
+  var answers = Map<SkeinId, Bool>()
+  var problem: Text? = none
+
+  live skein = if sealed.has(SkeinId(@picked)) { SkeinId(@picked) } else { suggested }
+  live lot = store.forecast.lot_of(@skein)
+  live others = store.forecast.skeins_of(store.diary.lots[@lot].color, :open)
+
+  // The next skein of a lot is usually opened because the last one has run out. The plan often
+  // asks for another lot while the old one is still in use.
+  fn is_used_up(other: SkeinId) -> Bool {
+    @answers.get(other) else (store.forecast.lot_of(other) == @lot)
+  }
+
+  fn open() {
+    opened = @skein
+    emptied =
+      @others.filter(other => is_used_up(other)).map(other => Event.measured(other, 0, true))
+    store.log(emptied + [Event.opened(opened)]) catch reason {
+      @problem = words.refusal(store.diary, reason)
+      return
+    }
+
+    toasts.show("Opened {words.skein(store.diary, opened)}.")
+    on.open(opened)
+    on.close()
+  }
+
+  <FormDialog
+    title="Open a skein"
+    accept="Open it"
+    problem={@problem}
+    on.submit={open()}
+    on.close={on.close()}
+  >
+    <label>
+      "Skein"
+      <select value={edit @picked}>
+        for id in sealed key id {
+          <option value={Int(id)}>{words.capitalized(words.skein(store.diary, id))}</option>
+        }
+      </select>
+    </label>
+    for other in @others key other {
+      <label>
+        <input type="checkbox" checked={is_used_up(other)} on.change={@answers[other] = checked}/>
+        "{words.capitalized(words.skein(store.diary, other))} is used up"
+      </label>
+    }
+    if not @others.is_empty() {
+      <p class="muted">
+        "A used-up skein shows how far your thread goes, so log all of its stitches first."
+      </p>
+    }
+  </FormDialog>
+}
+
+pub view MeasureDialog(skein: SkeinId, on.close) {
+  var meters: Meters? = none
+  var went_elsewhere = false
+  var problem: Text? = none
+
+  fn save(measured: Length?) {
+    left = measured else {
+      @problem = "Enter the meters that are left, such as 2.5."
+      return
+    }
+
+    store.log([Event.measured(skein, left, not @went_elsewhere)]) catch reason {
+      @problem = words.refusal(store.diary, reason)
+      return
+    }
+
+    toasts.show("The plan has been brought up to date.")
+    on.close()
+  }
+
+  <FormDialog
+    title="Measure {words.skein(store.diary, skein)}"
+    accept="Save"
+    problem={@problem}
+    on.submit={save(to_length(@meters))}
+    on.close={on.close()}
+  >
+    <p class="muted">
+      "By the log, about {words.length(store.forecast.left(skein))} is left, with all six strands together. "
+      "Log all of its stitches first, so that the diary learns the right lesson."
+    </p>
+    <label>
+      "Meters left"
+      <input inputmode="decimal" autocomplete="off" value={edit @meters}/>
+    </label>
+    <label>
+      <input type="checkbox" checked={edit @went_elsewhere}/>
+      "Some was lost or used elsewhere, so don't learn from this"
+    </label>
+    view other_buttons() {
+      <button type="button" class="aside" on.click={save(0)}>"It's used up"</button>
+    }
+  </FormDialog>
+}
