@@ -1,0 +1,49 @@
+import ./diary { Diary }
+import ./edits { add_motif, log }
+import ./fixtures {
+  banner, begun_rose, buy, january, old_lot, old_skein, one_rose, red, rose, satin,
+}
+
+test "a change of lot is foreseen, with the two motifs where it shows most" {
+  var diary = begun_rose()
+  bud = add_motif(edit diary, satin(banner, "Bud", 400, 30))
+  expect lot_changes(Forecast.of(diary), banner).is_empty()
+  stray = add_motif(edit diary, satin(banner, "Stray", 400, 100))
+  groups = [LotGroup { lot: old_lot, motifs: [rose, bud] }, LotGroup { lot: none, motifs: [stray] }]
+  expect lot_changes(Forecast.of(diary), banner)
+    == [LotChange { color: red, groups, nearest: (bud, stray), spacing: :apart }]
+  expect shortages(Forecast.of(diary))
+    == [Shortage { color: red, motifs: [stray], uncovered_need: 4400 }]
+}
+
+fn lasts(diary: Diary, today: Int) -> time.Date? {
+  lasts_until(Forecast.of(diary), red, january(today))
+}
+
+test "thread lasts by the pace of the last four weeks" {
+  var diary = begun_rose()
+  expect lasts(one_rose(), 5) is none
+  expect lasts(diary, 5) == january(16)  // A meter took five days, and 2.2 m is promised.
+  expect lasts(diary, 29) is none
+  log(edit diary, january(20), :stitched(rose, old_skein, 190))
+  expect lasts(diary, 29) == january(30)  // That's 1.9 m in 28 days, with 11 cm promised.
+}
+
+test "entries from the future set no pace" {
+  var diary = one_rose()
+  log(edit diary, january(20), :opened(old_skein))
+  log(edit diary, january(20), :stitched(rose, old_skein, 100))
+  expect lasts(diary, 5) is none
+}
+
+test "beginning a motif in the wrong lot is seen to cost another its thread" {
+  var diary = one_rose()
+  peony = add_motif(edit diary, satin(banner, "Peony", 700, 100))
+  _ = buy(edit diary, "B2", 4000)
+  log(edit diary, january(1), :opened(old_skein))
+  log(edit diary, january(1), :opened(SkeinId(2)))
+  forecast = Forecast.of(diary)
+  expect left_short_by(forecast, rose, SkeinId(2), january(1)).is_empty()
+  expect left_short_by(forecast, rose, old_skein, january(1)) == [peony]
+  expect left_short_by(forecast, peony, SkeinId(2), january(1)) == [peony]
+}
