@@ -14,12 +14,12 @@ import ./sample
 pub data Saved { diary: Diary, is_sample: Bool = false }
 pub Saved is Json
 
-var opened_on = date_now()
+pub var today = date_now()
 var history = undo.History<Saved>.new(max_steps: 50)
 
 live slot = storage.slot(
   "thread-diary",
-  Saved { diary: sample.diary(@opened_on), is_sample: true },
+  Saved { diary: sample.diary(@today), is_sample: true },
   from_text: read_saved,
   area: :unsent,
   // Undo would otherwise erase what another tab has just written.
@@ -32,7 +32,15 @@ pub live is_sample = @slot.value.is_sample
 pub live can_undo = @history.can_undo()
 pub live can_redo = @history.can_redo()
 
-pub fn date_now() -> time.Date { locale.local_date(Clock.now()) else time.date(Clock.now()) }
+// The page may be left open overnight.
+task follow_the_calendar {
+  loop {
+    await sleep(10m)
+    @today = date_now()
+  }
+}
+
+fn date_now() -> time.Date { locale.local_date(Clock.now()) else time.date(Clock.now()) }
 
 // Text that tells of something impossible, such as a motif in two lots, isn't read.
 pub fn read_saved(text: Str) -> Saved? {
@@ -50,8 +58,8 @@ pub fn change<R: Owned>(make_change: pure fn(edit Diary) -> R fails Refusal) -> 
 
 // Writes events under today's date, all or none, as one step for Undo.
 pub fn log(events: [Event], note: Str = "") {
-  today = date_now()
-  change(it => for event in events { edits.log(edit it, today, event, note: note) })
+  day = date_now()
+  change(it => for event in events { edits.log(edit it, day, event, note: note) })
 }
 
 pub fn step_back() {

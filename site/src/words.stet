@@ -1,8 +1,9 @@
 // How the page words lengths, names and the state of things.
+import locale
 import ./rules/diary { Diary }
 import ./rules/forecast { Standing }
 import ./rules/refusal { Refusal }
-import ./rules/units { LotId, SkeinId }
+import ./rules/units { LotId, MotifId, SkeinId }
 
 // A length that's more than nothing is never shown as nothing.
 pub fn length(millimeters: Int) -> Text {
@@ -20,6 +21,10 @@ pub fn stitches(count: Int) -> Text {
 }
 
 pub fn lot(diary: Diary, id: LotId) -> Text { "lot {diary.lots.get(id)?.label else "?"}" }
+
+pub fn motifs(diary: Diary, ids: [MotifId]) -> Text {
+  locale.list(ids.map(id => diary.motifs[id].name))
+}
 
 pub fn standing(diary: Diary, state: Standing) -> Text {
   match state {

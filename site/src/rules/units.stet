@@ -9,6 +9,9 @@ pub type MotifId = distinct Int
 pub const max_stitches = 1_000_000
 pub const max_length = 1_000_000
 
+// A skein of stranded cotton is 8 m long.
+pub const usual_skein = 8000
+
 pub type StitchCount = Int where 1 <= it <= max_stitches
 
 // A length of floss in millimeters, with all six of its strands together, as a skein is sold.

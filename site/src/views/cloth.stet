@@ -4,6 +4,7 @@ import ../rules/units { CommissionId, MotifId }
 import ../selection
 import ../store
 import ./floss { Embroidery }
+import ./lot_tags { LotTags }
 
 pub view Cloth(commission: CommissionId) {
   live motifs = store.forecast.motifs_of(commission)
@@ -12,6 +13,7 @@ pub view Cloth(commission: CommissionId) {
     <svg viewBox="0 0 {cloth_width} {cloth_height}" role="group" aria-label="The cloth">
       if selection.motif is some(id) { <Hoop spot={store.diary.motifs[id].spot}/> }
       for id in @motifs key id { <Piece id={id}/> }
+      <LotTags commission={commission}/>
     </svg>
   </div>
 }

@@ -1,5 +1,6 @@
 // Where a sitting's stitches, or its unpicking, are written down.
 import widgets/toasts
+import ../rules/advice
 import ../rules/diary { Event }
 import ../rules/units { MotifId, SkeinId, StitchCount }
 import ../selection
@@ -75,6 +76,7 @@ pub view LogForm(id: MotifId) {
   <form class="log" on.submit={stitch()} on.input={start_typing()}>
     if not @is_finished {
       <SkeinChoice skeins={@open} chosen={@skein} on.pick={@picked = value}/>
+      if not @is_begun { <BeforeBeginning motif={id} skein={@skein}/> }
       <div class="skein-buttons">
         <button
           type="button"
@@ -133,4 +135,27 @@ view SkeinChoice(skeins: [SkeinId], chosen: SkeinId?, on.pick: SkeinId?) {
       }
     </select>
   </label>
+}
+
+// The first stitch settles a motif's lot, so this is the last moment when a warning can help.
+view BeforeBeginning(motif: MotifId, skein: SkeinId?) {
+  live planned = store.forecast.standing(motif).lot()
+
+  if skein is some(chosen) {
+    if store.forecast.lot_of(chosen) != @planned {
+      short = advice.left_short_by(store.forecast, motif, chosen, store.today)
+      <p class="alert warning" role="status">
+        if @planned is some(lot) { "The plan has this motif in {words.lot(store.diary, lot)}. " }
+        if short.is_empty() {
+          "Beginning it from this skein leaves nothing else short, but a change of lot may show more."
+        } else {
+          "Beginning it from this skein would leave {words.motifs(store.diary, short)} short."
+        }
+      </p>
+    }
+  } else if @planned is some(lot) {
+    <p class="alert" role="status">
+      "Open a skein of {words.lot(store.diary, lot)} to begin this motif."
+    </p>
+  }
 }

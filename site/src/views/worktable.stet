@@ -6,6 +6,7 @@ import ../store
 import ./cloth { Cloth }
 import ./motif_panel { MotifPanel }
 import ./motif_table { MotifTable }
+import ./warnings { Warnings }
 
 pub view Worktable() {
   <div class="commissions" role="group" aria-label="Commissions">
@@ -40,6 +41,7 @@ view Workspace(id: CommissionId) {
     <section class="design" aria-label="Design"><Cloth commission={id}/></section>
     <div class="side">
       if selection.motif is some(motif) { <MotifPanel key={motif} id={motif}/> }
+      <Warnings commission={id}/>
     </div>
     <section class="motifs card ledger" aria-label="Motifs"><MotifTable commission={id}/></section>
   </div>
