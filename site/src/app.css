@@ -12,5 +12,11 @@ header {
 
 h1 { display: flex; align-items: center; gap: 0.6rem; margin: 0; font-size: 1.5rem }
 h1 img { width: 1.9rem }
-main { display: grid; grid-template-columns: minmax(0, 1fr); gap: 1rem }
-.tools { display: flex; gap: 0.15rem; margin-inline-start: auto }
+main, .screen { display: grid; grid-template-columns: minmax(0, 1fr); gap: 1rem }
+.screen { padding: 0 }
+.screens { margin: 0; border: 0; box-shadow: none }
+
+@media (width < 48rem) {
+  .screens { order: 1; width: 100% }
+  header { padding-bottom: 0.25rem }
+}

@@ -1,35 +1,39 @@
 // A stitching log that learns how far a skein goes, and plans where a change of dye lot will hide.
-import icons { Icon }
+import widgets/tabs
 import widgets/toasts
-import ./store
+import ./views/thread_box { ThreadBox }
+import ./views/tools { Tools }
 import ./views/worktable { Worktable }
 
-view Page() {
+table Screen | label: Str {
+  worktable  | "Worktable"
+  thread     | "Thread box"
+}
+
+view Page(edit screen: Screen = :worktable) at "/" {
   <div class="page">
     <header>
       <h1><img src="/icon.svg" alt=""/>"Thread Diary"</h1>
-      <div class="tools">
-        <button
-          class="ghost icon"
-          aria-label="Undo"
-          title="Undo"
-          disabled={not store.can_undo}
-          on.click={store.step_back()}
-        >
-          <Icon name={icons.undo_2}/>
-        </button>
-        <button
-          class="ghost icon"
-          aria-label="Redo"
-          title="Redo"
-          disabled={not store.can_redo}
-          on.click={store.step_forward()}
-        >
-          <Icon name={icons.redo_2}/>
-        </button>
-      </div>
+      <tabs.Tabs
+        id="screens"
+        class="screens"
+        aria-label="Screens"
+        items={Screen.all}
+        selected={@screen}
+        on.select={@screen = value}
+      >
+        view label(item) { {item.label} }
+      </tabs.Tabs>
+      <Tools/>
     </header>
-    <main><Worktable/></main>
+    <main>
+      <tabs.Panel id="screens" class="screen">
+        match @screen {
+          :worktable => <Worktable/>
+          :thread => <ThreadBox/>
+        }
+      </tabs.Panel>
+    </main>
     <toasts.ToastList/>
   </div>
 }

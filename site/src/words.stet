@@ -1,6 +1,6 @@
 // How the page words lengths, names and the state of things.
 import locale
-import ./rules/diary { Diary }
+import ./rules/diary { Diary, Shade }
 import ./rules/forecast { Standing }
 import ./rules/refusal { Refusal }
 import ./rules/units { LotId, MotifId, SkeinId }
@@ -64,4 +64,12 @@ pub fn refusal(diary: Diary, reason: Refusal) -> Text {
     :longer_than_before(known) => "This skein had only {length(known)}, and can't have grown."
     :missing => "Something that this needs is no longer in the diary."
   }
+}
+
+pub table shade(value: Shade) -> Str {
+  -2 => "Clearly darker"
+  -1 => "A touch darker"
+  0  => "True to color"
+  1  => "A touch lighter"
+  2  => "Clearly lighter"
 }

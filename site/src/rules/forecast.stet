@@ -89,3 +89,15 @@ pub fn Forecast.skeins_of(self, color: ColorId, state: SkeinState) -> List<Skein
 }
 
 pub fn Forecast.lot_of(self, skein: SkeinId) -> LotId { @diary.skeins[skein].lot }
+
+// How much of a skein is promised to each commission that has any, earliest due first.
+pub fn Forecast.promises(self, skein: SkeinId) -> List<(CommissionId, Int)> {
+  plan = @plans[@diary.lots[@lot_of(skein)].color]
+  at = plan.stock.find_where(listed => listed.id == skein) else panic("every skein is in a plan")
+  @diary.queue().filter_map(commission => {
+    length = plan.bookings
+      .filter(booking => @diary.motifs[booking.demand.motif].commission == commission)
+      .sum(booking => Int(booking.draws[at]))
+    if length > 0 { (commission, length) } else { none }
+  })
+}

@@ -1,0 +1,77 @@
+// Every color's lots and skeins, and who they're promised to.
+import ../rules/units { ColorId, LotId }
+import ../store
+import ../words
+import ./floss
+import ./parts { Swatch }
+import ./skein_row { SkeinRow }
+
+pub view ThreadBox() {
+  <header>
+    <hgroup>
+      <h2>"Thread box"</h2>
+      <p>"Begun motifs have first call on a skein, and then the commission that's due soonest."</p>
+    </hgroup>
+  </header>
+  if store.diary.colors.is_empty() { <p class="empty">"There's no thread in the box yet."</p> }
+  <div class="colors">
+    for id in store.diary.colors.keys() key id { <ColorCard id={id}/> }
+  </div>
+}
+
+view ColorCard(id: ColorId) {
+  live color = store.diary.colors[id]
+  live plan = store.forecast.plans[id]
+  live need = @plan.bookings.sum(booking => Int(booking.demand.need))
+  live missing = @plan.bookings.sum(booking => Int(booking.missing))
+  live lots = store.diary.lots.filter((_, lot) => lot.color == id).keys()
+
+  <section class="card color" aria-label={@color.name}>
+    <header>
+      <h3><Swatch color={@color.swatch}/>{@color.name}</h3>
+    </header>
+    <dl class="totals">
+      <div><dt>"Still needed"</dt><dd>{words.length(@need)}</dd></div>
+      <div>
+        <dt>"In the box"</dt><dd>{words.length(@plan.stock.sum(skein => Int(skein.left)))}</dd>
+      </div>
+      <div>
+        <dt>"Unpromised"</dt><dd>{words.length(@plan.stock.sum(skein => Int(skein.free)))}</dd>
+      </div>
+      if @missing > 0 {
+        <div class="short"><dt>"Not covered"</dt><dd>{words.length(@missing)}</dd></div>
+      }
+    </dl>
+    for lot in @lots key lot { <LotSkeins id={lot}/> }
+    if @lots.is_empty() {
+      <p class="muted">"There are no skeins of this color yet."</p>
+    }
+  </section>
+}
+
+view LotSkeins(id: LotId) {
+  live lot = store.diary.lots[id]
+  live used_up = in_lot(store.forecast.skeins_of(@lot.color, :used_up)).size
+  live in_box = in_lot(
+    store.forecast.skeins_of(@lot.color, :open) + store.forecast.skeins_of(@lot.color, :sealed)
+  )
+
+  fn in_lot(skeins: [units.SkeinId]) -> List<units.SkeinId> {
+    skeins.filter(skein => store.forecast.lot_of(skein) == id)
+  }
+
+  <div class="lot">
+    <header>
+      <h4>"Lot {@lot.label}"</h4>
+      <small>
+        {words.shade(@lot.shade)}
+        if @used_up > 0 { " · {@used_up.with_noun("skein", "skeins")} used up" }
+      </small>
+    </header>
+    <ul>
+      for skein in @in_box key skein {
+        <SkeinRow id={skein} color={floss.tint(store.diary, @lot.color, id)}/>
+      }
+    </ul>
+  </div>
+}

@@ -1,0 +1,1 @@
+.tools { display: flex; gap: 0.15rem; margin-inline-start: auto }
