@@ -38,3 +38,26 @@ progress { width: 100%; height: 6px }
 /* A table sits on a card, and takes its color. */
 .ledger { --background: var(--card); padding: 0.5rem 1rem }
 dialog footer .aside { margin-inline-end: auto }
+
+/* Radio buttons that are drawn as a row of tiles. */
+.tiles { display: grid; grid-template-columns: repeat(auto-fit, minmax(4.6rem, 1fr)); gap: 0.4rem; padding: 0; border: 0 }
+.tiles input { position: absolute; inset: 0; width: 100%; height: 100%; margin: 0; opacity: 0; cursor: pointer }
+.tiles .swatch { width: 2rem; height: 2rem; margin: 0 }
+
+.tiles label {
+  position: relative;
+  display: flex;
+  flex-direction: column;
+  align-items: center;
+  gap: 0.2rem;
+  margin: 0;
+  padding: 0.4rem 0.25rem;
+  border: 1px solid var(--border);
+  border-radius: var(--radius);
+  font-size: 0.8rem;
+  line-height: 1.2;
+  text-align: center;
+}
+
+.tiles label:has(:checked) { border-color: var(--primary); box-shadow: 0 0 0 1px var(--primary) }
+.tiles label:has(:focus-visible) { outline: 2px solid var(--ring); outline-offset: 2px }

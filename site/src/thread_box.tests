@@ -1,7 +1,7 @@
-import test_tabs { css }
-import ./pages { open_with }
+import test_tabs { BrowserTab, css }
+import ./pages { open_with, problems }
 import ./rules/edits { add_motif }
-import ./rules/fixtures { add_commission, begun_rose, old_lot, satin }
+import ./rules/fixtures { add_commission, begun_rose, buy, january, old_lot, old_skein, satin }
 
 with test_tabs
 
@@ -37,4 +37,69 @@ test "skeins are opened, used up and removed from the box" {
   tab.type("Meters left", "2.5")
   tab.click("Save")
   expect tab.texts(css(".skein .name small")) == ["about 2.5 m"]
+}
+
+fn add_skeins(tab: BrowserTab, lot: Str, count: Str, meters: Str) {
+  tab.type("Dye lot", lot)
+  tab.type("Skeins", count)
+  tab.type("Meters each", meters)
+  tab.click("Add to the box")
+}
+
+test "more of a known lot joins it, and rescues a stranded motif" {
+  var diary = begun_rose()
+  edits.log(edit diary, january(2), :measured(old_skein, 0, false))
+  tab = open_with(diary)
+  tab.click("Add skeins of Red")
+  tab.click("A touch darker")
+  add_skeins(tab, "B2", "2", "8")
+  expect tab.count(css(".shortage")) == 1
+  tab.click("Add skeins of Red")
+  add_skeins(tab, " a1 ", "1", "2.5")
+  expect tab.count(css(".shortage")) == 0
+  tab.click("Thread box")
+  expect tab.texts(css(".lot h4")) == ["Lot A1", "Lot B2"]
+  expect tab.texts(css(".lot header small"))[1] == "A touch darker"
+  expect tab.texts(css(".totals dd")) == ["2.2 m", "18.5 m", "16.3 m"]
+}
+
+test "a half-filled purchase is explained, and canceling adds nothing" {
+  tab = open_with(begun_rose())
+  tab.click("Thread box")
+  tab.click("Add skeins of Red")
+  for (lot, count, meters, start) in [
+    (" ", "1", "8", "Enter the lot number"),
+    ("B2", "0", "8", "Add from 1 to 100"),
+    ("B2", "1", "0", "A skein's length"),
+  ] {
+    add_skeins(tab, lot, count, meters)
+    expect problems(tab)[0].starts_with(start)
+  }
+
+  tab.click("Cancel")
+  expect tab.count(css(".skein")) == 1
+}
+
+test "colors and lots can be corrected, but not removed once they're used" {
+  var diary = begun_rose()
+  _ = buy(edit diary, "B2", 8000)
+  tab = open_with(diary)
+  tab.click("Thread box")
+  tab.click("Edit lot A1")
+  tab.click("Remove")
+  expect problems(tab) == ["A skein of this lot has been opened, so it has to stay."]
+  tab.type("Dye lot", "b2")
+  tab.click("Save lot")
+  expect problems(tab) == ["This color already has a lot B2."]
+  tab.type("Dye lot", "A7")
+  tab.click("Save lot")
+  tab.click("Edit lot B2")
+  tab.click("Remove")
+  expect tab.texts(css(".lot h4")) == ["Lot A7"]
+  tab.click("Edit Red")
+  tab.click("Remove")
+  expect problems(tab) == ["A motif or a diary entry uses this color, so it has to stay."]
+  tab.type("Color name", "Garnet")
+  tab.click("Save color")
+  expect tab.texts(css(".color h3")) == ["Garnet"]
 }

@@ -2,6 +2,7 @@
 import colors
 import json { Json }
 import time
+import unicode
 import ./units {
   ColorId, CommissionId, Length, LotId, MotifId, SkeinId, Stitch, StitchCount, Strands,
 }
@@ -115,3 +116,13 @@ pub fn Diary.queue(self) -> List<CommissionId> {
 }
 
 pub fn Diary.color_of(self, skein: Skein) -> ColorId? { @lots.get(skein.lot)?.color }
+
+// "A1" and " a1" are one lot, or a begun motif could be kept from thread that matches it.
+pub fn Diary.find_lot(self, color: ColorId, label: Str) -> LotId? {
+  @lots
+    .filter(
+      (_, lot) => lot.color == color and unicode.name_key(lot.label) == unicode.name_key(label)
+    )
+    .keys()
+    .first()
+}

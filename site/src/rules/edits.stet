@@ -35,6 +35,12 @@ pub fn add_skeins(edit diary: Diary, lot: LotId, count: Int, length: SkeinLength
   for id in first..first + count { diary.skeins[SkeinId(id)] = Skein { lot, length } }
 }
 
+// Skeins of a lot that's already in the box join it.
+pub fn buy(edit diary: Diary, lot: Lot, count: Int, length: SkeinLength) {
+  id = diary.find_lot(lot.color, lot.label) else add_lot(edit diary, lot)
+  add_skeins(edit diary, id, count, length)
+}
+
 pub fn add_commission(edit diary: Diary, commission: Commission) -> CommissionId {
   id = CommissionId(after(diary.commissions.map((used, _) => Int(used))))
   diary.commissions[id] = commission

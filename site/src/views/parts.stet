@@ -1,5 +1,6 @@
 // Small pieces that several screens share.
 import colors { Color }
+import icons { Icon }
 import widgets/dialog
 import ../rules/forecast { Standing }
 import ../store
@@ -45,4 +46,15 @@ pub view FormDialog(
       </footer>
     </form>
   </dialog.AlertDialog>
+}
+
+// This doesn't ask first, since Undo brings back whatever it removes.
+pub view RemoveButton(...button) {
+  <button type="button" class="ghost danger aside" ...>"Remove"</button>
+}
+
+pub view EditButton(what: Str, ...button) {
+  <button type="button" class="ghost icon small" aria-label="Edit {what}" title="Edit {what}" ...>
+    <Icon name={icons.pencil}/>
+  </button>
 }

@@ -8,6 +8,7 @@ import ../store
 import ../words
 import ./floss
 import ./parts { Swatch }
+import ./thread_dialogs { BuyButton }
 
 pub view Warnings(commission: CommissionId) {
   live changes = advice.lot_changes(store.forecast, commission)
@@ -72,6 +73,7 @@ view ShortageCard(shortage: Shortage) {
         }
       </p>
     }
+    <div><BuyButton color={shortage.color}/></div>
   </article>
 }
 

@@ -1,0 +1,173 @@
+// Adding and changing colors, lots and skeins.
+import colors
+import unicode
+import ../rules/diary { Color, Lot, Shade, SkeinLength }
+import ../rules/edits
+import ../rules/units { ColorId, LotId }
+import ../store
+import ../words
+import ./floss
+import ./parts { FormDialog, RemoveButton, Swatch }
+import ./skein_dialogs { Meters, to_length }
+
+const max_skeins_at_once = 100
+
+// Changes the color that has this id, or else adds one.
+pub view ColorDialog(id: ColorId?, on.add: ColorId, on.close) {
+  var name = stored_color(id)?.name else ""
+  var swatch = stored_color(id)?.swatch else colors.rgb(0x8a, 0x4f, 0x9e)
+  var problem: Text? = none
+
+  fn save() {
+    color = Color { name: unicode.trim(@name), swatch: @swatch }
+    if color.name.is_empty() {
+      @problem = "Give the color a name."
+      return
+    }
+
+    if id is some(known) {
+      store.change(it => it.colors[known] = color)
+    } else {
+      on.add(store.change(it => edits.add_color(edit it, color)))
+    }
+
+    on.close()
+  }
+
+  fn remove(known: ColorId) {
+    store.change(it => edits.remove_color(edit it, known)) catch _ {
+      @problem = "A motif or a diary entry uses this color, so it has to stay."
+    }
+  }
+
+  <FormDialog
+    title={if id is none { "New color" } else { "Edit color" }}
+    accept="Save color"
+    problem={@problem}
+    on.submit={save()}
+    on.close={on.close()}
+  >
+    <div class="fields">
+      <label>
+        "Color name" <input placeholder="Garnet 816" autocomplete="off" value={edit @name}/>
+      </label>
+      <label>"Looks like" <input type="color" value={edit @swatch}/></label>
+    </div>
+    view other_buttons() {
+      if id is some(known) { <RemoveButton on.click={remove(known)}/> }
+    }
+  </FormDialog>
+}
+
+fn stored_color(id: ColorId?) -> Color? { store.diary.colors.get(try id) }
+
+pub view BuyButton(color: ColorId) {
+  var is_buying = false
+
+  <button
+    class="small"
+    aria-label="Add skeins of {store.diary.colors[color].name}"
+    on.click={@is_buying = true}
+  >
+    "Add skeins"
+  </button>
+  if @is_buying { <BuyDialog color={color} on.close={@is_buying = false}/> }
+}
+
+view BuyDialog(color: ColorId, on.close) {
+  var label = ""
+  var shade: Shade = 0
+  var count: Int? = 1
+  var meters: Meters? = 8.0
+  var problem: Text? = none
+
+  live known_lot = store.diary.find_lot(color, @label)
+
+  fn save() {
+    lot = Lot { color, label: unicode.trim(@label), shade: @shade }
+    skeins = @count else 0
+    if lot.label.is_empty() {
+      @problem =
+        "Enter the lot number from the band. If there's none, make one up for this purchase."
+    } else if not (1 <= skeins <= max_skeins_at_once) {
+      @problem = "Add from 1 to {max_skeins_at_once} skeins at a time."
+    } else if SkeinLength.of(to_length(@meters) else 0) is some(length) {
+      store.change(it => edits.buy(edit it, lot, skeins, length))
+      on.close()
+    } else {
+      @problem = "A skein's length has to be more than nothing, and at most 1,000 m."
+    }
+  }
+
+  <FormDialog
+    title="Add skeins of {store.diary.colors[color].name}"
+    accept="Add to the box"
+    problem={@problem}
+    on.submit={save()}
+    on.close={on.close()}
+  >
+    <div class="fields">
+      <label>"Dye lot" <input autocomplete="off" value={edit @label}/></label>
+      <label>"Skeins" <input inputmode="numeric" value={edit @count}/></label>
+      <label>"Meters each" <input inputmode="decimal" value={edit @meters}/></label>
+    </div>
+    if @known_lot is some(lot) {
+      <p class="muted" role="status">"These will join {words.lot(store.diary, lot)}."</p>
+    } else {
+      <ShadeField color={color} shade={edit @shade}/>
+    }
+  </FormDialog>
+}
+
+pub view LotDialog(id: LotId, on.close) {
+  var label = store.diary.lots[id].label
+  var shade = store.diary.lots[id].shade
+  var problem: Text? = none
+
+  live color = store.diary.lots[id].color
+
+  fn save() {
+    lot = Lot { color: @color, label: unicode.trim(@label), shade: @shade }
+    if lot.label.is_empty() {
+      @problem = "Give the lot a number."
+    } else if store.diary.find_lot(@color, lot.label) is some(other) and other != id {
+      @problem = "This color already has a {words.lot(store.diary, other)}."
+    } else {
+      edited = id
+      store.change(it => it.lots[edited] = lot)
+      on.close()
+    }
+  }
+
+  fn remove() {
+    removed = id
+    store.change(it => edits.remove_lot(edit it, removed)) catch _ {
+      @problem = "A skein of this lot has been opened, so it has to stay."
+    }
+  }
+
+  <FormDialog
+    title="Edit lot"
+    accept="Save lot"
+    problem={@problem}
+    on.submit={save()}
+    on.close={on.close()}
+  >
+    <label>"Dye lot" <input autocomplete="off" value={edit @label}/></label>
+    <ShadeField color={@color} shade={edit @shade}/>
+    view other_buttons() { <RemoveButton on.click={remove()}/> }
+  </FormDialog>
+}
+
+view ShadeField(color: ColorId, edit shade: Shade) {
+  <fieldset class="tiles">
+    <legend>"In daylight, beside your other lots, it's"</legend>
+    for choice in -2..=2 {
+      <label>
+        <input type="radio" name="shade" checked={@shade == choice} on.change={@shade = choice}/>
+        <Swatch color={floss.shaded(store.diary.colors[color].swatch, choice)}/>
+        {words.shade(choice)}
+      </label>
+    }
+  </fieldset>
+}
