@@ -4,9 +4,12 @@ import ../store
 import ../words
 import ./floss
 import ./log_form { LogForm }
-import ./parts { StandingBadge, Swatch }
+import ./motif_dialog { MotifDialog }
+import ./parts { EditButton, StandingBadge, Swatch }
 
 pub view MotifPanel(id: MotifId) {
+  var is_editing = false
+
   live motif = store.diary.motifs[id]
   live standing = store.forecast.standing(id)
   live done = store.forecast.done(id)
@@ -15,6 +18,7 @@ pub view MotifPanel(id: MotifId) {
   <section class="card stack" id="motif-panel" tabindex="-1" aria-label="In the hoop">
     <header>
       <h2>{@motif.name}</h2>
+      <EditButton what={@motif.name} on.click={@is_editing = true}/>
       <StandingBadge standing={@standing}/>
     </header>
     <p class="muted">
@@ -29,6 +33,9 @@ pub view MotifPanel(id: MotifId) {
       </p>
       <progress aria-label="Stitches done" max={@motif.stitches} value={@done}></progress>
     </div>
-    <LogForm id={id}/>
+    if not store.diary.commissions[@motif.commission].is_put_away { <LogForm id={id}/> }
   </section>
+  if @is_editing {
+    <MotifDialog commission={@motif.commission} id={id} on.close={@is_editing = false}/>
+  }
 }

@@ -18,6 +18,12 @@
 .commission strong { font-family: var(--font-heading); font-size: 1.1rem }
 .commission small, .commission progress { grid-column: 1 / -1 }
 
+.new-commission { display: flex; flex: none; align-items: center; gap: 0.4rem; width: auto; padding: 0 1rem; border: var(--stitch-line); border-radius: var(--radius); color: var(--muted-foreground) }
+
+.welcome { display: grid; justify-items: center; gap: 1rem; max-width: 32rem; margin: 3rem auto; padding: 2rem }
+.welcome img { width: 5rem }
+.welcome ol { display: grid; gap: 0.4rem; margin: 0 }
+
 .workspace {
   display: grid;
   grid-template: "design side" auto "motifs side" 1fr / minmax(0, 1fr) 24rem;
@@ -26,6 +32,9 @@
 }
 
 .design { grid-area: design; display: grid; gap: 0.6rem }
+.design header { display: flex; flex-wrap: wrap; align-items: center; justify-content: start; gap: 0.25rem 0.5rem; margin: 0 }
+.design header > :last-child { margin-inline-start: auto }
+.design h2 { margin: 0; overflow-wrap: anywhere }
 .side { grid-area: side; display: grid; grid-template-columns: minmax(0, 1fr); gap: 1rem }
 .motifs { grid-area: motifs }
 

@@ -1,0 +1,71 @@
+import test_tabs { BrowserTab, css }
+import ./pages { motif_figures, open_with, problems }
+import ./rules/diary { Diary }
+import ./rules/edits { add_motif }
+import ./rules/fixtures { add_commission, begun_rose, satin }
+
+with test_tabs
+
+fn standing(tab: BrowserTab) -> List<Text> { tab.texts(css("#motif-panel .standing")) }
+
+test "an empty diary leads from a commission to a planned motif" {
+  tab = open_with(Diary())
+  tab.click("Add your first commission")
+  tab.click("Save commission")
+  expect problems(tab) == ["A commission needs a name and a due date."]
+  tab.type("Name", "Christening gown")
+  tab.click("Save commission")
+  tab.click("Add a motif")
+  tab.type("Name", "Ivy")
+  tab.type("Stitch", "stem")
+  tab.type("Strands", "3")
+  tab.type("Stitches in all", "500")
+  tab.click("Save motif")
+  expect problems(tab) == ["A motif needs a name, a color, and from 1 to 1,000,000 stitches."]
+  tab.click("New color…")
+  tab.type("Color name", "Moss")
+  tab.click("Save color")
+  tab.click("Save motif")
+  expect motif_figures(tab) == ["0 of 500 stitches", "needs 3.3 m"]
+  expect standing(tab) == ["Not covered"]
+  tab.click("Add skeins of Moss")
+  tab.type("Dye lot", "77")
+  tab.click("Add to the box")
+  expect standing(tab) == ["Planned in lot 77"]
+}
+
+test "a stitched motif keeps its color and its stitches, and its thread when it's removed" {
+  tab = open_with(begun_rose())
+  tab.click("Edit Rose")
+  expect tab.is_disabled("Color")
+  tab.type("Stitches in all", "99")
+  tab.click("Save motif")
+  expect problems(tab) == ["The diary has had more stitches than that on this motif."]
+  tab.type("Stitches in all", "400")
+  tab.click("Save motif")
+  expect motif_figures(tab) == ["100 of 400 stitches", "needs 3.3 m"]
+  tab.click("Edit Rose")
+  tab.click("Remove")
+  expect tab.count(css(".motif, dialog")) == 0
+  tab.click("Thread box")
+  expect tab.texts(css(".totals dd")) == ["0 m", "7.0 m", "7.0 m"]
+}
+
+test "putting a commission away frees its thread, and one that's unstitched can be removed" {
+  var diary = begun_rose()
+  _ = add_motif(edit diary, satin(add_commission(edit diary, "Cushion", 30), "Poppy", 600, 20))
+  tab = open_with(diary)
+  expect tab.count(css(".shortage")) == 1
+  tab.click("Edit Banner")
+  tab.click("Remove")
+  expect problems(tab)[0].starts_with("Thread has gone into this commission")
+  tab.click("Put it away, and free its thread")
+  tab.click("Save commission")
+  expect tab.count(css(".shortage")) == 0 and standing(tab) == ["Put away"]
+  tab.click(css(".commission", showing: "Cushion"))
+  tab.click("Edit Cushion")
+  tab.click("Remove")
+  expect tab.texts(css(".commission strong")) == ["Banner"]
+  tab.click("Undo")
+  expect tab.texts(css(".commission strong")) == ["Cushion", "Banner"]
+}
