@@ -1,6 +1,7 @@
 // A stitching log that learns how far a skein goes, and plans where a change of dye lot will hide.
 import widgets/tabs
 import widgets/toasts
+import ./views/lessons { Lessons }
 import ./views/thread_box { ThreadBox }
 import ./views/tools { Tools }
 import ./views/worktable { Worktable }
@@ -8,6 +9,7 @@ import ./views/worktable { Worktable }
 table Screen | label: Str {
   worktable  | "Worktable"
   thread     | "Thread box"
+  stitches   | "Your stitches"
 }
 
 view Page(edit screen: Screen = :worktable) at "/" {
@@ -31,6 +33,7 @@ view Page(edit screen: Screen = :worktable) at "/" {
         match @screen {
           :worktable => <Worktable/>
           :thread => <ThreadBox/>
+          :stitches => <Lessons/>
         }
       </tabs.Panel>
     </main>

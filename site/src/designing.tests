@@ -2,7 +2,7 @@ import test_tabs { BrowserTab, css }
 import ./pages { motif_figures, open_with, problems }
 import ./rules/diary { Diary }
 import ./rules/edits { add_motif }
-import ./rules/fixtures { add_commission, begun_rose, satin }
+import ./rules/fixtures { add_commission, banner, begun_rose, buy, satin }
 
 with test_tabs
 
@@ -68,4 +68,45 @@ test "putting a commission away frees its thread, and one that's unstitched can 
   expect tab.texts(css(".commission strong")) == ["Banner"]
   tab.click("Undo")
   expect tab.texts(css(".commission strong")) == ["Cushion", "Banner"]
+}
+
+fn three_roses() -> Diary {
+  var diary = begun_rose()
+  _ = add_motif(edit diary, satin(banner, "Bud", 400, 40))
+  _ = add_motif(edit diary, satin(banner, "Stray", 400, 70))
+  _ = buy(edit diary, "B2", 8000)
+  diary
+}
+
+fn place(tab: BrowserTab, name: Str) -> Text? { tab.attribute("{name} on the cloth", "transform") }
+
+test "dragging a motif away moves the change of lot to it, in one step of Undo" {
+  tab = open_with(three_roses())
+  tab.point_at(css("#cloth"), 42.0, 45.0)
+  tab.pointer_down()
+  tab.point_at(css("#cloth"), 70.0, 30.0)
+  tab.point_at(css("#cloth"), 112.0, 20.0)
+  tab.pointer_up()
+  expect place(tab, "Bud") == "translate(110 20)"
+  expect tab.texts(css(".lot-change dd")) == ["Rose and Stray", "Bud"]
+  tab.click("Undo")
+  expect tab.texts(css(".lot-change dd")) == ["Rose and Bud", "Stray"]
+}
+
+test "Escape puts a dragged motif back" {
+  tab = open_with(three_roses())
+  tab.point_at(css("#cloth"), 40.0, 45.0)
+  tab.pointer_down()
+  tab.point_at(css("#cloth"), 90.0, 20.0)
+  expect place(tab, "Bud") == "translate(90 20)"
+  tab.press("escape")
+  tab.pointer_up()
+  expect place(tab, "Bud") == "translate(40 45)" and tab.is_disabled("Undo")
+}
+
+test "the arrow keys move a motif as far as the cloth's edge" {
+  tab = open_with(begun_rose())
+  tab.press_in("Rose on the cloth", "down")
+  for _ in 0..9 { tab.press("left") }
+  expect place(tab, "Rose") == "translate(5 47)"
 }

@@ -32,6 +32,13 @@ pub data Spot { x: Int, y: Int, radius: Int, turn: Int = 0 }
     and 1 <= radius <= 30
     and -180 <= turn <= 180
 
+// A motif stops at the cloth's edge.
+pub fn Spot.shifted(self, across: Int, down: Int) -> Spot {
+  x = (@x + across).clamp(@radius, cloth_width - @radius)
+  y = (@y + down).clamp(@radius, cloth_height - @radius)
+  Spot { ..self, x, y }
+}
+
 // A motif that's dropped from its design is kept for the sake of the thread that went into it.
 pub data Motif {
   commission: CommissionId,

@@ -1,4 +1,6 @@
 // A commission's design, drawn as it stands on the cloth.
+import page
+import extra/sortable/dragging
 import ../rules/diary { Spot, cloth_height, cloth_width }
 import ../rules/units { CommissionId, MotifId }
 import ../selection
@@ -7,19 +9,74 @@ import ./floss { Embroidery }
 import ./lot_tags { LotTags }
 
 pub view Cloth(commission: CommissionId) {
-  live motifs = store.forecast.motifs_of(commission)
+  // A motif that's being dragged, and where it would land. Nothing is saved until the drop.
+  var held: (MotifId, Spot)? = none
+  var pressed_at = (0.0, 0.0)
 
-  <div class="cloth">
-    <svg viewBox="0 0 {cloth_width} {cloth_height}" role="group" aria-label="The cloth">
-      if selection.motif is some(id) { <Hoop spot={store.diary.motifs[id].spot}/> }
-      for id in @motifs key id { <Piece id={id}/> }
-      <LotTags commission={commission}/>
+  live drag = dragging.drag<MotifId>(
+    on.lift: lift(value),
+    on.follow: follow(),
+    on.drop: if @held.take() is some((id, spot)) { move(id, spot) },
+    on.cancel: @held = none,
+  )
+
+  fn lift(id: MotifId) {
+    selection.pick_motif(id)
+    @held = (id, store.diary.motifs.get(id)?.spot else return)
+    follow()
+  }
+
+  fn follow() {
+    (id, _) = copy (@held else return)
+    from = store.diary.motifs.get(id)?.spot else return
+    scale = F64(cloth_width) / (page.rect("#cloth")?.width else return)
+    across = ((@drag.pointer.x - @pressed_at.0) * scale).round().to_int_clamped(-999, 999)
+    down = ((@drag.pointer.y - @pressed_at.1) * scale).round().to_int_clamped(-999, 999)
+    @held = (id, from.shifted(across, down))
+  }
+
+  fn put_back() {
+    @drag.stop()
+    @held = none
+  }
+
+  fn shown_spot(id: MotifId) -> Spot {
+    if @held is some((moving, spot)) and moving == id { spot } else { store.diary.motifs[id].spot }
+  }
+
+  <div
+    class="cloth"
+    on.touchmove={if @drag.is_lifted { event.prevent_default() }}
+    on.keydown.escape={put_back()}
+  >
+    <svg id="cloth" viewBox="0 0 {cloth_width} {cloth_height}" role="group" aria-label="The cloth">
+      if selection.motif is some(id) { <Hoop spot={shown_spot(id)}/> }
+      for id in store.forecast.motifs_of(commission) key id {
+        <Piece
+          id={id}
+          spot={shown_spot(id)}
+          on.pointerdown={
+            @pressed_at = (event.client_x, event.client_y)
+            @drag.begin(id, event.handle)
+          }
+        />
+      }
+      if @held is none { <LotTags commission={commission}/> }
     </svg>
   </div>
 }
 
-view Piece(id: MotifId) {
+fn move(id: MotifId, to: Spot) {
+  store.change(it => if edit it.motifs.get(id) is some(motif) { motif.spot = to })
+}
+
+view Piece(id: MotifId, spot: Spot, ...g) {
   live motif = store.diary.motifs[id]
+
+  fn nudge(across: Int, down: Int) {
+    selection.pick_motif(id)
+    move(id, @motif.spot.shifted(across, down))
+  }
 
   <g
     class="motif"
@@ -27,10 +84,15 @@ view Piece(id: MotifId) {
     tabindex="0"
     aria-label="{@motif.name} on the cloth"
     aria-pressed={selection.motif == id}
-    transform="translate({@motif.spot.x} {@motif.spot.y})"
+    transform="translate({spot.x} {spot.y})"
     on.click={selection.pick_motif(id)}
     on.keydown.enter={selection.pick_motif(id)}
     on.keydown.space.prevent={selection.pick_motif(id)}
+    on.keydown.left.prevent={nudge(-2, 0)}
+    on.keydown.right.prevent={nudge(2, 0)}
+    on.keydown.up.prevent={nudge(0, -2)}
+    on.keydown.down.prevent={nudge(0, 2)}
+    ...
   >
     <circle class="reach" r={@motif.spot.radius}/>
     <g transform="rotate({@motif.spot.turn})">

@@ -45,7 +45,7 @@ pub view MotifDialog(commission: CommissionId, id: MotifId?, on.close) {
       strands: @strands,
       stitches: try StitchCount.of(try @stitches),
       shape: @shape,
-      spot: Spot { ..place, radius: @radius, turn: @turn },
+      spot: Spot { ..place, radius: @radius, turn: @turn }.shifted(0, 0),
     }
   }
 

@@ -10,7 +10,7 @@ h4 { margin: 0; overflow-wrap: anywhere }
 .totals { display: flex; flex-wrap: wrap; gap: 0.5rem 1.75rem; margin: 0 }
 .totals > div { display: block }
 .totals dd { margin: 0; font-family: var(--font-heading); font-size: 1.3rem }
-.short dt, .short dd { color: light-dark(#a3222f, #f58b95) }
+.short dt, .short dd { color: var(--destructive) }
 
 .lot { padding-top: 0.6rem; border-top: var(--stitch-line) }
 ul { display: grid; gap: 0.6rem; margin: 0.4rem 0 0; padding: 0; list-style: none }

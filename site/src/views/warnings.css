@@ -3,7 +3,7 @@ h2 { font-size: 1.2rem }
 h2, h3, p, dl, dd, ul { margin: 0 }
 
 article {
-  --tone: light-dark(#5f8355, #8db381);
+  --tone: var(--success);
   display: grid;
   gap: 0.45rem;
   padding: 0.8rem 1rem 0.8rem 1.5rem;
@@ -12,8 +12,8 @@ article {
   background: repeating-linear-gradient(var(--tone) 0 8px, transparent 8px 13px) 0.6rem 0.7rem / 2.5px calc(100% - 1.4rem) no-repeat, var(--card);
 }
 
-.shows { --tone: light-dark(#c58a12, #e0b050) }
-.shortage { --tone: light-dark(#b83040, #f07884) }
+.shows { --tone: var(--warning-mark) }
+.shortage { --tone: var(--destructive) }
 dl { display: grid; grid-template-columns: fit-content(45%) 1fr; gap: 0.25rem 0.75rem }
 dt { font-weight: 600; color: var(--foreground) }
 ul { display: grid; gap: 0.3rem; padding: 0; list-style: none }

@@ -82,6 +82,9 @@ view Workspace(id: CommissionId) {
         </button>
       </header>
       <Cloth commission={id}/>
+      <small class="muted">
+        "Pick a motif to log it. Drag each to where it is in your design, since a change of lot hides best across a gap."
+      </small>
     </section>
     <div class="side">
       if selection.motif is some(motif) { <MotifPanel key={motif} id={motif}/> }
