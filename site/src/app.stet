@@ -1,6 +1,7 @@
 // A stitching log that learns how far a skein goes, and plans where a change of dye lot will hide.
 import widgets/tabs
 import widgets/toasts
+import ./views/journal { Journal }
 import ./views/lessons { Lessons }
 import ./views/thread_box { ThreadBox }
 import ./views/tools { Tools }
@@ -10,6 +11,7 @@ table Screen | label: Str {
   worktable  | "Worktable"
   thread     | "Thread box"
   stitches   | "Your stitches"
+  diary      | "Diary"
 }
 
 view Page(edit screen: Screen = :worktable) at "/" {
@@ -34,6 +36,7 @@ view Page(edit screen: Screen = :worktable) at "/" {
           :worktable => <Worktable/>
           :thread => <ThreadBox/>
           :stitches => <Lessons/>
+          :diary => <Journal/>
         }
       </tabs.Panel>
     </main>

@@ -1,0 +1,61 @@
+import test_tabs { css }
+import ./pages { log_stitches, open_with }
+import ./rules/edits { log }
+import ./rules/fixtures { begun_rose, january, old_skein, rose }
+
+with test_tabs
+
+test "the diary lists what was logged, newest first" {
+  var diary = begun_rose()
+  log(edit diary, january(1), :stitched(rose, old_skein, 20))
+  log(edit diary, january(2), :unpicked(rose, 30))
+  log(edit diary, january(3), :measured(old_skein, 6500, true))
+  tab = open_with(diary)
+  tab.type("Note", "Good light today")
+  log_stitches(tab, "5")
+  tab.click("Diary")
+  expect tab.texts(css("tbody tr:first-of-type td")) == [
+    "Mar 1, 2027",
+    "5 stitches on Rose",
+    "Red, skein 1 of lot A1",
+    "Banner",
+    "Good light today",
+    "",
+  ]
+  expect tab.texts(css("tbody td:nth-child(2)"))[1..] == [
+    "Measured 6.5 m left",
+    "Unpicked 30 from Rose",
+    "20 stitches on Rose",
+    "100 stitches on Rose",
+    "Opened a skein",
+  ]
+  expect tab.texts(css("figcaption > *")) == ["125 stitches", "on 2 days in the last 26 weeks"]
+
+  // January 1 is the Friday of the band's 17th week, and March 1 is the Monday of its last.
+  crosses =
+    ["165 45", "255 5"].map(at => tab.count(css("figure g[transform='translate({at})'] path")))
+  expect crosses == [1, 1]
+}
+
+test "a mistaken entry can be deleted, unless a later one depends on it" {
+  tab = open_with(begun_rose())
+  tab.click("Diary")
+  tab.click("Delete entry 1")
+  expect tab.is_visible("A later entry depends on that one, so delete the later one first.")
+  tab.click("Delete entry 2")
+  tab.click("Thread box")
+  expect tab.texts(css(".totals dd")) == ["3.3 m", "8.0 m", "4.7 m"]
+}
+
+test "a double click deletes one entry" {
+  var diary = begun_rose()
+  for count in [11, 12, 13] {
+    log(edit diary, january(2), :stitched(rose, old_skein, count))
+  }
+
+  tab = open_with(diary)
+  tab.click("Diary")
+  tab.double_click("Delete entry 4")
+  expect tab.texts(css("tbody td:nth-child(2)"))[..2]
+    == ["13 stitches on Rose", "11 stitches on Rose"]
+}
