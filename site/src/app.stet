@@ -1,8 +1,10 @@
 // A stitching log that learns how far a skein goes, and plans where a change of dye lot will hide.
+import widgets/dialog
 import widgets/tabs
 import widgets/toasts
 import ./views/journal { Journal }
 import ./views/lessons { Lessons }
+import ./views/notices { Notices }
 import ./views/thread_box { ThreadBox }
 import ./views/tools { Tools }
 import ./views/worktable { Worktable }
@@ -31,6 +33,7 @@ view Page(edit screen: Screen = :worktable) at "/" {
       <Tools/>
     </header>
     <main>
+      <Notices/>
       <tabs.Panel id="screens" class="screen">
         match @screen {
           :worktable => <Worktable/>
@@ -40,6 +43,7 @@ view Page(edit screen: Screen = :worktable) at "/" {
         }
       </tabs.Panel>
     </main>
+    <dialog.ConfirmDialog/>
     <toasts.ToastList/>
   </div>
 }

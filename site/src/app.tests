@@ -1,4 +1,4 @@
-import test_tabs { css, open_tab }
+import test_tabs { css, open_tab, role }
 import ./pages { motif_figures, open_with }
 import ./rules/edits { add_motif }
 import ./rules/fixtures { add_commission, banner, begun_rose, satin }
@@ -30,4 +30,20 @@ test "the worktable shows each motif's progress, need and lot" {
   ]
   tab.click("Peony")
   expect motif_figures(tab) == ["0 of 500 stitches", "needs 5.5 m"]
+}
+
+test "nothing that she can click or type breaks the page" {
+  set_time_limit(3m)
+  tab = open_tab(each("/", "/?screen=thread", "/?screen=diary"))
+  tab.run_random_steps(60)
+}
+
+test "every screen fits a phone" {
+  set_time_limit(2m)
+  tab = open_tab("/")
+  tab.resize(360, 740)
+  for screen in Screen.all {
+    tab.click(role(:tab, screen.label))
+    expect not tab.overflows_horizontally(css("html"))
+  }
 }

@@ -22,6 +22,7 @@ live slot = storage.slot(
   Saved { diary: sample.diary(@today), is_sample: true },
   from_text: read_saved,
   area: :unsent,
+  shows_notice: false,
   // Undo would otherwise erase what another tab has just written.
   on.outside_change: @history.clear(),
 )
@@ -29,6 +30,8 @@ live slot = storage.slot(
 pub live forecast = Forecast.of(@diary) catch _ { panic("a saved diary was checked") }
 pub live diary = @slot.value.diary
 pub live is_sample = @slot.value.is_sample
+pub live is_unreadable = @slot.is_unreadable
+pub live has_save_failed = @slot.has_failed
 pub live can_undo = @history.can_undo()
 pub live can_redo = @history.can_redo()
 
@@ -60,6 +63,11 @@ pub fn change<R: Owned>(make_change: pure fn(edit Diary) -> R fails Refusal) -> 
 pub fn log(events: [Event], note: Str = "") {
   day = date_now()
   change(it => for event in events { edits.log(edit it, day, event, note: note) })
+}
+
+pub fn replace_all(saved: Saved) {
+  @history.record(@slot.value)
+  @slot.set(saved)
 }
 
 pub fn step_back() {

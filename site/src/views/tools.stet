@@ -1,5 +1,8 @@
 // The buttons in the top bar, which act on the whole diary.
 import icons { Icon }
+import uploads
+import widgets/menus
+import ../backups
 import ../store
 
 pub view Tools() {
@@ -22,5 +25,17 @@ pub view Tools() {
     >
       <Icon name={icons.redo_2}/>
     </button>
+    <menus.Popover class="ghost icon" aria-label="Backups" title="Backups" popup_label="Keeping your diary">
+      view label() { <Icon name={icons.archive}/> }
+      <div class="backups">
+        <p class="muted">"Your diary is kept only in this browser, so download a backup now and then."</p>
+        <button on.click={backups.download()}>"Download a backup"</button>
+        <uploads.FileButton accept=".json" multiple={false} on.files={for file in value { backups.restore(file) }}>
+          "Restore a backup…"
+        </uploads.FileButton>
+        <button class="ghost" on.click={backups.start_afresh()}>"Start an empty diary…"</button>
+        <button class="ghost" on.click={backups.show_sample()}>"Load the sample…"</button>
+      </div>
+    </menus.Popover>
   </div>
 }

@@ -1,0 +1,63 @@
+import test_tabs { css, open_tab }
+import ./pages { log_stitches, motif_figures, open_with }
+import ./rules/edits
+import ./rules/fixtures { begun_rose, buy, january, rose }
+import ./rules/units { SkeinId }
+
+with test_tabs
+
+test "leaving the sample asks first, and can be undone" {
+  tab = open_tab("/")
+  tab.click("Start my own diary")
+  tab.click("Cancel")
+  expect tab.count(css(".motif")) == 17
+  tab.click("Start my own diary")
+  tab.click("Start")
+  expect tab.is_visible("A clean cloth") and not tab.is_visible("Start my own diary")
+  tab.click("Undo")
+  expect tab.count(css(".motif")) == 17
+  tab.click("Redo")
+  tab.reload()
+  expect tab.is_visible("A clean cloth")
+}
+
+test "a backup brings the diary back in another browser" {
+  tab = open_with(begun_rose())
+  log_stitches(tab, "25")
+  tab.click("Backups")
+  tab.click("Download a backup")
+  backup = tab.downloads()[0]
+  expect backup.name == "thread-diary-2027-03-01.json"
+  phone = open_tab("/", browser: "phone")
+  phone.add_file("backup.json", "application/json", backup.body)
+  phone.click("Backups")
+  phone.type(css("input[type=file]"), "backup.json")
+  phone.click("Restore")
+  expect motif_figures(phone) == ["125 of 300 stitches", "needs 1.9 m"]
+}
+
+test "a file that's damaged, or has a motif in two lots, isn't restored" {
+  var mixed = begun_rose()
+  _ = buy(edit mixed, "B2", 8000)
+  edits.log(edit mixed, january(2), :opened(SkeinId(2)))
+  edits.log(edit mixed, january(2), :stitched(rose, SkeinId(2), 5))
+  text = each(json.encode(Saved { diary: mixed }), `{}`, "Dear diary")
+  tab = open_with(begun_rose())
+  tab.add_file("backup.json", "application/json", text.bytes)
+  tab.click("Backups")
+  tab.type(css("input[type=file]"), "backup.json")
+  expect tab.is_visible("That file isn't a Thread Diary backup, or it's damaged.")
+  expect motif_figures(tab)[0] == "100 of 300 stitches"
+}
+
+test "she's told if what was saved can't be read, or if saving fails" {
+  tab = open_with(begun_rose())
+  expect tab.count(css("main > .alert.danger")) == 0
+  tab.set_storage_full(true)
+  log_stitches(tab, "5")
+  expect tab.has_text(css("main > .alert.danger"), "couldn't save")
+  tab.set_storage_full(false)
+  tab.store(:unsent, "thread-diary", "scribble")
+  tab.reload()
+  expect tab.has_text(css("main > .alert.danger"), "couldn't be read")
+}
