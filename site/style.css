@@ -9,7 +9,7 @@
   --stitch-line: 1.5px dashed light-dark(#cdbb9c, #54483a);
 }
 
-body { background: var(--paper) }
+html, body { background: var(--paper) }
 h1, h2, h3 { font-family: var(--font-heading); letter-spacing: 0 }
 h2 { font-size: 1.4rem }
 h3 { font-size: 1.1rem }
@@ -36,7 +36,7 @@ dialog { width: min(32rem, 100vw - 2rem) }
 progress { width: 100%; height: 6px }
 
 /* A table sits on a card, and takes its color. */
-.ledger { --background: var(--card); padding: 0.5rem 1rem }
+.ledger { --background: var(--card); padding: 0.85rem 1rem }
 dialog footer .aside { margin-inline-end: auto }
 
 /* Radio buttons that are drawn as a row of tiles. */

@@ -50,7 +50,7 @@ test "every motif that isn't covered is named, whichever commission it's in" {
   _ = add_motif(edit diary, satin(cushion, "Tulip", 900, 60))
   tab = open_with(diary)
   expect tab.texts(css(".shortage li")) == [
-    "Rose (Banner) is begun in lot A1, which is 70 cm short. Find more of that lot, or unpick it and begin again in another.",
+    "Rose (Banner) is begun in lot A1, which is 70 cm short. Measure to be sure. Then find more of that lot, or unpick it and begin again in another.",
     "Tulip (Cushion) needs 9.9 m, and no one lot has that to spare.",
     "Poppy (Cushion) needs 5.5 m, and no one lot has that to spare.",
   ]

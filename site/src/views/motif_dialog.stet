@@ -21,7 +21,7 @@ pub view MotifDialog(commission: CommissionId, id: MotifId?, on.close) {
   var stitches: Int? = in_hoop().map(motif => Int(motif.stitches))
   var shape = in_hoop()?.shape else Shape.rose
   var radius = in_hoop()?.spot.radius else 9
-  var turn = in_hoop()?.spot.turn else 0
+  var turn = if id is none { 0 } else { in_hoop()?.spot.turn else 0 }
   var is_adding_color = false
   var problem: Text? = none
 
@@ -151,9 +151,9 @@ view ShapeField(edit shape: Shape, color: Color, turn: Int) {
           checked={@shape == choice}
           on.change={@shape = choice}
         />
-        <svg viewBox="-8 -8 16 16" aria-hidden="true">
+        <svg viewBox="-10 -10 20 20" aria-hidden="true">
           <g transform="rotate({turn})">
-            <Embroidery shape={choice} radius={7} color={color} done={1} total={1}/>
+            <Embroidery shape={choice} radius={9} color={color} done={1} total={1}/>
           </g>
         </svg>
       </label>

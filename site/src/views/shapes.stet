@@ -125,15 +125,19 @@ fn star(radius: F64) -> List<Text> {
   })
 }
 
-// Cross stitch, row by row, wherever the heart curve has its inside.
+// Each half is a round lobe above a slope that runs down to the point.
+fn is_in_heart(x: F64, y: F64) -> Bool {
+  (x - 0.48).hypot(y + 0.36) <= 0.5 or (y >= -0.36 and x <= min(0.9, (1.0 - y) * 0.86))
+}
+
+// Cross stitch, row by row.
 fn heart(radius: F64) -> List<Text> {
-  steps = shares(radius * 2.0, min(1.6, radius / 3.0)).map(share => share * 2.0 - 1.0)
+  steps = shares(radius * 2.0, min(1.6, radius / 6.0)).map(share => share * 2.0 - 1.0)
   arm = radius / F64(steps.size) * 0.95
   var crosses = List<Text>()
   for down in steps {
     for across in steps {
-      (x, y) = (across * 1.16, 0.14 - down * 1.16)
-      if (x * x + y * y - 1.0).powi(3) > x * x * y.powi(3) { continue }
+      if not is_in_heart(across.abs(), down) { continue }
       center = at(across * radius, down * radius)
       for angle in [45.0, 135.0] {
         crosses.push(line(center.toward(angle, arm), center.toward(angle, -arm)))

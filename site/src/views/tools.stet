@@ -25,12 +25,23 @@ pub view Tools() {
     >
       <Icon name={icons.redo_2}/>
     </button>
-    <menus.Popover class="ghost icon" aria-label="Backups" title="Backups" popup_label="Keeping your diary">
+    <menus.Popover
+      class="ghost icon"
+      aria-label="Backups"
+      title="Backups"
+      popup_label="Keeping your diary"
+    >
       view label() { <Icon name={icons.archive}/> }
       <div class="backups">
-        <p class="muted">"Your diary is kept only in this browser, so download a backup now and then."</p>
+        <p class="muted">
+          "Your diary is kept only in this browser, so download a backup now and then."
+        </p>
         <button on.click={backups.download()}>"Download a backup"</button>
-        <uploads.FileButton accept=".json" multiple={false} on.files={for file in value { backups.restore(file) }}>
+        <uploads.FileButton
+          accept=".json"
+          multiple={false}
+          on.files={for file in value { backups.restore(file) }}
+        >
           "Restore a backup…"
         </uploads.FileButton>
         <button class="ghost" on.click={backups.start_afresh()}>"Start an empty diary…"</button>

@@ -15,7 +15,7 @@ article {
 .shows { --tone: var(--warning-mark) }
 .shortage { --tone: var(--destructive) }
 dl { display: grid; grid-template-columns: fit-content(45%) 1fr; gap: 0.25rem 0.75rem }
-dt { font-weight: 600; color: var(--foreground) }
+dt { font-size: inherit; font-weight: 600; color: var(--foreground) }
 ul { display: grid; gap: 0.3rem; padding: 0; list-style: none }
 .lot-change p, .all-clear { color: var(--muted-foreground) }
 .all-clear { display: grid; grid-template-columns: auto 1fr; gap: 0.5rem }

@@ -88,7 +88,7 @@ view ShortMotif(id: MotifId) {
     match store.forecast.standing(id) {
       :stranded(
         lot, missing,
-      ) => "is begun in {words.lot(store.diary, lot)}, which is {words.length(missing)} short. Find more of that lot, or unpick it and begin again in another."
+      ) => "is begun in {words.lot(store.diary, lot)}, which is {words.length(missing)} short. Measure to be sure. Then find more of that lot, or unpick it and begin again in another."
       :uncovered(need) => "needs {words.length(need)}, and no one lot has that to spare."
       else => ""
     }

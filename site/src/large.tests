@@ -1,0 +1,49 @@
+// Years of a busy shop: 300 motifs in 6 colors that each run short, and 3,000 entries.
+import colors
+import test_tabs { css }
+import ./pages { log_stitches, motif_figures, open_with }
+import ./rules/diary { Color, Diary, Lot, Motif, Spot }
+import ./rules/edits
+import ./rules/fixtures { add_commission, january, satin }
+import ./rules/units { ColorId, CommissionId, MotifId, SkeinId }
+
+fn busy_shop() -> Diary {
+  var diary = Diary()
+  for number in 1..=5 { _ = add_commission(edit diary, "Order {number}", number) }
+  for number in 1..=6 {
+    color =
+      edits.add_color(edit diary, Color { name: "Color {number}", swatch: colors.rgb(90, 60, 120) })
+    for shade in -1..=1 {
+      edits.buy(edit diary, Lot { color, label: "L{shade + 1}", shade }, 6, 8000)
+    }
+
+    edits.log(edit diary, january(1), :opened(first_skein(number)))
+  }
+
+  for at in 0..300 {
+    spot = Spot { x: 6 + at % 10 * 12, y: 8 + at / 10 % 6 * 14, radius: 5 }
+    motif = satin(
+      CommissionId(1 + at / 60),
+      "Motif {at + 1}",
+      if at < 6 { 600 } else { 600 - at * 37 % 400 },
+      0,
+    )
+    _ = edits.add_motif(edit diary, Motif { ..motif, color: ColorId(1 + at % 6), spot })
+  }
+
+  for at in 0..3000 {
+    edits.log(edit diary, january(2), :stitched(MotifId(6 - at % 6), first_skein(6 - at % 6), 1))
+  }
+
+  diary
+}
+
+fn first_skein(color: Int) -> SkeinId { SkeinId(1 + (color - 1) * 18) }
+
+test "a large diary can still be logged in" with test_tabs {
+  set_time_limit(3m)
+  tab = open_with(busy_shop())
+  expect tab.count(css(".motif")) == 60 and tab.count(css(".shortage")) == 6
+  log_stitches(tab, "10")
+  expect motif_figures(tab) == ["510 of 600 stitches", "needs 99 cm"]
+}
