@@ -1,4 +1,5 @@
 // A stitching log that learns how far a skein goes, and plans where a change of dye lot will hide.
+import router
 import widgets/dialog
 import widgets/tabs
 import widgets/toasts
@@ -46,4 +47,11 @@ view Page(edit screen: Screen = :worktable) at "/" {
     <dialog.ConfirmDialog/>
     <toasts.ToastList/>
   </div>
+}
+
+// A host may serve the page at another address, such as /index.html.
+view Elsewhere() at else {
+  task go_home { router.replace("/") }
+
+  <a href="/">"Open the diary"</a>
 }

@@ -1,5 +1,5 @@
-import test_tabs { css, open_tab, role }
-import ./pages { motif_figures, open_with }
+import test_tabs { BrowserTab, css, open_tab, role }
+import ./pages { log_stitches, motif_figures, open_with }
 import ./rules/edits { add_motif }
 import ./rules/fixtures { add_commission, banner, begun_rose, satin }
 
@@ -46,4 +46,28 @@ test "every screen fits a phone" {
     tab.click(role(:tab, screen.label))
     expect not tab.overflows_horizontally(css("html"))
   }
+}
+
+test "another address leads to the worktable" {
+  expect open_tab("/index.html").count(css(".motif")) == 17
+}
+
+// The stitches in the paths of this class, each of which starts with a move.
+fn drawn(tab: BrowserTab, class: Str) -> Int {
+  paths = tab.count(css(".motif {class}"))
+  List.filled_by(paths, at => at).sum(at => {
+    path = tab.attribute(css(".motif :nth-child({at + 1} of {class})"), "d") else ""
+    path.bytes.count(byte => byte == 'M')
+  })
+}
+
+test "the cloth shows as much of a motif as is stitched" {
+  tab = open_with(begun_rose())
+
+  // The rose is drawn in 68 stitches.
+  expect (drawn(tab, ".thread"), drawn(tab, ".sketch")) == (22, 46)
+  log_stitches(tab, "200")
+  expect (drawn(tab, ".thread"), drawn(tab, ".sketch")) == (68, 0)
+  log_stitches(tab, "150", button: "Unpick")
+  expect (drawn(tab, ".thread"), drawn(tab, ".sketch")) == (34, 34)
 }

@@ -35,6 +35,10 @@ pub fn Estimate.stitches_to_do(self, id: MotifId, motif: Motif) -> Size {
 
 // The millimeters to set aside for the rest of a motif.
 pub fn Estimate.need(self, id: MotifId, motif: Motif) -> Size {
+  // The plan never counts on less thread than the stitches themselves take.
+  claim result * 1000
+    >= (motif.stitches - @tally.progress.done(id)) * motif.strands * @rates.of(motif.stitch).rate
+
   micrometers = @stitches_to_do(id, motif) * motif.strands * @rates.of(motif.stitch).rate
   (micrometers * (100 + spare_percent + @redo_percent)).ceil_div(100_000)
 }

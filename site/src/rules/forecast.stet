@@ -31,6 +31,8 @@ pub type Standing =
   | put_away(LotId?)
 
 pub fn Forecast.of(diary: Diary) -> Forecast {
+  claim if succeeds { identical(result.diary, diary) }
+
   estimate = Estimate.of(diary)
   var plans = Map<ColorId, Plan>()
   for color, _ in diary.colors { plans[color] = planning.plan_color(diary, estimate, color) }

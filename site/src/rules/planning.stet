@@ -41,13 +41,14 @@ pub spec fn lists_the_skeins(
 }
 
 // Every unfinished motif of the color is in its plan, so it's either covered or marked as short.
+// None is there twice, which could give it two lots.
 pub spec fn lists_the_motifs(
   diary: Diary,
   estimate: Estimate,
   color: ColorId,
   demands: [Demand],
 ) -> Bool {
-  every id, motif in diary.motifs {
+  is_each_once(demands) and every id, motif in diary.motifs {
     if motif.color == color and diary.is_wanted(motif) and estimate.stitches_to_do(id, motif) > 0 {
       any demand in demands {
         demand.motif == id
@@ -55,6 +56,12 @@ pub spec fn lists_the_motifs(
           and demand.begun_in == estimate.tally.progress.lot(id)
       }
     }
+  }
+}
+
+pub spec fn is_each_once(demands: [Demand]) -> Bool {
+  every at, demand in demands {
+    every earlier in 0..at { demands[earlier].motif != demand.motif }
   }
 }
 
@@ -94,6 +101,8 @@ fn with_wishes(demands: [Demand], wishes: Map<MotifId, LotId>) -> List<Demand> {
   claim every demand in demands {
     result.has(Demand { ..demand, wish: wishes.get(demand.motif) })
   }
+
+  claim if is_each_once(demands) { is_each_once(result) }
 
   demands
     .map(demand => Demand { ..demand, wish: wishes.get(demand.motif) })
