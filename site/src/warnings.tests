@@ -72,6 +72,12 @@ test "a shortage has a date once there's a pace to go by" {
   expect tab.texts(css(".shortage p")) == [
     "Buy 2 skeins of 8 m, from one lot. At your recent pace, what's planned lasts until about May 1.",
   ]
+
+  // That date would be no help if the work were due before it.
+  tab.click("Edit Banner")
+  tab.type("Due", "2027-04-30")
+  tab.click("Save commission")
+  expect tab.texts(css(".shortage p")) == ["Buy 2 skeins of 8 m, from one lot."]
 }
 
 test "she's warned before she begins a motif outside the plan" {

@@ -29,6 +29,23 @@ test "thread lasts by the pace of the last four weeks" {
   expect lasts(diary, 29) == january(30)  // That's 1.9 m in 28 days, with 11 cm promised.
 }
 
+test "a color that's finished needs no warning, though it has two lots" {
+  var diary = begun_rose()
+  bud = add_motif(edit diary, satin(banner, "Bud", 50, 30))
+  _ = buy(edit diary, "B2", 8000)
+  log(edit diary, january(2), :opened(SkeinId(2)))
+  log(edit diary, january(2), :stitched(bud, SkeinId(2), 50))
+  expect lot_changes(Forecast.of(diary), banner).size == 1
+  log(edit diary, january(2), :stitched(rose, old_skein, 200))
+  expect lot_changes(Forecast.of(diary), banner).is_empty()
+}
+
+test "one color's stitching sets no pace for another" {
+  var diary = begun_rose()
+  other = edits.add_color(edit diary, copy diary.colors[red])
+  expect lasts_until(Forecast.of(diary), other, january(5)) is none
+}
+
 test "entries from the future set no pace" {
   var diary = one_rose()
   log(edit diary, january(20), :opened(old_skein))

@@ -45,6 +45,29 @@ test "an open skein is promised before a sealed one" {
     == [(2, 4700), (1, 8000)]
 }
 
+test "thread use goes by the strands in the needle" {
+  var diary = begun_rose()
+  diary.motifs[rose].strands = 3
+  expect (Forecast.of(diary).left(old_skein), need(diary)) == (6500, 3300)
+}
+
+test "the nearer shade stands in when a lot runs out" {
+  var diary = begun_rose()
+  peony = add_motif(edit diary, satin(banner, "Peony", 700, 80))
+  pale = buy(edit diary, "B2", 8000)
+  nearer = buy(edit diary, "C3", 8000)
+  diary.lots[pale].shade = 2
+  expect Forecast.of(diary).standing(peony) == :planned(nearer)
+}
+
+test "a large motif that stands apart waits, so that the thread goes where it must match" {
+  var diary = begun_rose()
+  stray = add_motif(edit diary, satin(banner, "Stray", 400, 100))
+  bud = add_motif(edit diary, satin(banner, "Bud", 300, 30))
+  expect Forecast.of(diary).standing(bud) == :planned(old_lot)
+  expect Forecast.of(diary).standing(stray) == :uncovered(4400)
+}
+
 type Few = Int where 1 <= it <= 4
 
 type Step =
