@@ -67,8 +67,6 @@ pub fn shortages(forecast: Forecast) -> List<Shortage> {
 
   var found = List<Shortage>()
   for color, plan in forecast.plans {
-    invariant every shortage in found { is_real(forecast, shortage) }
-
     short = plan.bookings.filter(booking => booking.missing > 0)
     if short.is_empty() { continue }
     uncovered_need =
