@@ -2,9 +2,11 @@
 import colors
 import test_tabs { css }
 import ./pages { log_stitches, motif_figures, open_with }
+import ./rules/advice
 import ./rules/diary { Color, Diary, Lot, Motif, Spot }
 import ./rules/edits
 import ./rules/fixtures { add_commission, january, satin }
+import ./rules/forecast { Forecast }
 import ./rules/units { ColorId, CommissionId, MotifId, SkeinId }
 
 fn busy_shop() -> Diary {
@@ -46,4 +48,14 @@ test "a large diary can still be logged in" with test_tabs {
   expect tab.count(css(".motif")) == 60 and tab.count(css(".shortage")) == 6
   log_stitches(tab, "10")
   expect motif_figures(tab) == ["510 of 600 stitches", "needs 99 cm"]
+}
+
+test "buying what's advised covers every motif, even where the search is cut short" {
+  var diary = busy_shop()
+  for shortage in advice.shortages(Forecast.of(diary)) {
+    lot = Lot { color: shortage.color, label: "New", shade: each(-2, 0) }
+    edits.buy(edit diary, lot, shortage.uncovered_need.ceil_div(8000), 8000)
+  }
+
+  expect advice.shortages(Forecast.of(diary)).is_empty()
 }

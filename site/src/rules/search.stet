@@ -36,6 +36,23 @@ type Search {
 
 // The jobs have to be in order of rank. One gets none if it has to wait for more thread.
 pub fn choose_lots(jobs: [Job], stitched: [Stitched], supplies: [Supply]) -> List<LotId?> {
+  lots = search_lots(jobs, stitched, supplies)
+  if not lots.has(none) or jobs.sum(job => job.need) > supplies.sum(it => it.room) { return lots }
+
+  // A search that's cut short can miss a tight fit. She may have just bought the newest lot for the
+  // motifs that were waiting, so the plan that she bought it for is tried too.
+  newest = supplies.last() else return lots
+  older = supplies[..supplies.size - 1]
+  before = choose_lots(jobs, stitched.filter(it => it.lot != newest.lot), older)
+  var waiting = 0
+  for at, lot in before {
+    if lot is none { waiting += jobs[at].need }
+  }
+
+  if waiting <= newest.room { before.map(lot => some(lot else newest.lot)) } else { lots }
+}
+
+fn search_lots(jobs: [Job], stitched: [Stitched], supplies: [Supply]) -> List<LotId?> {
   ranks = (jobs.last()?.rank else 0) + 1
   var search = Search(jobs, stitched, supplies), detours = 0
 

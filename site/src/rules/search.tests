@@ -1,3 +1,5 @@
+import random
+
 fn supply(lot: Int, room: Int, shade: Shade = 0) -> Supply {
   Supply { lot: LotId(lot), shade, room }
 }
@@ -86,4 +88,34 @@ test "the search finds the best arrangement of six motifs" (
   arrangements = List.filled_by(4096, number => List.filled_by(6, at => (number >> (2 * at)) & 3))
   best = arrangements.filter_map(chosen => score(jobs, supplies, chosen)).min()
   expect best is not none and score(jobs, supplies, lots(jobs, supplies)) == best
+}
+
+fn is_covered_by_just_enough(jobs: [Job], first: Int, second: Int) -> Bool {
+  supplies = [supply(1, first), supply(2, second, shade: 1)]
+  var waiting = 0
+  for at, lot in lots(jobs, supplies) {
+    if lot == 0 { waiting += jobs[at].need }
+  }
+
+  not lots(jobs, [supplies[0], supplies[1], supply(3, waiting, shade: -1)]).has(0)
+}
+
+test "a new lot that's just enough covers three commissions' waiting motifs" {
+  var rng = random.new(each(0..40))
+  jobs = List
+    .filled_by(
+      30,
+      _ => job(rng.below(120), 500 + rng.below(5000), rank: rng.below(3), y: rng.below(90)),
+    )
+    .sorted_by(it => (it.rank, -it.need))
+  expect is_covered_by_just_enough(jobs, rng.below(40_000), rng.below(30_000))
+}
+
+// With seed 137, the search alone runs out of steps before it finds the fit.
+test "a new lot that's just enough covers a tight fit of large motifs" {
+  var rng = random.new(each(130..140))
+  jobs = List
+    .filled_by(30, _ => job(rng.below(120), 3000 + rng.below(2500), y: rng.below(90)))
+    .sorted_by(it => -it.need)
+  expect is_covered_by_just_enough(jobs, rng.below(80_000), rng.below(30_000))
 }
