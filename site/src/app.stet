@@ -3,6 +3,7 @@ import router
 import widgets/dialog
 import widgets/tabs
 import widgets/toasts
+import widgets/tooltips
 import ./views/journal { Journal }
 import ./views/lessons { Lessons }
 import ./views/notices { Notices }
@@ -46,6 +47,7 @@ view Page(edit screen: Screen = :worktable) at "/" {
     </main>
     <dialog.ConfirmDialog/>
     <toasts.ToastList/>
+    <tooltips.Tooltips/>
   </div>
 }
 

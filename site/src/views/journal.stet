@@ -80,7 +80,7 @@ pub view Journal() {
           <button
             class="ghost icon small"
             aria-label="Delete entry {row.position + 1}"
-            title="Delete"
+            data-tip="Delete"
             on.click={if event.click_count <= 1 { remove(row.position) }}
           >
             <Icon name={icons.trash_2}/>

@@ -54,7 +54,13 @@ pub view RemoveButton(...button) {
 }
 
 pub view EditButton(what: Str, ...button) {
-  <button type="button" class="ghost icon small" aria-label="Edit {what}" title="Edit {what}" ...>
+  <button
+    type="button"
+    class="ghost icon small"
+    aria-label="Edit {what}"
+    data-tip="Edit {what}"
+    ...
+  >
     <Icon name={icons.pencil}/>
   </button>
 }

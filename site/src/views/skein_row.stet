@@ -66,7 +66,7 @@ pub view SkeinRow(id: SkeinId, color: Color) {
         <button
           class="small ghost icon"
           aria-label="Remove {@name}"
-          title="Remove"
+          data-tip="Remove"
           on.click={remove()}
         >
           <Icon name={icons.x}/>

@@ -10,7 +10,7 @@ pub view Tools() {
     <button
       class="ghost icon"
       aria-label="Undo"
-      title="Undo"
+      data-tip="Undo"
       disabled={not store.can_undo}
       on.click={store.step_back()}
     >
@@ -19,7 +19,7 @@ pub view Tools() {
     <button
       class="ghost icon"
       aria-label="Redo"
-      title="Redo"
+      data-tip="Redo"
       disabled={not store.can_redo}
       on.click={store.step_forward()}
     >
@@ -28,7 +28,7 @@ pub view Tools() {
     <menus.Popover
       class="ghost icon"
       aria-label="Backups"
-      title="Backups"
+      data-tip="Backups"
       popup_label="Keeping your diary"
     >
       view label() { <Icon name={icons.archive}/> }
