@@ -40,7 +40,7 @@ test "a stitched motif keeps its color and its stitches, and its thread when it'
   expect tab.is_disabled("Color")
   tab.type("Stitches in all", "99")
   tab.click("Save motif")
-  expect problems(tab) == ["The diary has had more stitches than that on this motif."]
+  expect problems(tab) == ["More stitches than that are already on the cloth."]
   tab.type("Stitches in all", "400")
   tab.click("Save motif")
   expect motif_figures(tab) == ["100 of 400 stitches", "needs 3.3 m"]

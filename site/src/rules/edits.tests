@@ -37,6 +37,17 @@ test "a change that contradicts the log is refused" {
   expect attempt(edit diary, it => remove_commission(edit it, banner)) fails :missing
 }
 
+test "a motif can be made smaller after unpicking, but not smaller than what's on the cloth" {
+  var diary = begun_rose()
+  log(edit diary, january(2), :unpicked(rose, 40))
+  expect attempt(edit diary, it => it.motifs[rose].stitches = 59) fails :more_than_remain(_)
+  attempt(edit diary, it => it.motifs[rose].stitches = 60)
+  expect attempt(
+    edit diary,
+    it => log(edit it, january(3), :stitched(rose, old_skein, 1)),
+  ) fails :more_than_remain(0)
+}
+
 test "what was never used can be removed, with all that belongs to it" {
   var diary = one_rose()
   attempt(edit diary, it => remove_commission(edit it, banner))

@@ -2,6 +2,7 @@
 import ./diary { Diary, Event }
 import ./progress { Progress }
 import ./refusal { Refusal }
+import ./units { MotifId }
 import ./usage { Usage }
 
 pub type Tally { pub readonly progress: Progress, pub readonly usage: Usage }
@@ -10,12 +11,21 @@ pub type Tally { pub readonly progress: Progress, pub readonly usage: Usage }
 pub fn Tally.of(diary: Diary) -> Tally {
   if not diary.is_whole() { fail Refusal.missing }
   var tally = Tally { progress: Progress(), usage: Usage() }
-  for entry in diary.entries { tally.record(diary, entry.event) }
+  var to_unpick = Map<MotifId, Int>()
+  for entry in diary.entries {
+    if entry.event is :unpicked(motif, count) { to_unpick.get_or_insert(motif, 0) += count }
+  }
+
+  for entry in diary.entries {
+    if entry.event is :unpicked(motif, count) { to_unpick[motif] -= count }
+    tally.record(diary, entry.event, to_unpick)
+  }
 
   tally
 }
 
-fn Tally.record(edit self, diary: Diary, event: Event) {
+// `to_unpick` is what later entries take out of each motif.
+fn Tally.record(edit self, diary: Diary, event: Event, to_unpick: Map<MotifId, Int>) {
   // Unpicked stitches reduce progress without returning thread.
   claim if event is :unpicked(motif, count) {
     identical(@usage, old @usage)
@@ -34,7 +44,10 @@ fn Tally.record(edit self, diary: Diary, event: Event) {
       motif = diary.motifs.get(motif_id) else fail Refusal.missing
       skein = diary.skeins.get(skein_id) else fail Refusal.missing
       if diary.lots.get(skein.lot)?.color != motif.color { fail Refusal.wrong_color }
-      @progress.stitch(motif_id, count, skein.lot, motif.stitches)
+
+      // A motif may have been unpicked and then made smaller, so only stitches that stay must fit.
+      room = min(motif.stitches + (to_unpick.get(motif_id) else 0), units.max_stitches)
+      @progress.stitch(motif_id, count, skein.lot, room)
       @usage.spend(skein_id, motif.stitch, count * motif.strands)
     }
     :unpicked(motif, count) => @progress.unpick(motif, count)

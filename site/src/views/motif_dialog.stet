@@ -58,7 +58,7 @@ pub view MotifDialog(commission: CommissionId, id: MotifId?, on.close) {
 
     keep(motif) catch reason {
       @problem = if reason is :more_than_remain(_) {
-        "The diary has had more stitches than that on this motif."
+        "More stitches than that are already on the cloth."
       } else {
         words.refusal(store.diary, reason)
       }
