@@ -76,12 +76,11 @@ pub view Journal() {
     <DataTable table={@table} label="Entries" empty="Nothing has been logged yet.">
       view cell(row, field) {
         if field == "actions" {
-          // A double click's second press would land on the row that has moved up.
           <button
             class="ghost icon small"
             aria-label="Delete entry {row.position + 1}"
             data-tip="Delete"
-            on.click={if event.click_count <= 1 { remove(row.position) }}
+            on.click={remove(row.position)}
           >
             <Icon name={icons.trash_2}/>
           </button>
