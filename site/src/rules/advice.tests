@@ -29,6 +29,13 @@ test "thread lasts by the pace of the last four weeks" {
   expect lasts(diary, 29) == january(30)  // That's 1.9 m in 28 days, with 11 cm promised.
 }
 
+test "the pace goes by the stitch and strands that were logged" {
+  var diary = begun_rose()
+  diary.motifs[rose].stitch = :cross
+  diary.motifs[rose].strands = 1
+  expect lasts(diary, 5) == january(7)  // A meter took five days, and 55 cm is promised.
+}
+
 test "a color that's finished needs no warning, though it has two lots" {
   var diary = begun_rose()
   bud = add_motif(edit diary, satin(banner, "Bud", 50, 30))
