@@ -42,3 +42,14 @@ pub fn Estimate.need(self, id: MotifId, motif: Motif) -> Size {
   micrometers = @stitches_to_do(id, motif) * motif.strands * @rates.of(motif.stitch).rate
   (micrometers * (100 + spare_percent + @redo_percent)).ceil_div(100_000)
 }
+
+// What a skein has left, and what has been learned, follow from the log and the skeins alone. So
+// however the motifs are changed, no thread comes back and no lesson moves.
+pub proof fn only_the_log_spends_and_teaches(before: Diary, after: Diary) {
+  require identical(after.entries, before.entries) and identical(after.skeins, before.skeins)
+  claim if Estimate.of(before) returns was and Estimate.of(after) returns now {
+    identical(now.rates, was.rates)
+      and now.redo_percent == was.redo_percent
+      and every id, skein in before.skeins { now.left(id, skein) == was.left(id, skein) }
+  }
+}
