@@ -40,7 +40,7 @@ test "a file that's damaged, or has a motif in two lots, isn't restored" {
   var mixed = begun_rose()
   _ = buy(edit mixed, "B2", 8000)
   edits.log(edit mixed, january(2), :opened(SkeinId(2)))
-  edits.log(edit mixed, january(2), :stitched(rose, SkeinId(2), 5))
+  edits.log(edit mixed, january(2), :stitched(rose, SkeinId(2), 5, :satin, 2))
   text = each(json.encode(Saved { diary: mixed }), `{}`, "Dear diary")
   tab = open_with(begun_rose())
   tab.add_file("backup.json", "application/json", text.bytes)

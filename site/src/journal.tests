@@ -7,7 +7,7 @@ with test_tabs
 
 test "the diary lists what was logged, newest first" {
   var diary = begun_rose()
-  log(edit diary, january(1), :stitched(rose, old_skein, 20))
+  log(edit diary, january(1), :stitched(rose, old_skein, 20, :satin, 2))
   log(edit diary, january(2), :unpicked(rose, 30))
   log(edit diary, january(3), :measured(old_skein, 6500, true))
   tab = open_with(diary)
@@ -50,7 +50,7 @@ test "a mistaken entry can be deleted, unless a later one depends on it" {
 test "a double click deletes one entry" {
   var diary = begun_rose()
   for count in [11, 12, 13] {
-    log(edit diary, january(2), :stitched(rose, old_skein, count))
+    log(edit diary, january(2), :stitched(rose, old_skein, count, :satin, 2))
   }
 
   tab = open_with(diary)

@@ -34,7 +34,11 @@ fn busy_shop() -> Diary {
   }
 
   for at in 0..3000 {
-    edits.log(edit diary, january(2), :stitched(MotifId(6 - at % 6), first_skein(6 - at % 6), 1))
+    edits.log(
+      edit diary,
+      january(2),
+      :stitched(MotifId(6 - at % 6), first_skein(6 - at % 6), 1, :satin, 2),
+    )
   }
 
   diary

@@ -129,7 +129,7 @@ fn Stitcher.stitch(edit self, edit sample: Diary, motif: MotifId, habit: Habit, 
     @day = later(@day, 2)
     skein = @skein_for(edit sample, sample.motifs[motif].color, habit)
     count = min(min(to_do, stitches_a_sitting), (8000 - @used[skein]) / habit.use)
-    edits.log(edit sample, @day, :stitched(motif, skein, count))
+    edits.log(edit sample, @day, sample.new_stitches(motif, skein, count))
     @used[skein] += count * habit.use
     to_do -= count
   }

@@ -12,7 +12,7 @@ import ./rules/tally { Tally }
 import ./sample
 
 pub data Saved { diary: Diary, is_sample: Bool = false }
-pub Saved is Json
+pub Saved is Json { is_saved = true }
 
 pub var today = date_now()
 var history = undo.History<Saved>.new(max_steps: 50)

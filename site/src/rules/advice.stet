@@ -102,10 +102,9 @@ pub fn lasts_until(forecast: Forecast, color: ColorId, today: time.Date) -> time
 }
 
 fn thread_used(forecast: Forecast, color: ColorId, event: Event) -> Int {
-  :stitched(id, _, count) = event else return 0
-  motif = forecast.diary.motifs[id]
-  if motif.color != color { return 0 }
-  forecast.estimate.rates.length_of(Map.of_pairs([(motif.stitch, count * motif.strands)]))
+  :stitched(motif, _, count, stitch, strands) = event else return 0
+  if forecast.diary.motifs[motif].color != color { return 0 }
+  forecast.estimate.rates.length_of(Map.of_pairs([(stitch, count * strands)]))
 }
 
 // The motifs that it would leave short to begin one from this open skein. That may be the motif
@@ -117,7 +116,7 @@ pub fn left_short_by(
   today: time.Date,
 ) -> List<MotifId> {
   var diary = copy forecast.diary
-  edits.log(edit diary, today, :stitched(motif, skein, 1))
+  edits.log(edit diary, today, forecast.diary.new_stitches(motif, skein, 1))
   after = Forecast.of(diary) catch _ { return [] }
   shortages(after)
     .flat_map(shortage => shortage.motifs)

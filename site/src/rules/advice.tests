@@ -25,7 +25,7 @@ test "thread lasts by the pace of the last four weeks" {
   expect lasts(one_rose(), 5) is none
   expect lasts(diary, 5) == january(16)  // A meter took five days, and 2.2 m is promised.
   expect lasts(diary, 29) is none
-  log(edit diary, january(20), :stitched(rose, old_skein, 190))
+  log(edit diary, january(20), :stitched(rose, old_skein, 190, :satin, 2))
   expect lasts(diary, 29) == january(30)  // That's 1.9 m in 28 days, with 11 cm promised.
 }
 
@@ -41,9 +41,9 @@ test "a color that's finished needs no warning, though it has two lots" {
   bud = add_motif(edit diary, satin(banner, "Bud", 50, 30))
   _ = buy(edit diary, "B2", 8000)
   log(edit diary, january(2), :opened(SkeinId(2)))
-  log(edit diary, january(2), :stitched(bud, SkeinId(2), 50))
+  log(edit diary, january(2), :stitched(bud, SkeinId(2), 50, :satin, 2))
   expect lot_changes(Forecast.of(diary), banner).size == 1
-  log(edit diary, january(2), :stitched(rose, old_skein, 200))
+  log(edit diary, january(2), :stitched(rose, old_skein, 200, :satin, 2))
   expect lot_changes(Forecast.of(diary), banner).is_empty()
 }
 
@@ -56,7 +56,7 @@ test "one color's stitching sets no pace for another" {
 test "entries from the future set no pace" {
   var diary = one_rose()
   log(edit diary, january(20), :opened(old_skein))
-  log(edit diary, january(20), :stitched(rose, old_skein, 100))
+  log(edit diary, january(20), :stitched(rose, old_skein, 100, :satin, 2))
   expect lasts(diary, 5) is none
 }
 

@@ -3,6 +3,7 @@ import colors
 import json { Json }
 import time
 import unicode
+import ./first_version { DiaryV1 }
 import ./units {
   ColorId, CommissionId, Length, LotId, MotifId, SkeinId, Stitch, StitchCount, Strands,
 }
@@ -39,6 +40,7 @@ pub fn Spot.shifted(self, across: Int, down: Int) -> Spot {
   Spot { ..self, x, y }
 }
 
+// `stitch` and `strands` are for the stitches that are still to do, since each entry has its own.
 // A motif that's dropped from its design is kept for the sake of the thread that went into it.
 pub data Motif {
   commission: CommissionId,
@@ -53,7 +55,7 @@ pub data Motif {
 }
 
 pub type Event =
-  | stitched(motif: MotifId, skein: SkeinId, count: StitchCount)
+  | stitched(motif: MotifId, skein: SkeinId, count: StitchCount, stitch: Stitch, strands: Strands)
   | unpicked(motif: MotifId, count: StitchCount)
   | opened(skein: SkeinId)
   | measured(skein: SkeinId, left: Length, teaches: Bool)
@@ -70,7 +72,11 @@ pub data Diary {
   entries: List<Entry>,
 }
 
-pub Diary is Json { is_saved = true }
+pub Diary is Json {
+  is_saved = true
+  version = 2
+  fn upgrade(take old: DiaryV1) -> Diary { old.upgraded() }
+}
 
 pub fn Diary.new() -> Diary {
   Diary {
@@ -90,22 +96,27 @@ pub fn Diary.is_whole(self) -> Bool {
     and @motifs.all((_, motif) => @colors.has(motif.color) and @commissions.has(motif.commission))
 }
 
+// The event for new stitches on a motif, which are in the stitch and strands that it has now.
+pub fn Diary.new_stitches(self, motif: MotifId, skein: SkeinId, count: StitchCount) -> Event {
+  :stitched(motif, skein, count, @motifs[motif].stitch, @motifs[motif].strands)
+}
+
 pub fn Event.motif(self) -> MotifId? {
   match self {
-    :stitched(motif, _, _) | :unpicked(motif, _) => motif
+    :stitched(motif, ..) | :unpicked(motif, _) => motif
     :opened(_) | :measured(_, _, _) => none
   }
 }
 
 pub fn Event.skein(self) -> SkeinId? {
   match self {
-    :stitched(_, skein, _) | :opened(skein) | :measured(skein, _, _) => skein
+    :stitched(_, skein, ..) | :opened(skein) | :measured(skein, _, _) => skein
     :unpicked(_, _) => none
   }
 }
 
 pub fn Event.stitches_made(self) -> Int {
-  if self is :stitched(_, _, count) { count } else { 0 }
+  if self is :stitched(_, _, count, ..) { count } else { 0 }
 }
 
 pub fn Event.stitches_unpicked(self) -> Int {

@@ -12,7 +12,7 @@ test "unpicking takes back stitches and no thread, so doing them again costs twi
   var diary = begun_rose()
   log(edit diary, january(2), :unpicked(rose, 40))
   expect (Tally.of(diary).progress.done(rose), left(diary)) == (60, 7000)
-  log(edit diary, january(2), :stitched(rose, old_skein, 40))
+  log(edit diary, january(2), :stitched(rose, old_skein, 40, :satin, 2))
   expect (Tally.of(diary).progress.done(rose), left(diary)) == (100, 6600)
 }
 
@@ -44,7 +44,7 @@ test "a motif can be made smaller after unpicking, but not smaller than what's o
   attempt(edit diary, it => it.motifs[rose].stitches = 60)
   expect attempt(
     edit diary,
-    it => log(edit it, january(3), :stitched(rose, old_skein, 1)),
+    it => log(edit it, january(3), :stitched(rose, old_skein, 1, :satin, 2)),
   ) fails :more_than_remain(0)
 }
 

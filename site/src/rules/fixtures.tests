@@ -34,7 +34,7 @@ pub fn one_rose() -> Diary {
 pub fn begun_rose() -> Diary {
   var diary = one_rose()
   edits.log(edit diary, january(1), :opened(old_skein))
-  edits.log(edit diary, january(1), :stitched(rose, old_skein, 100))
+  edits.log(edit diary, january(1), :stitched(rose, old_skein, 100, :satin, 2))
   diary
 }
 

@@ -48,7 +48,9 @@ test "an open skein is promised before a sealed one" {
 test "thread use goes by the strands in the needle" {
   var diary = begun_rose()
   diary.motifs[rose].strands = 3
-  expect (Forecast.of(diary).left(old_skein), need(diary)) == (6500, 3300)
+  expect (Forecast.of(diary).left(old_skein), need(diary)) == (7000, 3300)
+  log(edit diary, january(2), diary.new_stitches(rose, old_skein, 100))
+  expect (Forecast.of(diary).left(old_skein), need(diary)) == (5500, 1650)
 }
 
 test "the nearer shade stands in when a lot runs out" {
@@ -88,7 +90,7 @@ fn take_step(edit diary: Diary, step: Step) {
     :shop(meters) => _ = buy(edit diary, "New", meters * 1000)
     :open(skein) => log(edit diary, day, :opened(SkeinId(skein)))
     :stitch(motif, skein, fifties) =>
-      log(edit diary, day, :stitched(MotifId(motif), SkeinId(skein), fifties * 50))
+      log(edit diary, day, :stitched(MotifId(motif), SkeinId(skein), fifties * 50, :satin, 2))
     :unpick(motif, fifties) => log(edit diary, day, :unpicked(MotifId(motif), fifties * 50))
     :measure(skein, meters) =>
       log(edit diary, day, :measured(SkeinId(skein), (meters - 1) * 1000, true))

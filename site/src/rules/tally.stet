@@ -1,8 +1,8 @@
 // Plays the diary's entries in order, to find where the motifs and the skeins stand.
-import ./diary { Diary, Event }
+import ./diary { Diary, Entry, Event, Skein }
 import ./progress { Progress }
 import ./refusal { Refusal }
-import ./units { MotifId }
+import ./units { MotifId, SkeinId }
 import ./usage { Usage }
 
 pub type Tally { pub readonly progress: Progress, pub readonly usage: Usage }
@@ -10,48 +10,73 @@ pub type Tally { pub readonly progress: Progress, pub readonly usage: Usage }
 // Fails if the diary tells of something that can't have happened.
 pub fn Tally.of(diary: Diary) -> Tally {
   if not diary.is_whole() { fail Refusal.missing }
-  var tally = Tally { progress: Progress(), usage: Usage() }
-  var to_unpick = Map<MotifId, Int>()
+  Tally { progress: progress_of(diary), usage: usage_of(diary.skeins, diary.entries) }
+}
+
+fn progress_of(diary: Diary) -> Progress {
+  var progress = Progress(), to_unpick = Map<MotifId, Int>()
   for entry in diary.entries {
     if entry.event is :unpicked(motif, count) { to_unpick.get_or_insert(motif, 0) += count }
   }
 
   for entry in diary.entries {
     if entry.event is :unpicked(motif, count) { to_unpick[motif] -= count }
-    tally.record(diary, entry.event, to_unpick)
+    record_progress(edit progress, diary, entry.event, to_unpick)
   }
 
-  tally
+  progress
 }
 
 // `to_unpick` is what later entries take out of each motif.
-fn Tally.record(edit self, diary: Diary, event: Event, to_unpick: Map<MotifId, Int>) {
-  // Unpicked stitches reduce progress without returning thread.
+fn record_progress(
+  edit progress: Progress,
+  diary: Diary,
+  event: Event,
+  to_unpick: Map<MotifId, Int>,
+) {
+  // Unpicked stitches reduce progress.
   claim if event is :unpicked(motif, count) {
-    identical(@usage, old @usage)
-      and succeeds == (count <= old @progress.done(motif))
-      and (fails or @progress.done(motif) == old @progress.done(motif) - count)
+    succeeds == (count <= old progress.done(motif))
+      and (fails or progress.done(motif) == old progress.done(motif) - count)
   }
 
   // Stitches go on a motif only from a skein of the lot that it was begun in.
-  claim if succeeds and event is :stitched(motif, skein, _) {
-    @progress.lot(motif) == diary.skeins[skein].lot
-      and (old @progress.lot(motif) is none or old @progress.lot(motif) == diary.skeins[skein].lot)
+  claim if succeeds and event is :stitched(motif, skein, ..) {
+    progress.lot(motif) == diary.skeins[skein].lot
+      and (old progress.lot(motif) is none or old progress.lot(motif) == diary.skeins[skein].lot)
   }
 
   match event {
-    :stitched(motif_id, skein_id, count) => {
+    :stitched(motif_id, skein_id, count, ..) => {
       motif = diary.motifs.get(motif_id) else fail Refusal.missing
       skein = diary.skeins.get(skein_id) else fail Refusal.missing
       if diary.lots.get(skein.lot)?.color != motif.color { fail Refusal.wrong_color }
 
       // A motif may have been unpicked and then made smaller, so only stitches that stay must fit.
       room = min(motif.stitches + (to_unpick.get(motif_id) else 0), units.max_stitches)
-      @progress.stitch(motif_id, count, skein.lot, room)
-      @usage.spend(skein_id, motif.stitch, count * motif.strands)
+      progress.stitch(motif_id, count, skein.lot, room)
     }
-    :unpicked(motif, count) => @progress.unpick(motif, count)
-    :opened(skein) => @usage.open(skein, diary.skeins.get(skein)?.length else fail Refusal.missing)
-    :measured(skein, left, teaches) => @usage.measure(skein, left, teaches)
+    :unpicked(motif, count) => progress.unpick(motif, count)
+    :opened(_) | :measured(_, _, _) => {}
+  }
+}
+
+// This isn't given the motifs, since they can be edited after their thread is spent.
+fn usage_of(skeins: Map<SkeinId, Skein>, entries: [Entry]) -> Usage {
+  var usage = Usage()
+  for entry in entries { record_usage(edit usage, skeins, entry.event) }
+
+  usage
+}
+
+fn record_usage(edit usage: Usage, skeins: Map<SkeinId, Skein>, event: Event) {
+  // Unpicked stitches return no thread.
+  claim if event is :unpicked(_, _) { succeeds and identical(usage, old usage) }
+
+  match event {
+    :stitched(_, skein, count, stitch, strands) => usage.spend(skein, stitch, count * strands)
+    :unpicked(_, _) => {}
+    :opened(skein) => usage.open(skein, skeins.get(skein)?.length else fail Refusal.missing)
+    :measured(skein, left, teaches) => usage.measure(skein, left, teaches)
   }
 }

@@ -31,7 +31,7 @@ fn row_for(diary: Diary, position: Int) -> Row {
 
 fn describe(diary: Diary, event: Event) -> Text {
   match event {
-    :stitched(motif, _, count) => "{words.stitches(count)} on {diary.motifs[motif].name}"
+    :stitched(motif, _, count, ..) => "{words.stitches(count)} on {diary.motifs[motif].name}"
     :unpicked(motif, count) => "Unpicked {count.with_commas()} from {diary.motifs[motif].name}"
     :opened(_) => "Opened a skein"
     :measured(_, 0, _) => "Used up a skein"

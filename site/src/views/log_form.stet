@@ -65,7 +65,7 @@ pub view LogForm(id: MotifId) {
       return
     }
 
-    save(:stitched(id, from, made), "Logged {words.stitches(made)}.")
+    save(store.diary.new_stitches(id, from, made), "Logged {words.stitches(made)}.")
   }
 
   fn unpick() {

@@ -115,7 +115,7 @@ pub view MotifDialog(commission: CommissionId, id: MotifId?, on.close) {
       <label>"Stitches in all" <input inputmode="numeric" value={edit @stitches}/></label>
     </div>
     if @has_entries {
-      <small>"A change of stitch or strands corrects this motif's earlier entries too."</small>
+      <small>"A change of stitch or strands applies to the stitches that are still to do."</small>
     }
     <ShapeField shape={edit @shape} color={@swatch else colors.rgb(0x9a, 0x88, 0x70)} turn={@turn}/>
     <div class="fields">

@@ -14,7 +14,7 @@ data Day { stitches: Int, color: ColorId }
 fn days_stitched(diary: Diary) -> Map<time.Date, Day> {
   var days = Map<time.Date, Day>()
   for entry in diary.entries {
-    :stitched(motif, _, count) = entry.event else continue
+    :stitched(motif, _, count, ..) = entry.event else continue
     earlier = days.get(entry.day)?.stitches else 0
     days[entry.day] = Day { stitches: earlier + count, color: diary.motifs[motif].color }
   }
