@@ -61,6 +61,50 @@ test "each entry keeps its strands, through a reload and a backup" {
   expect skein_choices(phone) == ["Skein 1 of lot A1 (about 7.0 m left)"]
 }
 
+const correction = "The earlier entries were wrong too, so give them this stitch and these strands"
+
+test "a slip in typing is corrected in the earlier entries, as one step for Undo" {
+  tab = open_heavy_rose()
+  log_stitches(tab, "100")
+  tab.click("Edit Rose")
+  tab.type("Strands", "2")
+  tab.click(correction)
+  tab.click("Save motif")
+  expect skein_choices(tab) == ["Skein 1 of lot A1 (about 7.0 m left)"]
+  expect motif_figures(tab)[1] == "needs 2.2 m"
+  tab.click("Undo")
+  expect skein_choices(tab) == ["Skein 1 of lot A1 (about 6.0 m left)"]
+  expect motif_figures(tab)[1] == "needs 4.4 m"
+  expect tab.has_text(css("#motif-panel"), "4 strands")
+}
+
+test "the box is offered once there are entries, and is unticked each time" {
+  tab = open_heavy_rose()
+  tab.click("Edit Rose")
+  expect not tab.is_visible(correction)
+  tab.click("Cancel")
+  log_stitches(tab, "100")
+  for way_out in ["Cancel", "Save motif", "Cancel"] {
+    tab.click("Edit Rose")
+    expect not tab.is_checked(correction)
+    tab.click(correction)
+    tab.click(way_out)
+  }
+}
+
+test "stitches that another tab logs during an edit keep their strands, unless the box is ticked" {
+  (is_ticked, left) = each((false, "4.0 m"), (true, "6.0 m"))
+  first = open_heavy_rose()
+  log_stitches(first, "100")
+  first.click("Edit Rose")
+  first.type("Strands", "2")
+  if is_ticked { first.click(correction) }
+  second = open_tab("/")
+  log_stitches(second, "100")
+  first.click("Save motif")
+  expect skein_choices(second) == ["Skein 1 of lot A1 (about {left} left)"]
+}
+
 test "a measurement goes on teaching the stitch that was worked" {
   tab = open_heavy_rose()
   log_stitches(tab, "100")

@@ -53,12 +53,28 @@ pub fn add_motif(edit diary: Diary, motif: Motif) -> MotifId {
   id
 }
 
+// With `corrects_entries`, all of the motif's entries get the stitch and strands that it's given.
+pub fn change_motif(edit diary: Diary, id: MotifId, motif: Motif, corrects_entries: Bool) {
+  claim identical(diary.skeins, old diary.skeins)
+  claim corrects_entries or identical(diary.entries, old diary.entries)
+
+  diary.motifs[id] = motif
+  if not corrects_entries { return }
+  for edit entry in diary.entries {
+    if entry.event is :stitched(on, skein, count, ..) and on == id {
+      entry.event = :stitched(id, skein, count, motif.stitch, motif.strands)
+    }
+  }
+}
+
 pub fn log(edit diary: Diary, day: time.Date, event: Event, note: Str = "") {
   diary.entries.push(Entry { day, event, note })
 }
 
 // A motif that was ever stitched is only marked as dropped, so that its thread stays spent.
 pub fn remove_motif(edit diary: Diary, id: MotifId) {
+  claim identical(diary.skeins, old diary.skeins) and identical(diary.entries, old diary.entries)
+
   if diary.entries.any(entry => entry.event.motif() == id) {
     edit motif = diary.motifs.get(id) else fail Refusal.missing
     motif.is_dropped = true

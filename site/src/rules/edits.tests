@@ -1,7 +1,8 @@
 import colors
 import json
-import ./fixtures { banner, begun_rose, january, old_lot, old_skein, one_rose, red, rose }
+import ./fixtures { banner, begun_rose, january, old_lot, old_skein, one_rose, red, rose, satin }
 import ./rates { learn }
+import ./units { Stitch, Strands }
 
 fn left(diary: Diary) -> Int {
   usage = Tally.of(diary).usage
@@ -22,6 +23,46 @@ test "a stitched motif that's removed keeps its thread spent" {
   attempt(edit untouched, it => remove_motif(edit it, rose))
   expect stitched.motifs[rose].is_dropped and left(stitched) == 7000
   expect untouched.motifs.is_empty()
+}
+
+type Count = Int where 1 <= it <= 100
+type Step = stitch(Count) | unpick(Count) | rework(Stitch, Strands, corrects: Bool)
+
+test "a skein loses what each stitch took when it was logged, until its motif is corrected" (
+  steps: List<(Bool, Step)>,
+) {
+  var diary = one_rose()
+  bud = add_motif(edit diary, satin(banner, "Bud", 300, 60))
+  diary.skeins[old_skein].length = 1_000_000
+  log(edit diary, january(1), :opened(old_skein))
+
+  // For the rose and the bud, the stitches ever made and the micrometers that they took.
+  var made = [0, 0], spent = [0, 0]
+  for (is_bud, step) in steps[..min(steps.size, 20)] {
+    (at, id) = if is_bud { (1, bud) } else { (0, rose) }
+    motif = copy diary.motifs[id]
+    match step {
+      :stitch(count) => {
+        event = diary.new_stitches(id, old_skein, count)
+        attempt(edit diary, it => log(edit it, january(2), event)) catch _ { continue }
+        made[at] += count
+        spent[at] += count * motif.strands * motif.stitch.usual_rate
+      }
+      :unpick(count) => attempt(
+        edit diary,
+        it => log(edit it, january(2), :unpicked(id, count)),
+      ) catch _ {
+        continue
+      }
+      :rework(stitch, strands, corrects) => {
+        change_motif(edit diary, id, Motif { ..motif, stitch, strands }, corrects)
+        if corrects { spent[at] = made[at] * strands * stitch.usual_rate }
+      }
+    }
+
+    expect Tally.of(diary).usage.left(old_skein, 1_000_000, learn([]))
+      == 1_000_000 - spent.sum().ceil_div(1000)
+  }
 }
 
 test "a change that contradicts the log is refused" {

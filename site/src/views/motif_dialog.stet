@@ -22,6 +22,7 @@ pub view MotifDialog(commission: CommissionId, id: MotifId?, on.close) {
   var shape = in_hoop()?.shape else Shape.rose
   var radius = in_hoop()?.spot.radius else 9
   var turn = if id is none { 0 } else { in_hoop()?.spot.turn else 0 }
+  var corrects_entries = false
   var is_adding_color = false
   var problem: Text? = none
 
@@ -71,7 +72,8 @@ pub view MotifDialog(commission: CommissionId, id: MotifId?, on.close) {
 
   fn keep(motif: Motif) {
     if id is some(known) {
-      store.change(it => it.motifs[known] = motif)
+      corrects = @corrects_entries
+      store.change(it => edits.change_motif(edit it, known, motif, corrects))
     } else {
       selection.pick_motif(store.change(it => edits.add_motif(edit it, motif)))
     }
@@ -116,6 +118,10 @@ pub view MotifDialog(commission: CommissionId, id: MotifId?, on.close) {
     </div>
     if @has_entries {
       <small>"A change of stitch or strands applies to the stitches that are still to do."</small>
+      <label>
+        <input type="checkbox" checked={edit @corrects_entries}/>
+        "The earlier entries were wrong too, so give them this stitch and these strands"
+      </label>
     }
     <ShapeField shape={edit @shape} color={@swatch else colors.rgb(0x9a, 0x88, 0x70)} turn={@turn}/>
     <div class="fields">
