@@ -1,6 +1,7 @@
 // Opening a skein and measuring one, which are how the diary learns.
 import widgets/toasts
 import ../rules/diary { Event }
+import ../rules/opening
 import ../rules/units { Length, SkeinId }
 import ../store
 import ../words
@@ -16,20 +17,15 @@ pub view OpenDialog(sealed: [SkeinId], suggested: SkeinId, on.open: SkeinId, on.
   var problem: Text? = none
 
   live skein = if sealed.has(SkeinId(@picked)) { SkeinId(@picked) } else { suggested }
-  live lot = store.forecast.lot_of(@skein)
-  live others = store.forecast.skeins_of(store.diary.lots[@lot].color, :open)
+  live others = opening.others(store.forecast, @skein)
 
-  // The next skein of a lot is usually opened because the last one has run out. The plan often
-  // asks for another lot while the old one is still in use.
   fn is_used_up(other: SkeinId) -> Bool {
-    @answers.get(other) else (store.forecast.lot_of(other) == @lot)
+    opening.is_used_up(store.forecast, @skein, @answers, other)
   }
 
   fn open() {
     opened = @skein
-    emptied =
-      @others.filter(other => is_used_up(other)).map(other => Event.measured(other, 0, true))
-    store.log(emptied + [Event.opened(opened)]) catch reason {
+    store.log(opening.events(store.forecast, opened, @answers)) catch reason {
       @problem = words.refusal(store.diary, reason)
       return
     }
