@@ -56,6 +56,7 @@ test "opening the next skein teaches how far the last one went, unless it isn't 
   edits.add_skeins(edit diary, old_lot, 1, 8000)
   tab = open_with(diary)
   tab.click("Open a skein…")
+  tab.click("Skein 1 of lot A1 is used up")
   tab.click("Open it")
 
   // With the rule of thumb's meter, 200 stitches took 9 m. The other 200 need that and a tenth.
@@ -63,7 +64,7 @@ test "opening the next skein teaches how far the last one went, unless it isn't 
   expect skein_choices(tab) == ["Skein 2 of lot A1 (about 8.0 m left)"]
   tab.click("Undo")
   tab.click("Open a skein…")
-  tab.click("Skein 1 of lot A1 is used up")
+  tab.click("Skein 1 of lot A1 is still in use")
   tab.click("Open it")
   expect motif_figures(tab)[1] == "needs 2.2 m" and skein_choices(tab).size == 2
 }

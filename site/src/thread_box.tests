@@ -31,6 +31,7 @@ test "skeins are opened, used up and removed from the box" {
   tab.click("Thread box")
   tab.click("Remove skein 3 of lot A1")
   tab.click("Open skein 2 of lot A1")
+  tab.click("Skein 1 of lot A1 is used up")
   tab.click("Open it")
   expect tab.texts(css(".lot header small")) == ["True to color · 1 skein used up"]
   tab.click("Measure skein 2 of lot A1")

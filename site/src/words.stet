@@ -61,6 +61,8 @@ pub fn refusal(diary: Diary, reason: Refusal) -> Text {
     :wrong_color => "That skein is of another color."
     :not_open => "That skein isn't open."
     :opened_twice => "That skein has been opened already."
+    :unanswered(ids) =>
+      "Choose used up or still in use for {locale.list(ids.map(id => skein(diary, id)))}."
     :longer_than_before(known) => "This skein had only {length(known)}, and can't have grown."
     :missing => "Something that this needs is no longer in the diary."
   }

@@ -1,29 +1,52 @@
 // Opening a skein, which is when the color's other open skeins may be recorded as used up.
 import ./diary { Event }
 import ./forecast { Forecast }
+import ./refusal { Refusal }
 import ./units { SkeinId }
+
+// A skein with no more than this many millimeters by the log may well be empty.
+const nearly_empty = 1000
 
 // For each skein that she has answered for, whether it's used up.
 pub type Answers = Map<SkeinId, Bool>
 
-// The open skeins of this one's color.
+// The open skeins of this one's color, apart from itself, which another tab may have just opened.
 pub fn others(forecast: Forecast, skein: SkeinId) -> List<SkeinId> {
-  forecast.skeins_of(forecast.diary.lots[forecast.lot_of(skein)].color, :open)
+  color = forecast.diary.lots[forecast.lot_of(skein)].color
+  forecast.skeins_of(color, :open).filter(other => other != skein)
 }
 
-// The next skein of a lot is usually opened because the last one has run out. The plan often
-// asks for another lot while the old one is still in use.
-pub fn is_used_up(forecast: Forecast, skein: SkeinId, answers: Answers, other: SkeinId) -> Bool {
-  answers.get(other) else (forecast.lot_of(other) == forecast.lot_of(skein))
+// This is none if she has yet to say. The next skein of a lot may be opened because the last has
+// run out, or for a second hoop. The plan often asks for another lot while the old one is in use.
+pub fn is_used_up(forecast: Forecast, skein: SkeinId, answers: Answers, other: SkeinId) -> Bool? {
+  if answers.get(other) is some(answer) { return answer }
+  if forecast.lot_of(other) != forecast.lot_of(skein) { return false }
+  if forecast.left(other) <= nearly_empty { true } else { none }
 }
 
 // What to log when a skein is opened.
 pub fn events(forecast: Forecast, skein: SkeinId, answers: Answers) -> List<Event> {
   // A skein that has more than 1 m left is never recorded as used up unless she said so.
-  claim every event in result {
-    if event is :measured(other, ..) { forecast.left(other) <= 1000 or answers.get(other) == true }
+  claim if succeeds {
+    every event in result {
+      if event is :measured(other, ..) {
+        forecast.left(other) <= 1000 or answers.get(other) == true
+      }
+    }
   }
 
-  emptied = others(forecast, skein).filter(other => is_used_up(forecast, skein, answers, other))
+  // The skein is opened once she has answered for each such skein of its lot, and not before.
+  claim succeeds == every other in others(forecast, skein) {
+    answers.has(other)
+      or forecast.left(other) <= 1000
+      or forecast.lot_of(other) != forecast.lot_of(skein)
+  }
+
+  claim if succeeds { result.last() == Event.opened(skein) }
+
+  open = others(forecast, skein)
+  unanswered = open.filter(other => is_used_up(forecast, skein, answers, other) is none)
+  if not unanswered.is_empty() { fail Refusal.unanswered(unanswered) }
+  emptied = open.filter(other => is_used_up(forecast, skein, answers, other) == true)
   emptied.map(other => Event.measured(other, 0, true)) + [Event.opened(skein)]
 }

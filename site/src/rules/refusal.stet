@@ -1,4 +1,4 @@
-import ./units { Length, LotId }
+import ./units { Length, LotId, SkeinId }
 
 // Why the diary can't take a change.
 pub type Refusal =
@@ -8,5 +8,6 @@ pub type Refusal =
   | wrong_color
   | not_open
   | opened_twice
+  | unanswered(List<SkeinId>)  // She hasn't said whether these are used up.
   | longer_than_before(Length)
   | missing  // Something is named that isn't in the diary.

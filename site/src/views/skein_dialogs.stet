@@ -19,8 +19,9 @@ pub view OpenDialog(sealed: [SkeinId], suggested: SkeinId, on.open: SkeinId, on.
   live skein = if sealed.has(SkeinId(@picked)) { SkeinId(@picked) } else { suggested }
   live others = opening.others(store.forecast, @skein)
 
-  fn is_used_up(other: SkeinId) -> Bool {
-    opening.is_used_up(store.forecast, @skein, @answers, other)
+  fn answer(other: SkeinId, is_used_up: Bool) {
+    @answers[other] = is_used_up
+    @problem = none
   }
 
   fn open() {
@@ -44,17 +45,18 @@ pub view OpenDialog(sealed: [SkeinId], suggested: SkeinId, on.open: SkeinId, on.
   >
     <label>
       "Skein"
-      <select value={edit @picked}>
+      <select value={edit @picked} on.change={@problem = none}>
         for id in sealed key id {
           <option value={Int(id)}>{words.capitalized(words.skein(store.diary, id))}</option>
         }
       </select>
     </label>
     for other in @others key other {
-      <label>
-        <input type="checkbox" checked={is_used_up(other)} on.change={@answers[other] = checked}/>
-        "{words.capitalized(words.skein(store.diary, other))} is used up"
-      </label>
+      <UsedUpChoice
+        skein={other}
+        is_used_up={opening.is_used_up(store.forecast, @skein, @answers, other)}
+        on.answer={answer(other, value)}
+      />
     }
     if not @others.is_empty() {
       <p class="muted">
@@ -62,6 +64,26 @@ pub view OpenDialog(sealed: [SkeinId], suggested: SkeinId, on.open: SkeinId, on.
       </p>
     }
   </FormDialog>
+}
+
+view UsedUpChoice(skein: SkeinId, is_used_up: Bool?, on.answer: Bool) {
+  live name = words.capitalized(words.skein(store.diary, skein))
+
+  <fieldset class="row">
+    <legend>"{@name} (about {words.length(store.forecast.left(skein))} left)"</legend>
+    for (choice, label) in [(true, "used up"), (false, "still in use")] key choice {
+      <label>
+        <input
+          type="radio"
+          name="skein-{Int(skein)}"
+          aria-label="{@name} is {label}"
+          checked={is_used_up == choice}
+          on.change={on.answer(choice)}
+        />
+        {words.capitalized(label)}
+      </label>
+    }
+  </fieldset>
 }
 
 pub view MeasureDialog(skein: SkeinId, on.close) {
