@@ -1,13 +1,15 @@
 // Years of a busy shop: 300 motifs in 6 colors that each run short, and 3,000 entries.
 import colors
-import test_tabs { css }
-import ./pages { log_stitches, motif_figures, open_with }
+import json
+import test_tabs { css, open_tab }
+import ./pages { log_stitches, motif_figures, open_with, skein_choices }
 import ./rules/advice
 import ./rules/diary { Color, Diary, Lot, Motif, Spot }
 import ./rules/edits
 import ./rules/fixtures { add_commission, january, satin }
 import ./rules/forecast { Forecast }
 import ./rules/units { ColorId, CommissionId, MotifId, SkeinId }
+import ./store { Saved }
 
 fn busy_shop() -> Diary {
   var diary = Diary()
@@ -52,6 +54,25 @@ test "a large diary can still be logged in" with test_tabs {
   expect tab.count(css(".motif")) == 60 and tab.count(css(".shortage")) == 6
   log_stitches(tab, "10")
   expect motif_figures(tab) == ["510 of 600 stitches", "needs 99 cm"]
+}
+
+test "a large diary of the first version opens, and takes a correction and a new skein"
+    with test_tabs {
+  set_time_limit(3m)
+  saved = json.encode(Saved { diary: busy_shop() })
+  first_version = saved.replace(`"stet_version":2,`, "").replace(`,"satin",2]`, "]")
+  tab = open_tab("/")
+  tab.store(:unsent, "thread-diary", first_version)
+  tab.reload()
+  expect skein_choices(tab) == ["Skein 1 of lot L0 (about 3.0 m left)"]
+  tab.click("Edit Motif 1")
+  tab.type("Strands", "3")
+  tab.click(css("dialog [type=checkbox]"))
+  tab.click("Save motif")
+  expect skein_choices(tab) == ["Skein 1 of lot L0 (about 50 cm left)"]
+  tab.click("Open a skein…")
+  tab.click("Open it")
+  expect skein_choices(tab) == ["Skein 2 of lot L0 (about 8.0 m left)"]
 }
 
 test "buying what's advised covers every motif, even where the search is cut short" {
