@@ -87,6 +87,20 @@ pub fn Forecast.percent_done(self, commission: CommissionId) -> Int {
 pub fn Forecast.left(self, skein: SkeinId) -> Length { @estimate.left(skein, @diary.skeins[skein]) }
 
 pub fn Forecast.skeins_of(self, color: ColorId, state: SkeinState) -> List<SkeinId> {
+  claim every id in result {
+    @diary.skeins.get(id) is some(skein)
+      and @diary.color_of(skein) == color
+      and @estimate.tally.usage.state(id) == state
+  }
+
+  claim every id, skein in @diary.skeins {
+    if @diary.color_of(skein) == color and @estimate.tally.usage.state(id) == state {
+      result.has(id)
+    }
+  }
+
+  claim result.all_distinct(id => id)
+
   @plans[color].stock.map(skein => skein.id).filter(id => @estimate.tally.usage.state(id) == state)
 }
 

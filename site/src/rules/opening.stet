@@ -12,8 +12,20 @@ pub type Answers = Map<SkeinId, Bool>
 
 // The open skeins of this one's color, apart from itself, which another tab may have just opened.
 pub fn others(forecast: Forecast, skein: SkeinId) -> List<SkeinId> {
+  claim every other: SkeinId { result.has(other) == is_open_beside(forecast, skein, other) }
+  claim result.all_distinct(other => other)
+
   color = forecast.diary.lots[forecast.lot_of(skein)].color
   forecast.skeins_of(color, :open).filter(other => other != skein)
+}
+
+spec fn is_open_beside(forecast: Forecast, skein: SkeinId, other: SkeinId) -> Bool {
+  diary = forecast.diary
+  other != skein
+    and diary.skeins.has(skein)
+    and diary.skeins.has(other)
+    and diary.color_of(diary.skeins[other]) == diary.color_of(diary.skeins[skein])
+    and forecast.estimate.tally.usage.state(other) == :open
 }
 
 // This is none if she has yet to say. The next skein of a lot may be opened because the last has
@@ -32,6 +44,31 @@ pub fn events(forecast: Forecast, skein: SkeinId, answers: Answers) -> List<Even
       if event is :measured(other, ..) {
         forecast.left(other) <= 1000 or answers.get(other) == true
       }
+    }
+  }
+
+  // One that she said is still in use stays open, however little it has.
+  claim if succeeds {
+    every event in result {
+      if event is :measured(other, ..) { answers.get(other) != false }
+    }
+  }
+
+  // An open skein is recorded as used up if she said so, or if she said nothing and it's a nearly
+  // empty one of the same lot. No other is.
+  claim if succeeds {
+    every other in others(forecast, skein) {
+      is_nearly_empty =
+        forecast.lot_of(other) == forecast.lot_of(skein) and forecast.left(other) <= 1000
+      result.has(Event.measured(other, 0, true)) == (answers.get(other) else is_nearly_empty)
+    }
+  }
+
+  // Nothing else is logged, and nothing twice.
+  claim if succeeds {
+    result.all_distinct(event => event) and every event in result {
+      event == Event.opened(skein)
+        or (event is :measured(other, 0, true) and others(forecast, skein).has(other))
     }
   }
 
