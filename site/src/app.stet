@@ -4,12 +4,24 @@ import widgets/dialog
 import widgets/tabs
 import widgets/toasts
 import widgets/tooltips
+import ./store
 import ./views/journal { Journal }
 import ./views/lessons { Lessons }
 import ./views/notices { Notices }
 import ./views/thread_box { ThreadBox }
 import ./views/tools { Tools }
 import ./views/worktable { Worktable }
+
+// The diary is written only by a change that's checked, by replacing it, or by Undo and Redo.
+claim never uses Storage.set except [
+  store.change,
+  store.replace_all,
+  store.step_back,
+  store.step_forward,
+]
+
+// It's never replaced unless she has just agreed to that.
+claim before store.replace_all(_) { dialog.confirm returned true }
 
 table Screen | label: Str {
   worktable  | "Worktable"

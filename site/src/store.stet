@@ -47,12 +47,16 @@ fn date_now() -> time.Date { locale.local_date(Clock.now()) else time.date(Clock
 
 // Text that tells of something impossible, such as a motif in two lots, isn't read.
 pub fn read_saved(text: Str) -> Saved? {
+  claim if result is some(saved) { Tally.of(saved.diary) succeeds }
+
   saved = try json.try_decode<Saved>(text)
   _ = Tally.of(saved.diary) catch _ { return none }
   saved
 }
 
 pub fn change<R: Owned>(make_change: pure fn(edit Diary) -> R fails Refusal) -> R {
+  claim if succeeds { edits.attempt returned _ }
+
   (before, answer) =
     @slot.change(saved => (copy saved, edits.attempt(edit saved.diary, make_change)))
   if before != @slot.value { @history.record(before) }

@@ -9,6 +9,9 @@ import ./units { ColorId, CommissionId, LotId, MotifId, SkeinId }
 pub fn attempt<R: Owned>(edit diary: Diary, change: fn(edit Diary) -> R fails Refusal) -> R {
   claim if fails { identical(diary, old diary) }
 
+  // What's left can be read, which is all that `Forecast.of` asks of a diary.
+  claim if succeeds { Tally.of(diary) succeeds }
+
   var changed = copy diary
   answer = change(edit changed)
   _ = Tally.of(changed)

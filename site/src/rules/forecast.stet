@@ -3,6 +3,7 @@ import ./diary { Diary }
 import ./estimate { Estimate }
 import ./plan { Booking, Plan }
 import ./planning
+import ./tally { Tally }
 import ./units { ColorId, CommissionId, Length, LotId, MotifId, SkeinId }
 import ./usage { SkeinState }
 
@@ -11,6 +12,7 @@ pub type Forecast {
   pub readonly estimate: Estimate,
   pub readonly plans: Map<ColorId, Plan>,
 }
+  claim Estimate.of(@diary) returns estimate and identical(@estimate, estimate)
   claim every color, _ in @diary.colors { @plans.has(color) }
   claim every color, plan in @plans {
     planning.lists_the_skeins(@diary, @estimate, color, plan.stock)
@@ -31,6 +33,7 @@ pub type Standing =
   | put_away(LotId?)
 
 pub fn Forecast.of(diary: Diary) -> Forecast {
+  claim succeeds == (Tally.of(diary) succeeds)
   claim if succeeds { identical(result.diary, diary) }
 
   estimate = Estimate.of(diary)
