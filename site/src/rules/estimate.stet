@@ -16,6 +16,7 @@ pub type Estimate {
   pub readonly rates: Rates,
   pub readonly redo_percent: Size,
 }
+  claim @redo_percent <= 25
 
 pub fn Estimate.of(diary: Diary) -> Estimate {
   tally = Tally.of(diary)
@@ -35,9 +36,14 @@ pub fn Estimate.stitches_to_do(self, id: MotifId, motif: Motif) -> Size {
 
 // The millimeters to set aside for the rest of a motif.
 pub fn Estimate.need(self, id: MotifId, motif: Motif) -> Size {
+  spec to_do = motif.stitches - @tally.progress.done(id)
+  spec taken = to_do * motif.strands * @rates.of(motif.stitch).rate
+
   // The plan never counts on less thread than the stitches themselves take.
-  claim result * 1000
-    >= (motif.stitches - @tally.progress.done(id)) * motif.strands * @rates.of(motif.stitch).rate
+  claim result * 1000 >= taken
+
+  // It holds from 10% to 35% more than that, rounded up to a millimeter.
+  claim taken * 110 <= result * 100_000 < taken * 135 + 100_000
 
   micrometers = @stitches_to_do(id, motif) * motif.strands * @rates.of(motif.stitch).rate
   (micrometers * (100 + spare_percent + @redo_percent)).ceil_div(100_000)

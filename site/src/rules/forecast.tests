@@ -37,6 +37,28 @@ test "of two commissions that want one skein, the earlier gets it, unless the ot
   expect Forecast.of(diary).standing(rose) == :put_away(old_lot)
 }
 
+test "a motif that's finished, removed, put away or of another color leaves no other short" {
+  var diary = begun_rose()
+  cushion = add_commission(edit diary, "Cushion", 30)
+  poppy = add_motif(edit diary, satin(cushion, "Poppy", 600, 20))
+  expect Forecast.of(diary).standing(poppy) == :uncovered(6600)
+  match each("finished", "removed", "put away", "blue") {
+    "finished" => diary.motifs[rose].stitches = 100
+    "removed" => edits.remove_motif(edit diary, rose)
+    "put away" => diary.commissions[banner].is_put_away = true
+    else => {
+      blue = edits.add_color(edit diary, copy diary.colors[red])
+      log(edit diary, january(2), :measured(old_skein, 7000, false))
+      _ = diary.entries.remove(1)  // Only a motif with no stitches can change color.
+      diary.motifs[rose].color = blue
+    }
+  }
+
+  forecast = Forecast.of(diary)
+  expect forecast.standing(poppy) == :planned(old_lot)
+  expect forecast.promises(old_skein) == [(cushion, 6600)]
+}
+
 test "an open skein is promised before a sealed one" {
   var diary = one_rose()
   edits.add_skeins(edit diary, old_lot, 1, 8000)

@@ -40,23 +40,44 @@ pub spec fn lists_the_skeins(
   are_real and are_all and are_distinct
 }
 
-// Every unfinished motif of the color is in its plan, so it's either covered or marked as short.
-// None is there twice, which could give it two lots.
+// Every motif of the color that's waiting for thread is in its plan, so it's either covered or
+// marked as short. No other is, which would hold thread for nothing. None is there twice, which
+// could give it two lots.
 pub spec fn lists_the_motifs(
   diary: Diary,
   estimate: Estimate,
   color: ColorId,
   demands: [Demand],
 ) -> Bool {
-  is_each_once(demands) and every id, motif in diary.motifs {
-    if motif.color == color and diary.is_wanted(motif) and estimate.stitches_to_do(id, motif) > 0 {
-      any demand in demands {
-        demand.motif == id
-          and demand.need == estimate.need(id, motif)
-          and demand.begun_in == estimate.tally.progress.lot(id)
-      }
+  are_real = every demand in demands { is_real_demand(diary, estimate, color, demand) }
+  are_all = every id, motif in diary.motifs {
+    if motif.color == color and needs_thread(diary, estimate, id, motif) {
+      demands.any(demand => demand.motif == id)
     }
   }
+
+  are_real and are_all and is_each_once(demands)
+}
+
+pub spec fn is_real_demand(
+  diary: Diary,
+  estimate: Estimate,
+  color: ColorId,
+  demand: Demand,
+) -> Bool {
+  diary.motifs.get(demand.motif) is some(motif)
+    and motif.color == color
+    and needs_thread(diary, estimate, demand.motif, motif)
+    and demand.need == estimate.need(demand.motif, motif)
+    and demand.begun_in == estimate.tally.progress.lot(demand.motif)
+}
+
+// It isn't finished, removed or put away.
+pub spec fn needs_thread(diary: Diary, estimate: Estimate, id: MotifId, motif: Motif) -> Bool {
+  estimate.tally.progress.done(id) < motif.stitches
+    and not motif.is_dropped
+    and diary.commissions.get(motif.commission) is some(commission)
+    and not commission.is_put_away
 }
 
 pub spec fn is_each_once(demands: [Demand]) -> Bool {
@@ -100,6 +121,10 @@ fn demands_of(diary: Diary, estimate: Estimate, color: ColorId) -> List<Demand> 
 fn with_wishes(demands: [Demand], wishes: Map<MotifId, LotId>) -> List<Demand> {
   claim every demand in demands {
     result.has(Demand { ..demand, wish: wishes.get(demand.motif) })
+  }
+
+  claim every wished in result {
+    demands.any(demand => wished == Demand { ..demand, wish: wished.wish })
   }
 
   claim if is_each_once(demands) { is_each_once(result) }
