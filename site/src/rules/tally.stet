@@ -1,5 +1,6 @@
 // Plays the diary's entries in order, to find where the motifs and the skeins stand.
 import ./diary { Diary, Entry, Event, Skein }
+import ./history { on_cloth, unpicked }
 import ./progress { Progress }
 import ./refusal { Refusal }
 import ./units { MotifId, SkeinId }
@@ -9,22 +10,75 @@ pub type Tally { pub readonly progress: Progress, pub readonly usage: Usage }
 
 // Fails if the diary tells of something that can't have happened.
 pub fn Tally.of(diary: Diary) -> Tally {
+  // A motif's count is all the stitches that were logged on it, less all that were unpicked.
+  claim if succeeds {
+    every motif: MotifId {
+      result.progress.done(motif) == on_cloth(diary.entries, motif)
+    }
+  }
+
+  // It's never more than the motif has.
+  claim if succeeds {
+    every id, motif in diary.motifs { result.progress.done(id) <= motif.stitches }
+  }
+
+  // A motif's lot is that of every stitch that has been logged on it since it was last bare.
+  claim if succeeds {
+    every at, entry in diary.entries {
+      if entry.event is :stitched(motif, skein, ..)
+          and history.is_never_bare(diary.entries, motif, at) {
+        result.progress.lot(motif) == diary.skeins.get(skein)?.lot
+      }
+    }
+  }
+
   if not diary.is_whole() { fail Refusal.missing }
+  proof history.stays_within_its_motif(diary, diary.entries.size)
+  proof history.stays_in_one_lot(diary, diary.entries.size)
   Tally { progress: progress_of(diary), usage: usage_of(diary.skeins, diary.entries) }
 }
 
 fn progress_of(diary: Diary) -> Progress {
+  claim succeeds == history.fits_the_motifs(diary)
+  claim if succeeds { follows(result, diary, diary.entries) }
+
   var progress = Progress(), to_unpick = Map<MotifId, Int>()
-  for entry in diary.entries {
+  for at, entry in diary.entries {
+    invariant every motif: MotifId {
+      (to_unpick.get(motif) else 0) == unpicked(diary.entries[..at], motif)
+    }
+
     if entry.event is :unpicked(motif, count) { to_unpick.get_or_insert(motif, 0) += count }
   }
 
-  for entry in diary.entries {
+  for at, entry in diary.entries {
+    invariant every motif: MotifId {
+      (to_unpick.get(motif) else 0) == unpicked(diary.entries[at..], motif)
+    }
+
+    invariant follows(progress, diary, diary.entries[..at])
+    invariant every earlier in 0..at {
+      history.fits_its_motif(
+        diary,
+        diary.entries[..earlier],
+        diary.entries[earlier].event,
+        diary.entries[earlier + 1..],
+      )
+    }
+
     if entry.event is :unpicked(motif, count) { to_unpick[motif] -= count }
     record_progress(edit progress, diary, entry.event, to_unpick)
   }
 
   progress
+}
+
+spec fn follows(progress: Progress, diary: Diary, entries: [Entry]) -> Bool {
+  every motif: MotifId {
+    progress.done(motif) == on_cloth(entries, motif)
+      and (progress.done(motif) == 0
+        or progress.lot(motif) == history.last_lot(diary.skeins, entries, motif))
+  }
 }
 
 // `to_unpick` is what later entries take out of each motif.

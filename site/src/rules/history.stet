@@ -1,0 +1,86 @@
+// What a log says, read straight from its entries. The claims on `tally` are written in these
+// terms, and none of this runs.
+import ./diary { Diary, Entry, Event, Skein }
+import ./units { LotId, MotifId, SkeinId }
+
+pub spec fn made(entries: [Entry], motif: MotifId) -> Int {
+  entries.sum(entry => made_by(entry.event, motif))
+}
+
+pub spec fn unpicked(entries: [Entry], motif: MotifId) -> Int {
+  claim result >= 0
+
+  entries.sum(entry => unpicked_by(entry.event, motif))
+}
+
+spec fn made_by(event: Event, motif: MotifId) -> Int {
+  if event is :stitched(on, _, count, ..) and on == motif { count } else { 0 }
+}
+
+spec fn unpicked_by(event: Event, motif: MotifId) -> Int {
+  if event is :unpicked(from, count) and from == motif { count } else { 0 }
+}
+
+pub spec fn on_cloth(entries: [Entry], motif: MotifId) -> Int {
+  made(entries, motif) - unpicked(entries, motif)
+}
+
+// The lot that a motif was last stitched in.
+pub spec fn last_lot(skeins: Map<SkeinId, Skein>, entries: [Entry], motif: MotifId) -> LotId? {
+  last = entries.last() else return none
+  if last.event is :stitched(on, skein, ..) and on == motif { return skeins.get(skein)?.lot }
+  last_lot(skeins, entries[..entries.size - 1], motif)
+}
+
+// Whether an entry's stitches or unpicking can have happened, between the entries around it.
+pub spec fn fits_its_motif(diary: Diary, earlier: [Entry], event: Event, later: [Entry]) -> Bool {
+  match event {
+    :stitched(id, skein_id, count, ..) => {
+      motif = diary.motifs.get(id) else return false
+      skein = diary.skeins.get(skein_id) else return false
+      done = on_cloth(earlier, id)
+      diary.lots.get(skein.lot)?.color == motif.color
+        and (done == 0 or last_lot(diary.skeins, earlier, id) == skein.lot)
+        and done + count - unpicked(later, id) <= motif.stitches
+        and done + count <= 1_000_000
+    }
+    :unpicked(id, count) => count <= on_cloth(earlier, id)
+    :opened(_) | :measured(_, _, _) => true
+  }
+}
+
+pub spec fn fits_the_motifs(diary: Diary) -> Bool {
+  every at, entry in diary.entries {
+    fits_its_motif(diary, diary.entries[..at], entry.event, diary.entries[at + 1..])
+  }
+}
+
+// Whether the motif has had some stitches on the cloth ever since this entry.
+pub spec fn is_never_bare(entries: [Entry], motif: MotifId, at: Size) -> Bool {
+  every end in at + 1..=entries.size { on_cloth(entries[..end], motif) > 0 }
+}
+
+pub proof fn stays_within_its_motif(diary: Diary, end: Size) {
+  require end <= diary.entries.size
+  claim if fits_the_motifs(diary) {
+    every id, motif in diary.motifs {
+      on_cloth(diary.entries[..end], id) - unpicked(diary.entries[end..], id) <= motif.stitches
+    }
+  }
+
+  if end > 0 { stays_within_its_motif(diary, end - 1) }
+}
+
+pub proof fn stays_in_one_lot(diary: Diary, end: Size) {
+  require end <= diary.entries.size
+  claim if fits_the_motifs(diary) {
+    every at in 0..end {
+      if diary.entries[at].event is :stitched(motif, skein, ..)
+          and is_never_bare(diary.entries, motif, at) {
+        last_lot(diary.skeins, diary.entries[..end], motif) == diary.skeins.get(skein)?.lot
+      }
+    }
+  }
+
+  if end > 0 { stays_in_one_lot(diary, end - 1) }
+}
