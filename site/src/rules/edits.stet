@@ -1,6 +1,7 @@
 // The ways to change a diary.
 import time
 import ./diary { Color, Commission, Diary, Entry, Event, Lot, Motif, Skein, SkeinLength }
+import ./history
 import ./refusal { Refusal }
 import ./tally { Tally }
 import ./units { ColorId, CommissionId, LotId, MotifId, SkeinId }
@@ -71,6 +72,8 @@ pub fn change_motif(edit diary: Diary, id: MotifId, motif: Motif, corrects_entri
 }
 
 pub fn log(edit diary: Diary, day: time.Date, event: Event, note: Str = "") {
+  claim history.logs(old diary, event, diary)
+
   diary.entries.push(Entry { day, event, note })
 }
 

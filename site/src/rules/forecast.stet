@@ -1,10 +1,11 @@
 // A diary, with all that follows from it. This is what the page draws.
 import ./diary { Diary }
 import ./estimate { Estimate }
+import ./history
 import ./plan { Booking, Plan }
 import ./planning
 import ./tally { Tally }
-import ./units { ColorId, CommissionId, Length, LotId, MotifId, SkeinId }
+import ./units { ColorId, CommissionId, Length, LotId, MotifId, SkeinId, StitchCount }
 import ./usage { SkeinState }
 
 pub type Forecast {
@@ -119,4 +120,24 @@ pub fn Forecast.promises(self, skein: SkeinId) -> List<(CommissionId, Int)> {
       .sum(booking => Int(booking.draws[at]))
     if length > 0 { (commission, length) } else { none }
   })
+}
+
+// Unpicked stitches reduce progress without returning thread.
+pub proof fn unpicking_returns_no_thread(
+  was: Forecast,
+  motif: MotifId,
+  count: StitchCount,
+  now: Forecast,
+) {
+  require history.logs(was.diary, :unpicked(motif, count), now.diary)
+
+  // This holds of every forecast, since it was made by that call.
+  require Estimate.of(was.diary) returns _ and Estimate.of(now.diary) returns _
+  claim now.done(motif) == was.done(motif) - count
+  claim every other: MotifId { other == motif or now.done(other) == was.done(other) }
+  claim identical(now.estimate.rates, was.estimate.rates)
+  claim every skein, _ in was.diary.skeins { now.left(skein) == was.left(skein) }
+
+  history.unpicking_lowers_one_count(was.diary, motif, count, now.diary)
+  tally.unpicking_spends_nothing(was.diary, motif, count, now.diary)
 }

@@ -1,7 +1,7 @@
 // What a log says, read straight from its entries. The claims on `tally` are written in these
 // terms, and none of this runs.
 import ./diary { Diary, Entry, Event, Skein }
-import ./units { LotId, MotifId, SkeinId }
+import ./units { LotId, MotifId, SkeinId, StitchCount }
 
 pub spec fn made(entries: [Entry], motif: MotifId) -> Int {
   entries.sum(entry => made_by(entry.event, motif))
@@ -83,4 +83,27 @@ pub proof fn stays_in_one_lot(diary: Diary, end: Size) {
   }
 
   if end > 0 { stays_in_one_lot(diary, end - 1) }
+}
+
+// Whether `after` is `before` with one more entry, which has this event.
+pub spec fn logs(before: Diary, event: Event, after: Diary) -> Bool {
+  after.entries.last() is some(last)
+    and last.event == event
+    and identical(after.entries[..after.entries.size - 1], before.entries)
+    and identical(before, Diary { ..after, entries: before.entries })
+}
+
+pub proof fn unpicking_lowers_one_count(
+  before: Diary,
+  motif: MotifId,
+  count: StitchCount,
+  after: Diary,
+) {
+  require logs(before, :unpicked(motif, count), after)
+  claim every id: MotifId {
+    on_cloth(after.entries, id)
+      == on_cloth(before.entries, id) - if id == motif { count } else { 0 }
+  }
+
+  prove identical(after.entries, before.entries + [after.entries[before.entries.size]])
 }

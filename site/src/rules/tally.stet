@@ -3,7 +3,7 @@ import ./diary { Diary, Entry, Event, Skein }
 import ./history { on_cloth, unpicked }
 import ./progress { Progress }
 import ./refusal { Refusal }
-import ./units { MotifId, SkeinId }
+import ./units { MotifId, SkeinId, StitchCount }
 import ./usage { Usage }
 
 pub type Tally { pub readonly progress: Progress, pub readonly usage: Usage }
@@ -132,5 +132,17 @@ fn record_usage(edit usage: Usage, skeins: Map<SkeinId, Skein>, event: Event) {
     :unpicked(_, _) => {}
     :opened(skein) => usage.open(skein, skeins.get(skein)?.length else fail Refusal.missing)
     :measured(skein, left, teaches) => usage.measure(skein, left, teaches)
+  }
+}
+
+pub proof fn unpicking_spends_nothing(
+  before: Diary,
+  motif: MotifId,
+  count: StitchCount,
+  after: Diary,
+) {
+  require history.logs(before, :unpicked(motif, count), after)
+  claim if Tally.of(before) returns was and Tally.of(after) returns now {
+    identical(now.usage, was.usage)
   }
 }
