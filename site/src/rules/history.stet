@@ -1,7 +1,7 @@
 // What a log says, read straight from its entries. The claims on `tally` are written in these
 // terms, and none of this runs.
 import ./diary { Diary, Entry, Event, Skein }
-import ./units { LotId, MotifId, SkeinId, StitchCount }
+import ./units { LotId, MotifId, SkeinId, Stitch, StitchCount }
 
 pub spec fn made(entries: [Entry], motif: MotifId) -> Int {
   entries.sum(entry => made_by(entry.event, motif))
@@ -55,6 +55,56 @@ pub spec fn fits_the_motifs(diary: Diary) -> Bool {
   }
 }
 
+// A skein's length when it was opened or last measured. This is none while it's sealed.
+pub spec fn known_length(skeins: Map<SkeinId, Skein>, entries: [Entry], skein: SkeinId) -> Int? {
+  last = entries.last() else return none
+  match last.event {
+    :opened(it) if it == skein => Int(try skeins.get(skein)?.length)
+    :measured(it, left, _) if it == skein => Int(left)
+    else => known_length(skeins, entries[..entries.size - 1], skein)
+  }
+}
+
+// The stitches of one kind that have come from it since then, counting one for each strand.
+pub spec fn work_since(entries: [Entry], skein: SkeinId, kind: Stitch) -> Int {
+  claim result >= 0
+
+  last = entries.last() else return 0
+  earlier = work_since(entries[..entries.size - 1], skein, kind)
+  match last.event {
+    :opened(it) | :measured(it, ..) if it == skein => 0
+    :stitched(_, it, count, stitch, strands) if it == skein and stitch == kind =>
+      earlier + count * strands
+    else => earlier
+  }
+}
+
+// A skein is opened once, is used only until it's used up, and never grows.
+pub spec fn fits_its_skein(skeins: Map<SkeinId, Skein>, earlier: [Entry], event: Event) -> Bool {
+  match event {
+    :stitched(_, skein, ..) => known_length(skeins, earlier, skein) is some(known) and known > 0
+    :unpicked(_, _) => true
+    :opened(skein) => skeins.has(skein) and known_length(skeins, earlier, skein) is none
+    :measured(skein, left, _) =>
+      known_length(skeins, earlier, skein) is some(known) and known > 0 and left <= known
+  }
+}
+
+pub spec fn fits_the_skeins(skeins: Map<SkeinId, Skein>, entries: [Entry]) -> Bool {
+  every at, entry in entries { fits_its_skein(skeins, entries[..at], entry.event) }
+}
+
+// Whether all that a diary tells can have happened.
+pub spec fn is_possible(diary: Diary) -> Bool {
+  (every _, lot in diary.lots { diary.colors.has(lot.color) })
+    and (every _, skein in diary.skeins { diary.lots.has(skein.lot) })
+    and (every _, motif in diary.motifs {
+      diary.colors.has(motif.color) and diary.commissions.has(motif.commission)
+    })
+    and fits_the_motifs(diary)
+    and fits_the_skeins(diary.skeins, diary.entries)
+}
+
 // Whether the motif has had some stitches on the cloth ever since this entry.
 pub spec fn is_never_bare(entries: [Entry], motif: MotifId, at: Size) -> Bool {
   every end in at + 1..=entries.size { on_cloth(entries[..end], motif) > 0 }
@@ -106,4 +156,20 @@ pub proof fn unpicking_lowers_one_count(
   }
 
   prove identical(after.entries, before.entries + [after.entries[before.entries.size]])
+}
+
+// An unpicking is accepted unless it takes out more than is on the cloth.
+pub proof fn unpicking_is_accepted(before: Diary, motif: MotifId, count: StitchCount, after: Diary) {
+  require logs(before, :unpicked(motif, count), after) and is_possible(before)
+  claim is_possible(after) == (count <= on_cloth(before.entries, motif))
+
+  last = after.entries[before.entries.size]
+  prove every at, entry in before.entries {
+    fits_its_motif(after, after.entries[..at], after.entries[at].event, after.entries[at + 1..])
+      and fits_its_skein(after.skeins, after.entries[..at], after.entries[at].event)
+  } by {
+    prove identical(after.entries[at], entry)
+    prove identical(after.entries[..at], before.entries[..at])
+    prove identical(after.entries[at + 1..], before.entries[at + 1..] + [last])
+  }
 }

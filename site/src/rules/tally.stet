@@ -3,13 +3,15 @@ import ./diary { Diary, Entry, Event, Skein }
 import ./history { on_cloth, unpicked }
 import ./progress { Progress }
 import ./refusal { Refusal }
-import ./units { MotifId, SkeinId, StitchCount }
+import ./units { MotifId, SkeinId, Stitch, StitchCount }
 import ./usage { Usage }
 
 pub type Tally { pub readonly progress: Progress, pub readonly usage: Usage }
 
 // Fails if the diary tells of something that can't have happened.
 pub fn Tally.of(diary: Diary) -> Tally {
+  claim succeeds == history.is_possible(diary)
+
   // A motif's count is all the stitches that were logged on it, less all that were unpicked.
   claim if succeeds {
     every motif: MotifId {
@@ -31,6 +33,8 @@ pub fn Tally.of(diary: Diary) -> Tally {
       }
     }
   }
+
+  claim if succeeds { usage_follows(result.usage, diary.skeins, diary.entries) }
 
   if not diary.is_whole() { fail Refusal.missing }
   proof history.stays_within_its_motif(diary, diary.entries.size)
@@ -117,10 +121,33 @@ fn record_progress(
 
 // This isn't given the motifs, since they can be edited after their thread is spent.
 fn usage_of(skeins: Map<SkeinId, Skein>, entries: [Entry]) -> Usage {
+  claim succeeds == history.fits_the_skeins(skeins, entries)
+  claim if succeeds { usage_follows(result, skeins, entries) }
+
   var usage = Usage()
-  for entry in entries { record_usage(edit usage, skeins, entry.event) }
+  for at, entry in entries {
+    invariant usage_follows(usage, skeins, entries[..at])
+    invariant every earlier in 0..at {
+      history.fits_its_skein(skeins, entries[..earlier], entries[earlier].event)
+    }
+
+    record_usage(edit usage, skeins, entry.event)
+  }
 
   usage
+}
+
+// Each skein has its last known length, and all of the work that has come from it since.
+pub spec fn usage_follows(usage: Usage, skeins: Map<SkeinId, Skein>, entries: [Entry]) -> Bool {
+  every skein: SkeinId {
+    match usage.opened.get(skein) {
+      none => history.known_length(skeins, entries, skein) is none
+      some(opened) => history.known_length(skeins, entries, skein) == Int(opened.known)
+        and every kind: Stitch {
+          (opened.since.get(kind) else 0) == history.work_since(entries, skein, kind)
+        }
+    }
+  }
 }
 
 fn record_usage(edit usage: Usage, skeins: Map<SkeinId, Skein>, event: Event) {
@@ -144,5 +171,24 @@ pub proof fn unpicking_spends_nothing(
   require history.logs(before, :unpicked(motif, count), after)
   claim if Tally.of(before) returns was and Tally.of(after) returns now {
     identical(now.usage, was.usage)
+  }
+
+  replays_alike(before.skeins, before.entries, after.entries)
+}
+
+proof fn replays_alike(skeins: Map<SkeinId, Skein>, before: [Entry], after: [Entry]) {
+  require after.size == before.size + 1 and identical(after[..before.size], before)
+  require after[before.size].event is :unpicked(_, _)
+  claim if usage_of(skeins, before) returns was and usage_of(skeins, after) returns now {
+    identical(now, was)
+  }
+
+  if usage_of(skeins, before) returns _ and usage_of(skeins, after) returns _ {
+    prove every at in 0..=before.size {
+      identical(
+        usage_of.given(skeins, before).after(at).usage,
+        usage_of.given(skeins, after).after(at).usage,
+      )
+    }
   }
 }
