@@ -5,7 +5,7 @@ import ./history
 import ./plan { Booking, Plan }
 import ./planning
 import ./tally { Tally }
-import ./units { ColorId, CommissionId, Length, LotId, MotifId, SkeinId, StitchCount }
+import ./units { ColorId, CommissionId, Length, LotId, MotifId, SkeinId, Stitch, StitchCount }
 import ./usage { SkeinState }
 
 pub type Forecast {
@@ -14,6 +14,9 @@ pub type Forecast {
   pub readonly plans: Map<ColorId, Plan>,
 }
   claim Estimate.of(@diary) returns estimate and identical(@estimate, estimate)
+  claim history.is_possible(@diary)
+  claim tally.usage_follows(@estimate.tally.usage, @diary.skeins, @diary.entries)
+  claim every id, motif in @diary.motifs { @estimate.tally.progress.done(id) <= motif.stitches }
   claim every color, _ in @diary.colors { @plans.has(color) }
   claim every color, plan in @plans {
     planning.lists_the_skeins(@diary, @estimate, color, plan.stock)
@@ -47,6 +50,18 @@ pub fn Forecast.of(diary: Diary) -> Forecast {
 pub fn Forecast.done(self, motif: MotifId) -> Int { @estimate.tally.progress.done(motif) }
 
 pub fn Forecast.standing(self, id: MotifId) -> Standing {
+  require @diary.motifs.has(id)
+  claim never panics
+  claim is_true_of(self, id, result)
+
+  // A motif is never shown in another lot than the one that it's begun in or promised from.
+  claim if @estimate.tally.progress.lot(id) is some(lot) { result.lot() == lot }
+  spec bookings = @plans[@diary.motifs[id].color].bookings
+  claim every booking in bookings { booking.demand.motif != id or result.lot() == booking.lot }
+
+  // It's shown as short just when some of its thread is missing.
+  claim result.is_short() == bookings.any(it => it.demand.motif == id and it.missing > 0)
+
   motif = @diary.motifs[id]
   begun_in = @estimate.tally.progress.lot(id)
   if begun_in is some(lot) and @done(id) == motif.stitches { return :finished(lot) }
@@ -57,9 +72,44 @@ pub fn Forecast.standing(self, id: MotifId) -> Standing {
   )
 }
 
+// What each standing tells her, in terms of the cloth and the plan.
+spec fn is_true_of(forecast: Forecast, id: MotifId, standing: Standing) -> Bool {
+  motif = forecast.diary.motifs.get(id) else return false
+  progress = forecast.estimate.tally.progress
+  begun_in = progress.lot(id)
+  is_finished = progress.done(id) == motif.stitches
+  needs_thread = planning.needs_thread(forecast.diary, forecast.estimate, id, motif)
+  plan = forecast.plans.get(motif.color) else return false
+  match standing {
+    :finished(lot) => is_finished and begun_in == lot
+    :put_away(lot) => not is_finished and not needs_thread and begun_in == lot
+    :under_way(lot) => needs_thread and begun_in == lot and is_booked(plan, id, lot, 0)
+    :planned(lot) => needs_thread and begun_in is none and is_booked(plan, id, lot, 0)
+    :stranded(lot, missing) =>
+      needs_thread and begun_in == lot and missing > 0 and is_booked(plan, id, lot, missing)
+    :uncovered(need) => needs_thread
+      and begun_in is none
+      and need > 0
+      and need == forecast.estimate.need(id, motif)
+      and is_booked(plan, id, none, need)
+  }
+}
+
+spec fn is_booked(plan: Plan, id: MotifId, lot: LotId?, missing: Int) -> Bool {
+  plan.bookings.any(it => it.demand.motif == id and it.lot == lot and it.missing == missing)
+}
+
 fn standing_of(booking: Booking) -> Standing {
   claim if booking.missing > 0 { result.is_short() }
   claim result.lot() == booking.lot
+  claim match result {
+    :under_way(lot) =>
+      booking.lot == lot and booking.missing == 0 and booking.demand.begun_in is not none
+    :planned(lot) => booking.lot == lot and booking.missing == 0 and booking.demand.begun_in is none
+    :stranded(lot, missing) => booking.lot == lot and missing == booking.missing and missing > 0
+    :uncovered(need) => booking.lot is none and need == booking.missing
+    :finished(_) | :put_away(_) => false
+  }
 
   lot = booking.lot else return :uncovered(booking.missing)
   if booking.missing > 0 { return :stranded(lot, booking.missing) }
@@ -88,7 +138,25 @@ pub fn Forecast.percent_done(self, commission: CommissionId) -> Int {
   motifs.sum(id => @done(id)) * 100 / motifs.sum(id => Int(@diary.motifs[id].stitches))
 }
 
-pub fn Forecast.left(self, skein: SkeinId) -> Length { @estimate.left(skein, @diary.skeins[skein]) }
+pub fn Forecast.left(self, skein: SkeinId) -> Length {
+  // A sealed skein is whole. An open one has its last known length, less what the stitches since
+  // then take at the learned rates, whether or not they were unpicked.
+  claim result == match history.known_length(@diary.skeins, @diary.entries, skein) {
+    none => Int(@diary.skeins[skein].length)
+    some(known) => {
+      used = Stitch.all.sum(
+        kind => history.work_since(@diary.entries, skein, kind) * @estimate.rates.of(kind).rate
+      )
+      max(0, known - used.ceil_div(1000))
+    }
+  }
+
+  // It's never longer than when it was bought.
+  claim result <= @diary.skeins[skein].length
+
+  proof history.never_grows(@diary.skeins, @diary.entries, skein)
+  @estimate.left(skein, @diary.skeins[skein])
+}
 
 pub fn Forecast.skeins_of(self, color: ColorId, state: SkeinState) -> List<SkeinId> {
   claim every id in result {

@@ -159,7 +159,12 @@ pub proof fn unpicking_lowers_one_count(
 }
 
 // An unpicking is accepted unless it takes out more than is on the cloth.
-pub proof fn unpicking_is_accepted(before: Diary, motif: MotifId, count: StitchCount, after: Diary) {
+pub proof fn unpicking_is_accepted(
+  before: Diary,
+  motif: MotifId,
+  count: StitchCount,
+  after: Diary,
+) {
   require logs(before, :unpicked(motif, count), after) and is_possible(before)
   claim is_possible(after) == (count <= on_cloth(before.entries, motif))
 
@@ -172,4 +177,13 @@ pub proof fn unpicking_is_accepted(before: Diary, motif: MotifId, count: StitchC
     prove identical(after.entries[..at], before.entries[..at])
     prove identical(after.entries[at + 1..], before.entries[at + 1..] + [last])
   }
+}
+
+pub proof fn never_grows(skeins: Map<SkeinId, Skein>, entries: [Entry], skein: SkeinId) {
+  require fits_the_skeins(skeins, entries)
+  claim if known_length(skeins, entries, skein) is some(known) {
+    skeins.has(skein) and known <= skeins[skein].length
+  }
+
+  if entries.size > 0 { never_grows(skeins, entries[..entries.size - 1], skein) }
 }

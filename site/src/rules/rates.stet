@@ -63,5 +63,5 @@ pub fn Rates.of(self, stitch: Stitch) -> Lesson { @lessons[Int(stitch)] }
 
 // The millimeters that this work takes, rounded up.
 pub fn Rates.length_of(self, work: Work) -> Int {
-  work.map((stitch, amount) => amount * @of(stitch).rate).sum().ceil_div(1000)
+  Stitch.all.sum(stitch => (work.get(stitch) else 0) * @of(stitch).rate).ceil_div(1000)
 }
