@@ -130,6 +130,9 @@ pub fn Diary.is_wanted(self, motif: Motif) -> Bool {
 
 // The commissions in the order that they have call on the thread, which is the earliest due first.
 pub fn Diary.queue(self) -> List<CommissionId> {
+  claim is_permutation(result, @commissions.keys()) and result.all_distinct(id => id)
+  claim every id, _ in @commissions { result.has(id) }
+
   @commissions.keys().sorted_by(id => (@commissions[id].is_put_away, @commissions[id].due))
 }
 

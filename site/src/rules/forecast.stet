@@ -4,6 +4,7 @@ import ./estimate { Estimate }
 import ./history
 import ./plan { Booking, Plan }
 import ./planning
+import ./shares
 import ./tally { Tally }
 import ./units { ColorId, CommissionId, Length, LotId, MotifId, SkeinId, Stitch, StitchCount }
 import ./usage { SkeinState }
@@ -180,14 +181,25 @@ pub fn Forecast.lot_of(self, skein: SkeinId) -> LotId { @diary.skeins[skein].lot
 
 // How much of a skein is promised to each commission that has any, earliest due first.
 pub fn Forecast.promises(self, skein: SkeinId) -> List<(CommissionId, Int)> {
+  // No skein is shown as promised beyond its remaining length, to all the commissions together.
+  claim result.sum(promise => promise.1) <= @left(skein)
+
+  // Each commission is shown once with all that the plan gives it, and the rest is unpromised.
+  claim result.all_distinct(promise => promise.0)
+  claim every _, plan in @plans {
+    every at, listed in plan.stock {
+      if listed.id == skein {
+        result.sum(promise => promise.1) + listed.free == @left(skein)
+          and every (commission, length) in result {
+            length > 0 and length == shares.share(@diary, plan, at, commission)
+          }
+      }
+    }
+  }
+
   plan = @plans[@diary.lots[@lot_of(skein)].color]
   at = plan.stock.find_where(listed => listed.id == skein) else panic("every skein is in a plan")
-  @diary.queue().filter_map(commission => {
-    length = plan.bookings
-      .filter(booking => @diary.motifs[booking.demand.motif].commission == commission)
-      .sum(booking => Int(booking.draws[at]))
-    if length > 0 { (commission, length) } else { none }
-  })
+  shares.of_skein(@diary, plan, at)
 }
 
 // Unpicked stitches reduce progress without returning thread.
