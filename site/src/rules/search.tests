@@ -1,4 +1,5 @@
 import random
+import ./arrangements { expect_the_best }
 
 fn supply(lot: Int, room: Int, shade: Shade = 0) -> Supply {
   Supply { lot: LotId(lot), shade, room }
@@ -46,48 +47,38 @@ test "sixty motifs in four clumps change lot only between clumps" {
   expect every at, lot in chosen { lot != 0 and lot == chosen[at % 4] }
 }
 
-// The plain model scores whole arrangements, and tries every one.
 type Small = Int where 0 <= it <= 9
 data Piece { is_later: Bool, x: Small, need: Small }
 
-fn score(jobs: [Job], supplies: [Supply], chosen: [Int]) -> (List<Bool>, Int, Int)? {
-  var rooms = supplies.map(it => it.room), is_short = [false, false], shows = 0, to_buy = 0
-  for rank in 0..2 {
-    for at, it in jobs {
-      if it.rank == rank and chosen[at] > 0 { rooms[chosen[at] - 1] -= it.need }
-    }
-
-    for at, it in jobs {
-      if it.rank != rank or chosen[at] > 0 { continue }
-      if rooms.any(room => room >= it.need) { return none }
-      is_short[rank] = true
-      to_buy += it.need
-    }
-  }
-
-  if rooms.any(room => room < 0) { return none }
-  for a, one in jobs {
-    for b, other in jobs[..a] {
-      if one.rank != other.rank or chosen[a] == chosen[b] { continue }
-      shades = [a, b].map(at => supplies.get(chosen[at] - 1)?.shade)
-      shows += seams.nearness(one.spot, other.spot) * seams.contrast(shades[0], shades[1])
-    }
-  }
-
-  (is_short.map(it => it), shows, to_buy)
+fn compare(pieces: [Piece; 6], stitched: [Stitched], stock: [(Small, Shade); 3]) {
+  jobs = pieces
+    .map(piece => job(piece.x * 7, piece.need + 1, rank: if piece.is_later { 1 } else { 0 }))
+    .sorted_by(it => it.rank)
+  supplies = List.filled_by(3, at => supply(at + 1, stock[at].0 * 2, shade: stock[at].1))
+  expect_the_best(jobs, stitched, supplies, lots(jobs, supplies, stitched))
 }
 
 test "the search finds the best arrangement of six motifs" (
   pieces: [Piece; 6],
   stock: [(Small, Shade); 3],
 ) {
-  jobs = pieces
-    .map(piece => job(piece.x * 7, piece.need + 1, rank: if piece.is_later { 1 } else { 0 }))
-    .sorted_by(it => it.rank)
-  supplies = List.filled_by(3, at => supply(at + 1, stock[at].0 * 2, shade: stock[at].1))
-  arrangements = List.filled_by(4096, number => List.filled_by(6, at => (number >> (2 * at)) & 3))
-  best = arrangements.filter_map(chosen => score(jobs, supplies, chosen)).min()
-  expect best is not none and score(jobs, supplies, lots(jobs, supplies)) == best
+  compare(pieces, [], stock)
+}
+
+type LotNumber = Int where 1 <= it <= 3
+
+test "the search finds the best arrangement of six motifs beside four that are stitched" (
+  pieces: [Piece; 6],
+  done: [(Bool, Small, LotNumber); 4],
+  stock: [(Small, Shade); 3],
+) {
+  stitched = done.map(((is_later, x, lot)) => Stitched {
+    rank: if is_later { 1 } else { 0 },
+    spot: Spot { x: x * 7, y: 54, radius: 3 },
+    lot: LotId(lot),
+  })
+
+  compare(pieces, stitched, stock)
 }
 
 fn is_covered_by_just_enough(jobs: [Job], first: Int, second: Int) -> Bool {

@@ -1,0 +1,52 @@
+// The plain model of the search, which scores whole arrangements and tries every one. It takes two
+// commissions, and three lots that are numbered from 1. A motif that has to wait gets lot 0.
+import ./search { Job, Stitched, Supply }
+import ./seams
+
+pub fn expect_the_best(jobs: [Job], stitched: [Stitched], supplies: [Supply], chosen: [Int]) {
+  arrangements = List.filled_by(
+    1 << (2 * jobs.size),
+    number => List.filled_by(jobs.size, at => (number >> (2 * at)) & 3),
+  )
+  best = arrangements.filter_map(it => score(jobs, stitched, supplies, it)).min()
+  expect best is not none and score(jobs, stitched, supplies, chosen) == best
+}
+
+fn score(
+  jobs: [Job],
+  stitched: [Stitched],
+  supplies: [Supply],
+  chosen: [Int],
+) -> (List<Bool>, Int, Int)? {
+  var rooms = supplies.map(it => it.room), is_short = [false, false], shows = 0, to_buy = 0
+  for rank in 0..2 {
+    for at, it in jobs {
+      if it.rank == rank and chosen[at] > 0 { rooms[chosen[at] - 1] -= it.need }
+    }
+
+    for at, it in jobs {
+      if it.rank != rank or chosen[at] > 0 { continue }
+      if rooms.any(room => room >= it.need) { return none }
+      is_short[rank] = true
+      to_buy += it.need
+    }
+  }
+
+  if rooms.any(room => room < 0) { return none }
+  shade = List.filled_by(supplies.size + 1, lot => supplies.get(lot - 1)?.shade)
+  for a, one in jobs {
+    for b, other in jobs[..a] {
+      if one.rank != other.rank or chosen[a] == chosen[b] { continue }
+      shows += seams.nearness(one.spot, other.spot)
+        * seams.contrast(shade[chosen[a]], shade[chosen[b]])
+    }
+
+    for other in stitched {
+      if one.rank != other.rank or chosen[a] == Int(other.lot) { continue }
+      shows += seams.nearness(one.spot, other.spot)
+        * seams.contrast(shade[chosen[a]], shade[Int(other.lot)])
+    }
+  }
+
+  (is_short.map(it => it), shows, to_buy)
+}

@@ -1,0 +1,115 @@
+// The lots that the page shows for a commission that's part done, against every arrangement.
+import ./arrangements { expect_the_best }
+import ./diary { Lot, Shade, Spot }
+import ./edits { add_motif, log }
+import ./fixtures { add_commission, january, one_rose, red, rose, satin }
+import ./forecast { Forecast }
+import ./units { CommissionId, SkeinId }
+
+type Small = Int where 0 <= it <= 9
+type LotNumber = Int where 1 <= it <= 3
+
+// Hundreds of stitches, which need 1.1 m each.
+type Hundreds = Int where 1 <= it <= 6
+
+data Piece { is_later: Bool, x: Small, size: Hundreds }
+
+// Each of these has had 100 stitches. The last three have no say in the plan.
+type Fate = finished | under_way | removed | put_away | blue
+data Worked { piece: Piece, lot: LotNumber, fate: Fate }
+
+// The banner was added first, but the cushion is due sooner.
+const banner = CommissionId(1)
+const cushion = CommissionId(2)
+const shelved = CommissionId(3)
+const blue_skein = SkeinId(4)
+
+// Three lots of red and one of blue, which each have one long skein open.
+fn shop(shades: [Shade]) -> Diary {
+  var diary = one_rose()
+  edits.remove_motif(edit diary, rose)
+  edits.remove_lot(edit diary, LotId(1))
+  _ = add_commission(edit diary, "Cushion", 10)
+  _ = add_commission(edit diary, "Shelved", 5)
+  diary.commissions[shelved].is_put_away = true
+  blue = edits.add_color(edit diary, copy diary.colors[red])
+  for at, shade in shades {
+    edits.buy(edit diary, Lot { color: red, label: "R{at}", shade }, 1, 20_000)
+  }
+
+  edits.buy(edit diary, Lot { color: blue, label: "B", shade: 0 }, 1, 20_000)
+  for skein in 1..=4 { log(edit diary, january(1), :opened(SkeinId(skein))) }
+
+  diary
+}
+
+fn Piece.rank(self) -> Size {
+  if @is_later { 1 } else { 0 }
+}
+
+fn Piece.motif(self, y: Int) -> Motif {
+  motif = satin(if @is_later { banner } else { cushion }, "Bud", @size * 100, 0)
+  Motif { ..motif, spot: Spot { x: 5 + @x * 7, y, radius: 3 } }
+}
+
+fn add_worked(edit diary: Diary, worked: Worked) {
+  var motif = worked.piece.motif(54), skein = SkeinId(worked.lot)
+  motif.stitches += 100
+  match worked.fate {
+    :finished => motif.stitches = 100
+    :under_way => {}
+    :removed => motif.is_dropped = true
+    :put_away => motif.commission = shelved
+    :blue => (motif.color, skein) = (ColorId(2), blue_skein)
+  }
+
+  id = add_motif(edit diary, motif)
+  log(edit diary, january(2), diary.new_stitches(id, skein, 100))
+}
+
+fn owed(history: [Worked], lot: Int) -> Int {
+  history.filter(it => it.fate == :under_way and it.lot == lot).sum(it => it.piece.size * 1100)
+}
+
+test "the motifs that aren't begun get the best lots, given what's on the cloth" (
+  pieces: [Piece; 5],
+  history: [Worked; 4],
+  stock: [(Small, Shade); 3],
+) {
+  var diary = shop(stock.map(it => it.1))
+  for worked in history { add_worked(edit diary, worked) }
+  ids = pieces.map(piece => add_motif(edit diary, piece.motif(45)))
+  var supplies = List<Supply>()
+  for at, (size, shade) in stock {
+    log(edit diary, january(3), :measured(SkeinId(at + 1), size * 2200, false))
+    supplies.push(Supply {
+      lot: LotId(at + 1),
+      shade,
+      room: max(0, size * 2200 - owed(history, at + 1)),
+    })
+  }
+
+  stitched = history.filter(it => it.fate is :finished | :under_way).map(it => Stitched {
+    rank: it.piece.rank(),
+    spot: it.piece.motif(54).spot,
+    lot: LotId(it.lot),
+  })
+
+  jobs = pieces.map(it => Job { rank: it.rank(), spot: it.motif(45).spot, need: it.size * 1100 })
+  forecast = Forecast.of(diary)
+  chosen = ids.map(id => Int(forecast.standing(id).lot() else LotId(0)))
+  expect_the_best(jobs, stitched, supplies, chosen)
+
+  // Begun motifs have first call, so they lack only what their lot couldn't give them in any case.
+  for at, (size, _) in stock {
+    missing = diary.motifs.keys().sum(id => {
+      if forecast.standing(id) is :stranded(lot, length) and lot == LotId(at + 1) {
+        length
+      } else {
+        0
+      }
+    })
+
+    expect missing == max(0, owed(history, at + 1) - size * 2200)
+  }
+}
