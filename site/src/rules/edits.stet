@@ -20,21 +20,32 @@ pub fn attempt<R: Owned>(edit diary: Diary, change: fn(edit Diary) -> R fails Re
   answer
 }
 
-fn after(ids: [Int]) -> Int { (ids.max() else 0) + 1 }
+fn after(ids: [Int]) -> Int {
+  claim every id in ids { id < result }
 
+  (ids.max() else 0) + 1
+}
+
+// Nothing that's added takes the id of something else, whose entries it would inherit.
 pub fn add_color(edit diary: Diary, color: Color) -> ColorId {
+  claim not (old diary.colors).has(result)
+
   id = ColorId(after(diary.colors.map((used, _) => Int(used))))
   diary.colors[id] = color
   id
 }
 
 pub fn add_lot(edit diary: Diary, lot: Lot) -> LotId {
+  claim not (old diary.lots).has(result)
+
   id = LotId(after(diary.lots.map((used, _) => Int(used))))
   diary.lots[id] = lot
   id
 }
 
 pub fn add_skeins(edit diary: Diary, lot: LotId, count: Int, length: SkeinLength) {
+  claim every id, skein in old diary.skeins { diary.skeins.get(id) == skein }
+
   first = after(diary.skeins.map((used, _) => Int(used)))
   for id in first..first + count { diary.skeins[SkeinId(id)] = Skein { lot, length } }
 }
@@ -46,12 +57,16 @@ pub fn buy(edit diary: Diary, lot: Lot, count: Int, length: SkeinLength) {
 }
 
 pub fn add_commission(edit diary: Diary, commission: Commission) -> CommissionId {
+  claim not (old diary.commissions).has(result)
+
   id = CommissionId(after(diary.commissions.map((used, _) => Int(used))))
   diary.commissions[id] = commission
   id
 }
 
 pub fn add_motif(edit diary: Diary, motif: Motif) -> MotifId {
+  claim not (old diary.motifs).has(result)
+
   id = MotifId(after(diary.motifs.map((used, _) => Int(used))))
   diary.motifs[id] = motif
   id
@@ -61,6 +76,20 @@ pub fn add_motif(edit diary: Diary, motif: Motif) -> MotifId {
 pub fn change_motif(edit diary: Diary, id: MotifId, motif: Motif, corrects_entries: Bool) {
   claim identical(diary.skeins, old diary.skeins)
   claim corrects_entries or identical(diary.entries, old diary.entries)
+  claim diary.motifs.get(id) == motif
+
+  // A correction reaches all of this motif's stitches, and changes nothing else in the log.
+  claim diary.entries.size == old diary.entries.size
+  claim if corrects_entries {
+    every at, entry in old diary.entries {
+      diary.entries[at]
+        == if entry.event is :stitched(on, skein, count, ..) and on == id {
+          Entry { ..entry, event: :stitched(id, skein, count, motif.stitch, motif.strands) }
+        } else {
+          entry
+        }
+    }
+  }
 
   diary.motifs[id] = motif
   if not corrects_entries { return }
@@ -80,6 +109,8 @@ pub fn log(edit diary: Diary, day: time.Date, event: Event, note: Str = "") {
 // A motif that was ever stitched is only marked as dropped, so that its thread stays spent.
 pub fn remove_motif(edit diary: Diary, id: MotifId) {
   claim identical(diary.skeins, old diary.skeins) and identical(diary.entries, old diary.entries)
+  claim if succeeds { diary.motifs.get(id)?.is_dropped != false }
+  claim every other, motif in old diary.motifs { other == id or diary.motifs.get(other) == motif }
 
   if diary.entries.any(entry => entry.event.motif() == id) {
     edit motif = diary.motifs.get(id) else fail Refusal.missing
@@ -107,6 +138,9 @@ pub fn remove_color(edit diary: Diary, id: ColorId) {
 
 // Takes out an entry that was a mistake. Another tab may have moved it since it was seen.
 pub fn remove_entry(edit diary: Diary, position: Int, seen: Entry) {
+  claim succeeds == ((old diary.entries).get(position) == seen)
+  claim if succeeds { diary.entries == (old diary.entries).without(position) }
+
   if diary.entries.get(position) != seen { fail Refusal.missing }
   _ = diary.entries.remove(position)
 }
