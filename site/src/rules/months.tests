@@ -1,0 +1,138 @@
+// Months in a shop, as a long run of random changes. No proof says that a forecast never panics,
+// that a diary survives its JSON, or that the advice is right, so those are checked after each
+// change.
+import colors
+import json
+import random { Rng }
+import ./advice
+import ./diary { Color, Commission, Diary, Lot, Motif, Spot }
+import ./edits { attempt, log }
+import ./fixtures { add_commission, begun_rose, january, red, satin }
+import ./forecast { Forecast }
+import ./seams
+import ./units { ColorId, CommissionId, LotId, MotifId, SkeinId, Stitch }
+
+type Change =
+  | draw
+  | redraw
+  | remove_motif
+  | shelve
+  | buy
+  | remove_lot
+  | open
+  | stitch
+  | unpick
+  | measure
+  | remove_entry
+
+// Most of her days are spent stitching.
+const changes: List<Change> =
+  Change.all + [Change.draw, :open, :stitch, :stitch, :stitch, :stitch, :stitch]
+
+fn pick<T: Copy>(edit rng: Rng, items: [T]) -> T? { items.get(rng.below(max(1, items.size))) }
+
+// Many of these are refused, as when the skein is of another lot.
+fn change_something(edit diary: Diary, edit rng: Rng) {
+  color = ColorId(1 + rng.below(2))
+  commission = CommissionId(1 + rng.below(3))
+  motif = pick(edit rng, diary.motifs.keys()) else MotifId(0)
+  skein = pick(edit rng, diary.skeins.keys()) else SkeinId(0)
+  lot = Lot { color, label: "L{rng.below(3)}", shade: rng.below(5) - 2 }
+  spot = Spot { x: rng.below(121), y: rng.below(91), radius: 1 + rng.below(12) }
+  stitch = Stitch.all[rng.below(Stitch.all.size)]
+  strands = 1 + rng.below(3)
+  count = 50 * (1 + rng.below(3))
+  length = 1000 * rng.below(8)
+  is_heads = rng.below(2) == 0
+  day = january(1 + rng.below(31))
+  at = rng.below(diary.entries.size + 1)
+  drawn = Motif { ..satin(commission, "Bud", 2 * count, 0), color, stitch, strands, spot }
+  change = changes[rng.below(changes.size)]
+  attempt(edit diary, it => match change {
+    :draw => _ = edits.add_motif(edit it, drawn)
+    :redraw => edits.change_motif(edit it, motif, drawn, is_heads)
+    :remove_motif => edits.remove_motif(edit it, motif)
+    :shelve => it.commissions[commission].is_put_away = is_heads
+    :buy => edits.buy(edit it, lot, 1, length + 500)
+    :remove_lot => edits.remove_lot(edit it, it.find_lot(color, lot.label) else LotId(0))
+    :open => log(edit it, day, :opened(skein))
+    :stitch => log(edit it, day, :stitched(motif, skein, count, stitch, strands))
+    :unpick => log(edit it, day, :unpicked(motif, count))
+    :measure => log(edit it, day, :measured(skein, length, is_heads))
+    :remove_entry => if at < it.entries.size { _ = it.entries.remove(at) }
+  })
+}
+
+// She's warned of each color that a design will have in two lots, until that color is finished.
+fn expect_lot_changes(forecast: Forecast, commission: CommissionId, color: ColorId) {
+  motifs = forecast.diary.motifs.filter(
+    (_, it) => it.commission == commission and it.color == color and not it.is_dropped
+  )
+  var gaps = List<F64>()
+  for a, one in motifs {
+    for b, other in motifs {
+      if forecast.standing(a).lot() != forecast.standing(b).lot() {
+        gaps.push(seams.gap(one.spot, other.spot))
+      }
+    }
+  }
+
+  is_ahead = not forecast.diary.commissions[commission].is_put_away
+    and motifs.any((id, it) => forecast.done(id) < it.stitches)
+  warnings = advice.lot_changes(forecast, commission).filter(it => it.color == color)
+  expect warnings.size == if is_ahead and not gaps.is_empty() { 1 } else { 0 }
+  for warning in warnings {
+    (a, b) = warning.nearest
+    expect forecast.standing(a).lot() != forecast.standing(b).lot()
+    expect gaps.all(gap => gap >= seams.gap(motifs[a].spot, motifs[b].spot))
+    expect warning.groups.flat_map(it => it.motifs).sorted_by(id => Int(id))
+      == motifs.keys().sorted_by(id => Int(id))
+    expect warning.groups.all(
+      group => group.motifs.all(id => forecast.standing(id).lot() == group.lot)
+    )
+  }
+}
+
+// One new lot of just the length that's advised covers every motif that isn't begun.
+fn expect_advice_to_do(forecast: Forecast) {
+  var diary = copy forecast.diary
+  for shortage in advice.shortages(forecast) {
+    needs =
+      shortage.motifs.map(id => if forecast.standing(id) is :uncovered(need) { need } else { 0 })
+    expect shortage.uncovered_need == needs.sum()
+    if shortage.uncovered_need == 0 { continue }
+    edits.buy(
+      edit diary,
+      Lot { color: shortage.color, label: "New", shade: 2 },
+      1,
+      shortage.uncovered_need,
+    )
+  }
+
+  after = Forecast.of(diary)
+  expect not diary.motifs.any((id, _) => after.standing(id) is :uncovered(_))
+}
+
+test "through months of changes, the diary reads back and the advice holds" (seed: u32) {
+  var rng = random.new(seed), diary = begun_rose()
+  blue = edits.add_color(edit diary, copy diary.colors[red])
+  for due in [10, 20] { _ = add_commission(edit diary, "Order", due) }
+  for _ in 0..200 {
+    change_something(edit diary, edit rng) catch _ { continue }
+    expect json.try_decode<Diary>(json.encode(diary)) == diary
+    forecast = Forecast.of(diary)
+    expect_advice_to_do(forecast)
+    for color in [red, blue] {
+      for commission in diary.queue() { expect_lot_changes(forecast, commission, color) }
+      expect (advice.lasts_until(forecast, color, january(20)) else january(20)) >= january(20)
+    }
+  }
+}
+
+test "any name, swatch and date read back" (commission: Commission, rgb: (u8, u8, u8)) {
+  var diary = begun_rose()
+  diary.colors[red] = Color { name: commission.client, swatch: colors.rgb(rgb.0, rgb.1, rgb.2) }
+  _ = edits.add_commission(edit diary, commission)
+  log(edit diary, commission.due, :unpicked(MotifId(1), 1), note: commission.name)
+  expect json.try_decode<Diary>(json.encode(diary)) == diary
+}
