@@ -120,18 +120,39 @@ pub fn remove_motif(edit diary: Diary, id: MotifId) {
   }
 }
 
-// `attempt` refuses each of the next three if the log or a motif still names what's removed.
+// `attempt` refuses each of the next three if the log or a motif still names what's removed. None
+// takes anything that belongs to another commission, lot or color.
 pub fn remove_commission(edit diary: Diary, id: CommissionId) {
+  claim every other, motif in old diary.motifs {
+    diary.motifs.has(other) == (motif.commission != id)
+  }
+
+  claim every other, _ in old diary.commissions { diary.commissions.has(other) == (other != id) }
+
   diary.commissions.retain((other, _) => other != id)
   diary.motifs.retain((_, motif) => motif.commission != id)
 }
 
 pub fn remove_lot(edit diary: Diary, id: LotId) {
+  claim every other: LotId {
+    diary.lots.get(other) == if other == id { none } else { (old diary.lots).get(other) }
+  }
+
+  claim every other: SkeinId {
+    diary.skeins.get(other)
+      == if (old diary.skeins).get(other)?.lot == id { none } else { (old diary.skeins).get(other) }
+  }
+
   diary.lots.retain((other, _) => other != id)
   diary.skeins.retain((_, skein) => skein.lot != id)
 }
 
 pub fn remove_color(edit diary: Diary, id: ColorId) {
+  claim every other, lot in old diary.lots { lot.color == id or diary.lots.get(other) == lot }
+  claim every other, skein in old diary.skeins {
+    (old diary).color_of(skein) == id or diary.skeins.get(other) == skein
+  }
+
   diary.colors.retain((other, _) => other != id)
   for lot in diary.lots.filter((_, lot) => lot.color == id).keys() { remove_lot(edit diary, lot) }
 }

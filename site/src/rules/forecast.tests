@@ -37,6 +37,26 @@ test "of two commissions that want one skein, the earlier gets it, unless the ot
   expect Forecast.of(diary).standing(rose) == :put_away(old_lot)
 }
 
+test "of two begun motifs, the one that's due sooner has first call, however small it is" {
+  var diary = begun_rose()
+  cushion = add_commission(edit diary, "Cushion", 10)
+  poppy = add_motif(edit diary, satin(cushion, "Poppy", 200, 20))
+  log(edit diary, january(2), :stitched(poppy, old_skein, 100, :satin, 2))
+  log(edit diary, january(2), :measured(old_skein, 3000, false))
+  forecast = Forecast.of(diary)
+  expect (forecast.standing(poppy), forecast.standing(rose))
+    == (:under_way(old_lot), :stranded(old_lot, 300))
+  expect forecast.promises(old_skein) == [(cushion, 1100), (banner, 1900)]
+}
+
+test "a commission is 100% stitched only once its last stitch is in" {
+  var diary = begun_rose()
+  log(edit diary, january(2), :stitched(rose, old_skein, 199, :satin, 2))
+  expect Forecast.of(diary).percent_done(banner) == 99
+  log(edit diary, january(2), :stitched(rose, old_skein, 1, :satin, 2))
+  expect Forecast.of(diary).percent_done(banner) == 100
+}
+
 test "a motif that's finished, removed, put away or of another color leaves no other short" {
   var diary = begun_rose()
   cushion = add_commission(edit diary, "Cushion", 30)

@@ -28,3 +28,9 @@ test contrast {
   none, 0 => 3
   2, none => 3
 }
+
+test "motifs touch up to a gap of 1, and are apart from a gap of 12" {
+  rose = Spot { x: 10, y: 10, radius: 5 }
+  expect [1, 2, 11, 12].map(gap => spacing(rose, Spot { x: 20 + gap, y: 10, radius: 5 }))
+    == [Spacing.touching, :close, :close, :apart]
+}

@@ -81,14 +81,19 @@ test "the search finds the best arrangement of six motifs beside four that are s
   compare(pieces, stitched, stock)
 }
 
-fn is_covered_by_just_enough(jobs: [Job], first: Int, second: Int) -> Bool {
+fn is_covered_by_just_enough(
+  jobs: [Job],
+  first: Int,
+  second: Int,
+  stitched: [Stitched] = [],
+) -> Bool {
   supplies = [supply(1, first), supply(2, second, shade: 1)]
   var waiting = 0
-  for at, lot in lots(jobs, supplies) {
+  for at, lot in lots(jobs, supplies, stitched) {
     if lot == 0 { waiting += jobs[at].need }
   }
 
-  not lots(jobs, [supplies[0], supplies[1], supply(3, waiting, shade: -1)]).has(0)
+  not lots(jobs, [supplies[0], supplies[1], supply(3, waiting, shade: -1)], stitched).has(0)
 }
 
 test "a new lot that's just enough covers three commissions' waiting motifs" {
@@ -109,4 +114,18 @@ test "a new lot that's just enough covers a tight fit of large motifs" {
     .filled_by(30, _ => job(rng.below(120), 3000 + rng.below(2500), y: rng.below(90)))
     .sorted_by(it => -it.need)
   expect is_covered_by_just_enough(jobs, rng.below(80_000), rng.below(30_000))
+}
+
+test "a new lot that's just enough covers a tight fit beside motifs that are stitched" {
+  var rng = random.new(each(0..40))
+  jobs = List
+    .filled_by(30, _ => job(rng.below(120), 3000 + rng.below(2500), y: rng.below(90)))
+    .sorted_by(it => -it.need)
+  stitched = List.filled_by(10, at => Stitched {
+    rank: 0,
+    spot: Spot { x: rng.below(120), y: rng.below(90), radius: 3 },
+    lot: LotId(1 + at % 2),
+  })
+
+  expect is_covered_by_just_enough(jobs, rng.below(80_000), rng.below(30_000), stitched)
 }
