@@ -36,12 +36,16 @@ test "a backup brings the diary back in another browser" {
   expect motif_figures(phone) == ["125 of 300 stitches", "needs 1.9 m"]
 }
 
-test "a file that's damaged, or has a motif in two lots, isn't restored" {
+fn rose_in_two_lots() -> Text {
   var mixed = begun_rose()
   _ = buy(edit mixed, "B2", 8000)
   edits.log(edit mixed, january(2), :opened(SkeinId(2)))
   edits.log(edit mixed, january(2), :stitched(rose, SkeinId(2), 5, :satin, 2))
-  text = each(json.encode(Saved { diary: mixed }), `{}`, "Dear diary")
+  json.encode(Saved { diary: mixed })
+}
+
+test "a file that's damaged, or has a motif in two lots, isn't restored" {
+  text = each(rose_in_two_lots(), `{}`, "Dear diary")
   tab = open_with(begun_rose())
   tab.add_file("backup.json", "application/json", text.bytes)
   tab.click("Backups")
@@ -60,4 +64,14 @@ test "she's told if what was saved can't be read, or if saving fails" {
   tab.store(:unsent, "thread-diary", "scribble")
   tab.reload()
   expect tab.has_text(css("main > .alert.danger"), "couldn't be read")
+}
+
+test "a saved diary that can't have happened isn't read, and the next save keeps a copy of it" {
+  tab = open_tab("/")
+  tab.store(:unsent, "thread-diary", rose_in_two_lots())
+  tab.reload()
+  expect tab.has_text(css("main > .alert.danger"), "couldn't be read")
+  expect tab.count(css(".motif")) == 17
+  log_stitches(tab, "5")
+  expect tab.stored(:unsent, "thread-diary.unread") == rose_in_two_lots()
 }

@@ -110,3 +110,19 @@ test "the arrow keys move a motif as far as the cloth's edge" {
   for _ in 0..9 { tab.press("left") }
   expect place(tab, "Rose") == "translate(5 47)"
 }
+
+test "a motif is added to the commission on the table, and stays in it when it's edited" {
+  var diary = begun_rose()
+  _ = add_motif(edit diary, satin(add_commission(edit diary, "Cushion", 30), "Poppy", 100, 20))
+  tab = open_with(diary)
+  tab.click(css(".commission", showing: "Cushion"))
+  tab.click("Add a motif")
+  tab.type("Name", "Tulip")
+  tab.click("Save motif")
+  tab.click("Edit Tulip")
+  tab.type("Name", "Iris")
+  tab.click("Save motif")
+  expect tab.texts(css(".motifs tbody td:first-child")) == ["Poppy", "Iris"]
+  tab.click(css(".commission", showing: "Banner"))
+  expect tab.texts(css(".motifs tbody td:first-child")) == ["Rose"]
+}

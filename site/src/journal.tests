@@ -1,4 +1,4 @@
-import test_tabs { css }
+import test_tabs { css, wait }
 import ./pages { log_stitches, open_with }
 import ./rules/edits { log }
 import ./rules/fixtures { begun_rose, january, old_skein, rose }
@@ -58,4 +58,14 @@ test "a double click deletes one entry" {
   tab.double_click("Delete entry 4")
   expect tab.texts(css("tbody td:nth-child(2)"))[..2]
     == ["13 stitches on Rose", "11 stitches on Rose"]
+}
+
+test "an entry that's written just after midnight has the new day" {
+  // The page looks at the calendar every ten minutes, and last does so at 23:55.
+  wait(14h + 55m)
+  tab = open_with(begun_rose())
+  wait(7m)
+  log_stitches(tab, "5")
+  tab.click("Diary")
+  expect tab.texts(css("tbody tr:first-of-type td"))[0] == "Mar 2, 2027"
 }

@@ -101,3 +101,35 @@ test "two tabs add to one log, and Undo can't erase the other's work" {
   log_stitches(second, "30")
   expect motif_figures(first)[0] == "160 of 300 stitches" and first.is_disabled("Undo")
 }
+
+test "stitches come from the skein that she picked, of two that are open" {
+  var diary = begun_rose()
+  edits.add_skeins(edit diary, old_lot, 1, 8000)
+  edits.log(edit diary, january(2), :opened(SkeinId(2)))
+  tab = open_with(diary)
+  tab.type("From", "2")
+  log_stitches(tab, "50")
+  expect skein_choices(tab)
+    == ["Skein 1 of lot A1 (about 7.0 m left)", "Skein 2 of lot A1 (about 7.5 m left)"]
+}
+
+test "the skein that's offered for opening is of the planned lot" {
+  var diary = one_rose()
+  diary.skeins[SkeinId(1)].length = 1000
+  _ = buy(edit diary, "B2", 8000)
+  tab = open_with(diary)
+  expect tab.texts(css("#motif-panel .standing")) == ["Planned in lot B2"]
+  tab.click("Open a skein…")
+  tab.click("Open it")
+  expect skein_choices(tab) == ["Skein 1 of lot B2 (about 8.0 m left)"]
+}
+
+test "Undo goes back 50 steps, and a save that changes nothing isn't one" {
+  set_time_limit(2m)
+  tab = open_with(begun_rose())
+  for _ in 0..51 { log_stitches(tab, "1") }
+  tab.click("Edit Rose")
+  tab.click("Save motif")
+  for _ in 0..50 { tab.click("Undo") }
+  expect motif_figures(tab)[0] == "101 of 300 stitches" and tab.is_disabled("Undo")
+}

@@ -104,3 +104,26 @@ test "colors and lots can be corrected, but not removed once they're used" {
   tab.click("Save color")
   expect tab.texts(css(".color h3")) == ["Garnet"]
 }
+
+test "removing a skein leaves the others, and renumbering a lot leaves its shade" {
+  var diary = begun_rose()
+  edits.add_skeins(edit diary, old_lot, 1, 5000)
+  _ = buy(edit diary, "B2", 3000)
+  tab = open_with(diary)
+  tab.click("Thread box")
+  tab.click("Remove skein 2 of lot A1")
+  expect tab.texts(css(".skein .name small")) == ["about 7.0 m", "sealed, 3.0 m"]
+  tab.click("Edit lot B2")
+  tab.type("Dye lot", "B3")
+  tab.click("Save lot")
+  expect tab.texts(css(".lot header small")) == ["True to color", "A touch lighter"]
+}
+
+test "a stranded motif has the rest of its lot, and only what it lacks is not covered" {
+  var diary = begun_rose()
+  edits.log(edit diary, january(2), :measured(old_skein, 1500, false))
+  tab = open_with(diary)
+  tab.click("Thread box")
+  expect tab.texts(css(".totals dd")) == ["2.2 m", "1.5 m", "0 m", "70 cm"]
+  expect tab.texts(css(".shares span")) == ["Banner 1.5 m"]
+}

@@ -1,9 +1,10 @@
 import test_tabs { css }
 import time
 import ./pages { log_stitches, open_with }
+import ./rules/diary { Color, Lot, Motif }
 import ./rules/edits { add_motif, log }
 import ./rules/fixtures {
-  add_commission, banner, begun_rose, buy, january, old_skein, one_rose, satin,
+  add_commission, banner, begun_rose, buy, january, old_skein, one_rose, red, satin,
 }
 
 with test_tabs
@@ -94,4 +95,42 @@ test "she's warned before she begins a motif outside the plan" {
   expect not tab.is_checked("Skein 1 of lot A1 is used up")
   tab.click("Open it")
   expect tab.value("From") == "2" and tab.count(css(".log [role=status]")) == 0
+}
+
+test "each color that changes lot has its warning, and each motif is shown in its own lot" {
+  var diary = begun_rose()
+  _ = add_motif(edit diary, satin(banner, "Peony", 700, 100))
+  _ = buy(edit diary, "B2", 8000)
+  blue = edits.add_color(edit diary, Color { ..diary.colors[red], name: "Blue" })
+  for (label, name, size) in [("C3", "Sloe", 200), ("D4", "Iris", 100)] {
+    edits.buy(edit diary, Lot { color: blue, label, shade: 0 }, 1, size * 11)
+    _ = add_motif(edit diary, Motif { ..satin(banner, name, size, size / 3), color: blue })
+  }
+
+  tab = open_with(diary)
+  expect tab.texts(css(".warnings h3")) == ["Red changes lot", "Blue changes lot"]
+  expect tab.texts(css(".motifs .standing"))
+    == ["Under way in lot A1", "Planned in lot B2", "Planned in lot C3", "Planned in lot D4"]
+  expect tab.count(css(".all-clear")) == 0
+}
+
+test "she isn't told that all is clear while another commission is short" {
+  var diary = begun_rose()
+  _ = add_motif(edit diary, satin(add_commission(edit diary, "Cushion", 30), "Poppy", 600, 20))
+  tab = open_with(diary)
+  expect tab.texts(css(".warnings h3")) == ["Red runs short"]
+  expect tab.count(css(".all-clear")) == 0
+}
+
+test "a shortage has no date that's after the first short commission is due" {
+  var diary = begun_rose()
+  diary.commissions[banner].due = time.Date { year: 2027, month: 6, day: 1 }
+  _ = add_motif(edit diary, satin(banner, "Peony", 900, 100))
+  _ = add_motif(edit diary, satin(add_commission(edit diary, "Cushion", 30), "Poppy", 900, 20))
+  tab = open_with(diary)
+  tab.click(css(".commission", showing: "Banner"))
+
+  // The rose's last 1.1 m would take until March 31, which is in time only for the banner.
+  log_stitches(tab, "100")
+  expect tab.texts(css(".shortage p")) == ["Buy 3 skeins of 8 m, from one lot."]
 }
