@@ -1,4 +1,4 @@
-import test_tabs { css, wait }
+import test_tabs { css, open_blank_tab, wait }
 import ./pages { log_stitches, open_with }
 import ./rules/edits { log }
 import ./rules/fixtures { begun_rose, january, old_skein, rose }
@@ -63,7 +63,9 @@ test "a double click deletes one entry" {
 test "an entry that's written just after midnight has the new day" {
   // The page looks at the calendar every ten minutes, and last does so at 23:55.
   wait(14h + 55m)
-  tab = open_with(begun_rose())
+  tab = open_blank_tab()
+  tab.set_time_zone("UTC")
+  tab.visit("/")
   wait(7m)
   log_stitches(tab, "5")
   tab.click("Diary")
