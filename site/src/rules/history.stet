@@ -154,8 +154,6 @@ pub proof fn unpicking_lowers_one_count(
     on_cloth(after.entries, id)
       == on_cloth(before.entries, id) - if id == motif { count } else { 0 }
   }
-
-  prove identical(after.entries, before.entries + [after.entries[before.entries.size]])
 }
 
 // An unpicking is accepted unless it takes out more than is on the cloth.
@@ -174,7 +172,6 @@ pub proof fn unpicking_is_accepted(
       and fits_its_skein(after.skeins, after.entries[..at], after.entries[at].event)
   } by {
     prove identical(after.entries[at], entry)
-    prove identical(after.entries[..at], before.entries[..at])
     prove identical(after.entries[at + 1..], before.entries[at + 1..] + [last])
   }
 }

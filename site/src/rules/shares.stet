@@ -24,7 +24,6 @@ pub fn of_skein(diary: Diary, plan: Plan, at: Size) -> List<(CommissionId, Int)>
     invariant promises.sum(promise => promise.1)
       == queue[..place].sum(it => share(diary, plan, at, it))
     invariant every promise in promises { queue[..place].has(promise.0) }
-    invariant promises.all_distinct(promise => promise.0)
 
     length = promised_to(diary, plan, at, commission)
     if length > 0 { promises.push((commission, length)) }
@@ -65,12 +64,6 @@ proof fn shares_add_up(diary: Diary, plan: Plan, at: Size, queue: [CommissionId]
   claim queue.sum(commission => share(diary, plan, at, commission))
     == plan.bookings.sum(booking => Int(booking.draws[at]))
 
-  prove every booking in plan.bookings {
-    booking.draws[at] == queue.sum(commission => drawn_for(diary, booking, at, commission))
-  } by {
-    counts_once(diary, booking, at, queue)
-  }
-
   sum_by_rows_or_columns(
     plan.bookings,
     queue,
@@ -78,18 +71,4 @@ proof fn shares_add_up(diary: Diary, plan: Plan, at: Size, queue: [CommissionId]
     booking => Int(booking.draws[at]),
     commission => share(diary, plan, at, commission),
   )
-}
-
-proof fn counts_once(diary: Diary, booking: Booking, at: Size, queue: [CommissionId]) {
-  require at < booking.draws.size
-    and queue.all_distinct(id => id)
-    and diary.motifs.has(booking.demand.motif)
-  claim queue.sum(commission => drawn_for(diary, booking, at, commission))
-    == if queue.has(diary.motifs[booking.demand.motif].commission) {
-      Int(booking.draws[at])
-    } else {
-      0
-    }
-
-  if queue.size > 0 { counts_once(diary, booking, at, queue[1..]) }
 }
