@@ -61,10 +61,11 @@ test "a double click deletes one entry" {
 }
 
 test "an entry that's written just after midnight has the new day" {
-  // The page looks at the calendar every ten minutes, and last does so at 23:55.
-  wait(14h + 55m)
   tab = open_blank_tab()
   tab.set_time_zone("UTC")
+
+  // The page looks at the calendar every ten minutes, and last does so at 23:55.
+  wait(14h + 55m)
   tab.visit("/")
   wait(7m)
   log_stitches(tab, "5")
