@@ -1,9 +1,9 @@
-// What a log says, read straight from its entries. The claims on `tally` are written in these
-// terms, and none of this runs.
+// What a log says, read straight from its entries. The claims on `tally` and `forecast` are written
+// in these terms, so keep them apart from the code that they check. None of this runs.
 import ./diary { Diary, Entry, Event, Skein }
 import ./units { LotId, MotifId, SkeinId, Stitch, StitchCount }
 
-pub spec fn made(entries: [Entry], motif: MotifId) -> Int {
+spec fn made(entries: [Entry], motif: MotifId) -> Int {
   entries.sum(entry => made_by(entry.event, motif))
 }
 
@@ -110,6 +110,16 @@ pub spec fn is_never_bare(entries: [Entry], motif: MotifId, at: Size) -> Bool {
   every end in at + 1..=entries.size { on_cloth(entries[..end], motif) > 0 }
 }
 
+// Whether `after` is `before` with one more entry, which has this event.
+pub spec fn logs(before: Diary, event: Event, after: Diary) -> Bool {
+  after.entries.last() is some(last)
+    and last.event == event
+    and identical(after.entries[..after.entries.size - 1], before.entries)
+    and identical(before, Diary { ..after, entries: before.entries })
+}
+
+// The rest is what follows for any log that can have happened.
+
 pub proof fn stays_within_its_motif(diary: Diary, end: Size) {
   require end <= diary.entries.size
   claim if fits_the_motifs(diary) {
@@ -133,14 +143,6 @@ pub proof fn stays_in_one_lot(diary: Diary, end: Size) {
   }
 
   if end > 0 { stays_in_one_lot(diary, end - 1) }
-}
-
-// Whether `after` is `before` with one more entry, which has this event.
-pub spec fn logs(before: Diary, event: Event, after: Diary) -> Bool {
-  after.entries.last() is some(last)
-    and last.event == event
-    and identical(after.entries[..after.entries.size - 1], before.entries)
-    and identical(before, Diary { ..after, entries: before.entries })
 }
 
 pub proof fn unpicking_lowers_one_count(

@@ -1,6 +1,7 @@
 // Opening a skein, which is when the color's other open skeins may be recorded as used up.
 import ./diary { Event }
 import ./forecast { Forecast }
+import ./history
 import ./refusal { Refusal }
 import ./units { SkeinId }
 
@@ -25,7 +26,8 @@ spec fn is_open_beside(forecast: Forecast, skein: SkeinId, other: SkeinId) -> Bo
     and diary.skeins.has(skein)
     and diary.skeins.has(other)
     and diary.color_of(diary.skeins[other]) == diary.color_of(diary.skeins[skein])
-    and forecast.estimate.tally.usage.state(other) == :open
+    and history.known_length(diary.skeins, diary.entries, other) is some(known)
+    and known > 0
 }
 
 // This is none if she has yet to say. The next skein of a lot may be opened because the last has
