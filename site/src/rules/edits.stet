@@ -45,9 +45,15 @@ pub fn add_lot(edit diary: Diary, lot: Lot) -> LotId {
 
 pub fn add_skeins(edit diary: Diary, lot: LotId, count: Int, length: SkeinLength) {
   claim every id, skein in old diary.skeins { diary.skeins.get(id) == skein }
+  claim diary.skeins.size == old diary.skeins.size + max(0, count)
 
   first = after(diary.skeins.map((used, _) => Int(used)))
-  for id in first..first + count { diary.skeins[SkeinId(id)] = Skein { lot, length } }
+  for id in first..first + count {
+    invariant diary.skeins.size == old diary.skeins.size + id - first
+    invariant every used, _ in diary.skeins { Int(used) < id }
+
+    diary.skeins[SkeinId(id)] = Skein { lot, length }
+  }
 }
 
 // Skeins of a lot that's already in the box join it.
@@ -148,6 +154,7 @@ pub fn remove_lot(edit diary: Diary, id: LotId) {
 }
 
 pub fn remove_color(edit diary: Diary, id: ColorId) {
+  claim every other, _ in old diary.colors { diary.colors.has(other) == (other != id) }
   claim every other, lot in old diary.lots { lot.color == id or diary.lots.get(other) == lot }
   claim every other, skein in old diary.skeins {
     (old diary).color_of(skein) == id or diary.skeins.get(other) == skein
