@@ -49,6 +49,18 @@ test "of two begun motifs, the one that's due sooner has first call, however sma
   expect forecast.promises(old_skein) == [(cushion, 1100), (banner, 1900)]
 }
 
+test "a begun motif that its lot can finish isn't stranded by one that it can't" {
+  var diary = begun_rose()
+  commission = if each(true, false) { banner } else { add_commission(edit diary, "Cushion", 10) }
+  peony = add_motif(edit diary, satin(commission, "Peony", 900, 80))
+  log(edit diary, january(2), :stitched(peony, old_skein, 100, :satin, 2))
+
+  // Of the 6 m that's left, the rose needs 2.2 m and the peony 8.8 m.
+  forecast = Forecast.of(diary)
+  expect (forecast.standing(rose), forecast.standing(peony))
+    == (:under_way(old_lot), :stranded(old_lot, 5000))
+}
+
 test "a commission is 100% stitched only once its last stitch is in" {
   var diary = begun_rose()
   log(edit diary, january(2), :stitched(rose, old_skein, 199, :satin, 2))
