@@ -32,6 +32,13 @@ pub type Plan { pub readonly stock: List<Stock>, pub readonly bookings: List<Boo
   }
   // No motif goes short while a lot that it could use has enough unpromised thread.
   claim every booking in @bookings { booking.missing == 0 or is_beyond(booking.demand, @stock) }
+  // She's told to unpick a motif only if its lot can't finish it beside the other begun motifs
+  // that it does finish. Thread that's held for a stranded or an unbegun motif is no excuse.
+  claim every booking in @bookings {
+    if booking.missing > 0 and booking.demand.begun_in is some(lot) {
+      booking.demand.need + under_way_in(@bookings, lot) > left_in(@stock, lot)
+    }
+  }
 
 spec fn is_beyond(demand: Demand, stock: [Stock]) -> Bool {
   match demand.begun_in {
@@ -42,6 +49,14 @@ spec fn is_beyond(demand: Demand, stock: [Stock]) -> Bool {
 
 spec fn free_in(stock: [Stock], lot: LotId) -> Int {
   stock.sum(skein => if skein.lot == lot { Int(skein.free) } else { 0 })
+}
+
+spec fn left_in(stock: [Stock], lot: LotId) -> Int {
+  stock.sum(skein => if skein.lot == lot { Int(skein.left) } else { 0 })
+}
+
+spec fn under_way_in(bookings: [Booking], lot: LotId) -> Int {
+  bookings.sum(it => if it.demand.begun_in == lot and it.missing == 0 { it.demand.need } else { 0 })
 }
 
 // Books the demands in order, so an earlier one has first call on the thread.
