@@ -76,7 +76,8 @@ test "a motif that was short already is named only if it's the one being begun" 
   var diary = begun_rose()
   peony = add_motif(edit diary, satin(banner, "Peony", 900, 100))
   _ = add_motif(edit diary, satin(banner, "Dahlia", 900, 60))
+  bud = add_motif(edit diary, satin(banner, "Bud", 100, 30))
 
-  // The peony would also take the thread that the rose has now.
-  expect left_short_by(Forecast.of(diary), peony, old_skein, january(1)) == [peony, rose]
+  // The peony would also take the thread that the bud has now, though not the begun rose's.
+  expect left_short_by(Forecast.of(diary), peony, old_skein, january(1)) == [peony, bud]
 }

@@ -35,8 +35,8 @@ pub type Plan { pub readonly stock: List<Stock>, pub readonly bookings: List<Boo
   // She's told to unpick a motif only if its lot can't finish it beside the other begun motifs
   // that it does finish. Thread that's held for a stranded or an unbegun motif is no excuse.
   claim every booking in @bookings {
-    if booking.missing > 0 and booking.demand.begun_in is some(lot) {
-      booking.demand.need + under_way_in(@bookings, lot) > left_in(@stock, lot)
+    if booking.missing > 0 and booking.demand.begun_in is not none {
+      is_too_large(booking.demand, @stock, @bookings)
     }
   }
 
@@ -51,6 +51,10 @@ spec fn free_in(stock: [Stock], lot: LotId) -> Int {
   stock.sum(skein => if skein.lot == lot { Int(skein.free) } else { 0 })
 }
 
+spec fn is_too_large(demand: Demand, stock: [Stock], bookings: [Booking]) -> Bool {
+  demand.begun_in is some(lot) and demand.need + under_way_in(bookings, lot) > left_in(stock, lot)
+}
+
 spec fn left_in(stock: [Stock], lot: LotId) -> Int {
   stock.sum(skein => if skein.lot == lot { Int(skein.left) } else { 0 })
 }
@@ -59,14 +63,43 @@ spec fn under_way_in(bookings: [Booking], lot: LotId) -> Int {
   bookings.sum(it => if it.demand.begun_in == lot and it.missing == 0 { it.demand.need } else { 0 })
 }
 
-// Books the demands in order, so an earlier one has first call on the thread.
+// Begun motifs come first, since they have no choice of lot. One that's too large for its lot gets
+// what's left when those that fit have had theirs. Otherwise an earlier demand has first call.
 pub fn Plan.new(stock: [Stock], demands: [Demand]) -> Plan {
   proved require every skein in stock { skein.free == skein.left }
-  claim result.bookings.map(booking => booking.demand) == demands
+  claim is_permutation(result.bookings.map(booking => booking.demand), demands)
   claim are_same_skeins(result.stock, stock)
 
-  var plan = Plan { stock, bookings: [] }
-  for demand in demands { plan.book(demand) }
+  var plan = Plan { stock, bookings: [] }, stranded = List<Demand>()
+  for at, demand in demands {
+    invariant is_permutation(
+      plan.bookings.map(booking => booking.demand) + stranded,
+      demands[..at].filter(it => it.begun_in is not none),
+    )
+    invariant every lot: LotId {
+      free_in(plan.stock, lot) + under_way_in(plan.bookings, lot) == left_in(plan.stock, lot)
+    }
+
+    invariant every it in stranded { is_too_large(it, plan.stock, plan.bookings) }
+
+    lot = demand.begun_in else continue
+    if unpromised(plan.stock, lot) >= demand.need {
+      plan.book(demand)
+    } else {
+      stranded.push(demand)
+    }
+  }
+
+  rest = stranded + demands.filter(demand => demand.begun_in is none)
+  spec first = plan.bookings.map(booking => booking.demand)
+  for at, demand in rest {
+    invariant plan.bookings.map(booking => booking.demand) == first + rest[..at]
+    invariant every it in rest {
+      it.begun_in is none or is_too_large(it, plan.stock, plan.bookings)
+    }
+
+    plan.book(demand)
+  }
 
   plan
 }
@@ -76,8 +109,29 @@ pub spec fn are_same_skeins(now: [Stock], was: [Stock]) -> Bool {
 }
 
 fn Plan.book(edit self, demand: Demand) {
+  proved require if demand.begun_in is some(lot) {
+    demand.need <= free_in(@stock, lot) or is_too_large(demand, @stock, @bookings)
+  }
+
+  claim @bookings.map(it => it.demand) == old @bookings.map(it => it.demand) + [demand]
+  claim are_same_skeins(@stock, old @stock)
+  claim every lot: LotId {
+    left_in(@stock, lot) == left_in(old @stock, lot)
+      and under_way_in(@bookings, lot) >= under_way_in(old @bookings, lot)
+  }
+
+  claim if demand.begun_in is some(own) and demand.need <= free_in(old @stock, own) {
+    every lot: LotId {
+      free_in(@stock, lot) + under_way_in(@bookings, lot)
+        == free_in(old @stock, lot) + under_way_in(old @bookings, lot)
+    }
+  }
+
   lot = choose_lot(@stock, demand)
   (draws, missing) = draw(edit @stock, lot, demand.need)
+  prove every other: LotId { 0 <= free_in(@stock, other) <= free_in(old @stock, other) }
+  prove every booking in @bookings { booking.missing == 0 or is_beyond(booking.demand, @stock) }
+  prove missing == 0 or is_beyond(demand, @stock)
   @bookings.push(Booking { demand, lot, draws, missing })
 }
 

@@ -116,8 +116,8 @@ fn demands_of(diary: Diary, estimate: Estimate, color: ColorId) -> List<Demand> 
   demands.sorted_by(demand => (rank(diary, diary.motifs[demand.motif]), -demand.need))
 }
 
-// Begun motifs come first, since they have no choice. Those that the search left waiting come
-// last, so that they can't take what it meant for others.
+// The motifs that the search left waiting come last, so that they can't take what it meant for
+// others.
 fn with_wishes(demands: [Demand], wishes: Map<MotifId, LotId>) -> List<Demand> {
   claim every demand in demands {
     result.has(Demand { ..demand, wish: wishes.get(demand.motif) })
@@ -131,7 +131,7 @@ fn with_wishes(demands: [Demand], wishes: Map<MotifId, LotId>) -> List<Demand> {
 
   demands
     .map(demand => Demand { ..demand, wish: wishes.get(demand.motif) })
-    .sorted_by(demand => (demand.begun_in is none, demand.wish is none))
+    .sorted_by(demand => demand.wish is none)
 }
 
 fn rank(diary: Diary, motif: Motif) -> Size {
