@@ -47,6 +47,12 @@ test "sixty motifs in four clumps change lot only between clumps" {
   expect every at, lot in chosen { lot != 0 and lot == chosen[at % 4] }
 }
 
+test "three large designs stay in one lot that can do them all, beside four lots' leftovers" {
+  jobs = List.filled_by(45, at => job(at % 5 * 20, 3000, rank: at / 15, y: 10 + at / 5 % 3 * 20))
+  supplies = List.filled_by(5, at => supply(at + 1, if at == 4 { 135_000 } else { 20_000 }))
+  expect lots(jobs, supplies) == List.filled(45, 5)
+}
+
 type Small = Int where 0 <= it <= 9
 data Piece { is_later: Bool, x: Small, need: Small }
 
