@@ -1,8 +1,9 @@
-// The plain model of the search, which scores whole arrangements and tries every one. It takes two
-// commissions, and three lots that are numbered from 1. A motif that has to wait gets lot 0.
+// The plain model of the search, which scores whole arrangements. Lots are numbered from 1, and a
+// motif that has to wait gets lot 0.
 import ./search { Job, Stitched, Supply }
 import ./seams
 
+// This tries every arrangement among three lots.
 pub fn expect_the_best(jobs: [Job], stitched: [Stitched], supplies: [Supply], chosen: [Int]) {
   arrangements = List.filled_by(
     1 << (2 * jobs.size),
@@ -12,14 +13,33 @@ pub fn expect_the_best(jobs: [Job], stitched: [Stitched], supplies: [Supply], ch
   expect best is not none and score(jobs, stitched, supplies, chosen) == best
 }
 
+// However many motifs there are, she can't do better by putting one of them in another lot, or
+// all of a commission's in one.
+pub fn expect_no_easy_gain(jobs: [Job], stitched: [Stitched], supplies: [Supply], chosen: [Int]) {
+  planned = score(jobs, stitched, supplies, chosen) else panic("the plan can't be carried out")
+  for lot in 1..=supplies.size {
+    for moved in 0..jobs.size {
+      alone = List.filled_by(jobs.size, at => if at == moved { lot } else { chosen[at] })
+      expect (score(jobs, stitched, supplies, alone) else planned) >= planned
+    }
+
+    for rank in Set.of(jobs.map(it => it.rank)) {
+      whole = List.filled_by(jobs.size, at => if jobs[at].rank == rank { lot } else { chosen[at] })
+      expect (score(jobs, stitched, supplies, whole) else planned) >= planned
+    }
+  }
+}
+
 fn score(
   jobs: [Job],
   stitched: [Stitched],
   supplies: [Supply],
   chosen: [Int],
 ) -> (List<Bool>, Int, Int)? {
-  var rooms = supplies.map(it => it.room), is_short = [false, false], shows = 0, to_buy = 0
-  for rank in 0..2 {
+  ranks = (jobs.map(it => it.rank).max() else 0) + 1
+  var rooms = supplies.map(it => it.room), is_short = List.filled(ranks, false)
+  var shows = 0, to_buy = 0
+  for rank in 0..ranks {
     for at, it in jobs {
       if it.rank == rank and chosen[at] > 0 { rooms[chosen[at] - 1] -= it.need }
     }
@@ -48,5 +68,5 @@ fn score(
     }
   }
 
-  (is_short.map(it => it), shows, to_buy)
+  (is_short, shows, to_buy)
 }

@@ -1,5 +1,5 @@
 import random
-import ./arrangements { expect_the_best }
+import ./arrangements { expect_no_easy_gain, expect_the_best }
 
 fn supply(lot: Int, room: Int, shade: Shade = 0) -> Supply {
   Supply { lot: LotId(lot), shade, room }
@@ -85,6 +85,38 @@ test "the search finds the best arrangement of six motifs beside four that are s
   })
 
   compare(pieces, stitched, stock)
+}
+
+test "where the search is cut short, no motif or design is better off in another lot" {
+  set_time_limit(2m)
+  var rng = random.new(each(0..60))
+  commissions = 1 + rng.below(4)
+  jobs = List
+    .filled_by(
+      25 + rng.below(20),
+      _ => job(
+        rng.below(120),
+        1000 + rng.below(5000),
+        rank: rng.below(commissions),
+        y: rng.below(90),
+      ),
+    )
+    .sorted_by(it => (it.rank, -it.need))
+
+  // The older lots have leftovers, and the newest may or may not be enough.
+  count = 2 + rng.below(5)
+  supplies = List.filled_by(count, at => {
+    most = if at == count - 1 { 200_000 } else { 35_000 }
+    supply(at + 1, rng.below(most), shade: rng.below(5) - 2)
+  })
+
+  stitched = List.filled_by(rng.below(2) * 6, _ => Stitched {
+    rank: rng.below(commissions),
+    spot: Spot { x: rng.below(120), y: rng.below(90), radius: 3 },
+    lot: LotId(1 + rng.below(count)),
+  })
+
+  expect_no_easy_gain(jobs, stitched, supplies, lots(jobs, supplies, stitched))
 }
 
 fn is_covered_by_just_enough(
