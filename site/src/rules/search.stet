@@ -19,14 +19,14 @@ Cost is Ordered
 type Choice = Size
 
 // This is enough to try every arrangement of six motifs among three lots, and with pruning usually
-// many more. Past it, the best so far is used, so that the page never hangs.
+// many more. Past it, the best so far is tidied and used, so that the page never hangs.
 const max_steps = 20_000
 
 type Search {
   jobs: List<Job>,
   rooms: List<Int>,
   contrasts: List<List<Int>>,       // Between each two choices.
-  nearness: List<List<Int>>,        // Between each job and those before it.
+  nearness: List<List<Int>>,        // Between each two jobs.
   stitched_seams: List<List<Int>>,  // For each job and choice, against what's on the cloth.
   chosen: List<Choice> = [],
   best: (Cost, List<Choice>)? = none,
@@ -36,36 +36,32 @@ type Search {
 
 // The jobs have to be in order of rank. One gets none if it has to wait for more thread.
 pub fn choose_lots(jobs: [Job], stitched: [Stitched], supplies: [Supply]) -> List<LotId?> {
-  lots = search_lots(jobs, stitched, supplies)
-  if not lots.has(none) or jobs.sum(job => job.need) > supplies.sum(it => it.room) { return lots }
-
-  // A search that's cut short can miss a tight fit. She may have just bought the newest lot for the
-  // motifs that were waiting, so the plan that she bought it for is tried too.
-  newest = supplies.last() else return lots
-  older = supplies[..supplies.size - 1]
-  before = choose_lots(jobs, stitched.filter(it => it.lot != newest.lot), older)
-  var waiting = 0
-  for at, lot in before {
-    if lot is none { waiting += jobs[at].need }
-  }
-
-  if waiting <= newest.room { before.map(lot => some(lot else newest.lot)) } else { lots }
+  arrange(jobs, stitched, supplies).map(choice => supplies.get(choice)?.lot)
 }
 
-fn search_lots(jobs: [Job], stitched: [Stitched], supplies: [Supply]) -> List<LotId?> {
-  ranks = (jobs.last()?.rank else 0) + 1
+fn arrange(jobs: [Job], stitched: [Stitched], supplies: [Supply]) -> List<Choice> {
   var search = Search(jobs, stitched, supplies), detours = 0
 
   // The first pass is greedy, and each later one may stray from that more often.
-  loop {
+  while search.steps <= max_steps {
     search.has_skipped = false
-    search.explore(Cost { is_short: List.filled(ranks, false), seams: 0, to_buy: 0 }, detours)
-    if not search.has_skipped or search.steps > max_steps { break }
+    search.explore(search.no_cost(), detours)
+    if not search.has_skipped and search.steps <= max_steps { return search.best_choices() }
     detours += 1 + detours / 2
   }
 
-  (_, best) = search.best else panic("the greedy pass always finds an arrangement")
-  best.map(choice => supplies.get(choice)?.lot)
+  // A search that's cut short can miss a tight fit. She may have just bought the newest lot for the
+  // motifs that were waiting, so the plan that she bought it for is tried too. The choice that
+  // meant waiting there is the newest lot here.
+  if search.best_choices().has(supplies.size)
+      and jobs.sum(job => job.need) <= supplies.sum(it => it.room)
+      and supplies.last() is some(newest) {
+    older = supplies[..supplies.size - 1]
+    search.consider(arrange(jobs, stitched.filter(it => it.lot != newest.lot), older))
+  }
+
+  search.tidy()
+  search.best_choices()
 }
 
 fn Search.new(jobs: [Job], stitched: [Stitched], supplies: [Supply]) -> Search {
@@ -80,9 +76,7 @@ fn Search.new(jobs: [Job], stitched: [Stitched], supplies: [Supply]) -> Search {
   Search {
     jobs,
     rooms: supplies.map(supply => supply.room),
-    nearness: List.filled_by(jobs.size, at => {
-      jobs[..at].map(other => nearness(jobs[at], other.rank, other.spot))
-    }),
+    nearness: jobs.map(job => jobs.map(other => nearness(job, other.rank, other.spot))),
     stitched_seams: jobs.map(job => contrasts.map(row => seams_with(job, stitched, supplies, row))),
     contrasts,
   }
@@ -100,11 +94,20 @@ fn seams_with(job: Job, stitched: [Stitched], supplies: [Supply], contrasts: [In
   })
 }
 
+fn Search.no_cost(self) -> Cost {
+  Cost { is_short: List.filled((@jobs.last()?.rank else 0) + 1, false), seams: 0, to_buy: 0 }
+}
+
+fn Search.best_choices(self) -> List<Choice> {
+  (_, choices) = @best else panic("the greedy pass always finds an arrangement")
+  choices
+}
+
 // Tries the ways to finish what's chosen so far. Any choice but the most promising is a detour.
 fn Search.explore(edit self, cost: Cost, detours: Int) {
   @steps += 1
   if @best is some((lowest, _)) and (cost >= lowest or @steps > max_steps) { return }
-  if @leaves_out_what_fits() { return }
+  if leaves_out_what_fits(@jobs, @chosen, @rooms) { return }
   if @chosen.size == @jobs.size {
     @best = (cost, copy @chosen)
     return
@@ -130,23 +133,21 @@ fn Search.explore(edit self, cost: Cost, detours: Int) {
 fn Search.options(self, cost: Cost) -> List<(Cost, Choice)> {
   var options = List<(Cost, Choice)>()
   for choice, room in @rooms {
-    if room >= @jobs[@chosen.size].need { options.push((@cost_with(cost, choice), choice)) }
+    if room >= @jobs[@chosen.size].need {
+      options.push((@cost_with(cost, @chosen, choice), choice))
+    }
   }
 
   if @best is none { options.sort() }
-  options.push((@cost_with(cost, @rooms.size), @rooms.size))
+  options.push((@cost_with(cost, @chosen, @rooms.size), @rooms.size))
   if @best is not none { options.sort() }
   options
 }
 
-fn Search.cost_with(self, so_far: Cost, choice: Choice) -> Cost {
-  at = @chosen.size
+fn Search.cost_with(self, so_far: Cost, chosen: [Choice], choice: Choice) -> Cost {
+  at = chosen.size
   var cost = copy so_far
-  cost.seams += @stitched_seams[at][choice]
-  for earlier, other in @chosen {
-    cost.seams += @nearness[at][earlier] * @contrasts[choice][other]
-  }
-
+  cost.seams += @seams_of(at, choice, chosen)
   if choice == @rooms.size {
     cost.is_short[@jobs[at].rank] = true
     cost.to_buy += @jobs[at].need
@@ -155,10 +156,73 @@ fn Search.cost_with(self, so_far: Cost, choice: Choice) -> Cost {
   cost
 }
 
+// How much a job would show with this choice, beside the cloth and the jobs that have `choices`.
+fn Search.seams_of(self, at: Size, choice: Choice, choices: [Choice]) -> Int {
+  var shows = @stitched_seams[at][choice]
+  for other, its_choice in choices {
+    if other != at {
+      shows += @nearness[at][other] * @contrasts[choice][its_choice]
+    }
+  }
+
+  shows
+}
+
 // Once a commission has had its turn, none of its motifs may be waiting for thread that's there.
-fn Search.leaves_out_what_fits(self) -> Bool {
-  rank = @jobs[..@chosen.size].last()?.rank else return false
-  if @jobs.get(@chosen.size)?.rank == rank { return false }
-  most = @rooms.max() else return false
-  any at, choice in @chosen { choice == @rooms.size and @jobs[at].need <= most }
+fn leaves_out_what_fits(jobs: [Job], chosen: [Choice], rooms: [Int]) -> Bool {
+  rank = jobs[..chosen.size].last()?.rank else return false
+  if jobs.get(chosen.size)?.rank == rank { return false }
+  most = rooms.max() else return false
+  any at, choice in chosen { choice == rooms.size and jobs[at].need <= most }
+}
+
+// Puts a whole commission in one lot, or one motif in another, for as long as that helps.
+fn Search.tidy(edit self) {
+  loop {
+    before = @best_choices()
+    for choice in 0..@rooms.size {
+      for rank in Set.of(@jobs.map(job => job.rank)) { @try_commission_in(rank, choice) }
+      for at in 0..@jobs.size { @try_job_in(at, choice) }
+    }
+
+    if @best_choices() == before { return }
+  }
+}
+
+fn Search.try_commission_in(edit self, rank: Size, choice: Choice) {
+  var moved = @best_choices()
+  for at, job in @jobs {
+    if job.rank == rank { moved[at] = choice }
+  }
+
+  @consider(moved)
+}
+
+// There are too many of these moves to score each afresh. No lot has room for a job that's waiting,
+// so only the seams can change.
+fn Search.try_job_in(edit self, at: Size, choice: Choice) {
+  var (cost, moved) = copy (@best else panic("there's an arrangement to tidy"))
+  gain = @seams_of(at, moved[at], moved) - @seams_of(at, choice, moved)
+  moved[at] = choice
+  cost.seams -= gain
+  if gain > 0 and @allows(moved) { @best = (cost, moved) }
+}
+
+// Keeps a whole arrangement if it's the best so far.
+fn Search.consider(edit self, choices: [Choice]) {
+  if not @allows(choices) { return }
+  var cost = @no_cost()
+  for at, choice in choices { cost = @cost_with(cost, choices[..at], choice) }
+  if @best is some((lowest, _)) and cost < lowest { @best = (cost, copy choices) }
+}
+
+// Whether `explore` could have come to this whole arrangement.
+fn Search.allows(self, choices: [Choice]) -> Bool {
+  var rooms = copy @rooms
+  for at, choice in choices {
+    if choice < rooms.size { rooms[choice] -= @jobs[at].need }
+    if leaves_out_what_fits(@jobs, choices[..at + 1], rooms) { return false }
+  }
+
+  rooms.all(room => room >= 0)
 }
