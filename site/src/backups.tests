@@ -75,3 +75,11 @@ test "a saved diary that can't have happened isn't read, and the next save keeps
   log_stitches(tab, "5")
   expect tab.stored(:unsent, "thread-diary.unread") == rose_in_two_lots()
 }
+
+test "a saved diary that can't be read can be downloaded" {
+  tab = open_tab("/")
+  tab.store(:unsent, "thread-diary", rose_in_two_lots())
+  tab.reload()
+  tab.click("Download it")
+  expect tab.downloads().map(file => file.body) == [rose_in_two_lots().bytes]
+}
