@@ -83,3 +83,41 @@ test "a saved diary that can't be read can be downloaded" {
   tab.click("Download it")
   expect tab.downloads().map(file => file.body) == [rose_in_two_lots().bytes]
 }
+
+const unread_button = "Download the diary that couldn't be read"
+
+test "whatever she does after a diary couldn't be read, she can still download it" {
+  set_time_limit(3m)
+  saved = json.encode(Saved { diary: begun_rose() })
+  newer = saved.replace(`"stet_version":2`, `"stet_version":99`)
+  text = each(rose_in_two_lots(), saved.first_bytes(saved.size / 2), newer)
+  tab = open_with(begun_rose())
+  tab.click("Backups")
+  expect not tab.is_visible(unread_button)
+  tab.press("escape")
+  tab.store(:unsent, "thread-diary", text)
+  match each("nothing", "log", "undo", "other tab", "start afresh", "restore") {
+    "nothing" => {}
+    "log" => log_stitches(tab, "5")
+    "undo" => {
+      log_stitches(tab, "5")
+      tab.click("Undo")
+    }
+    "other tab" => log_stitches(open_tab("/"), "5")
+    "start afresh" => {
+      tab.click("Start my own diary")
+      tab.click("Start")
+    }
+    else => {
+      tab.add_file("backup.json", "application/json", saved.bytes)
+      tab.click("Backups")
+      tab.type(css("input[type=file]"), "backup.json")
+      tab.click("Restore")
+    }
+  }
+
+  if each(false, true) { tab.reload() }
+  tab.click("Backups")
+  tab.click(unread_button)
+  expect tab.downloads().map(file => file.body) == [text.bytes]
+}
