@@ -13,6 +13,12 @@ pub fn download() {
   Files.download(File([text], "thread-diary-{store.today}.json"))
 }
 
+// It may be mended by hand, or restored by the version of the page that saved it.
+pub fn download_unread() {
+  text = store.unread_text() else return
+  Files.download(File([text], "thread-diary-unread-{store.today}.json"))
+}
+
 pub action restore(file: File) {
   queue if running
 

@@ -96,6 +96,7 @@ test "whatever she does after a diary couldn't be read, she can still download i
   expect not tab.is_visible(unread_button)
   tab.press("escape")
   tab.store(:unsent, "thread-diary", text)
+  if each(false, true) { tab.reload() }
   match each("nothing", "log", "undo", "other tab", "start afresh", "restore") {
     "nothing" => {}
     "log" => log_stitches(tab, "5")
@@ -105,7 +106,8 @@ test "whatever she does after a diary couldn't be read, she can still download i
     }
     "other tab" => log_stitches(open_tab("/"), "5")
     "start afresh" => {
-      tab.click("Start my own diary")
+      tab.click("Backups")
+      tab.click("Start an empty diary…")
       tab.click("Start")
     }
     else => {
@@ -116,8 +118,11 @@ test "whatever she does after a diary couldn't be read, she can still download i
     }
   }
 
-  if each(false, true) { tab.reload() }
-  tab.click("Backups")
-  tab.click(unread_button)
-  expect tab.downloads().map(file => file.body) == [text.bytes]
+  for _ in 0..2 {
+    tab.click("Backups")
+    tab.click(unread_button)
+    tab.reload()
+  }
+
+  expect tab.downloads().map(file => file.body) == [text.bytes, text.bytes]
 }

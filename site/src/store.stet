@@ -27,10 +27,15 @@ live slot = storage.slot(
   on.outside_change: @history.clear(),
 )
 
+// When a slot saves over text that it couldn't read, it copies that text here.
+live unread_copy =
+  storage.slot("thread-diary.unread", "", from_text: as_it_is, area: :unsent)
+
 pub live forecast = Forecast.of(@diary) catch _ { panic("a saved diary was checked") }
 pub live diary = @slot.value.diary
 pub live is_sample = @slot.value.is_sample
 pub live is_unreadable = @slot.is_unreadable
+pub live has_unread_text = @is_unreadable or @unread_copy.found is not none
 pub live has_save_failed = @slot.has_failed
 pub live can_undo = @history.can_undo()
 pub live can_redo = @history.can_redo()
@@ -52,6 +57,13 @@ pub fn read_saved(text: Str) -> Saved? {
   saved = try json.try_decode<Saved>(text)
   _ = Tally.of(saved.diary) catch _ { return none }
   saved
+}
+
+fn as_it_is(text: Str) -> Text? { text }
+
+// The latest saved diary that couldn't be read, whether or not it has been saved over.
+pub fn unread_text() -> Text? {
+  if @is_unreadable { Storage.get(:unsent, "thread-diary") } else { @unread_copy.found }
 }
 
 pub fn change<R: Owned>(make_change: pure fn(edit Diary) -> R fails Refusal) -> R {

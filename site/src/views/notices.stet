@@ -5,7 +5,8 @@ import ../store
 pub view Notices() {
   if store.is_unreadable {
     <p class="alert danger" role="alert">
-      "The diary that this browser had saved couldn't be read, so the sample is showing. Restore a backup if you have one."
+      "The diary that this browser had saved couldn't be read, so it isn't the one that's showing. Keep a copy, since it may yet be mended, and restore a backup if you have one. "
+      <button class="small" on.click={backups.download_unread()}>"Download it"</button>
     </p>
   }
   if store.has_save_failed {

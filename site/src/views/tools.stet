@@ -37,6 +37,9 @@ pub view Tools() {
           "Your diary is kept only in this browser, so download a backup now and then."
         </p>
         <button on.click={backups.download()}>"Download a backup"</button>
+        if store.has_unread_text {
+          <button on.click={backups.download_unread()}>"Download the diary that couldn't be read"</button>
+        }
         <uploads.FileButton
           accept=".json"
           multiple={false}
