@@ -21,6 +21,20 @@ test "leaving the sample asks first, and can be undone" {
   expect tab.is_visible("A clean cloth")
 }
 
+test "her diary comes back after she has tried the sample and held an arrow key" {
+  set_time_limit(3m)
+  tab = open_with(begun_rose())
+  tab.click("Backups")
+  tab.click("Load the sample…")
+  tab.click("Load")
+  tab.focus("Corner bud on the cloth")
+  tab.key_down("right")
+  for _ in 0..50 { tab.key_repeat("right") }
+  tab.key_up("right")
+  while not tab.is_disabled("Undo") { tab.click("Undo") }
+  expect tab.texts(css(".commission strong")) == ["Banner"]
+}
+
 test "a backup brings the diary back in another browser" {
   tab = open_with(begun_rose())
   log_stitches(tab, "25")
