@@ -1,7 +1,7 @@
 import test_tabs { css, open_tab }
 import ./pages { log_stitches, motif_figures, open_with }
 import ./rules/edits
-import ./rules/fixtures { begun_rose, buy, january, rose }
+import ./rules/fixtures { begun_rose, buy, january, one_rose, rose }
 import ./rules/units { SkeinId }
 
 with test_tabs
@@ -33,6 +33,25 @@ test "her diary comes back after she has tried the sample and held an arrow key"
   tab.key_up("right")
   while not tab.is_disabled("Undo") { tab.click("Undo") }
   expect tab.texts(css(".commission strong")) == ["Banner"]
+}
+
+test "the question before a replacement names each thing that puts it beyond Undo" {
+  set_time_limit(3m)
+  limit = each("50 steps", "reloaded", "another tab")
+  tab = open_with(begun_rose())
+  tab.add_file("backup.json", "application/json", json.encode(Saved { diary: one_rose() }).bytes)
+  tab.click("Backups")
+  tab.type(css("input[type=file]"), "backup.json")
+  expect tab.has_text(css("dialog"), limit)
+  tab.click("Restore")
+  match limit {
+    "50 steps" => for at in 0..50 { tab.press_in("Rose on the cloth", ["up", "down"][at % 2]) }
+    "reloaded" => tab.reload()
+    else => open_tab("/").press_in("Rose on the cloth", "up")
+  }
+
+  while not tab.is_disabled("Undo") { tab.click("Undo") }
+  expect motif_figures(tab)[0] == "0 of 300 stitches"
 }
 
 test "a backup brings the diary back in another browser" {

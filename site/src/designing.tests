@@ -111,6 +111,30 @@ test "the arrow keys move a motif as far as the cloth's edge" {
   expect place(tab, "Rose") == "translate(5 47)"
 }
 
+test "each press of an arrow key is one step of Undo, however long it's held" {
+  tab = open_with(begun_rose())
+  key = each("left", "right", "up", "down")
+  repeats = each(0, 4)
+  var places = List<Text?>()
+  tab.focus("Rose on the cloth")
+  for _ in 0..2 {
+    places.push(place(tab, "Rose"))
+    tab.key_down(key)
+    for _ in 0..repeats { tab.key_repeat(key) }
+    tab.key_up(key)
+  }
+
+  last = place(tab, "Rose")
+  for earlier in places.reversed() {
+    tab.click("Undo")
+    expect place(tab, "Rose") == earlier
+  }
+
+  expect tab.is_disabled("Undo")
+  for _ in 0..2 { tab.click("Redo") }
+  expect place(tab, "Rose") == last
+}
+
 test "a motif is added to the commission on the table, and stays in it when it's edited" {
   var diary = begun_rose()
   _ = add_motif(edit diary, satin(add_commission(edit diary, "Cushion", 30), "Poppy", 100, 20))
