@@ -48,7 +48,7 @@ pub action show_sample() {
 
 fn replace_diary(saved: Saved, question: Str, accept: Str) {
   menus.close_popover()
-  detail = "It replaces everything in the diary now. Undo brings that back until this page is closed or reloaded."
+  detail = "It replaces everything in the diary now, so download a backup first if you want to keep that. Undo goes back only {store.undo_steps} steps, and only until this page is closed or reloaded, or another tab saves."
   if await dialog.confirm(question, detail: detail, accept: accept, is_destructive: true) {
     store.replace_all(saved)
   }

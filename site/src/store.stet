@@ -14,8 +14,10 @@ import ./sample
 pub data Saved { diary: Diary, is_sample: Bool = false }
 pub Saved is Json { is_saved = true }
 
+pub const undo_steps = 50
+
 pub var today = date_now()
-var history = undo.History<Saved>.new(max_steps: 50)
+var history = undo.History<Saved>.new(max_steps: undo_steps)
 
 live slot = storage.slot(
   "thread-diary",
@@ -66,12 +68,13 @@ pub fn unread_text() -> Text? {
   if @is_unreadable { Storage.get(:unsent, "thread-diary") } else { @unread_copy.found }
 }
 
-pub fn change<R: Owned>(make_change: pure fn(edit Diary) -> R fails Refusal) -> R {
+// With `joins_last_step`, Undo takes this change back together with the one before.
+pub fn change<R: Owned>(make_change: pure fn(edit Diary) -> R fails Refusal, joins_last_step: Bool = false) -> R {
   claim if succeeds { edits.attempt returned _ }
 
   (before, answer) =
     @slot.change(saved => (copy saved, edits.attempt(edit saved.diary, make_change)))
-  if before != @slot.value { @history.record(before) }
+  if before != @slot.value and not joins_last_step { @history.record(before) }
   answer
 }
 

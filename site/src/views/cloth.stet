@@ -66,16 +66,17 @@ pub view Cloth(commission: CommissionId) {
   </div>
 }
 
-fn move(id: MotifId, to: Spot) {
-  store.change(it => if edit it.motifs.get(id) is some(motif) { motif.spot = to })
+// A key that's held down is one step for Undo, as a drag is.
+fn move(id: MotifId, to: Spot, is_repeat: Bool = false) {
+  store.change(it => if edit it.motifs.get(id) is some(motif) { motif.spot = to }, joins_last_step: is_repeat)
 }
 
 view Piece(id: MotifId, spot: Spot, ...g) {
   live motif = store.diary.motifs[id]
 
-  fn nudge(across: Int, down: Int) {
+  fn nudge(across: Int, down: Int, key: KeyEvent) {
     selection.pick_motif(id)
-    move(id, @motif.spot.shifted(across, down))
+    move(id, @motif.spot.shifted(across, down), is_repeat: key.repeat)
   }
 
   <g
@@ -88,10 +89,10 @@ view Piece(id: MotifId, spot: Spot, ...g) {
     on.click={selection.pick_motif(id)}
     on.keydown.enter={selection.pick_motif(id)}
     on.keydown.space.prevent={selection.pick_motif(id)}
-    on.keydown.left.prevent={nudge(-2, 0)}
-    on.keydown.right.prevent={nudge(2, 0)}
-    on.keydown.up.prevent={nudge(0, -2)}
-    on.keydown.down.prevent={nudge(0, 2)}
+    on.keydown.left.prevent={nudge(-2, 0, event)}
+    on.keydown.right.prevent={nudge(2, 0, event)}
+    on.keydown.up.prevent={nudge(0, -2, event)}
+    on.keydown.down.prevent={nudge(0, 2, event)}
     ...
   >
     <circle class="reach" r={@motif.spot.radius}/>
