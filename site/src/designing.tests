@@ -1,5 +1,5 @@
-import test_tabs { BrowserTab, css }
-import ./pages { motif_figures, open_with, problems }
+import test_tabs { BrowserTab, css, open_tab }
+import ./pages { log_stitches, motif_figures, open_with, problems }
 import ./rules/diary { Diary }
 import ./rules/edits { add_motif }
 import ./rules/fixtures { add_commission, banner, begun_rose, buy, satin }
@@ -149,4 +149,15 @@ test "a motif is added to the commission on the table, and stays in it when it's
   expect tab.texts(css(".motifs tbody td:first-child")) == ["Poppy", "Iris"]
   tab.click(css(".commission", showing: "Banner"))
   expect tab.texts(css(".motifs tbody td:first-child")) == ["Rose"]
+}
+
+test "what's typed in a motif's dialog stays when another tab logs another motif" {
+  tab = open_with(three_roses())
+  tab.click("Edit Rose")
+  tab.type("Name", "Great rose")
+  other = open_tab("/")
+  other.click("Bud")
+  other.type("From", "1")
+  log_stitches(other, "5")
+  expect tab.value("Name") == "Great rose"
 }
