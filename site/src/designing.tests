@@ -1,8 +1,13 @@
+import json
 import test_tabs { BrowserTab, css, open_tab }
 import ./pages { log_stitches, motif_figures, open_with, problems }
 import ./rules/diary { Diary }
 import ./rules/edits { add_motif }
-import ./rules/fixtures { add_commission, banner, begun_rose, buy, satin }
+import ./rules/fixtures {
+  add_commission, banner, begun_rose, buy, january, old_lot, old_skein, satin,
+}
+import ./rules/units { MotifId }
+import ./store { Saved }
 
 with test_tabs
 
@@ -160,4 +165,30 @@ test "what's typed in a motif's dialog stays when another tab logs another motif
   other.type("From", "1")
   log_stitches(other, "5")
   expect tab.value("Name") == "Great rose"
+}
+
+test "no dialog of the worktable closes when another tab changes what would be shown first" {
+  set_time_limit(2m)
+  var diary = three_roses()
+  edits.add_skeins(edit diary, old_lot, 1, 8000)
+  tab = open_with(diary)
+  tab.click(
+    each(
+      "Edit Rose",
+      "Open a skein…",
+      "Measure or use up…",
+      "Edit Banner",
+      "Add a motif",
+      "New commission",
+    )
+  )
+  shown = tab.texts(css("dialog h2, .design h2, #motif-panel h2"))
+  if each(true, false) {
+    edits.log(edit diary, january(2), diary.new_stitches(MotifId(2), old_skein, 5))
+  } else {
+    _ = add_commission(edit diary, "Urgent", 5)
+  }
+
+  tab.store(:unsent, "thread-diary", json.encode(Saved { diary }))
+  expect shown.size == 3 and tab.texts(css("dialog h2, .design h2, #motif-panel h2")) == shown
 }
