@@ -22,6 +22,9 @@ fn motif_in(commission: CommissionId) -> MotifId? {
   if latest is some(id) { id } else { motifs.first() }
 }
 
+// Until she picks something, the worktable follows the diary. This stops it where it is.
+pub fn hold() { (@picked_commission, @picked_motif) = (@commission, @motif) }
+
 pub fn pick_commission(id: CommissionId) { @picked_commission = id }
 
 pub fn pick_motif(id: MotifId) {

@@ -3,6 +3,7 @@ import colors { Color }
 import icons { Icon }
 import widgets/dialog
 import ../rules/forecast { Standing }
+import ../selection
 import ../store
 import ../words
 
@@ -24,7 +25,8 @@ pub view Problem(message: Text?) {
   if message is some(text) { <p class="alert danger" role="alert">{text}</p> }
 }
 
-// A form in a dialog. A stray click outside it doesn't throw away what's been typed.
+// A form in a dialog. A stray click outside it doesn't throw away what's been typed, and nor does
+// another tab, which could otherwise move the worktable from under it.
 pub view FormDialog(
   title: Str,
   accept: Str,
@@ -34,6 +36,8 @@ pub view FormDialog(
   on.close,
   other_buttons: view() = view() {},
 ) {
+  task hold_the_worktable { selection.hold() }
+
   <dialog.AlertDialog role="dialog" aria-label={title} on.close={on.close()}>
     <form class="stack" on.submit={on.submit()}>
       <h2>{title}</h2>
