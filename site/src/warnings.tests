@@ -122,6 +122,14 @@ test "she isn't told that all is clear while another commission is short" {
   expect tab.count(css(".all-clear")) == 0
 }
 
+test "she isn't told that every motif is covered in a commission that's put away" {
+  var diary = begun_rose()
+  _ = add_motif(edit diary, satin(banner, "Peony", 9000, 100))
+  diary.commissions[banner].is_put_away = true
+  expect open_with(diary).texts(css(".warnings p"))
+    == ["This commission is put away, so no thread is kept for it."]
+}
+
 test "a shortage has no date that's after the first short commission is due" {
   var diary = begun_rose()
   diary.commissions[banner].due = time.Date { year: 2027, month: 6, day: 1 }
