@@ -30,8 +30,7 @@ live slot = storage.slot(
 )
 
 // When a slot saves over text that it couldn't read, it copies that text here.
-live unread_copy =
-  storage.slot("thread-diary.unread", "", from_text: as_it_is, area: :unsent)
+live unread_copy = storage.slot("thread-diary.unread", "", from_text: as_it_is, area: :unsent)
 
 pub live forecast = Forecast.of(@diary) catch _ { panic("a saved diary was checked") }
 pub live diary = @slot.value.diary
@@ -69,7 +68,10 @@ pub fn unread_text() -> Text? {
 }
 
 // With `joins_last_step`, Undo takes this change back together with the one before.
-pub fn change<R: Owned>(make_change: pure fn(edit Diary) -> R fails Refusal, joins_last_step: Bool = false) -> R {
+pub fn change<R: Owned>(
+  make_change: pure fn(edit Diary) -> R fails Refusal,
+  joins_last_step: Bool = false,
+) -> R {
   claim if succeeds { edits.attempt returned _ }
 
   (before, answer) =

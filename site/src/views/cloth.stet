@@ -68,7 +68,10 @@ pub view Cloth(commission: CommissionId) {
 
 // A key that's held down is one step for Undo, as a drag is.
 fn move(id: MotifId, to: Spot, is_repeat: Bool = false) {
-  store.change(it => if edit it.motifs.get(id) is some(motif) { motif.spot = to }, joins_last_step: is_repeat)
+  store.change(
+    it => if edit it.motifs.get(id) is some(motif) { motif.spot = to },
+    joins_last_step: is_repeat,
+  )
 }
 
 view Piece(id: MotifId, spot: Spot, ...g) {

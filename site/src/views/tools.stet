@@ -38,7 +38,9 @@ pub view Tools() {
         </p>
         <button on.click={backups.download()}>"Download a backup"</button>
         if store.has_unread_text {
-          <button on.click={backups.download_unread()}>"Download the diary that couldn't be read"</button>
+          <button on.click={backups.download_unread()}>
+            "Download the diary that couldn't be read"
+          </button>
         }
         <uploads.FileButton
           accept=".json"
