@@ -88,6 +88,20 @@ spec fn is_real(forecast: Forecast, shortage: Shortage) -> Bool {
   }
 }
 
+// Whether she can be told that no change of lot lies ahead, and that every motif is covered.
+pub fn is_all_clear(forecast: Forecast, commission: CommissionId) -> Bool {
+  // Each motif of the design is then finished, or is promised all the thread that it needs.
+  claim if result {
+    every id, motif in forecast.diary.motifs {
+      if motif.commission == commission and not motif.is_dropped {
+        forecast.standing(id) is :finished(_) | :under_way(_) | :planned(_)
+      }
+    }
+  }
+
+  lot_changes(forecast, commission).is_empty() and shortages(forecast).is_empty()
+}
+
 const pace_days = 28
 
 // The day that the thread promised in a color will be gone, at the pace of the last four weeks.

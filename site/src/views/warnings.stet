@@ -18,7 +18,7 @@ pub view Warnings(commission: CommissionId) {
     <h2>"Looking ahead"</h2>
     for change in @changes key change.color { <LotChangeCard change={change}/> }
     for shortage in @shortages key shortage.color { <ShortageCard shortage={shortage}/> }
-    if @changes.is_empty() and @shortages.is_empty() {
+    if advice.is_all_clear(store.forecast, commission) {
       <p class="all-clear">
         <Icon name={icons.check}/>
         "No change of lot lies ahead in this design, and every motif is covered."
