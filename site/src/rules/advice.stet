@@ -99,7 +99,9 @@ pub fn is_all_clear(forecast: Forecast, commission: CommissionId) -> Bool {
     }
   }
 
-  lot_changes(forecast, commission).is_empty() and shortages(forecast).is_empty()
+  not forecast.diary.commissions[commission].is_put_away
+    and lot_changes(forecast, commission).is_empty()
+    and shortages(forecast).is_empty()
 }
 
 const pace_days = 28

@@ -16,6 +16,9 @@ pub view Warnings(commission: CommissionId) {
 
   <section class="warnings" aria-label="Looking ahead">
     <h2>"Looking ahead"</h2>
+    if store.diary.commissions[commission].is_put_away {
+      <p class="muted">"This commission is put away, so no thread is kept for it."</p>
+    }
     for change in @changes key change.color { <LotChangeCard change={change}/> }
     for shortage in @shortages key shortage.color { <ShortageCard shortage={shortage}/> }
     if advice.is_all_clear(store.forecast, commission) {
