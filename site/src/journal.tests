@@ -47,6 +47,18 @@ test "a mistaken entry can be deleted, unless a later one depends on it" {
   expect tab.texts(css(".totals dd")) == ["3.3 m", "8.0 m", "4.7 m"]
 }
 
+test "an unpicking that a smaller count depends on is explained" {
+  var diary = begun_rose()
+  log(edit diary, january(2), :unpicked(rose, 80))
+  diary.motifs[rose].stitches = 50
+  tab = open_with(diary)
+  tab.click("Diary")
+  tab.click("Delete entry 3")
+  expect tab.is_visible(
+    "Without that unpicking, the motif would have more stitches than its count. Delete any that were logged since, or raise the count."
+  )
+}
+
 test "a double click deletes one entry" {
   var diary = begun_rose()
   for count in [11, 12, 13] {
