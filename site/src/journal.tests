@@ -1,7 +1,9 @@
 import test_tabs { css, open_blank_tab, wait }
 import ./pages { log_stitches, open_with }
+import ./rules/diary { Event }
 import ./rules/edits { log }
 import ./rules/fixtures { begun_rose, january, old_skein, rose }
+import ./rules/tally { Tally }
 
 with test_tabs
 
@@ -57,6 +59,31 @@ test "an unpicking that a smaller count depends on is explained" {
   expect tab.is_visible(
     "Without that unpicking, the motif would have more stitches than its count. Delete any that were logged since, or raise the count."
   )
+}
+
+test "a later entry is blamed for a refused deletion just when one is in the way" {
+  var diary = begun_rose()
+  for event in [
+    Event.unpicked(rose, 80),
+    :measured(old_skein, 5000, true),
+    :stitched(rose, old_skein, 30, :satin, 2),
+    :unpicked(rose, 40),
+    :measured(old_skein, 0, true),
+  ] {
+    log(edit diary, january(2), event)
+  }
+
+  diary.motifs[rose].stitches = each(10, 50, 300)
+  at = each(0..7)
+  tab = open_with(diary)
+  tab.click("Diary")
+  tab.click("Delete entry {at + 1}")
+  is_sent = tab.is_visible("A later entry depends on that one, so delete the later one first.")
+
+  // With room for any count, only the later entries can stand in the way.
+  diary.motifs[rose].stitches = 1000
+  _ = diary.entries.remove(at)
+  expect is_sent == (Tally.of(diary) fails _)
 }
 
 test "a double click deletes one entry" {
