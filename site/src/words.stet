@@ -68,6 +68,15 @@ pub fn refusal(diary: Diary, reason: Refusal) -> Text {
   }
 }
 
+// Why an entry can't be taken out of the log.
+pub fn refused_deletion(reason: Refusal) -> Str {
+  match reason {
+    :more_than_remain(_) => "Without that unpicking, the motif would have more stitches than its count. Delete any that were logged since, or raise the count."
+    :missing => "Another tab has just changed the diary, so look again."
+    else => "A later entry depends on that one, so delete the later one first."
+  }
+}
+
 pub table shade(value: Shade) -> Str {
   -2 => "Clearly darker"
   -1 => "A touch darker"

@@ -45,8 +45,8 @@ fn describe_skein(diary: Diary, id: SkeinId) -> Text {
 
 fn remove(position: Int) {
   seen = copy (store.diary.entries.get(position) else return)
-  store.change(it => edits.remove_entry(edit it, position, seen)) catch _ {
-    toasts.show("A later entry depends on that one, so delete the later one first.", kind: :error)
+  store.change(it => edits.remove_entry(edit it, position, seen)) catch reason {
+    toasts.show(words.refused_deletion(reason), kind: :error)
     return
   }
 
