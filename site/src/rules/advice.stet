@@ -133,7 +133,7 @@ pub fn left_short_by(
 ) -> List<MotifId> {
   var diary = copy forecast.diary
   edits.log(edit diary, today, forecast.diary.new_stitches(motif, skein, 1))
-  after = Forecast.of(diary) catch _ { return [] }
+  after = Forecast.of(diary) catch _ { panic("any open skein of its color can begin a motif") }
   shortages(after)
     .flat_map(shortage => shortage.motifs)
     .filter(id => id == motif or not forecast.standing(id).is_short())

@@ -113,6 +113,23 @@ fn expect_advice_to_do(forecast: Forecast) {
   expect not diary.motifs.any((id, _) => after.standing(id) is :uncovered(_))
 }
 
+// Whichever open skein she picks for a motif that isn't begun, the warning names just those that
+// its first stitch would leave short.
+fn expect_warning_before_beginning(forecast: Forecast, id: MotifId) {
+  motif = forecast.diary.motifs[id]
+  if forecast.done(id) > 0 { return }
+  for skein in forecast.skeins_of(motif.color, :open) {
+    var diary = copy forecast.diary
+    log(edit diary, january(20), diary.new_stitches(id, skein, 1))
+    after = Forecast.of(diary)
+    named = advice.left_short_by(forecast, id, skein, january(20))
+    expect diary.motifs.all((other, _) => {
+      is_news = other == id or not forecast.standing(other).is_short()
+      named.has(other) == (is_news and after.standing(other).is_short())
+    })
+  }
+}
+
 test "through months of changes, the diary reads back and the advice holds" (seed: u32) {
   var rng = random.new(seed), diary = begun_rose()
   blue = edits.add_color(edit diary, copy diary.colors[red])
@@ -122,6 +139,7 @@ test "through months of changes, the diary reads back and the advice holds" (see
     expect json.try_decode<Diary>(json.encode(diary)) == diary
     forecast = Forecast.of(diary)
     expect_advice_to_do(forecast)
+    if diary.motifs.keys().last() is some(id) { expect_warning_before_beginning(forecast, id) }
     for color in [red, blue] {
       for commission in diary.queue() { expect_lot_changes(forecast, commission, color) }
       expect (advice.lasts_until(forecast, color, january(20)) else january(20)) >= january(20)
