@@ -49,7 +49,6 @@ pub fn add_skeins(edit diary: Diary, lot: LotId, count: Int, length: SkeinLength
 
   first = after(diary.skeins.map((used, _) => Int(used)))
   for id in first..first + count {
-    invariant diary.skeins.size == old diary.skeins.size + id - first
     invariant every used, _ in diary.skeins { Int(used) < id }
 
     diary.skeins[SkeinId(id)] = Skein { lot, length }

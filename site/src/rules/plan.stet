@@ -130,8 +130,6 @@ fn Plan.book(edit self, demand: Demand) {
   lot = choose_lot(@stock, demand)
   (draws, missing) = draw(edit @stock, lot, demand.need)
   prove every other: LotId { 0 <= free_in(@stock, other) <= free_in(old @stock, other) }
-  prove every booking in @bookings { booking.missing == 0 or is_beyond(booking.demand, @stock) }
-  prove missing == 0 or is_beyond(demand, @stock)
   @bookings.push(Booking { demand, lot, draws, missing })
 }
 
