@@ -1,11 +1,14 @@
+import json
 import test_tabs { css }
 import time
 import ./pages { log_stitches, open_with }
-import ./rules/diary { Color, Lot, Motif }
+import ./rules/diary { Color, Event, Lot, Motif }
 import ./rules/edits { add_motif, log }
 import ./rules/fixtures {
-  add_commission, banner, begun_rose, buy, january, old_skein, one_rose, red, satin,
+  add_commission, banner, begun_rose, buy, january, old_skein, one_rose, red, rose, satin,
 }
+import ./rules/units { SkeinId }
+import ./store { Saved }
 
 with test_tabs
 
@@ -95,6 +98,21 @@ test "she's warned before she begins a motif outside the plan" {
   expect not tab.is_checked("Skein 1 of lot A1 is used up")
   tab.click("Open it")
   expect tab.value("From") == "2" and tab.count(css(".log [role=status]")) == 0
+}
+
+test "that warning goes when another tab begins the motif, or uses up the skein" {
+  var diary = one_rose()
+  _ = add_motif(edit diary, satin(banner, "Peony", 700, 100))
+  _ = buy(edit diary, "B2", 4000)
+  log(edit diary, january(1), :opened(old_skein))
+  log(edit diary, january(1), :opened(SkeinId(2)))
+  tab = open_with(diary)
+  tab.type("From", "1")
+  expect tab.count(css(".log .warning")) == 1
+  event = each(diary.new_stitches(rose, SkeinId(2), 5), Event.measured(old_skein, 0, false))
+  log(edit diary, january(2), event)
+  tab.store(:unsent, "thread-diary", json.encode(Saved { diary }))
+  expect tab.count(css(".log .warning")) == 0 and tab.value("From") == "2"
 }
 
 test "each color that changes lot has its warning, and each motif is shown in its own lot" {
