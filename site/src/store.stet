@@ -7,6 +7,7 @@ import extra/undo
 import ./rules/diary { Diary, Event }
 import ./rules/edits
 import ./rules/forecast { Forecast }
+import ./rules/logging
 import ./rules/refusal { Refusal }
 import ./rules/tally { Tally }
 import ./sample
@@ -81,9 +82,9 @@ pub fn change<R: Owned>(
 }
 
 // Writes events under today's date, all or none, as one step for Undo.
-pub fn log(events: [Event], note: Str = "") {
+pub fn log(events: [Event], note: Str = "", is_confirmed: Bool = false) {
   day = date_now()
-  change(it => for event in events { edits.log(edit it, day, event, note: note) })
+  change(it => for event in events { logging.log(edit it, day, event, note, is_confirmed) })
 }
 
 pub fn replace_all(saved: Saved) {

@@ -1,0 +1,35 @@
+// Writing a new entry, which is when stitches are held against what their skein has left. Entries
+// that are already in a diary never are.
+import time
+import ./diary { Diary, Event }
+import ./edits
+import ./estimate { Estimate }
+import ./history
+import ./units { SkeinId, Stitch, Strands }
+
+// `is_confirmed` is whether she has said that the stitches all came from their skein.
+pub fn log(edit diary: Diary, day: time.Date, event: Event, note: Str, is_confirmed: Bool) {
+  claim if succeeds { history.logs(old diary, event, diary) }
+
+  // No stitches are logged beyond what their skein has left, unless she has said so.
+  claim if succeeds and event is :stitched(_, skein, count, stitch, strands) {
+    is_confirmed or has_thread_for(old diary, skein, count, stitch, strands)
+  }
+
+  edits.log(edit diary, day, event, note: note)
+}
+
+// This is in micrometers, so an exact fit isn't lost to rounding. Under a millimeter is "0 m".
+spec fn has_thread_for(
+  diary: Diary,
+  skein: SkeinId,
+  count: Int,
+  stitch: Stitch,
+  strands: Strands,
+) -> Bool {
+  known = history.known_length(diary.skeins, diary.entries, skein) else return false
+  Estimate.of(diary) returns estimate
+    and max(1000, count * strands * estimate.rates.of(stitch).rate) + Stitch.all.sum(
+      kind => history.work_since(diary.entries, skein, kind) * estimate.rates.of(kind).rate
+    ) <= known * 1000
+}
