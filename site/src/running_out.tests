@@ -1,5 +1,5 @@
 // Logging more stitches than their skein has thread for.
-import test_tabs { BrowserTab, css }
+import test_tabs { BrowserTab, css, open_tab }
 import ./pages { log_stitches, motif_figures, open_with, problems, skein_choices }
 import ./rules/edits
 import ./rules/fixtures { add_commission, january, old_lot, old_skein, one_rose, rose, satin }
@@ -88,4 +88,48 @@ test "one stitch too many is queried, but not an exact fit, a refused entry or a
   expect question(tab).is_empty() and motif_figures(tab)[0] == "700 of 1,200 stitches"
   log_stitches(tab, "1")
   expect question(tab) == last_stitch
+}
+
+test "a second press of Enter isn't taken for a yes" {
+  tab = open_large_rose()
+  tab.type("Stitches", "1200")
+  tab.press("enter")
+  expect question(tab).size == 2
+  tab.press("enter")
+  expect motif_figures(tab)[0] == "0 of 1,200 stitches"
+}
+
+test "another tab's stitches count against the skein, and can still refuse a yes" {
+  tab = open_large_rose()
+  tab.type("Stitches", "700")
+  other = open_tab("/")
+  log_stitches(other, "300")
+  tab.click("Log stitches")
+  expect question(tab)[1] == "By the log, it has thread for 500 stitches. That's only an estimate."
+  (more, done, refusals) = each(("100", "1,100", 0), ("300", "600", 1))
+  log_stitches(other, more)
+  tab.click(yes)
+  expect motif_figures(other)[0] == "{done} of 1,200 stitches"
+  expect problems(tab) == List.filled(refusals, "This motif has only 600 stitches to go.")
+}
+
+test "stitches beyond their skein stand in a saved diary, a backup and Redo, with no question" {
+  tab = open_large_rose()
+  log_stitches(tab, "1000")
+  tab.click(yes)
+  tab.click("Undo")
+  tab.click("Redo")
+  tab.reload()
+  tab.click("Backups")
+  tab.click("Download a backup")
+  phone = open_tab("/", browser: "phone")
+  phone.add_file("backup.json", "application/json", tab.downloads()[0].body)
+  phone.click("Backups")
+  phone.type(css("input[type=file]"), "backup.json")
+  phone.click("Restore")
+  for page in [tab, phone] {
+    expect question(page).is_empty()
+    expect motif_figures(page) == ["1,000 of 1,200 stitches", "needs 2.2 m"]
+    expect skein_choices(page) == ["Skein 1 of lot A1 (about 0 m left)"]
+  }
 }

@@ -60,6 +60,7 @@ pub fn refusal(diary: Diary, reason: Refusal) -> Text {
       "This motif was begun in {lot(diary, id)}. To change lots, unpick all of it first."
     :wrong_color => "That skein is of another color."
     :not_open => "That skein isn't open."
+    :beyond_skein(share) => "Nothing was logged. Log this skein's share first, and the rest from the next. By the log, it has thread for {stitches(share)}."
     :opened_twice => "That skein has been opened already."
     :unanswered(ids) =>
       "Choose used up or still in use for {locale.list(ids.map(id => skein(diary, id)))}."

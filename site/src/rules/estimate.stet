@@ -2,7 +2,7 @@
 import ./diary { Diary, Motif, Skein }
 import ./rates { Rates }
 import ./tally { Tally }
-import ./units { Length, MotifId, SkeinId }
+import ./units { Length, MotifId, SkeinId, Stitch, Strands }
 
 // An estimate can be wrong, and running out in the middle of a motif costs more than a leftover.
 pub const spare_percent = 10
@@ -28,6 +28,14 @@ pub fn Estimate.of(diary: Diary) -> Estimate {
 
 pub fn Estimate.left(self, id: SkeinId, skein: Skein) -> Length {
   @tally.usage.left(id, skein.length, @rates)
+}
+
+// How many more such stitches an open skein has thread for, with nothing to spare. One that shows
+// as 0 m has thread for none.
+pub fn Estimate.stitches_left_in(self, id: SkeinId, stitch: Stitch, strands: Strands) -> Int {
+  opened = @tally.usage.opened.get(id) else return 0
+  micrometers = opened.known * 1000 - @rates.micrometers_of(opened.since)
+  if micrometers < 1000 { 0 } else { micrometers / (strands * @rates.of(stitch).rate) }
 }
 
 pub fn Estimate.stitches_to_do(self, id: MotifId, motif: Motif) -> Size {

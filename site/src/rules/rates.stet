@@ -62,6 +62,8 @@ fn rounded(millimeters: F64, share: F64) -> Lesson {
 pub fn Rates.of(self, stitch: Stitch) -> Lesson { @lessons[Int(stitch)] }
 
 // The millimeters that this work takes, rounded up.
-pub fn Rates.length_of(self, work: Work) -> Int {
-  Stitch.all.sum(stitch => (work.get(stitch) else 0) * @of(stitch).rate).ceil_div(1000)
+pub fn Rates.length_of(self, work: Work) -> Int { @micrometers_of(work).ceil_div(1000) }
+
+pub fn Rates.micrometers_of(self, work: Work) -> Int {
+  Stitch.all.sum(stitch => (work.get(stitch) else 0) * @of(stitch).rate)
 }

@@ -7,6 +7,7 @@ pub type Refusal =
   | mixes_lots(begun_in: LotId)
   | wrong_color
   | not_open
+  | beyond_skein(share: Int)  // The skein has thread for only this many of the new stitches.
   | opened_twice
   | unanswered(List<SkeinId>)  // She hasn't said whether these are used up.
   | longer_than_before(Length)

@@ -12,6 +12,9 @@ pub type Tally { pub readonly progress: Progress, pub readonly usage: Usage }
 pub fn Tally.of(diary: Diary) -> Tally {
   claim succeeds == history.is_possible(diary)
 
+  // Stitches that are already in a diary stand, even if they took more than their skein had.
+  claim never fails :beyond_skein(_)
+
   // A motif's count is all the stitches that were logged on it, less all that were unpicked.
   claim if succeeds {
     every motif: MotifId {
@@ -44,6 +47,7 @@ pub fn Tally.of(diary: Diary) -> Tally {
 
 fn progress_of(diary: Diary) -> Progress {
   claim succeeds == history.fits_the_motifs(diary)
+  claim never fails :beyond_skein(_)
   claim if succeeds { follows(result, diary, diary.entries) }
 
   var progress = Progress(), to_unpick = Map<MotifId, Int>()
@@ -122,6 +126,7 @@ fn record_progress(
 // This isn't given the motifs, since they can be edited after their thread is spent.
 fn usage_of(skeins: Map<SkeinId, Skein>, entries: [Entry]) -> Usage {
   claim succeeds == history.fits_the_skeins(skeins, entries)
+  claim never fails :beyond_skein(_)
   claim if succeeds { usage_follows(result, skeins, entries) }
 
   var usage = Usage()

@@ -1,7 +1,9 @@
 // Where a sitting's stitches, or its unpicking, are written down.
+import widgets/dialog
 import widgets/toasts
 import ../rules/advice
 import ../rules/diary { Event }
+import ../rules/refusal { Refusal }
 import ../rules/units { MotifId, SkeinId, StitchCount }
 import ../selection
 import ../store
@@ -47,17 +49,17 @@ pub view LogForm(id: MotifId) {
     none
   }
 
-  fn save(event: Event, message: Str) {
-    store.log([event], note: @note.trim()) catch reason {
-      @problem = words.refusal(store.diary, reason)
-      return
-    }
-
+  fn save(event: Event, message: Str, is_confirmed: Bool = false) {
+    store.log([event], note: @note.trim(), is_confirmed: is_confirmed)
     (@count, @note, @problem) = (none, "", none)
     toasts.show(message)
   }
 
-  fn stitch() {
+  fn explain(reason: Refusal) { @problem = words.refusal(store.diary, reason) }
+
+  action stitch() {
+    skip if running
+
     if @is_finished { return }
     made = typed_count() else return
     from = @skein else {
@@ -65,12 +67,25 @@ pub view LogForm(id: MotifId) {
       return
     }
 
-    save(store.diary.new_stitches(id, from, made), "Logged {words.stitches(made)}.")
+    event = store.diary.new_stitches(id, from, made)
+    message = "Logged {words.stitches(made)}."
+    save(event, message) catch reason {
+      if reason is :beyond_skein(share) and await all_came_from(from, made, share) {
+        save(event, message, is_confirmed: true) catch later { explain(later) }
+      } else {
+        explain(reason)
+      }
+    }
   }
 
   fn unpick() {
     undone = typed_count() else return
-    save(:unpicked(id, undone), "Unpicked {words.stitches(undone)}. That thread stays spent.")
+    save(
+      :unpicked(id, undone),
+      "Unpicked {words.stitches(undone)}. That thread stays spent.",
+    ) catch reason {
+      explain(reason)
+    }
   }
 
   <form class="log" on.submit={stitch()} on.input={start_typing()}>
@@ -117,6 +132,16 @@ pub view LogForm(id: MotifId) {
   if @measuring is some(it) and @open.has(it) {
     <MeasureDialog skein={it} on.close={@measuring = none}/>
   }
+}
+
+fn all_came_from(skein: SkeinId, count: StitchCount, share: Int) -> Bool {
+  stitches = if count == 1 { "that stitch" } else { "all {words.stitches(count)}" }
+  await dialog.confirm(
+    "Did {stitches} come from {words.skein(store.diary, skein)}?",
+    detail: "By the log, it has thread for {words.stitches(share)}. That's only an estimate.",
+    accept: "Yes, all from it",
+    decline: "No",
+  )
 }
 
 view SkeinChoice(skeins: [SkeinId], chosen: SkeinId?, on.pick: SkeinId?) {
