@@ -110,6 +110,11 @@ pub spec fn is_never_bare(entries: [Entry], motif: MotifId, at: Size) -> Bool {
   every end in at + 1..=entries.size { on_cloth(entries[..end], motif) > 0 }
 }
 
+// Whether this entry has stitches on the motif, and no later one has.
+pub spec fn is_latest_stitching(entries: [Entry], motif: MotifId, at: Size) -> Bool {
+  every other in at..entries.size { (made_by(entries[other].event, motif) > 0) == (other == at) }
+}
+
 // Whether `after` is `before` with one more entry, which has this event.
 pub spec fn logs(before: Diary, event: Event, after: Diary) -> Bool {
   after.entries.last() is some(last)

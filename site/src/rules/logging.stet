@@ -1,13 +1,42 @@
-// Writing a new entry, which is when stitches are held against what their skein has left. Entries
-// that are already in a diary never are.
+// Writing a new entry: which skein its stitches are likely to be from, and whether that has the
+// thread for them.
 import time
 import ./diary { Diary, Event }
 import ./edits
 import ./estimate { Estimate }
+import ./forecast { Forecast }
 import ./history
 import ./refusal { Refusal }
 import ./tally { Tally }
-import ./units { SkeinId, Stitch, Strands }
+import ./units { MotifId, SkeinId, Stitch, Strands }
+
+// The skein that's offered for a motif's next stitches. It's never one from outside the plan.
+pub fn starting_skein(forecast: Forecast, motif: MotifId) -> SkeinId? {
+  require forecast.diary.motifs.has(motif)
+
+  spec entries = forecast.diary.entries
+  spec skeins = forecast.skeins_of(forecast.diary.motifs[motif].color, :open)
+
+  // While the motif has stitches on the cloth, it's the skein of the latest, if that's still open.
+  claim every at, entry in entries {
+    if history.is_latest_stitching(entries, motif, at)
+        and history.on_cloth(entries, motif) > 0
+        and entry.event.skein() is some(skein)
+        and skeins.has(skein) {
+      result == skein
+    }
+  }
+
+  // It's always an open skein of the motif's lot, and there's one to offer unless none is open.
+  spec lot = forecast.standing(motif).lot()
+  claim match result {
+    some(skein) => skeins.has(skein) and forecast.diary.skeins[skein].lot == lot
+    none => every skein in skeins { forecast.diary.skeins[skein].lot != lot }
+  }
+
+  open = forecast.skeins_of(forecast.diary.motifs[motif].color, :open)
+  open.first_where(it => forecast.lot_of(it) == forecast.standing(motif).lot())
+}
 
 // `is_confirmed` is whether she has said that the stitches all came from their skein.
 pub fn log(edit diary: Diary, day: time.Date, event: Event, note: Str, is_confirmed: Bool) {

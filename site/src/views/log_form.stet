@@ -3,6 +3,7 @@ import widgets/dialog
 import widgets/toasts
 import ../rules/advice
 import ../rules/diary { Event }
+import ../rules/logging
 import ../rules/refusal { Refusal }
 import ../rules/units { MotifId, SkeinId, StitchCount }
 import ../selection
@@ -26,8 +27,11 @@ pub view LogForm(id: MotifId) {
   live open = usable(store.forecast.skeins_of(@color, :open))
   live sealed = usable(store.forecast.skeins_of(@color, :sealed))
 
-  // A skein from outside the plan is never picked for her.
-  live skein = if @picked is some(it) and @open.has(it) { some(it) } else { in_planned_lot(@open) }
+  live skein = if @picked is some(it) and @open.has(it) {
+    some(it)
+  } else {
+    logging.starting_skein(store.forecast, id)
+  }
 
   fn usable(skeins: [SkeinId]) -> List<SkeinId> {
     skeins.filter(it => not @is_begun or store.forecast.lot_of(it) == @standing.lot())
