@@ -16,6 +16,7 @@ pub type Forecast {
 }
   claim Estimate.of(@diary) returns estimate and identical(@estimate, estimate)
   claim history.is_possible(@diary)
+  claim tally.follows(@estimate.tally.progress, @diary, @diary.entries)
   claim tally.usage_follows(@estimate.tally.usage, @diary.skeins, @diary.entries)
   claim every id, motif in @diary.motifs { @estimate.tally.progress.done(id) <= motif.stitches }
   claim every color, _ in @diary.colors { @plans.has(color) }

@@ -150,6 +150,22 @@ pub proof fn stays_in_one_lot(diary: Diary, end: Size) {
   if end > 0 { stays_in_one_lot(diary, end - 1) }
 }
 
+pub proof fn latest_stitching_has_the_lot(
+  skeins: Map<SkeinId, Skein>,
+  entries: [Entry],
+  motif: MotifId,
+) {
+  claim every at, entry in entries {
+    if is_latest_stitching(entries, motif, at) and entry.event.skein() is some(skein) {
+      last_lot(skeins, entries, motif) == skeins.get(skein)?.lot
+    }
+  }
+
+  if entries.size > 0 {
+    latest_stitching_has_the_lot(skeins, entries[..entries.size - 1], motif)
+  }
+}
+
 pub proof fn unpicking_lowers_one_count(
   before: Diary,
   motif: MotifId,

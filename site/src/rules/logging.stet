@@ -34,7 +34,14 @@ pub fn starting_skein(forecast: Forecast, motif: MotifId) -> SkeinId? {
     none => every skein in skeins { forecast.diary.skeins[skein].lot != lot }
   }
 
+  proof history.latest_stitching_has_the_lot(forecast.diary.skeins, entries, motif)
   open = forecast.skeins_of(forecast.diary.motifs[motif].color, :open)
+  latest =
+    forecast.diary.entries.last_where(entry => entry.event is :stitched(on, ..) and on == motif)
+  if forecast.done(motif) > 0 and latest?.event.skein() is some(skein) and open.has(skein) {
+    return skein
+  }
+
   open.first_where(it => forecast.lot_of(it) == forecast.standing(motif).lot())
 }
 

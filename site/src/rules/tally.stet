@@ -37,6 +37,7 @@ pub fn Tally.of(diary: Diary) -> Tally {
     }
   }
 
+  claim if succeeds { follows(result.progress, diary, diary.entries) }
   claim if succeeds { usage_follows(result.usage, diary.skeins, diary.entries) }
 
   if not diary.is_whole() { fail Refusal.missing }
@@ -81,7 +82,8 @@ fn progress_of(diary: Diary) -> Progress {
   progress
 }
 
-spec fn follows(progress: Progress, diary: Diary, entries: [Entry]) -> Bool {
+// Each motif has the count that the log gives it, and the lot that it was last stitched in.
+pub spec fn follows(progress: Progress, diary: Diary, entries: [Entry]) -> Bool {
   every motif: MotifId {
     progress.done(motif) == on_cloth(entries, motif)
       and (progress.done(motif) == 0

@@ -16,6 +16,7 @@ pub view LogForm(id: MotifId) {
   var count: Int? = none
   var note = ""
   var picked: SkeinId? = none
+  var typed_for: SkeinId? = none
   var problem: Text? = none
   var is_opening = false
   var measuring: SkeinId? = none
@@ -29,6 +30,10 @@ pub view LogForm(id: MotifId) {
 
   live skein = if @picked is some(it) and @open.has(it) {
     some(it)
+  } else if @typed_for is some(it)
+      and @open.has(it)
+      and store.forecast.lot_of(it) == @standing.lot() {
+    some(it)
   } else {
     logging.starting_skein(store.forecast, id)
   }
@@ -41,9 +46,11 @@ pub view LogForm(id: MotifId) {
     skeins.first_where(it => store.forecast.lot_of(it) == @standing.lot())
   }
 
-  // Until a motif is picked, the hoop follows the log, and another tab could move it mid-entry.
+  // Until they're picked, the hoop and From follow the log, so another tab could move them
+  // mid-entry.
   fn start_typing() {
     @problem = none
+    @typed_for = @skein
     selection.pick_motif(id)
   }
 
@@ -55,7 +62,7 @@ pub view LogForm(id: MotifId) {
 
   fn save(event: Event, message: Str, is_confirmed: Bool = false) {
     store.log([event], note: @note.trim(), is_confirmed: is_confirmed)
-    (@count, @note, @problem) = (none, "", none)
+    (@count, @note, @typed_for, @problem) = (none, "", none, none)
     toasts.show(message)
   }
 
