@@ -2,7 +2,7 @@ import json
 import test_tabs { css }
 import time
 import ./pages { log_stitches, open_with }
-import ./rules/diary { Color, Event, Lot, Motif }
+import ./rules/diary { Color, Event, Lot, Motif, Spot }
 import ./rules/edits { add_motif, log }
 import ./rules/fixtures {
   add_commission, banner, begun_rose, buy, january, old_skein, one_rose, red, rose, satin,
@@ -44,6 +44,41 @@ test "a change that can't be hidden is owned up to" {
       "It may show, since Rose and Peony are close."
     },
   ]
+}
+
+test "a change that's already stitched doesn't hide the one that's coming" {
+  (x, y, warning) = each(
+    (20, 38, "It may show, since Rose and Peony are close."),
+    (100, 70, "It should be hard to see. The nearest two, Rose and Peony, are well apart."),
+  )
+  var diary = one_rose()
+  _ = buy(edit diary, "B2", 8000)
+  diary.motifs[rose].stitches = 700
+  diary.motifs[rose].spot = Spot { x: 20, y: 20, radius: 6 }
+  bud = add_motif(edit diary, Motif {
+    ..satin(banner, "Bud", 100, 0),
+    spot: Spot { x: 31, y: 20, radius: 6 },
+  })
+
+  _ = add_motif(edit diary, Motif {
+    ..satin(banner, "Peony", 400, 0),
+    spot: Spot { x, y, radius: 6 },
+  })
+
+  for (motif, skein) in [(rose, old_skein), (bud, SkeinId(2))] {
+    log(edit diary, january(1), :opened(skein))
+    log(edit diary, january(1), diary.new_stitches(motif, skein, diary.motifs[motif].stitches))
+  }
+
+  tab = open_with(diary)
+  expect tab.texts(css(".lot-change p")) == [warning]
+  expect tab.texts(css(".lot-change dt, .lot-change dd"))
+    == ["Lot A1", "Rose", "Lot B2", "Bud and Peony"]
+
+  // The line on the cloth runs from the rose down to the peony, and not across to the bud.
+  if x == 20 {
+    expect tab.attribute(css(".seam"), "transform") == "translate(20 20) rotate(90)"
+  }
 }
 
 test "every motif that isn't covered is named, whichever commission it's in" {
