@@ -23,6 +23,11 @@ pub data Shortage { color: ColorId, motifs: List<MotifId>, uncovered_need: Int }
 
 // Once a color is finished, nothing can be done about its lots, so it's left out.
 pub fn lot_changes(forecast: Forecast, commission: CommissionId) -> List<LotChange> {
+  // A change of lot is never judged by two finished motifs.
+  claim every change in result {
+    is_unfinished(forecast, change.nearest.0) or is_unfinished(forecast, change.nearest.1)
+  }
+
   if forecast.diary.commissions[commission].is_put_away { return [] }
   forecast.diary.colors.keys().filter_map(color => {
     motifs = forecast.motifs_of(commission).filter(id => forecast.diary.motifs[id].color == color)
@@ -32,6 +37,10 @@ pub fn lot_changes(forecast: Forecast, commission: CommissionId) -> List<LotChan
     spacing = seams.spacing(forecast.diary.motifs[a].spot, forecast.diary.motifs[b].spot)
     LotChange { color, groups, nearest: (a, b), spacing }
   })
+}
+
+spec fn is_unfinished(forecast: Forecast, id: MotifId) -> Bool {
+  forecast.diary.motifs.get(id) is some(motif) and forecast.done(id) < motif.stitches
 }
 
 fn by_lot(forecast: Forecast, motifs: [MotifId]) -> List<LotGroup> {

@@ -64,6 +64,7 @@ fn change_something(edit diary: Diary, edit rng: Rng) {
 }
 
 // She's warned of each color that a design will have in two lots, until that color is finished.
+// It's judged by the nearest pair of different lots that aren't both finished.
 fn expect_lot_changes(forecast: Forecast, commission: CommissionId, color: ColorId) {
   motifs = forecast.diary.motifs.filter(
     (_, it) => it.commission == commission and it.color == color and not it.is_dropped
@@ -71,7 +72,8 @@ fn expect_lot_changes(forecast: Forecast, commission: CommissionId, color: Color
   var gaps = List<F64>()
   for a, one in motifs {
     for b, other in motifs {
-      if forecast.standing(a).lot() != forecast.standing(b).lot() {
+      if forecast.done(a) < one.stitches
+          and forecast.standing(a).lot() != forecast.standing(b).lot() {
         gaps.push(seams.gap(one.spot, other.spot))
       }
     }
@@ -84,6 +86,7 @@ fn expect_lot_changes(forecast: Forecast, commission: CommissionId, color: Color
   for warning in warnings {
     (a, b) = warning.nearest
     expect forecast.standing(a).lot() != forecast.standing(b).lot()
+    expect forecast.done(a) < motifs[a].stitches or forecast.done(b) < motifs[b].stitches
     expect gaps.all(gap => gap >= seams.gap(motifs[a].spot, motifs[b].spot))
     expect warning.groups.flat_map(it => it.motifs).sorted_by(id => Int(id))
       == motifs.keys().sorted_by(id => Int(id))
