@@ -10,7 +10,7 @@ import ./units { ColorId, CommissionId, LotId, MotifId, SkeinId }
 pub data LotGroup { lot: LotId?, motifs: List<MotifId> }
 
 // A color that a design will have in several lots. `nearest` are the two closest motifs that
-// differ.
+// differ and aren't both finished.
 pub data LotChange {
   color: ColorId,
   groups: List<LotGroup>,
@@ -53,6 +53,7 @@ fn by_lot(forecast: Forecast, motifs: [MotifId]) -> List<LotGroup> {
 }
 
 fn nearest_across(forecast: Forecast, groups: [LotGroup]) -> (MotifId, MotifId)? {
+  motifs = forecast.diary.motifs
   var pairs = List<(MotifId, MotifId)>()
   for at, group in groups {
     for later in groups[at + 1..] {
@@ -60,7 +61,11 @@ fn nearest_across(forecast: Forecast, groups: [LotGroup]) -> (MotifId, MotifId)?
     }
   }
 
-  pairs.min_by(((a, b)) => seams.gap(forecast.diary.motifs[a].spot, forecast.diary.motifs[b].spot))
+  pairs
+    .filter(
+      ((a, b)) => forecast.done(a) < motifs[a].stitches or forecast.done(b) < motifs[b].stitches
+    )
+    .min_by(((a, b)) => seams.gap(motifs[a].spot, motifs[b].spot))
 }
 
 pub fn shortages(forecast: Forecast) -> List<Shortage> {

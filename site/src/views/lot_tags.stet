@@ -1,5 +1,5 @@
 // The marks that the plan leaves on the cloth: a tag on each motif whose lot matters, and a line
-// across each color's most visible change.
+// across each color's most visible change that's still to come.
 import ../rules/advice { LotChange }
 import ../rules/diary { cloth_height, cloth_width }
 import ../rules/units { CommissionId, MotifId }
