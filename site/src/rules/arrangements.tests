@@ -30,6 +30,19 @@ pub fn expect_no_easy_gain(jobs: [Job], stitched: [Stitched], supplies: [Supply]
   }
 }
 
+// Nor can she by swapping the lots of two, even of two commissions, or if one of them is waiting.
+pub fn expect_no_better_swap(jobs: [Job], stitched: [Stitched], supplies: [Supply], chosen: [Int]) {
+  planned = score(jobs, stitched, supplies, chosen) else panic("the plan can't be carried out")
+  for a in 0..jobs.size {
+    for b in 0..a {
+      if chosen[a] == chosen[b] { continue }
+      var swapped: List<Int> = copy chosen
+      swapped.swap(a, b)
+      expect (score(jobs, stitched, supplies, swapped) else planned) >= planned
+    }
+  }
+}
+
 fn score(
   jobs: [Job],
   stitched: [Stitched],

@@ -1,8 +1,8 @@
 // The lots that the page shows for a commission that's part done, against every arrangement.
-import ./arrangements { expect_the_best }
+import ./arrangements { expect_no_better_swap, expect_the_best }
 import ./diary { Lot, Shade, Spot }
 import ./edits { add_motif, log }
-import ./fixtures { add_commission, january, one_rose, red, rose, satin }
+import ./fixtures { add_commission, buy, january, old_lot, one_rose, red, rose, satin }
 import ./forecast { Forecast }
 import ./units { CommissionId, SkeinId }
 
@@ -112,4 +112,32 @@ test "the motifs that aren't begun get the best lots, given what's on the cloth"
 
     expect missing == max(0, owed(history, at + 1) - size * 2200)
   }
+}
+
+test "thirty motifs in two beds are all covered, and no swap of two would show less" {
+  var diary = one_rose(), jobs = List<Job>(), ids = List<MotifId>()
+  edits.remove_motif(edit diary, rose)
+  edits.add_skeins(edit diary, old_lot, 10, 8000)
+  lighter = buy(edit diary, "B", 8000)
+  edits.add_skeins(edit diary, lighter, 5, 8000)
+  beds: List<(Int, List<Hundreds>)> = [
+    (10, [4, 2, 2, 6, 4, 1, 4, 4, 4, 1]),
+    (70, [5, 3, 2, 2, 4, 6, 5, 6, 5, 2, 4, 3, 4, 2, 4, 4, 6, 6, 6, 6]),
+  ]
+  for (left, sizes) in beds {
+    for at, size in sizes {
+      spot = Spot { x: left + at % 4 * 8, y: 10 + at / 4 * 8, radius: 4 }
+      ids.push(add_motif(edit diary, Motif { ..satin(banner, "Bud", size * 100, 0), spot }))
+      jobs.push(Job { rank: 0, spot, need: size * 1100 })
+    }
+  }
+
+  forecast = Forecast.of(diary)
+  chosen = ids.map(id => Int(forecast.standing(id).lot() else LotId(0)))
+  expect not chosen.has(0)
+  supplies = [
+    Supply { lot: old_lot, shade: 0, room: 88_000 },
+    Supply { lot: lighter, shade: 1, room: 48_000 },
+  ]
+  expect_no_better_swap(jobs, [], supplies, chosen)
 }
