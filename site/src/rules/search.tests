@@ -1,5 +1,5 @@
 import random
-import ./arrangements { expect_no_easy_gain, expect_the_best }
+import ./arrangements { expect_no_better_swap, expect_no_easy_gain, expect_the_best }
 
 fn supply(lot: Int, room: Int, shade: Shade = 0) -> Supply {
   Supply { lot: LotId(lot), shade, room }
@@ -87,7 +87,7 @@ test "the search finds the best arrangement of six motifs beside four that are s
   compare(pieces, stitched, stock)
 }
 
-test "where the search is cut short, no motif or design is better off in another lot" {
+test "where the search is cut short, no move of a motif or a design helps, and no swap" {
   set_time_limit(2m)
   var rng = random.new(each(0..60))
   commissions = 1 + rng.below(4)
@@ -116,7 +116,41 @@ test "where the search is cut short, no motif or design is better off in another
     lot: LotId(1 + rng.below(count)),
   })
 
-  expect_no_easy_gain(jobs, stitched, supplies, lots(jobs, supplies, stitched))
+  chosen = lots(jobs, supplies, stitched)
+  expect_no_easy_gain(jobs, stitched, supplies, chosen)
+  expect_no_better_swap(jobs, stitched, supplies, chosen)
+}
+
+// Full lots leave no room for a move, and motifs of a few sizes leave many swaps that fit.
+test "where the lots are full or too short, no swap of two motifs helps" {
+  set_time_limit(2m)
+  var rng = random.new(each(0..40))
+  commissions = 1 + rng.below(3)
+  jobs = List
+    .filled_by(
+      21 + rng.below(40),
+      at => job(
+        at % 10 * 6,
+        1100 * (1 + rng.below(6)),
+        rank: rng.below(commissions),
+        y: at / 10 * 6,
+      ),
+    )
+    .sorted_by(it => (it.rank, -it.need))
+
+  // Together they have from 80% to 110% of what's needed.
+  count = 1 + rng.below(4)
+  room = jobs.sum(it => it.need) * (80 + rng.below(31)) / 100 / count
+  supplies = List.filled_by(count, at => supply(at + 1, room, shade: rng.below(5) - 2))
+  stitched = List.filled_by(rng.below(2) * 6, at => Stitched {
+    rank: rng.below(commissions),
+    spot: Spot { x: 60, y: at * 6, radius: 3 },
+    lot: LotId(1 + rng.below(count)),
+  })
+
+  chosen = lots(jobs, supplies, stitched)
+  expect_no_easy_gain(jobs, stitched, supplies, chosen)
+  expect_no_better_swap(jobs, stitched, supplies, chosen)
 }
 
 fn is_covered_by_just_enough(
