@@ -148,12 +148,13 @@ fn Search.cost_with(self, so_far: Cost, chosen: [Choice], choice: Choice) -> Cos
   at = chosen.size
   var cost = copy so_far
   cost.seams += @seams_of(at, choice, chosen)
-  if choice == @rooms.size {
-    cost.is_short[@jobs[at].rank] = true
-    cost.to_buy += @jobs[at].need
-  }
-
+  if choice == @rooms.size { cost.add_wait(@jobs[at]) }
   cost
+}
+
+fn Cost.add_wait(edit self, job: Job) {
+  @is_short[job.rank] = true
+  @to_buy += job.need
 }
 
 // How much a job would show with this choice, beside the cloth and the jobs that have `choices`.
@@ -176,7 +177,8 @@ fn leaves_out_what_fits(jobs: [Job], chosen: [Choice], rooms: [Int]) -> Bool {
   any at, choice in chosen { choice == rooms.size and jobs[at].need <= most }
 }
 
-// Puts a whole commission in one lot, or one motif in another, for as long as that helps.
+// Puts a whole commission in one lot, or one motif in another, or swaps the lots of two, for as
+// long as any of those helps.
 fn Search.tidy(edit self) {
   loop {
     before = @best_choices()
@@ -185,6 +187,7 @@ fn Search.tidy(edit self) {
       for at in 0..@jobs.size { @try_job_in(at, choice) }
     }
 
+    if @best_choices() == before { @try_swaps() }
     if @best_choices() == before { return }
   }
 }
@@ -206,6 +209,82 @@ fn Search.try_job_in(edit self, at: Size, choice: Choice) {
   moved[at] = choice
   cost.seams -= gain
   if gain > 0 and @allows(moved) { @best = (cost, moved) }
+}
+
+// There are more swaps still, so most are ruled out at a glance. `shows` has how much each job
+// would show with each choice, if the others kept theirs.
+fn Search.try_swaps(edit self) {
+  var chosen = @best_choices(), slack = @slack(chosen)
+  var shows = List.filled_by(
+    @jobs.size,
+    at => List.filled_by(@contrasts.size, choice => @seams_of(at, choice, chosen)),
+  )
+  for a in 0..@jobs.size {
+    for b in 0..a {
+      (one, other) = (chosen[a], chosen[b])
+      if one == other or not @may_take(slack, one, a, b) or not @may_take(slack, other, b, a) {
+        continue
+      }
+
+      // Either move alone would close the seam between the two, but a swap leaves it.
+      between = @nearness[a][b] * @contrasts[one][other]
+      gain = shows[a][one] - shows[a][other] + shows[b][other] - shows[b][one] - 2 * between
+      if not @try_swap(a, b, gain) { continue }
+      chosen.swap(a, b)
+      slack = @slack(chosen)
+      @move_in_table(edit shows, a, one, other)
+      @move_in_table(edit shows, b, other, one)
+    }
+  }
+}
+
+// What each lot has to spare in an arrangement, and the smallest job that's waiting.
+data Slack { spare: List<Int>, smallest: Size? }
+
+fn Search.slack(self, choices: [Choice]) -> Slack {
+  var spare = copy @rooms, waiting = List<Size>()
+  for at, choice in choices {
+    if choice < spare.size { spare[choice] -= @jobs[at].need } else { waiting.push(at) }
+  }
+
+  Slack { spare, smallest: waiting.min_by(at => @jobs[at].need) }
+}
+
+// A lot can't take one job in place of another if it hasn't room, or if it would then have room for
+// a third that's left waiting. `allows` has the last word.
+fn Search.may_take(self, slack: Slack, choice: Choice, leaving: Size, coming: Size) -> Bool {
+  spare = slack.spare.get(choice) else return true
+  left = spare + @jobs[leaving].need - @jobs[coming].need
+  left >= 0 and not (slack.smallest is some(at) and at != coming and @jobs[at].need <= left)
+}
+
+// Returns whether the swap was made. `gain` is how much less it would show.
+fn Search.try_swap(edit self, a: Size, b: Size, gain: Int) -> Bool {
+  (lowest, chosen) = @best else panic("there's an arrangement to tidy")
+
+  // Only a job that's waiting can change what's to be bought, or which commission is short.
+  is_waiting = chosen[a] == @rooms.size or chosen[b] == @rooms.size
+  if gain <= 0 and not is_waiting { return false }
+  if gain < 0 and @jobs[a].rank == @jobs[b].rank { return false }
+
+  var swapped = copy chosen, cost = Cost { ..@no_cost(), seams: lowest.seams - gain }
+  swapped.swap(a, b)
+  for at, choice in swapped {
+    if choice == @rooms.size { cost.add_wait(@jobs[at]) }
+  }
+
+  if cost >= lowest or not @allows(swapped) { return false }
+  @best = (cost, swapped)
+  true
+}
+
+fn Search.move_in_table(self, edit shows: List<List<Int>>, moved: Size, from: Choice, to: Choice) {
+  for at, edit row in shows {
+    if at == moved { continue }
+    for choice, edit amount in row {
+      amount += @nearness[at][moved] * (@contrasts[choice][to] - @contrasts[choice][from])
+    }
+  }
 }
 
 // Keeps a whole arrangement if it's the best so far.
