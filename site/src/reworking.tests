@@ -78,6 +78,24 @@ test "a slip in typing is corrected in the earlier entries, as one step for Undo
   expect tab.has_text(css("#motif-panel"), "4 strands")
 }
 
+test "the diary shows each entry's own stitch and strands, until they're corrected" {
+  var diary = one_rose()
+  edits.log(edit diary, january(1), :opened(old_skein))
+  tab = open_with(diary)
+  log_stitches(tab, "100")
+  change_rose(tab, "Strands", "4")
+  log_stitches(tab, "50")
+  tab.click("Diary")
+  expect tab.texts(css("tbody td:is(:nth-child(2), :nth-child(3))"))[..4]
+    == ["50 stitches on Rose", "Satin, 4 strands", "100 stitches on Rose", "Satin, 2 strands"]
+  tab.click("Worktable")
+  tab.click("Edit Rose")
+  tab.click(correction)
+  tab.click("Save motif")
+  tab.click("Diary")
+  expect tab.texts(css("tbody td:nth-child(3)")) == ["Satin, 4 strands", "Satin, 4 strands", ""]
+}
+
 test "the box is offered once there are entries, and is unticked each time" {
   tab = open_heavy_rose()
   tab.click("Edit Rose")
