@@ -4,6 +4,7 @@ import ./rules/diary { Event }
 import ./rules/edits { log }
 import ./rules/fixtures { begun_rose, january, old_skein, rose }
 import ./rules/tally { Tally }
+import ./rules/units { Stitch }
 
 with test_tabs
 
@@ -37,6 +38,28 @@ test "the diary lists what was logged, newest first" {
   crosses =
     ["165 45", "255 5"].map(at => tab.count(css("figure g[transform='translate({at})'] path")))
   expect crosses == [1, 1]
+}
+
+test "every stitch and number of strands is shown with its entry, on a phone too" {
+  set_time_limit(2m)
+  var diary = begun_rose(), shown: List<Text> = ["Satin, 2 strands"]
+  for at, stitch in Stitch.all {
+    strands = 1 + at % 6
+    log(edit diary, january(2), :stitched(rose, old_skein, 10, stitch, strands))
+    shown.push("{stitch.label}, {strands} {if strands == 1 { "strand" } else { "strands" }}")
+  }
+
+  // What the motif has now, or whether it's still in the design, makes no difference.
+  diary.motifs[rose].strands = 5
+  diary.motifs[rose].is_dropped = true
+  tab = open_with(diary)
+  tab.click("Diary")
+  for width in [1280, 360] {
+    tab.resize(width, 740)
+    expect tab.texts(css("tbody td:nth-child(3)"))[..shown.size] == shown.reversed()
+    expect not tab.overflows_horizontally(css("tbody td"))
+    expect tab.bounding_boxes(css("tbody td:nth-child(3)")).all(it => it.x + it.width <= F64(width))
+  }
 }
 
 test "a mistaken entry can be deleted, unless a later one depends on it" {
