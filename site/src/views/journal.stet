@@ -12,7 +12,7 @@ import ../store
 import ../words
 import ./sampler { Sampler }
 
-data Row { position: Int, day: time.Date, what: Text, thread: Text, commission: Text, note: Text }
+data Row { position: Int, day: time.Date, what: Text, stitch: Text, thread: Text, commission: Text, note: Text }
 
 pub Row is fields.Fields
 
@@ -23,6 +23,7 @@ fn row_for(diary: Diary, position: Int) -> Row {
     position,
     day,
     what: describe(diary, event),
+    stitch: describe_stitch(event),
     thread: event.skein().map(id => describe_skein(diary, id)) else "",
     commission: commission else "",
     note,
@@ -37,6 +38,11 @@ fn describe(diary: Diary, event: Event) -> Text {
     :measured(_, 0, _) => "Used up a skein"
     :measured(_, left, _) => "Measured {words.length(left)} left"
   }
+}
+
+fn describe_stitch(event: Event) -> Text {
+  :stitched(_, _, _, stitch, strands) = event else return ""
+  "{stitch.label}, {strands.with_noun("strand", "strands")}"
 }
 
 fn describe_skein(diary: Diary, id: SkeinId) -> Text {
@@ -58,6 +64,7 @@ pub view Journal() {
   live columns = [
     column("day", "Day"),
     column("what", "Entry", sortable: false),
+    column("stitch", "Stitch"),
     column("thread", "Thread"),
     column("commission", "Commission", filter: true),
     column("note", "Note", sortable: false, cell_class: "wrap"),
