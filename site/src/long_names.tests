@@ -1,7 +1,9 @@
 // Names with no space to break at, on a phone.
-import test_tabs { BrowserTab, css, role }
-import ./pages { open_with }
-import ./rules/fixtures { begun_rose }
+import test_tabs { BrowserTab, css, role, wait }
+import ./pages { log_stitches, open_with }
+import ./rules/diary { Diary }
+import ./rules/edits
+import ./rules/fixtures { banner, begun_rose, buy, january, old_lot, old_skein, satin }
 
 with test_tabs
 
@@ -30,4 +32,76 @@ test "no screen scrolls sideways when a color, a lot and a client are given long
     tab.click(save)
     expect_no_screen_to_scroll(tab)
   }
+}
+
+// All that she can type is long, and there's a motif that's stranded, one that's planned in a
+// second lot, and one that isn't covered.
+fn long_everywhere() -> Diary {
+  var diary = begun_rose()
+  edits.add_skeins(edit diary, old_lot, 1, 500)
+  _ = buy(edit diary, "B2", 8000)
+  _ = edits.add_motif(edit diary, satin(banner, "Peony", 700, 60))
+  _ = edits.add_motif(edit diary, satin(banner, "Dahlia", 900, 100))
+  edits.log(edit diary, january(2), :measured(old_skein, 1500, false), note: long)
+  for _, edit color in diary.colors { color.name = long }
+  for id, edit lot in diary.lots { lot.label = "{long}{Int(id)}" }
+  for id, edit motif in diary.motifs { motif.name = "{long}{Int(id)}" }
+  diary.commissions[banner].name = long
+  diary.commissions[banner].client = long
+  diary
+}
+
+// Nothing spills out of the page or its own box, and what floats above the page is within it.
+fn expect_all_to_fit(tab: BrowserTab) {
+  boxes = css(".card, .alert, .badge, .commissions > *, article, dialog, [popover], [role=tooltip]")
+  expect not tab.overflows_horizontally(css("html")) and not tab.overflows_horizontally(boxes)
+  for box in tab.bounding_boxes(boxes) { expect box.width <= 360.0 }
+}
+
+test "every screen, dialog and message fits a phone, however long each name is" {
+  set_time_limit(3m)
+  tab = open_with(long_everywhere())
+  tab.resize(360, 740)
+  for screen in screens {
+    tab.click(role(:tab, screen))
+    expect_all_to_fit(tab)
+  }
+
+  for (screen, button) in [
+    ("Thread box", "Edit {long}"),
+    ("Thread box", "Edit lot {long}1"),
+    ("Thread box", "Add skeins of {long}"),
+    ("Worktable", "Edit {long}"),
+    ("Worktable", "Edit {long}1"),
+    ("Worktable", "Measure or use up…"),
+    ("Worktable", "Open a skein…"),
+    ("Diary", css(".ledger button[aria-haspopup]", text: "Commission")),
+  ] {
+    tab.click(role(:tab, screen))
+    tab.hover(button)
+    wait(1s)
+    expect_all_to_fit(tab)
+    tab.click(button)
+    expect_all_to_fit(tab)
+    tab.press("escape")
+  }
+
+  // These bring the question about a skein, a refusal, a toast, and the advice before beginning.
+  tab.click("Worktable")
+  log_stitches(tab, "200")
+  expect_all_to_fit(tab)
+  tab.click("No")
+  for button in [
+    "Open a skein…",
+    "Open it",
+    "Skein 1 of lot {long}1 is still in use",
+    "Open it",
+    "{long}2",
+  ] {
+    tab.click(button)
+    expect_all_to_fit(tab)
+  }
+
+  tab.type("From", "1")
+  expect_all_to_fit(tab)
 }
