@@ -10,6 +10,12 @@
 }
 
 html, body { background: var(--paper) }
+
+/* A name may have no space to break at. A table scrolls by itself, or becomes cards that wrap. */
+body { overflow-wrap: anywhere }
+table { overflow-wrap: normal }
+.badge { max-width: 100%; white-space: inherit }
+
 h1, h2, h3 { font-family: var(--font-heading); letter-spacing: 0 }
 h2 { font-size: 1.4rem }
 h3 { font-size: 1.1rem }

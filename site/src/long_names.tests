@@ -53,7 +53,9 @@ fn long_everywhere() -> Diary {
 
 // Nothing spills out of the page or its own box, and what floats above the page is within it.
 fn expect_all_to_fit(tab: BrowserTab) {
-  boxes = css(".card, .alert, .badge, .commissions > *, article, dialog, [popover], [role=tooltip]")
+  boxes = css(
+    ".card, .alert, .badge, .commissions > *, article, :has(> table), dialog, [popover], [role=tooltip]"
+  )
   expect not tab.overflows_horizontally(css("html")) and not tab.overflows_horizontally(boxes)
   for box in tab.bounding_boxes(boxes) { expect box.width <= 360.0 }
 }
@@ -68,14 +70,14 @@ test "every screen, dialog and message fits a phone, however long each name is" 
   }
 
   for (screen, button) in [
-    ("Thread box", "Edit {long}"),
-    ("Thread box", "Edit lot {long}1"),
-    ("Thread box", "Add skeins of {long}"),
-    ("Worktable", "Edit {long}"),
-    ("Worktable", "Edit {long}1"),
-    ("Worktable", "Measure or use up…"),
-    ("Worktable", "Open a skein…"),
-    ("Diary", css(".ledger button[aria-haspopup]", text: "Commission")),
+    ("Thread box", role(:button, "Edit {long}")),
+    ("Thread box", role(:button, "Edit lot {long}1")),
+    ("Thread box", role(:button, "Add skeins of {long}")),
+    ("Worktable", role(:button, "Edit {long}")),
+    ("Worktable", role(:button, "Edit {long}1")),
+    ("Worktable", role(:button, "Measure or use up…")),
+    ("Worktable", role(:button, "Open a skein…")),
+    ("Diary", css(".ledger button", text: "Commission")),
   ] {
     tab.click(role(:tab, screen))
     tab.hover(button)
@@ -85,6 +87,11 @@ test "every screen, dialog and message fits a phone, however long each name is" 
     expect_all_to_fit(tab)
     tab.press("escape")
   }
+
+  tab.click(css(".ledger button", text: "Commission"))
+  tab.click(css("[popover] :is([role=option], [role=menuitemcheckbox], label)"))
+  tab.press("escape")
+  expect_all_to_fit(tab)
 
   // These bring the question about a skein, a refusal, a toast, and the advice before beginning.
   tab.click("Worktable")

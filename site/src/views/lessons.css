@@ -8,5 +8,5 @@ hgroup { flex: 1 1 22rem }
 .pin::before { content: ""; position: absolute; top: -1px; left: -2.75px; width: 7px; height: 7px; border-radius: 50%; background: inherit }
 
 .allowance { display: flex; align-items: center; gap: 1.25rem }
-.allowance strong { font-family: var(--font-heading); font-size: 2rem }
+.allowance strong { flex: none; font-family: var(--font-heading); font-size: 2rem }
 .allowance p { margin: 0 }

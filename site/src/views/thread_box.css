@@ -1,8 +1,8 @@
 header { display: flex; flex-wrap: wrap; align-items: center; gap: 0.4rem 0.6rem; margin: 0 }
 header > hgroup { flex: 1 1 18rem }
-h3 { flex: 1; margin: 0; font-size: 1.25rem; overflow-wrap: anywhere }
-h4 { margin: 0; overflow-wrap: anywhere }
-.lot header small { flex: 1 }
+h3 { flex: 1; margin: 0; font-size: 1.25rem }
+h4 { margin: 0 }
+.lot header small { flex: 1; overflow-wrap: normal }
 
 .colors { display: grid; grid-template-columns: repeat(auto-fill, minmax(min(28rem, 100%), 1fr)); gap: 1rem; align-items: start }
 .color { display: grid; grid-template-columns: minmax(0, 1fr); gap: 0.8rem }

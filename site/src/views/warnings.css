@@ -1,4 +1,4 @@
-.warnings { display: grid; grid-template-columns: minmax(0, 1fr); gap: 0.6rem; overflow-wrap: anywhere }
+.warnings { display: grid; grid-template-columns: minmax(0, 1fr); gap: 0.6rem }
 h2 { font-size: 1.2rem }
 h2, h3, p, dl, dd, ul { margin: 0 }
 

@@ -8,6 +8,7 @@
   gap: 0.2rem 0.75rem;
   width: auto;
   min-width: 15rem;
+  max-width: 100%;
   padding: 0.6rem 0.9rem 0.75rem;
   border: 1px solid var(--border);
   border-radius: var(--radius);
@@ -34,7 +35,7 @@
 .design { grid-area: design; display: grid; gap: 0.6rem }
 .design header { display: flex; flex-wrap: wrap; align-items: center; justify-content: start; gap: 0.25rem 0.5rem; margin: 0 }
 .design header > :last-child { margin-inline-start: auto }
-.design h2 { margin: 0; overflow-wrap: anywhere }
+.design h2 { margin: 0 }
 .side { grid-area: side; display: grid; grid-template-columns: minmax(0, 1fr); gap: 1rem }
 .motifs { grid-area: motifs }
 
