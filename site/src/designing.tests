@@ -167,6 +167,18 @@ test "what's typed in a motif's dialog stays when another tab logs another motif
   expect tab.value("Name") == "Great rose"
 }
 
+test "a dialog saves all that it shows, over another tab's edit" {
+  tab = open_with(begun_rose())
+  tab.click("Edit Rose")
+  other = open_tab("/")
+  other.click("Edit Rose")
+  other.type("Stitches in all", "400")
+  other.click("Save motif")
+  expect motif_figures(other)[0] == "100 of 400 stitches"
+  tab.click("Save motif")
+  expect motif_figures(other)[0] == "100 of 300 stitches"
+}
+
 test "no dialog of the worktable closes when another tab changes what would be shown first" {
   set_time_limit(2m)
   var diary = three_roses()

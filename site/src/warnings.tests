@@ -99,6 +99,14 @@ test "every motif that isn't covered is named, whichever commission it's in" {
   expect tab.texts(css(".tag text")) == ["to buy", "to buy"]
 }
 
+test "the advice uses the thread in the box first, though buying more would avoid the change" {
+  var diary = one_rose()
+  diary.motifs[rose].stitches = 700
+  _ = add_motif(edit diary, satin(banner, "Twin", 700, 30))
+  expect open_with(diary).texts(css(".warnings p"))
+    == ["It's likely to show, since Rose and Twin touch.", "Buy 1 skein of 8 m, from one lot."]
+}
+
 test "a shortage has a date once there's a pace to go by" {
   var diary = one_rose()
   diary.commissions[banner].due = time.Date { year: 2027, month: 6, day: 1 }

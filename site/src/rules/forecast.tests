@@ -61,6 +61,17 @@ test "a begun motif that its lot can finish isn't stranded by one that it can't"
     == (:under_way(old_lot), :stranded(old_lot, 5000))
 }
 
+test "a commission that's short in any case keeps its turn" {
+  var diary = begun_rose()
+  log(edit diary, january(2), :measured(old_skein, 1500, false))
+  new_lot = buy(edit diary, "B2", 8000)
+  peony = add_motif(edit diary, satin(banner, "Peony", 700, 80))
+  poppy = add_motif(edit diary, satin(add_commission(edit diary, "Cushion", 30), "Poppy", 700, 20))
+  forecast = Forecast.of(diary)
+  expect [rose, peony, poppy].map(id => forecast.standing(id))
+    == [:stranded(old_lot, 700), :planned(new_lot), :uncovered(7700)]
+}
+
 test "a commission is 100% stitched only once its last stitch is in" {
   var diary = begun_rose()
   log(edit diary, january(2), :stitched(rose, old_skein, 199, :satin, 2))
