@@ -262,7 +262,8 @@ fn Search.may_take(self, slack: Slack, choice: Choice, leaving: Size, coming: Si
 fn Search.try_swap(edit self, a: Size, b: Size, gain: Int) -> Bool {
   (lowest, chosen) = @best else panic("there's an arrangement to tidy")
 
-  // Only a job that's waiting can change what's to be bought, or which commission is short.
+  // A swap that shows no less helps only if it changes what waits. One that shows more has to
+  // change which commission is short.
   is_waiting = chosen[a] == @rooms.size or chosen[b] == @rooms.size
   if gain <= 0 and not is_waiting { return false }
   if gain < 0 and @jobs[a].rank == @jobs[b].rank { return false }
@@ -278,6 +279,7 @@ fn Search.try_swap(edit self, a: Size, b: Size, gain: Int) -> Bool {
   true
 }
 
+// Brings `shows` up to date after a job has moved.
 fn Search.move_in_table(self, edit shows: List<List<Int>>, moved: Size, from: Choice, to: Choice) {
   for at, edit row in shows {
     if at == moved { continue }

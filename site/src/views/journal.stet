@@ -12,7 +12,15 @@ import ../store
 import ../words
 import ./sampler { Sampler }
 
-data Row { position: Int, day: time.Date, what: Text, stitch: Text, thread: Text, commission: Text, note: Text }
+data Row {
+  position: Int,
+  day: time.Date,
+  what: Text,
+  stitch: Text,
+  thread: Text,
+  commission: Text,
+  note: Text,
+}
 
 pub Row is fields.Fields
 

@@ -16,7 +16,7 @@ pub view LogForm(id: MotifId) {
   var count: Int? = none
   var note = ""
   var picked: SkeinId? = none
-  var typed_for: SkeinId? = none
+  var typed_for: SkeinId? = none  // What From showed as she typed this entry.
   var problem: Text? = none
   var is_opening = false
   var measuring: SkeinId? = none
