@@ -21,3 +21,10 @@ pub fn log_stitches(tab: BrowserTab, count: Str, button: Str = "Log stitches") {
 pub fn skein_choices(tab: BrowserTab) -> List<Text> { tab.texts(css(".log option")) }
 
 pub fn problems(tab: BrowserTab) -> List<Text> { tab.texts(css("form [role=alert]")) }
+
+pub fn sell_red_in(tab: BrowserTab, meters: Str) {
+  tab.click("Thread box")
+  tab.click("Edit Red")
+  tab.type("Meters in a skein", meters)
+  tab.click("Save color")
+}

@@ -16,6 +16,16 @@ pub fn length(millimeters: Int) -> Text {
 expect [0, 1, 994, 995, 8049, 8050].map(length)
   == ["0 m", "1 cm", "99 cm", "1.0 m", "8.0 m", "8.1 m"]
 
+// A length as it's printed on a skein's band.
+pub fn exact_length(millimeters: Int) -> Text {
+  var fraction = ".{(millimeters % 1000).zero_pad(3)}"
+  while fraction.ends_with("0") or fraction == "." { fraction.truncate(fraction.size - 1) }
+  "{(millimeters / 1000).with_commas()}{fraction} m"
+}
+
+expect [10, 8000, 8250, 10_000, 1_000_000].map(exact_length)
+  == ["0.01 m", "8 m", "8.25 m", "10 m", "1,000 m"]
+
 pub fn stitches(count: Int) -> Text {
   if count == 1 { "1 stitch" } else { "{count.with_commas()} stitches" }
 }

@@ -17,7 +17,9 @@ pub type SkeinLength = Int where 1 <= it <= units.max_length
 // How a lot looks beside the others of its color, from darker to lighter.
 pub type Shade = Int where -2 <= it <= 2
 
-pub data Color { name: Text, swatch: colors.Color }
+// `sold_in` is the length of a new skein. Those in the box each have their own.
+pub data Color { name: Text, swatch: colors.Color, sold_in: SkeinLength = units.usual_skein }
+
 pub data Lot { color: ColorId, label: Text, shade: Shade }
 pub data Skein { lot: LotId, length: SkeinLength }
 

@@ -11,15 +11,27 @@ import ./parts { FormDialog, RemoveButton, Swatch }
 import ./skein_dialogs { Meters, to_length }
 
 const max_skeins_at_once = 100
+const bad_length = "A skein's length has to be more than nothing, and at most 1,000 m."
+
+fn to_skein_length(meters: Meters?) -> SkeinLength? { SkeinLength.of(try to_length(meters)) }
+
+// Only a backup that was edited by hand has a length that isn't whole centimeters.
+fn to_meters(length: SkeinLength) -> Meters { Meters.units(length.ceil_div(10)) }
 
 // Changes the color that has this id, or else adds one.
 pub view ColorDialog(id: ColorId?, on.add: ColorId, on.close) {
   var name = stored_color(id)?.name else ""
   var swatch = stored_color(id)?.swatch else colors.rgb(0x8a, 0x4f, 0x9e)
+  var meters: Meters? = to_meters(stored_color(id)?.sold_in else units.usual_skein)
   var problem: Text? = none
 
   fn save() {
-    color = Color { name: unicode.trim(@name), swatch: @swatch }
+    sold_in = to_skein_length(@meters) else {
+      @problem = bad_length
+      return
+    }
+
+    color = Color { name: unicode.trim(@name), swatch: @swatch, sold_in }
     if color.name.is_empty() {
       @problem = "Give the color a name."
       return
@@ -52,6 +64,7 @@ pub view ColorDialog(id: ColorId?, on.add: ColorId, on.close) {
         "Color name" <input placeholder="Garnet 816" autocomplete="off" value={edit @name}/>
       </label>
       <label>"Looks like" <input type="color" value={edit @swatch}/></label>
+      <label>"Meters in a skein" <input inputmode="decimal" value={edit @meters}/></label>
     </div>
     view other_buttons() {
       if id is some(known) { <RemoveButton on.click={remove(known)}/> }
@@ -78,7 +91,7 @@ view BuyDialog(color: ColorId, on.close) {
   var label = ""
   var shade: Shade = 0
   var count: Int? = 1
-  var meters: Meters? = 8.0
+  var meters: Meters? = to_meters(store.diary.colors[color].sold_in)
   var problem: Text? = none
 
   live known_lot = store.diary.find_lot(color, @label)
@@ -91,11 +104,11 @@ view BuyDialog(color: ColorId, on.close) {
         "Enter the lot number from the band. If there's none, make one up for this purchase."
     } else if not (1 <= skeins <= max_skeins_at_once) {
       @problem = "Add from 1 to {max_skeins_at_once} skeins at a time."
-    } else if SkeinLength.of(to_length(@meters) else 0) is some(length) {
+    } else if to_skein_length(@meters) is some(length) {
       store.change(it => edits.buy(edit it, lot, skeins, length))
       on.close()
     } else {
-      @problem = "A skein's length has to be more than nothing, and at most 1,000 m."
+      @problem = bad_length
     }
   }
 

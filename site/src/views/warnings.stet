@@ -57,7 +57,8 @@ view Group(color: ColorId, group: LotGroup) {
 }
 
 view ShortageCard(shortage: Shortage) {
-  live skeins = shortage.uncovered_need.ceil_div(units.usual_skein)
+  live sold_in = store.diary.colors[shortage.color].sold_in
+  live skeins = shortage.uncovered_need.ceil_div(@sold_in)
   live first_due =
     shortage.motifs.map(id => store.diary.commissions[store.diary.motifs[id].commission].due).min()
   live lasts_until = advice.lasts_until(store.forecast, shortage.color, store.today)
@@ -69,7 +70,7 @@ view ShortageCard(shortage: Shortage) {
     </ul>
     if @skeins > 0 {
       <p>
-        <strong>"Buy {@skeins.with_noun("skein", "skeins")} of 8 m, from one lot."</strong>
+        <strong>"Buy {@skeins.with_noun("skein", "skeins")} of {words.exact_length(@sold_in)}, from one lot."</strong>
         // A date that's after the work is due would only tell her to wait too long.
         if @lasts_until is some(day) and @first_due is some(due) and store.today < day <= due {
           " At your recent pace, what's planned lasts until about {locale.date(day, :month_and_day)}."
