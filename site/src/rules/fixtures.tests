@@ -48,3 +48,37 @@ pub fn buy(edit diary: Diary, label: Str, length: SkeinLength) -> LotId {
 pub fn add_commission(edit diary: Diary, name: Str, due_day: Int) -> CommissionId {
   edits.add_commission(edit diary, Commission { name, client: "", due: january(due_day) })
 }
+
+pub const lot_a = LotId(1)
+pub const lot_b = LotId(2)
+
+// A banner with no motifs. Each lot is true to color, and has one open skein of 8 m.
+pub fn bare_banner(labels: [Str]) -> Diary {
+  var diary = Diary()
+  _ = edits.add_color(edit diary, Color { name: "Red", swatch: colors.rgb(200, 30, 50) })
+  _ = add_commission(edit diary, "Banner", 20)
+  for at, label in labels {
+    edits.buy(edit diary, Lot { color: red, label, shade: 0 }, 1, 8000)
+    edits.log(edit diary, january(1), :opened(SkeinId(at + 1)))
+  }
+
+  diary
+}
+
+// Two of these touch if their middles are 13 apart, and are close if that's less than 24.
+pub fn draw(
+  edit diary: Diary,
+  name: Str,
+  stitches: StitchCount,
+  x: Int,
+  y: Int,
+  commission: CommissionId = banner,
+) -> MotifId {
+  spot = Spot { x, y, radius: 6 }
+  edits.add_motif(edit diary, Motif { ..satin(commission, name, stitches, 0), spot })
+}
+
+// The stitches come from the first skein of a lot of `bare_banner`.
+pub fn sew(edit diary: Diary, motif: MotifId, lot: LotId, count: StitchCount) {
+  edits.log(edit diary, january(2), diary.new_stitches(motif, SkeinId(Int(lot)), count))
+}
