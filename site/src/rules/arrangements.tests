@@ -1,15 +1,27 @@
 // The plain model of the search, which scores whole arrangements. Lots are numbered from 1, and a
 // motif that has to wait gets lot 0.
+import ./diary { Spot }
 import ./search { Job, Stitched, Supply }
 import ./seams
 
-// This tries every arrangement among three lots.
-pub fn expect_the_best(jobs: [Job], stitched: [Stitched], supplies: [Supply], chosen: [Int]) {
-  arrangements = List.filled_by(
-    1 << (2 * jobs.size),
-    number => List.filled_by(jobs.size, at => (number >> (2 * at)) & 3),
-  )
-  best = arrangements.filter_map(it => score(jobs, stitched, supplies, it)).min()
+// Every way to give some jobs one of three lots, or none.
+pub fn every_arrangement(jobs: Int) -> List<List<Int>> {
+  List.filled_by(1 << (2 * jobs), number => List.filled_by(jobs, at => (number >> (2 * at)) & 3))
+}
+
+pub fn can_be_done(jobs: [Job], supplies: [Supply], arrangement: [Int]) -> Bool {
+  score(jobs, [], supplies, arrangement) is not none
+}
+
+pub fn expect_the_best(
+  jobs: [Job],
+  stitched: [Stitched],
+  supplies: [Supply],
+  chosen: List<Int>,
+  among: [List<Int>],
+) {
+  best = among.filter_map(it => score(jobs, stitched, supplies, it)).min()
+  expect among.has(chosen)
   expect best is not none and score(jobs, stitched, supplies, chosen) == best
 }
 
@@ -70,16 +82,17 @@ fn score(
   for a, one in jobs {
     for b, other in jobs[..a] {
       if one.rank != other.rank or chosen[a] == chosen[b] { continue }
-      shows += seams.nearness(one.spot, other.spot)
+      shows += other.spots.sum(spot => nearness(one, spot))
         * seams.contrast(shade[chosen[a]], shade[chosen[b]])
     }
 
     for other in stitched {
       if one.rank != other.rank or chosen[a] == Int(other.lot) { continue }
-      shows += seams.nearness(one.spot, other.spot)
-        * seams.contrast(shade[chosen[a]], shade[Int(other.lot)])
+      shows += nearness(one, other.spot) * seams.contrast(shade[chosen[a]], shade[Int(other.lot)])
     }
   }
 
   (is_short, shows, to_buy)
 }
+
+fn nearness(job: Job, spot: Spot) -> Int { job.spots.sum(own => seams.nearness(own, spot)) }

@@ -19,6 +19,10 @@ pub fn pack(sizes: [Size], rooms: [Size]) -> List<Size?> {
   places
 }
 
+pub fn left_out(sizes: [Size], places: [Size?]) -> Int {
+  positions(sizes).filter(item => places[item] is none).sum(item => Int(sizes[item]))
+}
+
 fn positions(items: [Size]) -> List<Size> { List.filled_by(items.size, at => at) }
 
 // The items for the first room, then those for the second, and so on. The rooms are smallest first.

@@ -1,7 +1,9 @@
 // Makes a color's plan from the diary. Every commission is in the one plan, so they can't each
 // count on the same thread.
+import ./allotment { Allotment, Parcel }
 import ./diary { Diary, Motif }
 import ./estimate { Estimate }
+import ./patches
 import ./plan { Demand, Plan, Stock }
 import ./search { Job, Stitched, Supply }
 import ./units { ColorId, LotId, MotifId }
@@ -12,7 +14,7 @@ pub fn plan_color(diary: Diary, estimate: Estimate, color: ColorId) -> Plan {
 
   stock = stock_of(diary, estimate, color)
   demands = demands_of(diary, estimate, color)
-  Plan(stock, with_wishes(demands, find_wishes(diary, estimate, color, stock, demands)))
+  Plan(stock, with_wishes(demands, find_wishes(diary, estimate, color, demands)))
 }
 
 // A plan draws on all the skeins of its color as they are now, on no others, and on none twice.
@@ -138,36 +140,56 @@ fn rank(diary: Diary, motif: Motif) -> Size {
   diary.queue().find(motif.commission) else panic("a motif has no commission")
 }
 
+// Patches are kept whole if the box has the thread for that. Otherwise each motif goes by itself.
 fn find_wishes(
   diary: Diary,
   estimate: Estimate,
   color: ColorId,
-  stock: [Stock],
   demands: [Demand],
 ) -> Map<MotifId, LotId> {
-  supplies = diary.lots.filter((_, lot) => lot.color == color).map((id, lot) => {
-    owed = demands.filter(demand => demand.begun_in == id).sum(demand => Int(demand.need))
-    Supply { lot: id, shade: lot.shade, room: max(0, plan.unpromised(stock, id) - owed) }
-  })
+  spare = allotment.spare_by_lot(diary, estimate, color)
+  whole = Allotment(diary, estimate, patches.of_color(diary, estimate, color), spare)
+  if whole.fit() is some(places) { return search_lots(diary, estimate, color, whole, places) }
+  parcels = demands
+    .filter(demand => demand.begun_in is none)
+    .map(demand => Parcel { motifs: [demand.motif], need: demand.need })
+  search_lots(diary, estimate, color, Allotment { rooms: allotment.rooms_of(spare), parcels }, none)
+}
 
+fn search_lots(
+  diary: Diary,
+  estimate: Estimate,
+  color: ColorId,
+  allotted: Allotment,
+  known_fit: List<Size>?,
+) -> Map<MotifId, LotId> {
+  supplies = allotted.rooms.map((lot, room) => Supply { lot, shade: diary.lots[lot].shade, room })
+
+  // A motif that's tied to a lot is as good as stitched in it.
   stitched = diary.motifs.filter_map((id, motif) => {
     if motif.color != color or not diary.is_wanted(motif) { return none }
-    Stitched {
-      rank: rank(diary, motif),
-      spot: motif.spot,
-      lot: try estimate.tally.progress.lot(id),
-    }
+    lot = estimate.tally.progress.lot(id) else try allotted.tied.get(id)
+    Stitched { rank: rank(diary, motif), spot: motif.spot, lot }
   })
 
-  unbegun = demands.filter(demand => demand.begun_in is none)
-  jobs = unbegun.map(demand => {
-    motif = diary.motifs[demand.motif]
-    Job { rank: rank(diary, motif), spot: motif.spot, need: demand.need }
+  jobs = allotted.parcels.map(parcel => Job {
+    rank: rank(diary, diary.motifs[parcel.motifs[0]]),
+    spots: parcel.motifs.map(id => diary.motifs[id].spot),
+    need: parcel.need,
   })
 
-  var wishes = Map<MotifId, LotId>()
-  for at, choice in search.choose_lots(jobs, stitched, supplies) {
-    if choice is some(lot) { wishes[unbegun[at].motif] = lot }
+  order = List.filled_by(jobs.size, at => at).sorted_by(at => (jobs[at].rank, -jobs[at].need))
+  chosen = search.choose_lots(
+    order.map(at => jobs[at]),
+    stitched,
+    supplies,
+    known_fit: known_fit.map(places => order.map(at => places[at])),
+  )
+
+  var wishes = copy allotted.tied
+  for turn, choice in chosen {
+    lot = choice else continue
+    for id in allotted.parcels[order[turn]].motifs { wishes[id] = lot }
   }
 
   wishes

@@ -1,9 +1,13 @@
 // The lots that the page shows for a commission that's part done, against every arrangement.
-import ./arrangements { expect_no_better_swap, expect_the_best }
+import ./arrangements { can_be_done, every_arrangement, expect_no_better_swap, expect_the_best }
 import ./diary { Lot, Shade, Spot }
 import ./edits { add_motif, log }
-import ./fixtures { add_commission, buy, january, old_lot, one_rose, red, rose, satin }
+import ./fixtures {
+  add_commission, bare_banner, buy, draw, january, lot_a, lot_b, old_lot, one_rose, red, rose,
+  satin, sew,
+}
 import ./forecast { Forecast }
+import ./plain_patches { all_but, are_whole, spoiled_or_passed_over }
 import ./units { CommissionId, SkeinId }
 
 type Small = Int where 0 <= it <= 9
@@ -95,10 +99,17 @@ test "the motifs that aren't begun get the best lots, given what's on the cloth"
     lot: LotId(it.lot),
   })
 
-  jobs = pieces.map(it => Job { rank: it.rank(), spot: it.motif(45).spot, need: it.size * 1100 })
+  jobs = pieces.map(it => Job { rank: it.rank(), spots: [it.motif(45).spot], need: it.size * 1100 })
   forecast = Forecast.of(diary)
   chosen = ids.map(id => Int(forecast.standing(id).lot() else LotId(0)))
-  expect_the_best(jobs, stitched, supplies, chosen)
+
+  // If the box can cover them all and keep the patches whole, it has to.
+  all = every_arrangement(5)
+  kept = all_but(forecast, red, spoiled_or_passed_over(forecast, red))
+  whole = all.filter(
+    it => not it.has(0) and are_whole(forecast, kept, ids, it) and can_be_done(jobs, supplies, it)
+  )
+  expect_the_best(jobs, stitched, supplies, chosen, if whole.is_empty() { all } else { whole })
 
   // Begun motifs have first call, so they lack only what their lot couldn't give them in any case.
   for at, (size, _) in stock {
@@ -128,7 +139,7 @@ test "thirty motifs in two beds are all covered, and no swap of two would show l
     for at, size in sizes {
       spot = Spot { x: left + at % 4 * 8, y: 10 + at / 4 * 8, radius: 4 }
       ids.push(add_motif(edit diary, Motif { ..satin(banner, "Bud", size * 100, 0), spot }))
-      jobs.push(Job { rank: 0, spot, need: size * 1100 })
+      jobs.push(Job { rank: 0, spots: [spot], need: size * 1100 })
     }
   }
 
@@ -140,4 +151,31 @@ test "thirty motifs in two beds are all covered, and no swap of two would show l
     Supply { lot: lighter, shade: 1, room: 48_000 },
   ]
   expect_no_better_swap(jobs, [], supplies, chosen)
+}
+
+test "a patch is kept whole, though splitting it would score as less visible" {
+  var diary = bare_banner(["A", "B"])
+  ids = [
+    ("Rose", 200, 50, 40), ("Peony", 500, 73, 40), ("Bud", 200, 26, 40), ("Star", 200, 50, 64),
+  ].map(((name, stitches, x, y)) => draw(edit diary, name, stitches, x, y))
+  expect ids.map(id => Forecast.of(diary).standing(id).lot()) == [some(lot_a), lot_a, lot_b, lot_b]
+}
+
+test "a tied patch gets its lot ahead of an earlier commission, once the box covers both" {
+  var diary = bare_banner(["A"])
+  star =
+    draw(edit diary, "Star", 400, 20, 20, commission: add_commission(edit diary, "Cushion", 10))
+  sew(edit diary, draw(edit diary, "Bud", 300, 20, 20), lot_a, 300)
+  peony = draw(edit diary, "Peony", 400, 32, 20)
+  expect [star, peony].map(id => Forecast.of(diary).standing(id))
+    == [:planned(lot_a), :uncovered(4400)]
+  _ = buy(edit diary, "B", 8000)
+  expect [star, peony].map(id => Forecast.of(diary).standing(id))
+    == [:planned(lot_b), :planned(lot_a)]
+}
+
+test "a patch that no lot can take whole is split, so that nothing is short" {
+  var diary = bare_banner(["A", "B"])
+  ids = [20, 32].map(x => draw(edit diary, "Rose", 400, x, 20))
+  expect ids.map(id => Forecast.of(diary).standing(id)) == [:planned(lot_a), :planned(lot_b)]
 }

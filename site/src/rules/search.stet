@@ -6,8 +6,9 @@ import ./units { LotId }
 // `room` is what the lot has to spare after the begun motifs.
 pub data Supply { lot: LotId, shade: Shade, room: Int }
 
-// `rank` is the place of the motif's commission in the queue for thread.
-pub data Job { rank: Size, spot: Spot, need: Int }
+// A job is one motif, or several that have to share a lot. `rank` is the place of their commission
+// in the queue for thread.
+pub data Job { rank: Size, spots: List<Spot>, need: Int }
 pub data Stitched { rank: Size, spot: Spot, lot: LotId }
 
 // The lower the better, and each part outranks the next: which commissions are short of thread,
@@ -34,12 +35,23 @@ type Search {
   has_skipped: Bool = false,
 }
 
-// The jobs have to be in order of rank. One gets none if it has to wait for more thread.
-pub fn choose_lots(jobs: [Job], stitched: [Stitched], supplies: [Supply]) -> List<LotId?> {
-  arrange(jobs, stitched, supplies).map(choice => supplies.get(choice)?.lot)
+// The jobs have to be in order of rank. One gets none if it has to wait for more thread, and none
+// has to if `known_fit` has the position of a supply for each.
+pub fn choose_lots(
+  jobs: [Job],
+  stitched: [Stitched],
+  supplies: [Supply],
+  known_fit: List<Size>? = none,
+) -> List<LotId?> {
+  arrange(jobs, stitched, supplies, known_fit).map(choice => supplies.get(choice)?.lot)
 }
 
-fn arrange(jobs: [Job], stitched: [Stitched], supplies: [Supply]) -> List<Choice> {
+fn arrange(
+  jobs: [Job],
+  stitched: [Stitched],
+  supplies: [Supply],
+  known_fit: List<Choice>?,
+) -> List<Choice> {
   var search = Search(jobs, stitched, supplies), detours = 0
 
   // The first pass is greedy, and each later one may stray from that more often.
@@ -57,9 +69,10 @@ fn arrange(jobs: [Job], stitched: [Stitched], supplies: [Supply]) -> List<Choice
       and jobs.sum(job => job.need) <= supplies.sum(it => it.room)
       and supplies.last() is some(newest) {
     older = supplies[..supplies.size - 1]
-    search.consider(arrange(jobs, stitched.filter(it => it.lot != newest.lot), older))
+    search.consider(arrange(jobs, stitched.filter(it => it.lot != newest.lot), older, none))
   }
 
+  if known_fit is some(choices) { search.consider(choices) }
   search.tidy()
   search.best_choices()
 }
@@ -76,7 +89,9 @@ fn Search.new(jobs: [Job], stitched: [Stitched], supplies: [Supply]) -> Search {
   Search {
     jobs,
     rooms: supplies.map(supply => supply.room),
-    nearness: jobs.map(job => jobs.map(other => nearness(job, other.rank, other.spot))),
+    nearness: jobs.map(
+      job => jobs.map(other => other.spots.sum(spot => nearness(job, other.rank, spot)))
+    ),
     stitched_seams: jobs.map(job => contrasts.map(row => seams_with(job, stitched, supplies, row))),
     contrasts,
   }
@@ -84,7 +99,7 @@ fn Search.new(jobs: [Job], stitched: [Stitched], supplies: [Supply]) -> Search {
 
 // Two commissions are never seen side by side.
 fn nearness(job: Job, rank: Size, spot: Spot) -> Int {
-  if job.rank == rank { seams.nearness(job.spot, spot) } else { 0 }
+  if job.rank == rank { job.spots.sum(own => seams.nearness(own, spot)) } else { 0 }
 }
 
 fn seams_with(job: Job, stitched: [Stitched], supplies: [Supply], contrasts: [Int]) -> Int {

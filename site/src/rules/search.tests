@@ -1,12 +1,14 @@
 import random
-import ./arrangements { expect_no_better_swap, expect_no_easy_gain, expect_the_best }
+import ./arrangements {
+  every_arrangement, expect_no_better_swap, expect_no_easy_gain, expect_the_best,
+}
 
 fn supply(lot: Int, room: Int, shade: Shade = 0) -> Supply {
   Supply { lot: LotId(lot), shade, room }
 }
 
 fn job(x: Int, need: Int, rank: Size = 0, y: Int = 45) -> Job {
-  Job { rank, spot: Spot { x, y, radius: 3 }, need }
+  Job { rank, spots: [Spot { x, y, radius: 3 }], need }
 }
 
 // A motif that has to wait gets 0.
@@ -25,7 +27,7 @@ test "the motif that stands alone takes the change of lot" {
 }
 
 test "the last of a lot goes beside what's stitched in it, and the nearest shade does the rest" {
-  stitched = [Stitched { rank: 0, spot: job(10, 0).spot, lot: LotId(1) }]
+  stitched = [Stitched { rank: 0, spot: job(10, 0).spots[0], lot: LotId(1) }]
   supplies = [supply(1, 50), supply(2, 500, shade: 2), supply(3, 500, shade: -1)]
   expect lots([job(100, 50), job(16, 50)], supplies, stitched) == [3, 1]
 }
@@ -61,7 +63,7 @@ fn compare(pieces: [Piece; 6], stitched: [Stitched], stock: [(Small, Shade); 3])
     .map(piece => job(piece.x * 7, piece.need + 1, rank: if piece.is_later { 1 } else { 0 }))
     .sorted_by(it => it.rank)
   supplies = List.filled_by(3, at => supply(at + 1, stock[at].0 * 2, shade: stock[at].1))
-  expect_the_best(jobs, stitched, supplies, lots(jobs, supplies, stitched))
+  expect_the_best(jobs, stitched, supplies, lots(jobs, supplies, stitched), every_arrangement(6))
 }
 
 test "the search finds the best arrangement of six motifs" (

@@ -70,7 +70,9 @@ view ShortageCard(shortage: Shortage) {
     </ul>
     if @skeins > 0 {
       <p>
-        <strong>"Buy {@skeins.with_noun("skein", "skeins")} of {words.exact_length(@sold_in)}, from one lot."</strong>
+        <strong>
+          "Buy {@skeins.with_noun("skein", "skeins")} of {words.exact_length(@sold_in)}, from one lot."
+        </strong>
         // A date that's after the work is due would only tell her to wait too long.
         if @lasts_until is some(day) and @first_due is some(due) and store.today < day <= due {
           " At your recent pace, what's planned lasts until about {locale.date(day, :month_and_day)}."
