@@ -77,6 +77,11 @@ pub fn Allotment.new(
 
 pub fn Allotment.needs(self) -> List<Size> { @parcels.map(it => it.need) }
 
+// What the parcels that these lots can't take need in all, which is what a new lot has to have.
+pub fn Allotment.left_out(self) -> Size {
+  packing.left_out(@needs(), packing.pack(@needs(), @rooms.values()))
+}
+
 // Fills the older lots as well as it can, and gives the rest to the newest whether it fits or not.
 // Returns each parcel's place among the lots, and how much the newest then lacks.
 pub fn Allotment.newest_last(self) -> (List<Size>, Size) {

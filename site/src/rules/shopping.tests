@@ -1,0 +1,121 @@
+import ./diary { Diary }
+import ./edits
+import ./fixtures { add_commission, banner, bare_banner, draw, lot_a, lot_b, red, sew }
+import ./units { CommissionId }
+
+fn names(diary: Diary, motifs: [MotifId]) -> Text {
+  motifs.map(id => diary.motifs[id].name).join("+")
+}
+
+// Both purchases for the only color on the list, in short.
+fn purchases(diary: Diary) -> List<Text> {
+  items = list(Forecast.of(diary))
+  Item { own_lots, new_lot, .. } = items.first() else return []
+  expect items.size == 1
+  var first = List<Text>(), second: List<Text> = ["{new_lot.skeins} new"]
+  if own_lots is some(own) {
+    first.extend(own.skeins.map((lot, count) => "{count} {diary.lots[lot].label}"))
+    first.extend(own.spoiled.map(it => "{names(diary, it.motifs)} spoiled"))
+  }
+
+  if new_lot.only_to_cover is some(count) { second.push("{count} to cover") }
+  second.extend(new_lot.spoiled.map(it => "{names(diary, it.motifs)} spoiled"))
+  if not new_lot.short.is_empty() { second.push("{names(diary, new_lot.short)} short") }
+  [first.join(", "), second.join(", ")]
+}
+
+fn rose_and_peony(labels: [Str], stitches: Int, peony_x: Int = 32) -> Diary {
+  var diary = bare_banner(labels)
+  _ = draw(edit diary, "Rose", stitches, 20, 20)
+  _ = draw(edit diary, "Peony", stitches, peony_x, 20)
+  diary
+}
+
+test purchases {
+  rose_and_peony(["A"], 700)              => ["1 A", "2 new, 1 to cover"]
+  rose_and_peony(["A"], 700, peony_x: 43) => ["1 A", "2 new, 1 to cover"]
+  rose_and_peony(["A"], 700, peony_x: 44) => ["1 A", "1 new"]
+  rose_and_peony(["A"], 300)              => []
+  rose_and_peony(["A", "B"], 400)         => ["1 B", "2 new"]
+  rose_and_peony([], 700)                 => ["", "2 new"]
+  bare_banner([])                         => []
+}
+
+test "skeins are counted in the length that the color is sold in" {
+  var diary = rose_and_peony(["A"], 700)
+  diary.colors[red].sold_in = 5000
+  expect purchases(diary) == ["2 A", "4 new, 2 to cover"]
+}
+
+test "a tied patch that its lot can't finish is spoiled only if the shop hasn't that lot" {
+  var diary = rose_and_peony(["A"], 700)
+  sew(edit diary, MotifId(1), lot_a, 100)
+  expect purchases(diary) == ["1 A", "1 new, Rose+Peony spoiled"]
+}
+
+test "both purchases name a patch that's in two lots, and only cover its motifs" {
+  var diary = rose_and_peony(["A", "B"], 200)
+  sew(edit diary, MotifId(1), lot_a, 100)
+  sew(edit diary, MotifId(2), lot_b, 100)
+  _ = draw(edit diary, "Bud", 500, 44, 20)
+  _ = draw(edit diary, "Star", 500, 56, 20)
+  expect purchases(diary) == []
+  _ = draw(edit diary, "Moon", 500, 68, 20)
+  expect purchases(diary)
+    == ["1 B, Rose+Peony+Bud+Star+Moon spoiled", "1 new, Rose+Peony+Bud+Star+Moon spoiled"]
+}
+
+test "nothing is bought for a commission that's put away" {
+  var diary = rose_and_peony(["A", "B"], 400)
+  diary.commissions[banner].is_put_away = true
+  expect purchases(diary) == []
+}
+
+test "a begun motif that's short is topped up or named, and what that leaves over is used" {
+  (daisy, first) = each((600, "1 A, 1 B"), (500, "1 A"))
+  var diary = bare_banner(["A", "B"])
+  sew(edit diary, draw(edit diary, "Rose", 1000, 20, 20), lot_a, 500)
+  _ = draw(edit diary, "Peony", 700, 100, 70)
+  _ = draw(edit diary, "Daisy", daisy, 100, 20)
+  expect purchases(diary) == [first, "1 new, Rose short"]
+}
+
+// A bud that's finished in lot A, and an unbegun peony that touches it.
+fn add_tied_patch(edit diary: Diary, name: Str, stitches: Int, commission: CommissionId) {
+  sew(edit diary, draw(edit diary, "Bud", 100, 20, 20, commission: commission), lot_a, 100)
+  _ = draw(edit diary, name, stitches, 32, 20, commission: commission)
+}
+
+test "tied patches take turns by due date, then by the larger need, then by age" {
+  (due, stitches, passed_over) =
+    each((25, 500, "Second"), (15, 500, "First"), (20, 500, "First"), (20, 300, "Second"))
+  var diary = bare_banner(["A"])
+  cushion = add_commission(edit diary, "Cushion", due)
+  add_tied_patch(edit diary, "First", 300, banner)
+  add_tied_patch(edit diary, "Second", stitches, cushion)
+  expect purchases(diary) == ["1 A", "1 new, Bud+{passed_over} spoiled"]
+}
+
+test "a patch that's passed over leaves its lot's thread for the next in turn" {
+  var diary = bare_banner(["A"])
+  add_tied_patch(edit diary, "Large", 600, banner)
+  add_tied_patch(edit diary, "Small", 200, add_commission(edit diary, "Cushion", 25))
+  expect purchases(diary) == ["1 A", "1 new, Bud+Large spoiled"]
+}
+
+test "the second purchase may buy nothing, where the first would keep a patch whole" {
+  var diary = bare_banner(["A", "B"])
+  add_tied_patch(edit diary, "Peony", 700, banner)
+  expect purchases(diary) == ["1 A", "0 new, Bud+Peony spoiled"]
+}
+
+test "the list is in the order of the thread box" {
+  var diary = bare_banner([])
+  _ = edits.add_color(edit diary, copy diary.colors[red])
+  green = edits.add_color(edit diary, copy diary.colors[red])
+  for color in [green, red] {
+    diary.motifs[draw(edit diary, "Leaf", 100, 20, 20)].color = color
+  }
+
+  expect list(Forecast.of(diary)).map(it => it.color) == [red, green]
+}
