@@ -9,6 +9,7 @@ import ./diary { Color, Commission, Diary, Lot, Motif, Spot }
 import ./edits { attempt, log }
 import ./fixtures { add_commission, begun_rose, january, red, satin }
 import ./forecast { Forecast }
+import ./plain_shopping { expect_either_purchase_to_do }
 import ./seams
 import ./units { ColorId, CommissionId, LotId, MotifId, SkeinId, Stitch }
 
@@ -145,6 +146,7 @@ test "through months of changes, the diary reads back and the advice holds" (see
     if diary.motifs.keys().last() is some(id) { expect_warning_before_beginning(forecast, id) }
     for color in [red, blue] {
       for commission in diary.queue() { expect_lot_changes(forecast, commission, color) }
+      expect_either_purchase_to_do(forecast, color, rng.below(5) - 2)
       expect (advice.lasts_until(forecast, color, january(20)) else january(20)) >= january(20)
     }
   }

@@ -57,7 +57,7 @@ fn own_lots(forecast: Forecast, color: ColorId, found: [Patch]) -> OwnLots? {
   OwnLots { skeins: skeins.filter((_, count) => count > 0), spoiled: topped_up.spoiled }
 }
 
-fn new_lot(forecast: Forecast, color: ColorId, found: [Patch], shortage: Shortage?) -> NewLot {
+fn new_lot(forecast: Forecast, color: ColorId, found: [Patch], shortage: read Shortage?) -> NewLot {
   Forecast { diary, estimate, .. } = forecast
   sold_in = diary.colors[color].sold_in
   as_it_is = Allotment(diary, estimate, found, allotment.spare_by_lot(diary, estimate, color))

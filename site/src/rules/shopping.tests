@@ -1,7 +1,9 @@
-import ./diary { Diary }
+import random
+import ./diary { Diary, Lot }
 import ./edits
 import ./fixtures { add_commission, banner, bare_banner, draw, lot_a, lot_b, red, sew }
-import ./units { CommissionId }
+import ./plain_shopping { expect_either_purchase_to_do, expect_the_fewest }
+import ./units { CommissionId, SkeinId }
 
 fn names(diary: Diary, motifs: [MotifId]) -> Text {
   motifs.map(id => diary.motifs[id].name).join("+")
@@ -118,4 +120,41 @@ test "the list is in the order of the thread box" {
   }
 
   expect list(Forecast.of(diary)).map(it => it.color) == [red, green]
+}
+
+// Some of these motifs touch, some are finished or begun, and some lots are nearly used up.
+fn random_shop(edit rng: random.Rng, motifs: Int, skeins_a_lot: Int) -> Diary {
+  lots = rng.below(4)
+  var diary = bare_banner(["A", "B", "C"][..lots])
+  diary.colors[red].sold_in = [8000, 1100, 250][rng.below(3)]
+  for id, edit lot in diary.lots { lot.shade = rng.below(5) - 2 }
+  for id in diary.lots.keys() {
+    for _ in 0..rng.below(skeins_a_lot) { edits.add_skeins(edit diary, id, 1, 8000) }
+  }
+
+  for _ in 0..motifs / 6 { _ = add_commission(edit diary, "Order", 19 + rng.below(3)) }
+  for _ in 0..motifs {
+    commission = CommissionId(1 + rng.below(diary.commissions.size))
+    stitches = 50 * (2 + rng.below(9))
+    id = draw(edit diary, "Bud", stitches, rng.below(121), rng.below(60), commission: commission)
+    if lots > 0 and rng.below(4) == 0 {
+      sew(edit diary, id, LotId(1 + rng.below(lots)), if rng.below(2) == 0 { stitches } else { 50 })
+    }
+  }
+
+  diary
+}
+
+test "with up to twelve motifs, each purchase is the fewest skeins that will do" {
+  var rng = random.new(each(0..400))
+  forecast = Forecast.of(random_shop(edit rng, 6 + rng.below(7), 2))
+  expect_the_fewest(forecast, red)
+  expect_either_purchase_to_do(forecast, red, rng.below(5) - 2)
+}
+
+test "with many more, each purchase still does all that it says" {
+  set_time_limit(2m)
+  var rng = random.new(each(0..60))
+  forecast = Forecast.of(random_shop(edit rng, 13 + rng.below(48), 8))
+  expect_either_purchase_to_do(forecast, red, rng.below(5) - 2)
 }
