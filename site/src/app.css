@@ -17,6 +17,6 @@ main, .screen { display: grid; grid-template-columns: minmax(0, 1fr); gap: 1rem 
 .screens { margin: 0; border: 0; box-shadow: none }
 
 @media (width < 48rem) {
-  .screens { order: 1; width: 100% }
+  .screens { order: 1; width: 100%; flex-wrap: wrap; row-gap: 0 }
   header { padding-bottom: 0.25rem }
 }

@@ -12,6 +12,7 @@ import ./store
 import ./views/journal { Journal }
 import ./views/lessons { Lessons }
 import ./views/notices { Notices }
+import ./views/shopping_list { ShoppingList }
 import ./views/thread_box { ThreadBox }
 import ./views/tools { Tools }
 import ./views/worktable { Worktable }
@@ -38,6 +39,7 @@ claim before logging.log(_, _, _, _, is_confirmed) {
 table Screen | label: Str {
   worktable  | "Worktable"
   thread     | "Thread box"
+  shopping   | "Shopping list"
   stitches   | "Your stitches"
   diary      | "Diary"
 }
@@ -64,6 +66,7 @@ view Page(edit screen: Screen = :worktable) at "/" {
         match @screen {
           :worktable => <Worktable/>
           :thread => <ThreadBox/>
+          :shopping => <ShoppingList/>
           :stitches => <Lessons/>
           :diary => <Journal/>
         }

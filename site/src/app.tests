@@ -34,7 +34,7 @@ test "the worktable shows each motif's progress, need and lot" {
 
 test "nothing that she can click or type breaks the page" {
   set_time_limit(3m)
-  tab = open_tab(each("/", "/?screen=thread", "/?screen=diary"))
+  tab = open_tab(each("/", "/?screen=thread", "/?screen=shopping", "/?screen=diary"))
   tab.run_random_steps(60)
 }
 
@@ -42,6 +42,7 @@ test "every screen fits a phone" {
   set_time_limit(2m)
   tab = open_tab("/")
   tab.resize(360, 740)
+  expect not tab.overflows_horizontally(css(".screens"))
   for screen in Screen.all {
     tab.click(role(:tab, screen.label))
     expect not tab.overflows_horizontally(css("html"))

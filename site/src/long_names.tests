@@ -8,7 +8,7 @@ import ./rules/fixtures { banner, begun_rose, buy, january, old_lot, old_skein, 
 with test_tabs
 
 const long = "W".repeat(48)
-const screens: List<Text> = ["Your stitches", "Diary", "Worktable", "Thread box"]
+const screens: List<Text> = ["Shopping list", "Your stitches", "Diary", "Worktable", "Thread box"]
 
 fn expect_no_screen_to_scroll(tab: BrowserTab) {
   for screen in screens {
@@ -73,6 +73,7 @@ test "every screen, dialog and message fits a phone, however long each name is" 
     ("Thread box", role(:button, "Edit {long}")),
     ("Thread box", role(:button, "Edit lot {long}1")),
     ("Thread box", role(:button, "Add skeins of {long}")),
+    ("Shopping list", role(:button, "Add 1 skein of {long} from lot {long}1")),
     ("Worktable", role(:button, "Edit {long}")),
     ("Worktable", role(:button, "Edit {long}1")),
     ("Worktable", role(:button, "Measure or use up…")),

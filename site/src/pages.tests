@@ -28,3 +28,16 @@ pub fn sell_red_in(tab: BrowserTab, meters: Str) {
   tab.type("Meters in a skein", meters)
   tab.click("Save color")
 }
+
+// The purchases on the screen that's showing.
+pub fn purchases(tab: BrowserTab) -> List<Text> { tab.texts(css(".purchase :is(h4, p)")) }
+
+pub fn shopping_list(tab: BrowserTab) -> List<Text> {
+  tab.click("Shopping list")
+  tab.texts(css(".empty")) + purchases(tab)
+}
+
+pub fn standings(tab: BrowserTab) -> List<Text> {
+  tab.click("Worktable")
+  tab.texts(css(".motifs .standing"))
+}

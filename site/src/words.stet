@@ -30,10 +30,17 @@ pub fn stitches(count: Int) -> Text {
   if count == 1 { "1 stitch" } else { "{count.with_commas()} stitches" }
 }
 
+pub fn skeins(count: Int) -> Text { count.with_noun("skein", "skeins") }
+
 pub fn lot(diary: Diary, id: LotId) -> Text { "lot {diary.lots.get(id)?.label else "?"}" }
 
 pub fn motifs(diary: Diary, ids: [MotifId]) -> Text {
   locale.list(ids.map(id => diary.motifs[id].name))
+}
+
+// The motifs are all of one commission.
+pub fn motifs_in_commission(diary: Diary, ids: [MotifId]) -> Text {
+  "{motifs(diary, ids)} ({diary.commissions[diary.motifs[ids[0]].commission].name})"
 }
 
 pub fn standing(diary: Diary, state: Standing) -> Text {

@@ -82,3 +82,16 @@ pub fn draw(
 pub fn sew(edit diary: Diary, motif: MotifId, lot: LotId, count: StitchCount) {
   edits.log(edit diary, january(2), diary.new_stitches(motif, SkeinId(Int(lot)), count))
 }
+
+pub fn rose_and_peony(labels: [Str], stitches: Int, peony_x: Int = 32) -> Diary {
+  var diary = bare_banner(labels)
+  _ = draw(edit diary, "Rose", stitches, 20, 20)
+  _ = draw(edit diary, "Peony", stitches, peony_x, 20)
+  diary
+}
+
+// A bud that's finished in lot A, and an unbegun peony that touches it.
+pub fn add_tied_patch(edit diary: Diary, name: Str, stitches: Int, commission: CommissionId) {
+  sew(edit diary, draw(edit diary, "Bud", 100, 20, 20, commission: commission), lot_a, 100)
+  _ = draw(edit diary, name, stitches, 32, 20, commission: commission)
+}

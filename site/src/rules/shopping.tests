@@ -1,7 +1,9 @@
 import random
 import ./diary { Diary, Lot }
 import ./edits
-import ./fixtures { add_commission, banner, bare_banner, draw, lot_a, lot_b, red, sew }
+import ./fixtures {
+  add_commission, add_tied_patch, banner, bare_banner, draw, lot_a, lot_b, red, rose_and_peony, sew,
+}
 import ./plain_shopping { expect_either_purchase_to_do, expect_the_fewest }
 import ./units { CommissionId, SkeinId }
 
@@ -24,13 +26,6 @@ fn purchases(diary: Diary) -> List<Text> {
   second.extend(new_lot.spoiled.map(it => "{names(diary, it.motifs)} spoiled"))
   if not new_lot.short.is_empty() { second.push("{names(diary, new_lot.short)} short") }
   [first.join(", "), second.join(", ")]
-}
-
-fn rose_and_peony(labels: [Str], stitches: Int, peony_x: Int = 32) -> Diary {
-  var diary = bare_banner(labels)
-  _ = draw(edit diary, "Rose", stitches, 20, 20)
-  _ = draw(edit diary, "Peony", stitches, peony_x, 20)
-  diary
 }
 
 test purchases {
@@ -80,12 +75,6 @@ test "a begun motif that's short is topped up or named, and what that leaves ove
   _ = draw(edit diary, "Peony", 700, 100, 70)
   _ = draw(edit diary, "Daisy", daisy, 100, 20)
   expect purchases(diary) == [first, "1 new, Rose short"]
-}
-
-// A bud that's finished in lot A, and an unbegun peony that touches it.
-fn add_tied_patch(edit diary: Diary, name: Str, stitches: Int, commission: CommissionId) {
-  sew(edit diary, draw(edit diary, "Bud", 100, 20, 20, commission: commission), lot_a, 100)
-  _ = draw(edit diary, name, stitches, 32, 20, commission: commission)
 }
 
 test "tied patches take turns by due date, then by the larger need, then by age" {

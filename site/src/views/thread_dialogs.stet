@@ -4,6 +4,7 @@ import unicode
 import ../rules/diary { Color, Lot, Shade, SkeinLength }
 import ../rules/edits
 import ../rules/units { ColorId, LotId }
+import ../shopping_words { Amount }
 import ../store
 import ../words
 import ./floss
@@ -74,23 +75,33 @@ pub view ColorDialog(id: ColorId?, on.add: ColorId, on.close) {
 
 fn stored_color(id: ColorId?) -> Color? { store.diary.colors.get(try id) }
 
-pub view BuyButton(color: ColorId) {
+// With an amount from the shopping list, the dialog opens filled in.
+pub view BuyButton(color: ColorId, amount: Amount? = none) {
   var is_buying = false
+
+  live text: Text = if amount is some(it) { "Add {words.skeins(it.skeins)}" } else { "Add skeins" }
+  live source: Text = if amount is some(it) {
+    " from {shopping_words.source(store.diary, it)}"
+  } else {
+    ""
+  }
 
   <button
     class="small"
-    aria-label="Add skeins of {store.diary.colors[color].name}"
+    aria-label="{@text} of {store.diary.colors[color].name}{@source}"
     on.click={@is_buying = true}
   >
-    "Add skeins"
+    {@text}
   </button>
-  if @is_buying { <BuyDialog color={color} on.close={@is_buying = false}/> }
+  if @is_buying {
+    <BuyDialog color={color} amount={amount} on.close={@is_buying = false}/>
+  }
 }
 
-view BuyDialog(color: ColorId, on.close) {
-  var label = ""
+view BuyDialog(color: ColorId, amount: Amount?, on.close) {
+  var label: Text = if amount?.lot is some(id) { store.diary.lots[id].label } else { "" }
   var shade: Shade = 0
-  var count: Int? = 1
+  var count: Int? = amount?.skeins else 1
   var meters: Meters? = to_meters(store.diary.colors[color].sold_in)
   var problem: Text? = none
 
