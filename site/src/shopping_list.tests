@@ -1,5 +1,5 @@
 import test_tabs { BrowserTab, css }
-import ./pages { log_stitches, open_with, sell_red_in, shopping_list, standings }
+import ./pages { log_stitches, open_with, purchases, sell_red_in, shopping_list, standings }
 import ./rules/edits
 import ./rules/fixtures {
   add_commission, add_tied_patch, banner, bare_banner, draw, january, lot_a, red, rose_and_peony,
@@ -142,4 +142,63 @@ test "a purchase of no skeins says so, and has no button" {
   expect shopping_list(tab)
     == either([one_of_a], ["Buy nothing.", "Bud and Peony (Banner) will still change lot."])
   expect tab.texts(css(".purchase button")) == ["Add 1 skein"]
+}
+
+test "Looking ahead gives the purchases where nothing is short, but buying would hide a change" {
+  tab = open_with(rose_and_peony(["A", "B"], 400))
+  both = either(["Buy 1 skein of 8 m from lot B."], [two_new])
+  expect standings(tab) == ["Planned in lot A", "Planned in lot B"]
+  expect tab.texts(css(".warnings h3")) == ["Red changes lot", "More Red could hide a change"]
+  expect purchases(tab) == both and shopping_list(tab) == both
+  tab.click("Worktable")
+  tab.click("Edit Banner")
+  tab.click(css("dialog [type=checkbox]"))
+  tab.click("Save commission")
+  expect purchases(tab).is_empty() and shopping_list(tab) == nothing
+}
+
+test "it doesn't give them for a change in another design" {
+  var diary = rose_and_peony(["A", "B"], 400)
+  _ = draw(edit diary, "Star", 100, 20, 20, commission: add_commission(edit diary, "Cushion", 25))
+  tab = open_with(diary)
+  tab.click(css(".commission", showing: "Cushion"))
+  expect purchases(tab).is_empty() and tab.count(css(".all-clear")) == 1
+}
+
+test "the plan keeps a patch whole if the box can, and then there's nothing to buy" {
+  var diary = bare_banner(["A", "B"])
+  for (name, stitches, x, y) in [
+    ("Rose", 200, 50, 40), ("Peony", 500, 73, 40), ("Bud", 200, 26, 40), ("Star", 200, 50, 64),
+  ] {
+    _ = draw(edit diary, name, stitches, x, y)
+  }
+
+  tab = open_with(diary)
+  expect tab.texts(css(".warnings :is(dd, p)")) == [
+    "Rose and Peony",
+    "Bud and Star",
+    "It should be hard to see. The nearest two, Rose and Bud, are well apart.",
+  ]
+  expect shopping_list(tab) == nothing
+}
+
+test "a new lot goes to the earlier commission, if that keeps a later one's patch whole" {
+  var diary = bare_banner(["A"])
+  _ = draw(edit diary, "Star", 400, 20, 20)
+  cushion = add_commission(edit diary, "Cushion", 25)
+  sew(edit diary, draw(edit diary, "Bud", 300, 20, 20, commission: cushion), lot_a, 300)
+  _ = draw(edit diary, "Peony", 400, 32, 20, commission: cushion)
+  tab = open_with(diary)
+  tab.click(css(".commission", showing: "Cushion"))
+  expect standings(tab) == ["Not covered", "Finished in lot A"]
+  tab.click(css(".commission", showing: "Banner"))
+  expect standings(tab) == ["Planned in lot A"]
+  expect shopping_list(tab) == either([one_of_a], [one_new])
+  tab.click("Worktable")
+  tab.click("Add 1 skein of Red from one new lot")
+  tab.type("Dye lot", "B")
+  tab.click("Add to the box")
+  expect standings(tab) == ["Planned in lot B"]
+  tab.click(css(".commission", showing: "Cushion"))
+  expect standings(tab) == ["Planned in lot A", "Finished in lot A"]
 }

@@ -47,7 +47,8 @@ test "the advice counts in the color's length" {
   tab = open_with(diary)
   sell_red_in(tab, "2.5")
   tab.click("Worktable")
-  expect tab.texts(css(".shortage p")) == ["Buy 4 skeins of 2.5 m, from one lot."]
+  expect tab.texts(css(".shortage p"))
+    == ["Buy 2 skeins of 2.5 m from lot A1.", "Buy 4 skeins of 2.5 m from one new lot."]
 }
 
 test "an older diary opens as it was, and its colors are sold in 8 m" {

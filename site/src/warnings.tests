@@ -93,18 +93,26 @@ test "every motif that isn't covered is named, whichever commission it's in" {
     "Tulip (Cushion) needs 9.9 m, and no one lot has that to spare.",
     "Poppy (Cushion) needs 5.5 m, and no one lot has that to spare.",
   ]
-  expect tab.texts(css(".shortage p")) == ["Buy 2 skeins of 8 m, from one lot."]
+  expect tab.texts(css(".shortage p")) == [
+    "Buy 3 skeins of 8 m from lot A1.",
+    "Buy 2 skeins of 8 m from one new lot.",
+    "Rose (Banner) will still be short.",
+  ]
   expect tab.texts(css(".tag text")) == ["A1 short"]
   tab.click("Show Poppy")
   expect tab.texts(css(".tag text")) == ["to buy", "to buy"]
 }
 
-test "the advice uses the thread in the box first, though buying more would avoid the change" {
+test "the advice is to buy enough to avoid a change, and not only to cover" {
   var diary = one_rose()
   diary.motifs[rose].stitches = 700
   _ = add_motif(edit diary, satin(banner, "Twin", 700, 30))
-  expect open_with(diary).texts(css(".warnings p"))
-    == ["It's likely to show, since Rose and Twin touch.", "Buy 1 skein of 8 m, from one lot."]
+  expect open_with(diary).texts(css(".warnings p")) == [
+    "It's likely to show, since Rose and Twin touch.",
+    "Buy 1 skein of 8 m from lot A1.",
+    "Buy 2 skeins of 8 m from one new lot.",
+    "1 skein would be enough only to cover.",
+  ]
 }
 
 test "a shortage has a date once there's a pace to go by" {
@@ -116,15 +124,15 @@ test "a shortage has a date once there's a pace to go by" {
   log_stitches(tab, "100")
 
   // It's March 1. A meter has taken 28 days, so the rose's other 2.2 m will take 61.
-  expect tab.texts(css(".shortage p")) == [
-    "Buy 2 skeins of 8 m, from one lot. At your recent pace, what's planned lasts until about May 1.",
-  ]
+  advice: List<Text> = ["Buy 1 skein of 8 m from lot A1.", "Buy 2 skeins of 8 m from one new lot."]
+  expect tab.texts(css(".shortage p"))
+    == ["At your recent pace, what's planned lasts until about May 1."] + advice
 
   // That date would be no help if the work were due before it.
   tab.click("Edit Banner")
   tab.type("Due", "2027-04-30")
   tab.click("Save commission")
-  expect tab.texts(css(".shortage p")) == ["Buy 2 skeins of 8 m, from one lot."]
+  expect tab.texts(css(".shortage p")) == advice
 }
 
 test "she's warned before she begins a motif outside the plan" {
@@ -201,5 +209,6 @@ test "a shortage has no date that's after the first short commission is due" {
 
   // The rose's last 1.1 m would take until March 31, which is in time only for the banner.
   log_stitches(tab, "100")
-  expect tab.texts(css(".shortage p")) == ["Buy 3 skeins of 8 m, from one lot."]
+  expect tab.texts(css(".shortage p"))
+    == ["Buy 2 skeins of 8 m from lot A1.", "Buy 3 skeins of 8 m from one new lot."]
 }

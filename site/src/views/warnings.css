@@ -12,7 +12,7 @@ article {
   background: repeating-linear-gradient(var(--tone) 0 8px, transparent 8px 13px) 0.6rem 0.7rem / 2.5px calc(100% - 1.4rem) no-repeat, var(--card);
 }
 
-.shows { --tone: var(--warning-mark) }
+.shows, .hiding { --tone: var(--warning-mark) }
 .shortage { --tone: var(--destructive) }
 dl { display: grid; grid-template-columns: fit-content(45%) 1fr; gap: 0.25rem 0.75rem }
 dt { font-size: inherit; font-weight: 600; color: var(--foreground) }

@@ -1,18 +1,26 @@
-// Looking ahead: where a design changes lot, and which motifs of any design aren't covered.
+// Looking ahead: where a design changes lot, which motifs of any design aren't covered, and what to
+// buy for either.
 import icons { Icon }
 import locale
 import ../rules/advice { LotChange, LotGroup, Shortage }
+import ../rules/shopping { Item }
 import ../rules/units { ColorId, CommissionId, MotifId }
 import ../selection
 import ../store
 import ../words
 import ./floss
 import ./parts { Swatch }
+import ./purchases { Purchases }
 import ./thread_dialogs { BuyButton }
 
 pub view Warnings(commission: CommissionId) {
   live changes = advice.lot_changes(store.forecast, commission)
   live shortages = advice.shortages(store.forecast)
+  live items = shopping.list(store.forecast)
+  live hiding = @items.filter(
+    item => item.split.any(patch => patch.commission == commission)
+      and not @shortages.any(it => it.color == item.color)
+  )
 
   <section class="warnings" aria-label="Looking ahead">
     <h2>"Looking ahead"</h2>
@@ -20,7 +28,15 @@ pub view Warnings(commission: CommissionId) {
       <p class="muted">"This commission is put away, so no thread is kept for it."</p>
     }
     for change in @changes key change.color { <LotChangeCard change={change}/> }
-    for shortage in @shortages key shortage.color { <ShortageCard shortage={shortage}/> }
+    for item in @hiding key item.color {
+      <article class="hiding">
+        <h3>"More {store.diary.colors[item.color].name} could hide a change"</h3>
+        <Purchases item={item}/>
+      </article>
+    }
+    for shortage in @shortages key shortage.color {
+      <ShortageCard shortage={shortage} items={@items}/>
+    }
     if advice.is_all_clear(store.forecast, commission) {
       <p class="all-clear">
         <Icon name={icons.check}/>
@@ -56,9 +72,7 @@ view Group(color: ColorId, group: LotGroup) {
   <dd>{words.motifs(store.diary, group.motifs)}</dd>
 }
 
-view ShortageCard(shortage: Shortage) {
-  live sold_in = store.diary.colors[shortage.color].sold_in
-  live skeins = shortage.uncovered_need.ceil_div(@sold_in)
+view ShortageCard(shortage: Shortage, items: [Item]) {
   live first_due =
     shortage.motifs.map(id => store.diary.commissions[store.diary.motifs[id].commission].due).min()
   live lasts_until = advice.lasts_until(store.forecast, shortage.color, store.today)
@@ -68,16 +82,17 @@ view ShortageCard(shortage: Shortage) {
     <ul>
       for id in shortage.motifs key id { <ShortMotif id={id}/> }
     </ul>
-    if @skeins > 0 {
+    // A date that's after the work is due would only tell her to wait too long.
+    if shortage.uncovered_need > 0
+        and @lasts_until is some(day)
+        and @first_due is some(due)
+        and store.today < day <= due {
       <p>
-        <strong>
-          "Buy {@skeins.with_noun("skein", "skeins")} of {words.exact_length(@sold_in)}, from one lot."
-        </strong>
-        // A date that's after the work is due would only tell her to wait too long.
-        if @lasts_until is some(day) and @first_due is some(due) and store.today < day <= due {
-          " At your recent pace, what's planned lasts until about {locale.date(day, :month_and_day)}."
-        }
+        "At your recent pace, what's planned lasts until about {locale.date(day, :month_and_day)}."
       </p>
+    }
+    if items.first_where(it => it.color == shortage.color) is some(item) {
+      <Purchases item={item}/>
     }
     <div><BuyButton color={shortage.color}/></div>
   </article>
