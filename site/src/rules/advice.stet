@@ -1,8 +1,11 @@
 // What the stitcher should know ahead of time.
 import time
-import ./diary { Event }
+import ./allotment { Allotment }
+import ./diary { Diary, Event }
 import ./edits
+import ./estimate { Estimate }
 import ./forecast { Forecast }
+import ./patches { Patch }
 import ./seams { Spacing }
 import ./units { ColorId, CommissionId, LotId, MotifId, SkeinId }
 
@@ -145,10 +148,32 @@ pub fn left_short_by(
   skein: SkeinId,
   today: time.Date,
 ) -> List<MotifId> {
-  var diary = copy forecast.diary
-  edits.log(edit diary, today, forecast.diary.new_stitches(motif, skein, 1))
+  diary = with_first_stitch(forecast.diary, motif, skein, today)
   after = Forecast.of(diary) catch _ { panic("any open skein of its color can begin a motif") }
   shortages(after)
     .flat_map(shortage => shortage.motifs)
     .filter(id => id == motif or not forecast.standing(id).is_short())
+}
+
+// The patches that the second purchase keeps whole now, and wouldn't if a motif were begun from
+// this open skein. That may be its own patch, or others whose thread it would take.
+pub fn spoiled_by(
+  forecast: Forecast,
+  motif: MotifId,
+  skein: SkeinId,
+  today: time.Date,
+) -> List<Patch> {
+  color = forecast.diary.motifs[motif].color
+  found = patches.of_color(forecast.diary, forecast.estimate, color)
+  diary = with_first_stitch(forecast.diary, motif, skein, today)
+  estimate = Estimate.of(diary) catch _ { panic("any open skein of its color can begin a motif") }
+  before = Allotment.of_box(forecast.diary, forecast.estimate, color, found).spoiled
+  Allotment.of_box(diary, estimate, color, found).spoiled.filter(patch => not before.has(patch))
+}
+
+// A trial, which is never saved.
+fn with_first_stitch(diary: Diary, motif: MotifId, skein: SkeinId, today: time.Date) -> Diary {
+  var trial = copy diary
+  edits.log(edit trial, today, diary.new_stitches(motif, skein, 1))
+  trial
 }

@@ -75,6 +75,16 @@ pub fn Allotment.new(
   allotment
 }
 
+// With nothing added to any lot, which is how the second purchase and the plan see it.
+pub fn Allotment.of_box(
+  diary: Diary,
+  estimate: Estimate,
+  color: ColorId,
+  found: [Patch],
+) -> Allotment {
+  Allotment(diary, estimate, found, spare_by_lot(diary, estimate, color))
+}
+
 pub fn Allotment.needs(self) -> List<Size> { @parcels.map(it => it.need) }
 
 // What the parcels that these lots can't take need in all, which is what a new lot has to have.

@@ -147,13 +147,13 @@ fn find_wishes(
   color: ColorId,
   demands: [Demand],
 ) -> Map<MotifId, LotId> {
-  spare = allotment.spare_by_lot(diary, estimate, color)
-  whole = Allotment(diary, estimate, patches.of_color(diary, estimate, color), spare)
+  whole = Allotment.of_box(diary, estimate, color, patches.of_color(diary, estimate, color))
   if whole.fit() is some(places) { return search_lots(diary, estimate, color, whole, places) }
+  rooms = allotment.rooms_of(allotment.spare_by_lot(diary, estimate, color))
   parcels = demands
     .filter(demand => demand.begun_in is none)
     .map(demand => Parcel { motifs: [demand.motif], need: demand.need })
-  search_lots(diary, estimate, color, Allotment { rooms: allotment.rooms_of(spare), parcels }, none)
+  search_lots(diary, estimate, color, Allotment { rooms, parcels }, none)
 }
 
 fn search_lots(

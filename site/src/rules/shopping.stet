@@ -60,7 +60,7 @@ fn own_lots(forecast: Forecast, color: ColorId, found: [Patch]) -> OwnLots? {
 fn new_lot(forecast: Forecast, color: ColorId, found: [Patch], shortage: read Shortage?) -> NewLot {
   Forecast { diary, estimate, .. } = forecast
   sold_in = diary.colors[color].sold_in
-  as_it_is = Allotment(diary, estimate, found, allotment.spare_by_lot(diary, estimate, color))
+  as_it_is = Allotment.of_box(diary, estimate, color, found)
   skeins = if as_it_is.fit() is none { skeins_for(as_it_is.left_out(), sold_in) } else { 0 }
   to_cover = skeins_for(shortage?.uncovered_need else 0, sold_in)
   NewLot {

@@ -189,6 +189,11 @@ view BeforeBeginning(motif: MotifId, skein: SkeinId?) {
         }
       </p>
     }
+    for patch in advice.spoiled_by(store.forecast, motif, chosen, store.today) key patch.motifs[0] {
+      <p class="alert warning" role="status">
+        "Beginning it from this skein would spoil {words.motifs_in_commission(store.diary, patch.motifs)}, which can still be kept in one lot."
+      </p>
+    }
   } else if @planned is some(lot) {
     <p class="alert" role="status">
       "Open a skein of {words.lot(store.diary, lot)} to begin this motif."
