@@ -55,11 +55,24 @@ pub fn Allotment.new(
   found: [Patch],
   spare: Map<LotId, Int>,
 ) -> Allotment {
+  // Each patch that's in two lots is named, and none is that has no stitches yet.
+  claim every patch in found {
+    if patch.is_spoiled(estimate) { result.spoiled.has(patch) }
+  }
+
+  claim every patch in result.spoiled {
+    patch.motifs.any(id => estimate.tally.progress.lot(id) is not none)
+  }
+
   var allotment = Allotment { rooms: rooms_of(spare) }
   turns = found
     .map(patch => (patch, parcel(diary, estimate, patch.unbegun(estimate))))
     .sorted_by(((patch, rest)) => (diary.commissions[patch.commission].due, -rest.need))
-  for (patch, rest) in turns {
+  for at, (patch, rest) in turns {
+    invariant every (done, _) in turns[..at] {
+      if done.is_spoiled(estimate) { allotment.spoiled.has(done) }
+    }
+
     tie = patch.tied_to(estimate)
     if tie is some(lot) and rest.need <= allotment.rooms[lot] {
       allotment.rooms[lot] -= rest.need

@@ -8,15 +8,30 @@ const steps_a_room = 5000
 
 // Gives each item the position of its room, or none if it's left out.
 pub fn pack(sizes: [Size], rooms: [Size]) -> List<Size?> {
+  claim result.size == sizes.size and every place in result {
+    if place is some(room) { room < rooms.size }
+  }
+
+  // No room is given more than it holds.
+  claim every at, room in rooms { load(sizes, result, at) <= room }
+
   smallest_first = positions(rooms).sorted_by(room => rooms[room])
   var places = List<Size?>.filled(sizes.size, none), spare: List<Size> = copy rooms
   for item in good_order(sizes, rooms.sorted()) {
+    invariant every at, room in rooms { load(sizes, places, at) + spare[at] <= room }
+
     room = smallest_first.first_where(it => spare[it] >= sizes[item]) else continue
     spare[room] -= sizes[item]
     places[item] = room
   }
 
   places
+}
+
+spec fn load(sizes: [Size], places: [Size?], room: Size) -> Int {
+  require places.size == sizes.size
+
+  range_list(0, sizes.size).sum(item => if places[item] == room { Int(sizes[item]) } else { 0 })
 }
 
 pub fn left_out(sizes: [Size], places: [Size?]) -> Int {

@@ -1,6 +1,7 @@
 // What to buy so that every motif is covered, and no change of lot falls within a patch.
 import ./advice { Shortage }
 import ./allotment { Allotment }
+import ./diary { SkeinLength }
 import ./forecast { Forecast }
 import ./patches { Patch }
 import ./units { ColorId, LotId, MotifId }
@@ -16,21 +17,31 @@ pub data OwnLots { skeins: Map<LotId, Size>, spoiled: List<Patch> }
 pub data NewLot { skeins: Size, only_to_cover: Size?, spoiled: List<Patch>, short: List<MotifId> }
 
 pub fn list(forecast: Forecast) -> List<Item> {
+  // A color is never left off while one of its motifs is short.
+  claim every color, _ in forecast.diary.colors {
+    if forecast.plans[color].bookings.any(it => it.missing > 0) {
+      result.any(it => it.color == color)
+    }
+  }
+
   shortages = advice.shortages(forecast)
-  forecast.diary.colors.keys().filter_map(color => {
+  var items = List<Item>()
+  for color, _ in forecast.diary.colors {
     shortage: read Shortage? = shortages.first_where(it => it.color == color)
     found = patches.of_color(forecast.diary, forecast.estimate, color)
     split = found.filter(it => not it.is_spoiled(forecast.estimate) and changes_lot(forecast, it))
 
     // The plan then shows that the box is enough for either purchase.
-    if shortage is none and split.is_empty() { return none }
-    Item {
+    if shortage is none and split.is_empty() { continue }
+    items.push(Item {
       color,
       own_lots: own_lots(forecast, color, found),
       new_lot: new_lot(forecast, color, found, shortage),
       split,
-    }
-  })
+    })
+  }
+
+  items
 }
 
 fn changes_lot(forecast: Forecast, patch: Patch) -> Bool {
@@ -71,4 +82,8 @@ fn new_lot(forecast: Forecast, color: ColorId, found: [Patch], shortage: read Sh
   }
 }
 
-fn skeins_for(length: Int, sold_in: Int) -> Size { max(0, length).ceil_div(sold_in) }
+fn skeins_for(length: Int, sold_in: SkeinLength) -> Size {
+  claim result * sold_in >= length and (result == 0 or (result - 1) * sold_in < length)
+
+  max(0, length).ceil_div(sold_in)
+}
