@@ -2,12 +2,13 @@
 import colors
 import json
 import test_tabs { css, open_tab }
-import ./pages { log_stitches, motif_figures, open_with, skein_choices }
+import ./pages { log_stitches, motif_figures, open_with, shopping_list, skein_choices }
 import ./rules/advice
 import ./rules/diary { Color, Diary, Lot, Motif, Spot }
 import ./rules/edits
-import ./rules/fixtures { add_commission, january, satin }
+import ./rules/fixtures { add_commission, banner, bare_banner, january, red, satin }
 import ./rules/forecast { Forecast }
+import ./rules/plain_shopping { expect_either_purchase_to_do }
 import ./rules/units { ColorId, CommissionId, MotifId, SkeinId }
 import ./store { Saved }
 
@@ -83,4 +84,31 @@ test "buying what's advised covers every motif, even where the search is cut sho
   }
 
   expect advice.shortages(Forecast.of(diary)).is_empty()
+}
+
+test "either purchase does what it says in a large diary" {
+  set_time_limit(2m)
+  forecast = Forecast.of(busy_shop())
+  expect_either_purchase_to_do(forecast, ColorId(each(1..=6)), each(-2, 0))
+}
+
+test "the list can count the largest motifs in the shortest skeins" with test_tabs {
+  set_time_limit(2m)
+  var diary = bare_banner(["A"])
+  diary.colors[red].sold_in = 10
+  for x in 0..120 {
+    _ = edits.add_motif(edit diary, Motif {
+      ..satin(banner, "Knots", 1_000_000, x),
+      stitch: :french_knot,
+      strands: 6,
+    })
+  }
+
+  // Each needs 41,250 m.
+  expect shopping_list(open_with(diary)) == [
+    "If the shop has your lots",
+    "Buy 494,999,200 skeins of 0.01 m from lot A.",
+    "If it hasn't",
+    "Buy 495,000,000 skeins of 0.01 m from one new lot.",
+  ]
 }
