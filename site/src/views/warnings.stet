@@ -91,10 +91,10 @@ view ShortageCard(shortage: Shortage, items: [Item]) {
         "At your recent pace, what's planned lasts until about {locale.date(day, :month_and_day)}."
       </p>
     }
+    <div><BuyButton color={shortage.color}/></div>
     if items.first_where(it => it.color == shortage.color) is some(item) {
       <Purchases item={item}/>
     }
-    <div><BuyButton color={shortage.color}/></div>
   </article>
 }
 
