@@ -15,8 +15,16 @@ h1 img { width: 1.9rem }
 main, .screen { display: grid; grid-template-columns: minmax(0, 1fr); gap: 1rem }
 .screen { padding: 0 }
 .screens { margin: 0; border: 0; box-shadow: none }
+.short-label { display: none }
 
 @media (width < 48rem) {
   .screens { order: 1; width: 100%; flex-wrap: wrap; row-gap: 0 }
   header { padding-bottom: 0.25rem }
+}
+
+/* A phone shows the short labels, and a screen reader still says the whole ones. */
+@media (width < 30rem) {
+  .screens { justify-content: space-between; column-gap: 0.25rem }
+  .short-label { display: inline }
+  .whole-label { position: absolute; width: 1px; height: 1px; overflow: hidden; clip-path: inset(50%) }
 }

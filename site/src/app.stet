@@ -41,12 +41,12 @@ claim before logging.log(_, _, _, _, is_confirmed) {
   not is_confirmed or dialog.confirm returned true
 }
 
-table Screen | label: Str {
-  worktable  | "Worktable"
-  thread     | "Thread box"
-  shopping   | "Shopping list"
-  stitches   | "Your stitches"
-  diary      | "Diary"
+table Screen | label: Str      | short_label: Str {
+  worktable  | "Worktable"     | "Worktable"
+  thread     | "Thread box"    | "Thread"
+  shopping   | "Shopping list" | "Shopping"
+  stitches   | "Your stitches" | "Stitches"
+  diary      | "Diary"         | "Diary"
 }
 
 view Page(edit screen: Screen = :worktable) at "/" {
@@ -61,7 +61,10 @@ view Page(edit screen: Screen = :worktable) at "/" {
         selected={@screen}
         on.select={@screen = value}
       >
-        view label(item) { {item.label} }
+        view label(item) {
+          <span class="whole-label">{item.label}</span>
+          <span class="short-label" aria-hidden="true">{item.short_label}</span>
+        }
       </tabs.Tabs>
       <Tools/>
     </header>

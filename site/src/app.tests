@@ -49,6 +49,20 @@ test "every screen fits a phone" {
   }
 }
 
+test "the five tabs are in one row, with shorter words only on a phone" {
+  set_time_limit(2m)
+  tab = open_tab("/")
+  for width in [360, 479, 480, 1280] {
+    tab.resize(width, 740)
+    boxes = tab.bounding_boxes(role(:tab))
+    expect boxes.size == 5
+    expect boxes.all(it => it.y == boxes[0].y and it.x + it.width <= F64(width))
+    expect tab.is_visible(css(".short-label", text: "Shopping")) == (width < 480)
+    expect (tab.bounding_box(css(".whole-label", text: "Shopping list")).width > 1.0)
+      == (width >= 480)
+  }
+}
+
 test "another address leads to the worktable" {
   expect open_tab("/index.html").count(css(".motif")) == 17
 }
