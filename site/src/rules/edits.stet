@@ -1,6 +1,6 @@
 // The ways to change a diary.
 import time
-import ./diary { Color, Commission, Diary, Entry, Event, Lot, Motif, Skein, SkeinLength }
+import ./diary { Color, Commission, Diary, Entry, Event, Lot, Motif, Shade, Skein, SkeinLength }
 import ./history
 import ./refusal { Refusal }
 import ./tally { Tally }
@@ -59,6 +59,16 @@ pub fn add_skeins(edit diary: Diary, lot: LotId, count: Int, length: SkeinLength
 pub fn buy(edit diary: Diary, lot: Lot, count: Int, length: SkeinLength) {
   id = diary.find_lot(lot.color, lot.label) else add_lot(edit diary, lot)
   add_skeins(edit diary, id, count, length)
+}
+
+// Entries name a skein and not its lot, so its stitches go with it. `attempt` refuses this if that
+// leaves a motif in two lots. `shade` is only for a lot that its color doesn't have yet.
+pub fn change_lot(edit diary: Diary, id: SkeinId, label: Str, shade: Shade) {
+  from = diary.skeins.get(id)?.lot else fail Refusal.missing
+  color = diary.lots.get(from)?.color else fail Refusal.missing
+  to = diary.find_lot(color, label) else add_lot(edit diary, Lot { color, label, shade })
+  diary.skeins[id].lot = to
+  if not diary.skeins.any((_, skein) => skein.lot == from) { remove_lot(edit diary, from) }
 }
 
 pub fn add_commission(edit diary: Diary, commission: Commission) -> CommissionId {

@@ -96,6 +96,35 @@ test "what was never used can be removed, with all that belongs to it" {
   expect diary == Diary()
 }
 
+test "a skein takes its stitches to a new lot, and only the lot that it empties goes" {
+  var diary = begun_rose()
+  empty = add_lot(edit diary, Lot { color: red, label: "B2", shade: 1 })
+  attempt(edit diary, it => change_lot(edit it, old_skein, "C3", -2))
+  expect diary.lots.map((id, lot) => (id, lot.label, lot.shade))
+    == [(empty, "B2", 1), (LotId(3), "C3", -2)]
+  expect Tally.of(diary).progress.lot(rose) == LotId(3)
+  expect (Tally.of(diary).progress.done(rose), left(diary)) == (100, 7000)
+}
+
+test "a lot that a skein joins keeps its number and shade, even if that's its own" {
+  var diary = begun_rose()
+  attempt(edit diary, it => change_lot(edit it, old_skein, " a1 ", -2))
+  expect diary == begun_rose()
+  empty = add_lot(edit diary, Lot { color: red, label: "B2", shade: 1 })
+  attempt(edit diary, it => change_lot(edit it, old_skein, "b2", -2))
+  expect diary.lots.map((id, lot) => (id, lot.label, lot.shade)) == [(empty, "B2", 1)]
+}
+
+test "a skein can't change lot if it's gone, or if that would leave a motif in two" {
+  var diary = begun_rose()
+  expect attempt(edit diary, it => change_lot(edit it, SkeinId(2), "B2", 0)) fails :missing
+  add_skeins(edit diary, old_lot, 1, 8000)
+  log(edit diary, january(2), :opened(SkeinId(2)))
+  log(edit diary, january(2), :stitched(rose, SkeinId(2), 1, :satin, 2))
+  skein = SkeinId(each(1, 2))
+  expect attempt(edit diary, it => change_lot(edit it, skein, "B2", 0)) fails :mixes_lots(_)
+}
+
 test "a diary reads back from its JSON, and other JSON isn't one" {
   expect json.try_decode<Diary>(json.encode(begun_rose())) == begun_rose()
   expect json.try_decode<Diary>(`{"name": "something else"}`) is none
