@@ -2,9 +2,9 @@ import test_tabs { css, open_blank_tab, wait }
 import ./pages { log_stitches, open_with }
 import ./rules/diary { Event }
 import ./rules/edits { log }
-import ./rules/fixtures { begun_rose, january, old_skein, rose }
+import ./rules/fixtures { begun_rose, buy, january, old_skein, rose }
 import ./rules/tally { Tally }
-import ./rules/units { Stitch }
+import ./rules/units { SkeinId, Stitch }
 
 with test_tabs
 
@@ -82,6 +82,20 @@ test "an unpicking that a smaller count depends on is explained" {
   tab.click("Delete entry 3")
   expect tab.is_visible(
     "Without that unpicking, the motif would have more stitches than its count. Delete any that were logged since, or raise the count."
+  )
+}
+
+test "an unpicking that keeps a motif out of two lots is explained" {
+  var diary = begun_rose()
+  _ = buy(edit diary, "B2", 8000)
+  log(edit diary, january(2), :opened(SkeinId(2)))
+  log(edit diary, january(2), :stitched(rose, SkeinId(2), 50, :satin, 2))
+  log(edit diary, january(3), :unpicked(rose, 150))
+  tab = open_with(diary)
+  tab.click("Diary")
+  tab.click("Delete entry 5")
+  expect tab.is_visible(
+    "Without that unpicking, the motif would have stitches in two lots. Delete any that were logged since first."
   )
 }
 

@@ -73,8 +73,7 @@ pub fn refusal(diary: Diary, reason: Refusal) -> Text {
   match reason {
     :more_than_remain(count) => "This motif has only {stitches(count)} to go."
     :more_than_done(count) => "This motif has only {stitches(count)} to unpick."
-    :mixes_lots(id) =>
-      "This motif was begun in {lot(diary, id)}. To change lots, unpick all of it first."
+    :mixes_lots(begun_in) => "This motif was begun in {lot(diary, begun_in.value_at(0))}. To change lots, unpick all of it first."
     :wrong_color => "That skein is of another color."
     :not_open => "That skein isn't open."
     :beyond_skein(share) => "Nothing was logged. Log this skein's share first, and the rest from the next. By the log, it has thread for {stitches(share)}."
@@ -90,6 +89,7 @@ pub fn refusal(diary: Diary, reason: Refusal) -> Text {
 pub fn refused_deletion(reason: Refusal) -> Str {
   match reason {
     :more_than_remain(_) => "Without that unpicking, the motif would have more stitches than its count. Delete any that were logged since, or raise the count."
+    :mixes_lots(_) => "Without that unpicking, the motif would have stitches in two lots. Delete any that were logged since first."
     :missing => "Another tab has just changed the diary, so look again."
     else => "A later entry depends on that one, so delete the later one first."
   }

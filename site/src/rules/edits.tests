@@ -125,6 +125,25 @@ test "a skein can't change lot if it's gone, or if that would leave a motif in t
   expect attempt(edit diary, it => change_lot(edit it, skein, "B2", 0)) fails :mixes_lots(_)
 }
 
+test "a motif that's from two skeins is in the way until all of it is unpicked" {
+  var diary = begun_rose()
+  second = SkeinId(2)
+  add_skeins(edit diary, old_lot, 1, 8000)
+  log(edit diary, january(2), :opened(second))
+  log(edit diary, january(2), :stitched(rose, second, 50, :satin, 2))
+  log(edit diary, january(3), :unpicked(rose, 149))
+  expect attempt(edit diary, it => change_lot(edit it, second, "B2", 0)) fails :mixes_lots(_)
+  log(edit diary, january(3), :unpicked(rose, 1))
+  log(edit diary, january(4), :stitched(rose, old_skein, 10, :satin, 2))
+  attempt(edit diary, it => change_lot(edit it, second, "B2", 0))
+  expect Tally.of(diary).progress.lot(rose) == old_lot
+
+  // It can't be mixed again, by new stitches or by deleting the unpicking.
+  (more, unpicking) = (diary.new_stitches(rose, second, 1), copy diary.entries[5])
+  expect attempt(edit diary, it => log(edit it, january(5), more)) fails :mixes_lots(_)
+  expect attempt(edit diary, it => remove_entry(edit it, 5, unpicking)) fails :mixes_lots(_)
+}
+
 test "a diary reads back from its JSON, and other JSON isn't one" {
   expect json.try_decode<Diary>(json.encode(begun_rose())) == begun_rose()
   expect json.try_decode<Diary>(`{"name": "something else"}`) is none

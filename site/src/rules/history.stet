@@ -32,6 +32,17 @@ pub spec fn last_lot(skeins: Map<SkeinId, Skein>, entries: [Entry], motif: Motif
   last_lot(skeins, entries[..entries.size - 1], motif)
 }
 
+// Whether it has been stitched in two lots since it was last bare.
+pub spec fn is_mixed(skeins: Map<SkeinId, Skein>, entries: [Entry], motif: MotifId) -> Bool {
+  last = entries.last() else return false
+  earlier = entries[..entries.size - 1]
+  if on_cloth(earlier, motif) <= 0 or on_cloth(entries, motif) <= 0 { return false }
+  is_mixed(skeins, earlier, motif)
+    or (last.event is :stitched(on, skein, ..)
+      and on == motif
+      and last_lot(skeins, earlier, motif) != skeins.get(skein)?.lot)
+}
+
 // Whether an entry's stitches or unpicking can have happened, between the entries around it.
 pub spec fn fits_its_motif(diary: Diary, earlier: [Entry], event: Event, later: [Entry]) -> Bool {
   match event {
@@ -40,7 +51,6 @@ pub spec fn fits_its_motif(diary: Diary, earlier: [Entry], event: Event, later: 
       skein = diary.skeins.get(skein_id) else return false
       done = on_cloth(earlier, id)
       diary.lots.get(skein.lot)?.color == motif.color
-        and (done == 0 or last_lot(diary.skeins, earlier, id) == skein.lot)
         and done + count - unpicked(later, id) <= motif.stitches
         and done + count <= 1_000_000
     }
@@ -102,6 +112,7 @@ pub spec fn is_possible(diary: Diary) -> Bool {
       diary.colors.has(motif.color) and diary.commissions.has(motif.commission)
     })
     and fits_the_motifs(diary)
+    and (every motif: MotifId { not is_mixed(diary.skeins, diary.entries, motif) })
     and fits_the_skeins(diary.skeins, diary.entries)
 }
 
@@ -141,7 +152,8 @@ pub proof fn stays_in_one_lot(diary: Diary, end: Size) {
   claim if fits_the_motifs(diary) {
     every at in 0..end {
       if diary.entries[at].event is :stitched(motif, skein, ..)
-          and is_never_bare(diary.entries, motif, at) {
+          and is_never_bare(diary.entries, motif, at)
+          and not is_mixed(diary.skeins, diary.entries[..end], motif) {
         last_lot(diary.skeins, diary.entries[..end], motif) == diary.skeins.get(skein)?.lot
       }
     }

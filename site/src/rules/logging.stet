@@ -73,12 +73,7 @@ pub fn log(edit diary: Diary, day: time.Date, event: Event, note: Str, is_confir
   edits.log(edit diary, day, event, note: note)
   :stitched(_, skein, count, stitch, strands) = event else return
   share = before.stitches_left_in(skein, stitch, strands)
-  prove if before.tally.usage.opened.get(skein) is some(opened) {
-    before.rates.micrometers_of(opened.since) == Stitch.all.sum(
-      kind => history.work_since((old diary).entries, skein, kind) * before.rates.of(kind).rate
-    )
-  }
-
+  proof share_is_what_fits(old diary, before, skein, stitch, strands)
   if count <= share or is_confirmed { return }
 
   // Any other reason to refuse it comes first.
@@ -99,4 +94,26 @@ spec fn has_thread_for(
     and max(1000, count * strands * estimate.rates.of(stitch).rate) + Stitch.all.sum(
       kind => history.work_since(diary.entries, skein, kind) * estimate.rates.of(kind).rate
     ) <= known * 1000
+}
+
+proof fn share_is_what_fits(
+  diary: Diary,
+  estimate: Estimate,
+  skein: SkeinId,
+  stitch: Stitch,
+  strands: Strands,
+) {
+  require Estimate.of(diary) returns it and identical(estimate, it)
+  require tally.usage_follows(estimate.tally.usage, diary.skeins, diary.entries)
+  claim every count: Int {
+    count < 1
+      or has_thread_for(diary, skein, count, stitch, strands)
+        == (count <= estimate.stitches_left_in(skein, stitch, strands))
+  }
+
+  prove if estimate.tally.usage.opened.get(skein) is some(opened) {
+    estimate.rates.micrometers_of(opened.since) == Stitch.all.sum(
+      kind => history.work_since(diary.entries, skein, kind) * estimate.rates.of(kind).rate
+    )
+  }
 }

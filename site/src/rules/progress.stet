@@ -1,13 +1,17 @@
-// How far each motif has got, and the one dye lot that its stitches are in.
+// How far each motif has got, and the dye lot that its stitches are in.
 import ./refusal { Refusal }
 import ./units { LotId, MotifId, StitchCount }
 
 pub data Begun { done: StitchCount, lot: LotId }
 
-// A motif with no stitches on the cloth isn't listed, so it's free to take any lot.
-pub type Progress { pub readonly begun: Map<MotifId, Begun> }
+// A motif with no stitches on the cloth isn't listed, so it's free to take any lot. One that has
+// them in two lots is in `mixed` too, with the lot that it was begun in.
+pub type Progress {
+  pub readonly begun: Map<MotifId, Begun>,
+  pub readonly mixed: Map<MotifId, LotId>,
+}
 
-pub fn Progress.new() -> Progress { Progress { begun: Map() } }
+pub fn Progress.new() -> Progress { Progress { begun: Map(), mixed: Map() } }
 
 pub fn Progress.done(self, motif: MotifId) -> Int { @begun.get(motif)?.done else 0 }
 
@@ -22,9 +26,15 @@ pub fn Progress.stitch(
   total: StitchCount,
 ) {
   spec is_same_lot = old @lot(motif) is none or old @lot(motif) == lot
-  claim succeeds == (is_same_lot and old @done(motif) + count <= total)
+  claim succeeds == (old @done(motif) + count <= total)
   claim if succeeds {
     @done(motif) == old @done(motif) + count and @lot(motif) == lot
+  }
+
+  claim if succeeds {
+    every id: MotifId {
+      @mixed.has(id) == ((old @mixed).has(id) or (id == motif and not is_same_lot))
+    }
   }
 
   claim if fails { identical(self, old self) }
@@ -32,9 +42,9 @@ pub fn Progress.stitch(
     other == motif or @begun.get(other) == (old @begun).get(other)
   }
 
-  if @lot(motif) is some(first) and first != lot { fail Refusal.mixes_lots(first) }
   done = @done(motif)
   if count > total - done { fail Refusal.more_than_remain(total - done) }
+  if @lot(motif) is some(first) and first != lot and not @mixed.has(motif) { @mixed[motif] = first }
   @begun[motif] = Begun { done: done + count, lot }
 }
 
@@ -43,6 +53,12 @@ pub fn Progress.unpick(edit self, motif: MotifId, count: StitchCount) {
   claim if succeeds { @done(motif) == old @done(motif) - count }
   claim if fails { identical(self, old self) }
   claim @lot(motif) == if @done(motif) > 0 { old @lot(motif) } else { none }
+  claim if succeeds {
+    every id: MotifId {
+      @mixed.has(id) == ((old @mixed).has(id) and (id != motif or @done(motif) > 0))
+    }
+  }
+
   claim every other: MotifId {
     other == motif or @begun.get(other) == (old @begun).get(other)
   }
@@ -51,6 +67,7 @@ pub fn Progress.unpick(edit self, motif: MotifId, count: StitchCount) {
   if count > done { fail Refusal.more_than_done(done) }
   if count == done {
     @begun.swap_remove(motif)
+    @mixed.swap_remove(motif)
   } else {
     @begun[motif] = Begun { done: done - count, lot }
   }

@@ -6,10 +6,14 @@ test "a motif keeps its lot until its last stitch is unpicked" {
   var progress = Progress()
   progress.stitch(rose, 40, old_lot, 100)
   progress.unpick(rose, 39)
-  expect progress.stitch(rose, 5, new_lot, 100) fails :mixes_lots(_)
+  progress.stitch(rose, 5, new_lot, 100)
+  progress.stitch(rose, 5, old_lot, 100)
+  progress.unpick(rose, 10)
+  expect progress.mixed.get(rose) == old_lot
   progress.unpick(rose, 1)
   progress.stitch(rose, 5, new_lot, 100)
   expect (progress.done(rose), progress.lot(rose)) == (5, some(new_lot))
+  expect progress.mixed.is_empty()
 }
 
 test "progress stays between nothing and the whole motif" {

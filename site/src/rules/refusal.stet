@@ -1,10 +1,10 @@
-import ./units { Length, LotId, SkeinId }
+import ./units { Length, LotId, MotifId, SkeinId }
 
 // Why the diary can't take a change.
 pub type Refusal =
   | more_than_remain(Int)
   | more_than_done(Int)
-  | mixes_lots(begun_in: LotId)
+  | mixes_lots(begun_in: Map<MotifId, LotId>)
   | wrong_color
   | not_open
   | beyond_skein(share: Int)  // The skein has thread for only this many of the new stitches.

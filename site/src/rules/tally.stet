@@ -43,13 +43,19 @@ pub fn Tally.of(diary: Diary) -> Tally {
   if not diary.is_whole() { fail Refusal.missing }
   proof history.stays_within_its_motif(diary, diary.entries.size)
   proof history.stays_in_one_lot(diary, diary.entries.size)
-  Tally { progress: progress_of(diary), usage: usage_of(diary.skeins, diary.entries) }
+  progress = progress_of(diary)
+
+  // A skein's lot may be changed after the fact, so a motif may have been in two until it was
+  // unpicked.
+  if not progress.mixed.is_empty() { fail Refusal.mixes_lots(progress.mixed) }
+  Tally { progress, usage: usage_of(diary.skeins, diary.entries) }
 }
 
 fn progress_of(diary: Diary) -> Progress {
   claim succeeds == history.fits_the_motifs(diary)
   claim never fails :beyond_skein(_)
   claim if succeeds { follows(result, diary, diary.entries) }
+  claim if succeeds { knows_the_mixed(result, diary, diary.entries) }
 
   var progress = Progress(), to_unpick = Map<MotifId, Int>()
   for at, entry in diary.entries {
@@ -66,6 +72,7 @@ fn progress_of(diary: Diary) -> Progress {
     }
 
     invariant follows(progress, diary, diary.entries[..at])
+    invariant knows_the_mixed(progress, diary, diary.entries[..at])
     invariant every earlier in 0..at {
       history.fits_its_motif(
         diary,
@@ -91,6 +98,12 @@ pub spec fn follows(progress: Progress, diary: Diary, entries: [Entry]) -> Bool 
   }
 }
 
+spec fn knows_the_mixed(progress: Progress, diary: Diary, entries: [Entry]) -> Bool {
+  every motif: MotifId {
+    progress.mixed.has(motif) == history.is_mixed(diary.skeins, entries, motif)
+  }
+}
+
 // `to_unpick` is what later entries take out of each motif.
 fn record_progress(
   edit progress: Progress,
@@ -104,10 +117,12 @@ fn record_progress(
       and (fails or progress.done(motif) == old progress.done(motif) - count)
   }
 
-  // Stitches go on a motif only from a skein of the lot that it was begun in.
+  // Stitches from a skein of another lot than the motif's never go unnoticed.
   claim if succeeds and event is :stitched(motif, skein, ..) {
     progress.lot(motif) == diary.skeins[skein].lot
-      and (old progress.lot(motif) is none or old progress.lot(motif) == diary.skeins[skein].lot)
+      and (old progress.lot(motif) is none
+        or old progress.lot(motif) == diary.skeins[skein].lot
+        or progress.mixed.has(motif))
   }
 
   match event {
