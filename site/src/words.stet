@@ -95,6 +95,19 @@ pub fn refused_deletion(reason: Refusal) -> Str {
   }
 }
 
+// Why a skein can't change lot.
+pub fn refused_lot_change(diary: Diary, reason: Refusal) -> Text {
+  :mixes_lots(mixed) = reason else return refusal(diary, reason)
+  named = locale.list(mixed.keys().map(id => motifs_in_commission(diary, [id])))
+  cure = if mixed.any((id, _) => diary.motifs[id].is_dropped) {
+    "A motif that you've removed still counts, until its entries are deleted in the Diary."
+  } else {
+    "The lot can change once all of {if mixed.size == 1 { "it" } else { "each" }} is unpicked. If an entry names the wrong skein, delete that in the Diary."
+  }
+
+  "{named} would be in two lots, with stitches from both this skein and another, and a motif never mixes lots. {cure}"
+}
+
 pub table shade(value: Shade) -> Str {
   -2 => "Clearly darker"
   -1 => "A touch darker"

@@ -1,6 +1,6 @@
 .skein {
   display: grid;
-  grid-template: "name hank actions" auto "name shares actions" auto / 6rem minmax(0, 1fr) 5.6rem;
+  grid-template: "name hank actions" auto "name shares shares" auto / 6rem minmax(0, 1fr) minmax(11.2rem, max-content);
   gap: 0.15rem 0.6rem;
   align-items: center;
   margin: 0;
@@ -8,7 +8,7 @@
 
 .name { grid-area: name; display: grid }
 .shares { grid-area: shares; display: flex; flex-wrap: wrap; column-gap: 0.8rem }
-.actions { grid-area: actions; display: flex; justify-content: end; gap: 0.1rem }
+.actions { grid-area: actions; display: flex; gap: 0.3rem }
 
 /* The dashed outline is the skein as it was new. */
 .hank { grid-area: hank; position: relative; display: flex; height: 1.15rem; border-radius: 1rem; outline: var(--stitch-line); outline-offset: -1.5px }
@@ -35,6 +35,5 @@
 }
 
 @media (width < 36rem) {
-  .skein { grid-template: "name actions" "hank hank" "shares shares" / minmax(0, 1fr) auto; row-gap: 0.3rem }
-  .name { display: flex; align-items: baseline; gap: 0.5rem }
+  .skein { grid-template: "name actions" "hank hank" "shares shares" / minmax(0, 1fr) minmax(11.2rem, max-content); row-gap: 0.3rem }
 }

@@ -6,10 +6,12 @@ import ../rules/units { SkeinId }
 import ../store
 import ../words
 import ./skein_dialogs { MeasureDialog, OpenDialog }
+import ./thread_dialogs { ChangeLotDialog }
 
 pub view SkeinRow(id: SkeinId, color: Color) {
   var is_opening = false
   var is_measuring = false
+  var is_changing_lot = false
 
   live name = words.skein(store.diary, id)
   live is_open = store.forecast.estimate.tally.usage.state(id) == :open
@@ -55,6 +57,9 @@ pub view SkeinRow(id: SkeinId, color: Color) {
       if @left == 0 { "By the log it's empty. Measure it to be sure." }
     </small>
     <div class="actions">
+      <button class="small" aria-label="Change lot of {@name}" on.click={@is_changing_lot = true}>
+        "Change lot"
+      </button>
       if @is_open {
         <button class="small" aria-label="Measure {@name}" on.click={@is_measuring = true}>
           "Measure"
@@ -78,6 +83,9 @@ pub view SkeinRow(id: SkeinId, color: Color) {
     }
     if @is_measuring {
       <MeasureDialog skein={id} on.close={@is_measuring = false}/>
+    }
+    if @is_changing_lot {
+      <ChangeLotDialog skein={id} on.close={@is_changing_lot = false}/>
     }
   </li>
 }

@@ -1,9 +1,10 @@
 // Adding and changing colors, lots and skeins.
 import colors
 import unicode
+import widgets/toasts
 import ../rules/diary { Color, Lot, Shade, SkeinLength }
 import ../rules/edits
-import ../rules/units { ColorId, LotId }
+import ../rules/units { ColorId, LotId, SkeinId }
 import ../shopping_words { Amount }
 import ../store
 import ../words
@@ -12,6 +13,7 @@ import ./parts { FormDialog, RemoveButton, Swatch }
 import ./skein_dialogs { Meters, to_length }
 
 const max_skeins_at_once = 100
+const no_lot = "Enter the lot number from the band. If there's none, make one up for this purchase."
 const bad_length = "A skein's length has to be more than nothing, and at most 1,000 m."
 
 fn to_skein_length(meters: Meters?) -> SkeinLength? { SkeinLength.of(try to_length(meters)) }
@@ -111,8 +113,7 @@ view BuyDialog(color: ColorId, amount: Amount?, on.close) {
     lot = Lot { color, label: unicode.trim(@label), shade: @shade }
     skeins = @count else 0
     if lot.label.is_empty() {
-      @problem =
-        "Enter the lot number from the band. If there's none, make one up for this purchase."
+      @problem = no_lot
     } else if not (1 <= skeins <= max_skeins_at_once) {
       @problem = "Add from 1 to {max_skeins_at_once} skeins at a time."
     } else if to_skein_length(@meters) is some(length) {
@@ -180,6 +181,54 @@ pub view LotDialog(id: LotId, on.close) {
     <label>"Dye lot" <input autocomplete="off" value={edit @label}/></label>
     <ShadeField color={@color} shade={edit @shade}/>
     view other_buttons() { <RemoveButton on.click={remove()}/> }
+  </FormDialog>
+}
+
+pub view ChangeLotDialog(skein: SkeinId, on.close) {
+  var label = store.diary.lots[store.forecast.lot_of(skein)].label
+  var shade: Shade = 0
+  var problem: Text? = none
+
+  live lot = store.forecast.lot_of(skein)
+  live color = store.diary.lots[@lot].color
+  live known_lot = store.diary.find_lot(@color, @label)
+
+  fn save() {
+    (id, typed, chosen) = (skein, Text(unicode.trim(@label)), @shade)
+    if typed.is_empty() {
+      @problem = no_lot
+      return
+    }
+
+    was = words.skein(store.diary, id)
+    store.change(it => edits.change_lot(edit it, id, typed, chosen)) catch reason {
+      @problem = words.refused_lot_change(store.diary, reason)
+      return
+    }
+
+    now = words.skein(store.diary, id)
+    if now != was { toasts.show("{words.capitalized(was)} is now {now}.") }
+    on.close()
+  }
+
+  <FormDialog
+    title="Change the lot of {words.skein(store.diary, skein)}"
+    accept="Save"
+    problem={@problem}
+    on.submit={save()}
+    on.close={on.close()}
+  >
+    <p class="muted">
+      "It will count as having been of that lot all along, and so will any stitches from it."
+    </p>
+    <label>"Dye lot" <input autocomplete="off" value={edit @label}/></label>
+    if @known_lot is some(known) {
+      <p class="muted" role="status">
+        "It will {if known == @lot { "stay in" } else { "join" }} {words.lot(store.diary, known)}."
+      </p>
+    } else {
+      <ShadeField color={@color} shade={edit @shade}/>
+    }
   </FormDialog>
 }
 

@@ -1,0 +1,222 @@
+// A skein that's filed under the wrong lot.
+import test_tabs { BrowserTab, css }
+import ./pages {
+  log_stitches, motif_figures, open_with, problems, shopping_list, skein_choices, standings,
+}
+import ./rules/diary { Diary, Lot }
+import ./rules/edits
+import ./rules/fixtures { add_commission, bare_banner, draw, january, lot_b, red }
+import ./rules/units { MotifId, SkeinId }
+
+with test_tabs
+
+// Each lot has this many sealed skeins.
+fn box_of(lots: [(Str, Int)]) -> Diary {
+  var diary = bare_banner([])
+  for (label, count) in lots {
+    edits.buy(edit diary, Lot { color: red, label, shade: 0 }, count, 8000)
+  }
+
+  diary
+}
+
+// The skein is opened, if it has to be.
+fn sew_from(edit diary: Diary, motif: MotifId, number: Int, count: Int) {
+  skein = SkeinId(number)
+  if not diary.entries.any(it => it.event == :opened(skein)) {
+    edits.log(edit diary, january(1), :opened(skein))
+  }
+
+  edits.log(edit diary, january(2), diary.new_stitches(motif, skein, count))
+}
+
+fn change_lot(tab: BrowserTab, skein: Str, lot: Str, shade: Str? = none) {
+  tab.click("Thread box")
+  tab.click("Change lot of {skein}")
+  tab.type("Dye lot", lot)
+  if shade is some(choice) { tab.click(choice) }
+  tab.click("Save")
+}
+
+fn thread_box(tab: BrowserTab) -> List<Text> {
+  tab.click("Thread box")
+  tab.texts(css(".lot :is(h4, header small, .name > *)"))
+}
+
+const sealed = "sealed, 8.0 m"
+
+test "a skein joins a lot that's in the box, in the order that it was added" {
+  var diary = box_of([("A", 2), ("B", 1)])
+  _ = draw(edit diary, "Rose", 1000, 20, 20)
+
+  // This tells lot B's own skein from the one that joins it.
+  diary.skeins[SkeinId(3)].length = each(8000, 7000)
+  own = "sealed, {diary.skeins[SkeinId(3)].length / 1000}.0 m"
+  tab = open_with(diary)
+  expect standings(tab) == ["Planned in lot A"]
+  change_lot(tab, "skein 2 of lot A", " b")
+  expect tab.is_visible("Skein 2 of lot A is now skein 1 of lot B.")
+  expect thread_box(tab) == [
+    "Lot A", "True to color", "Skein 1", sealed,
+    "Lot B", "True to color", "Skein 1", sealed, "Skein 2", own,
+  ]
+  expect standings(tab) == ["Planned in lot B"]
+  tab.click("Undo")
+  expect standings(tab) == ["Planned in lot A"]
+}
+
+fn rose_begun_from_one_of_two(stitches: Int) -> Diary {
+  var diary = box_of([("A", 2)])
+  sew_from(edit diary, draw(edit diary, "Rose", stitches, 20, 20), 1, 300)
+  diary
+}
+
+test "an open skein takes its stitches to a new lot" {
+  tab = open_with(rose_begun_from_one_of_two(700))
+  change_lot(tab, "skein 1 of lot A", "C", shade: "Clearly lighter")
+  for _ in 0..2 {
+    expect standings(tab) == ["Under way in lot C"]
+    expect motif_figures(tab) == ["300 of 700 stitches", "needs 4.4 m"]
+    expect skein_choices(tab) == ["Skein 1 of lot C (about 5.0 m left)"]
+    expect tab.value("From") == "1"
+    tab.click("Diary")
+    expect tab.texts(css("tbody td:nth-child(4)"))
+      == ["Red, skein 1 of lot C", "Red, skein 1 of lot C"]
+    expect thread_box(tab) == [
+      "Lot A", "True to color", "Skein 1", sealed,
+      "Lot C", "Clearly lighter", "Skein 1", "about 5.0 m",
+    ]
+    tab.reload()
+  }
+}
+
+test "a begun motif may be left short, and the list then asks for its new lot" {
+  tab = open_with(rose_begun_from_one_of_two(1000))
+  expect shopping_list(tab) == ["There's nothing to buy."]
+  change_lot(tab, "skein 1 of lot A", "C", shade: "Clearly lighter")
+  expect standings(tab) == ["2.7 m short in lot C"]
+  expect tab.has_text(css(".shortage"), "is begun in lot C, which is 2.7 m short.")
+  expect shopping_list(tab) == [
+    "If the shop has your lots",
+    "Buy 1 skein of 8 m from lot C.",
+    "If it hasn't",
+    "Buy nothing.",
+    "Rose (Banner) will still be short.",
+  ]
+}
+
+test "a lot that's left with no skeins goes, and one Undo brings it back" {
+  var diary = box_of([("A", 1), ("B", 1)])
+  diary.lots[lot_b].shade = 2
+  _ = draw(edit diary, "Rose", 400, 20, 20)
+  _ = draw(edit diary, "Peony", 400, 32, 20)
+  tab = open_with(diary)
+  list: List<Text> = [
+    "If the shop has your lots",
+    "Buy 1 skein of 8 m from lot B.",
+    "If it hasn't",
+    "Buy 2 skeins of 8 m from one new lot.",
+  ]
+  expect shopping_list(tab) == list
+  change_lot(tab, "skein 1 of lot B", "A")
+  expect thread_box(tab) == ["Lot A", "True to color", "Skein 1", sealed, "Skein 2", sealed]
+  expect standings(tab) == ["Planned in lot A", "Planned in lot A"]
+  expect shopping_list(tab) == ["There's nothing to buy."]
+  tab.click("Undo")
+  expect shopping_list(tab) == list
+  expect thread_box(tab) == [
+    "Lot A", "True to color", "Skein 1", sealed,
+    "Lot B", "Clearly lighter", "Skein 1", sealed,
+  ]
+}
+
+test "a lot stays for the sake of a skein that's used up" {
+  var diary = box_of([("A", 1), ("B", 2)])
+  edits.log(edit diary, january(1), :opened(SkeinId(3)))
+  edits.log(edit diary, january(2), :measured(SkeinId(3), 0, false))
+  tab = open_with(diary)
+  change_lot(tab, "skein 1 of lot B", "A")
+  expect thread_box(tab) == [
+    "Lot A", "True to color", "Skein 1", sealed, "Skein 2", sealed,
+    "Lot B", "True to color · 1 skein used up",
+  ]
+}
+
+test "a finished motif changes lot with its skein, and its neighbor follows" {
+  var diary = box_of([("A", 2)])
+  sew_from(edit diary, draw(edit diary, "Bud", 100, 20, 20), 1, 100)
+  _ = draw(edit diary, "Peony", 300, 32, 20)
+  tab = open_with(diary)
+
+  // The table has finished motifs last.
+  expect standings(tab) == ["Planned in lot A", "Finished in lot A"]
+  change_lot(tab, "skein 1 of lot A", "C")
+  expect standings(tab) == ["Planned in lot C", "Finished in lot C"]
+}
+
+test "the same lot changes nothing, a blank is refused, and another color's number is a new lot" {
+  var diary = box_of([("A", 2)])
+  blue = edits.add_color(edit diary, copy diary.colors[red])
+  diary.colors[blue].name = "Blue"
+  edits.buy(edit diary, Lot { color: blue, label: "7", shade: -1 }, 1, 8000)
+  tab = open_with(diary)
+  saved = tab.stored(:unsent, "thread-diary")
+  tab.click("Thread box")
+  tab.click("Change lot of skein 2 of lot A")
+  expect tab.value("Dye lot") == "A" and tab.is_visible("It will stay in lot A.")
+  tab.click("Save")
+  expect tab.count(css("dialog[open]")) == 0
+  change_lot(tab, "skein 2 of lot A", " ")
+  expect problems(tab)[0].starts_with("Enter the lot number")
+  tab.click("Cancel")
+  expect tab.is_disabled("Undo") and tab.stored(:unsent, "thread-diary") == saved
+  change_lot(tab, "skein 2 of lot A", " 7 ")
+  expect thread_box(tab) == [
+    "Lot A", "True to color", "Skein 1", sealed,
+    "Lot 7", "True to color", "Skein 1", sealed,
+    "Lot 7", "A touch darker", "Skein 1", sealed,
+  ]
+  expect tab.texts(css("[aria-label=Red] h4")) == ["Lot A", "Lot 7"]
+}
+
+const in_two_lots = "would be in two lots, with stitches from both this skein and another, and a motif never mixes lots."
+const or_delete = "If an entry names the wrong skein, delete that in the Diary."
+
+test "a motif that's from two skeins is named, and the lot can change once it's unpicked" {
+  var diary = rose_begun_from_one_of_two(700)
+  sew_from(edit diary, MotifId(1), 2, 100)
+  tab = open_with(diary)
+  change_lot(tab, "skein 2 of lot A", "C")
+  expect problems(tab)
+    == ["Rose (Banner) {in_two_lots} The lot can change once all of it is unpicked. {or_delete}"]
+  tab.click("Cancel")
+  expect tab.texts(css(".lot h4")) == ["Lot A"] and tab.is_disabled("Undo")
+  tab.click("Worktable")
+  log_stitches(tab, "400", button: "Unpick")
+  change_lot(tab, "skein 2 of lot A", "C")
+  tab.reload()
+  expect thread_box(tab) == [
+    "Lot A", "True to color", "Skein 1", "about 5.0 m",
+    "Lot C", "True to color", "Skein 1", "about 7.0 m",
+  ]
+}
+
+test "each motif that's in the way is named, even if it's finished, put away or removed" {
+  var diary = rose_begun_from_one_of_two(700)
+  cushion = add_commission(edit diary, "Cushion", 25)
+  bud = draw(edit diary, "Bud", 100, 60, 20)
+  poppy = draw(edit diary, "Poppy", 200, 20, 20, commission: cushion)
+  for motif in [bud, poppy] {
+    for skein in [1, 2] { sew_from(edit diary, motif, skein, 50) }
+  }
+
+  diary.commissions[cushion].is_put_away = true
+  (is_removed, cure) = each(
+    (false, "The lot can change once all of each is unpicked. {or_delete}"),
+    (true, "A motif that you've removed still counts, until its entries are deleted in the Diary."),
+  )
+  if is_removed { edits.remove_motif(edit diary, bud) }
+  tab = open_with(diary)
+  change_lot(tab, "skein 1 of lot A", "C")
+  expect problems(tab) == ["Bud (Banner) and Poppy (Cushion) {in_two_lots} {cure}"]
+}
