@@ -1,5 +1,5 @@
 // A skein that's filed under the wrong lot.
-import test_tabs { BrowserTab, css }
+import test_tabs { BrowserTab, css, open_blank_tab, open_tab }
 import ./pages {
   log_stitches, motif_figures, open_with, problems, shopping_list, skein_choices, standings,
 }
@@ -219,4 +219,62 @@ test "each motif that's in the way is named, even if it's finished, put away or 
   tab = open_with(diary)
   change_lot(tab, "skein 1 of lot A", "C")
   expect problems(tab) == ["Bud (Banner) and Poppy (Cushion) {in_two_lots} {cure}"]
+}
+
+test "the dialog goes by the diary as it is when she saves, whatever another tab has done" {
+  var diary = rose_begun_from_one_of_two(700)
+  edits.log(edit diary, january(2), :opened(SkeinId(2)))
+  tab = open_with(diary)
+  tab.click("Thread box")
+  tab.click("Change lot of skein 2 of lot A")
+  tab.type("Dye lot", "c")
+  tab.click("Clearly darker")
+  other = open_tab("/")
+  other.type("From", "2")
+  log_stitches(other, "10")
+  tab.click("Save")
+  expect problems(tab)[0].starts_with("Rose (Banner) would be in two lots")
+  other.click("Undo")
+  change_lot(other, "skein 1 of lot A", "C", shade: "Clearly lighter")
+  expect tab.is_visible("It will join lot C.")
+  tab.click("Save")
+  for each_tab in [tab, other] {
+    expect thread_box(each_tab)
+      == ["Lot C", "Clearly lighter", "Skein 1", "about 5.0 m", "Skein 2", "about 8.0 m"]
+  }
+}
+
+test "when a lot goes, another tab keeps its entry and closes its dialogs for that lot" {
+  var diary = box_of([("A", 1)])
+  sew_from(edit diary, draw(edit diary, "Rose", 1000, 20, 20), 1, 300)
+  tab = open_with(diary)
+  tab.type("Stitches", "50")
+  (editing, refiling) = (open_tab("/?screen=thread"), open_tab("/?screen=thread"))
+  editing.click("Edit lot A")
+  refiling.click("Change lot of skein 1 of lot A")
+  change_lot(open_tab("/"), "skein 1 of lot A", "C")
+  tab.click("Log stitches")
+  expect skein_choices(tab) == ["Skein 1 of lot C (about 4.5 m left)"]
+  for other in [editing, refiling] {
+    expect other.count(css("dialog[open]")) == 0
+    expect thread_box(other) == ["Lot C", "True to color", "Skein 1", "about 4.5 m"]
+  }
+}
+
+test "the sample's thread box and the dialog fit a phone" {
+  set_time_limit(2m)
+  tab = open_blank_tab()
+  if each(false, true) { tab.add_touch_screen() }
+  tab.resize(360, 740)
+  tab.visit("/?screen=thread")
+  expect not tab.overflows_horizontally(css("html, .color, .skein, .actions"))
+  tab.click("Change lot of skein 2 of lot 4471")
+  for lot in ["5120", "9"] {
+    tab.type("Dye lot", lot)
+    tab.click("Save")
+    expect problems(tab)[0].starts_with("Great rose (Rose tablecloth) would be in two lots")
+    expect not tab.overflows_horizontally(css("html, dialog[open]"))
+    box = tab.bounding_box(css("dialog[open]"))
+    expect box.x >= 0.0 and box.x + box.width <= 360.0
+  }
 }

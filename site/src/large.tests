@@ -57,6 +57,18 @@ test "a large diary can still be logged in" with test_tabs {
   expect motif_figures(tab) == ["510 of 600 stitches", "needs 99 cm"]
 }
 
+test "a skein with 500 entries changes lot in a large diary" with test_tabs {
+  set_time_limit(3m)
+  tab = open_with(busy_shop())
+  tab.click("Thread box")
+  tab.click(css("[aria-label='Color 1'] [aria-label='Change lot of skein 1 of lot L0']"))
+  tab.type("Dye lot", "L2")
+  tab.click("Save")
+  tab.click("Worktable")
+  expect motif_figures(tab) == ["500 of 600 stitches", "needs 1.1 m"]
+  expect skein_choices(tab) == ["Skein 1 of lot L2 (about 3.0 m left)"]
+}
+
 test "a large diary of the first version opens, and takes a correction and a new skein"
     with test_tabs {
   set_time_limit(3m)

@@ -73,6 +73,7 @@ test "every screen, dialog and message fits a phone, however long each name is" 
     ("Thread box", role(:button, "Edit {long}")),
     ("Thread box", role(:button, "Edit lot {long}1")),
     ("Thread box", role(:button, "Add skeins of {long}")),
+    ("Thread box", role(:button, "Change lot of skein 1 of lot {long}1")),
     ("Shopping list", role(:button, "Add 1 skein of {long} from lot {long}1")),
     ("Worktable", role(:button, "Edit {long}")),
     ("Worktable", role(:button, "Edit {long}1")),
@@ -111,5 +112,13 @@ test "every screen, dialog and message fits a phone, however long each name is" 
   }
 
   tab.type("From", "1")
+  expect_all_to_fit(tab)
+
+  // A skein joins another lot, with a toast.
+  tab.click(role(:tab, "Thread box"))
+  tab.click("Change lot of skein 1 of lot {long}1")
+  tab.type("Dye lot", "{long}2")
+  expect_all_to_fit(tab)
+  tab.click("Save")
   expect_all_to_fit(tab)
 }

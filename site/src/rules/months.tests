@@ -20,6 +20,7 @@ type Change =
   | remove_motif
   | shelve
   | buy
+  | change_lot
   | remove_lot
   | open
   | stitch
@@ -56,6 +57,7 @@ fn change_something(edit diary: Diary, edit rng: Rng) {
     :remove_motif => edits.remove_motif(edit it, motif)
     :shelve => it.commissions[commission].is_put_away = is_heads
     :buy => edits.buy(edit it, lot, 1, length + 500)
+    :change_lot => edits.change_lot(edit it, skein, lot.label, lot.shade)
     :remove_lot => edits.remove_lot(edit it, it.find_lot(color, lot.label) else LotId(0))
     :open => log(edit it, day, :opened(skein))
     :stitch => log(edit it, day, :stitched(motif, skein, count, stitch, strands))
