@@ -64,6 +64,33 @@ pub fn buy(edit diary: Diary, lot: Lot, count: Int, length: SkeinLength) {
 // Entries name a skein and not its lot, so its stitches go with it. `attempt` refuses this if that
 // leaves a motif in two lots. `shade` is only for a lot that its color doesn't have yet.
 pub fn change_lot(edit diary: Diary, id: SkeinId, label: Str, shade: Shade) {
+  spec was = old diary
+  claim succeeds == (was.skeins.get(id) is some(skein) and was.lots.has(skein.lot))
+  claim history.differ_only_in_lots(was, diary)
+
+  // No other skein changes lot.
+  claim every other: SkeinId {
+    other == id or diary.skeins.get(other) == was.skeins.get(other)
+  }
+
+  // It joins the lot that its color has by this number, and otherwise has a new one.
+  claim if succeeds {
+    color = was.lots[was.skeins[id].lot].color
+    lot = diary.skeins[id].lot
+    match was.find_lot(color, label) {
+      some(known) => lot == known
+      none => not was.lots.has(lot) and diary.lots.get(lot) == Lot { color, label, shade }
+    }
+  }
+
+  // Its old lot goes if that has no skeins now. Every other lot is as it was.
+  claim if succeeds {
+    every other, lot in was.lots {
+      is_emptied = other == was.skeins[id].lot and not diary.skeins.any((_, it) => it.lot == other)
+      diary.lots.get(other) == if is_emptied { none } else { some(lot) }
+    }
+  }
+
   from = diary.skeins.get(id)?.lot else fail Refusal.missing
   color = diary.lots.get(from)?.color else fail Refusal.missing
   to = diary.find_lot(color, label) else add_lot(edit diary, Lot { color, label, shade })

@@ -222,3 +222,21 @@ pub proof fn unpicking_returns_no_thread(
   history.unpicking_lowers_one_count(was.diary, motif, count, now.diary)
   tally.unpicking_spends_nothing(was.diary, motif, count, now.diary)
 }
+
+// Changing a skein's lot alters no count, no remaining length, and nothing that's been learned.
+pub proof fn changing_lots_moves_no_thread(was: Forecast, now: Forecast) {
+  require history.differ_only_in_lots(was.diary, now.diary)
+
+  // This holds of every forecast, since it was made by that call.
+  require Estimate.of(was.diary) returns _ and Estimate.of(now.diary) returns _
+  claim every motif: MotifId { now.done(motif) == was.done(motif) }
+  claim every skein, _ in was.diary.skeins { now.left(skein) == was.left(skein) }
+  claim every skein: SkeinId {
+    now.estimate.tally.usage.state(skein) == was.estimate.tally.usage.state(skein)
+  }
+
+  claim identical(now.estimate.rates, was.estimate.rates)
+  claim now.estimate.redo_percent == was.estimate.redo_percent
+
+  tally.lots_spend_nothing(was.diary, now.diary)
+}

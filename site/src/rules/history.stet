@@ -134,6 +134,16 @@ pub spec fn logs(before: Diary, event: Event, after: Diary) -> Bool {
     and identical(before, Diary { ..after, entries: before.entries })
 }
 
+// Whether all that differs is the lots, and which one each skein is of.
+pub spec fn differ_only_in_lots(before: Diary, after: Diary) -> Bool {
+  identical(before, Diary { ..after, lots: before.lots, skeins: before.skeins })
+    and have_same_lengths(before.skeins, after.skeins)
+}
+
+pub spec fn have_same_lengths(before: Map<SkeinId, Skein>, after: Map<SkeinId, Skein>) -> Bool {
+  every id: SkeinId { after.get(id)?.length == before.get(id)?.length }
+}
+
 // The rest is what follows for any log that can have happened.
 
 pub proof fn stays_within_its_motif(diary: Diary, end: Size) {

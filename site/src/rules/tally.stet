@@ -214,3 +214,32 @@ proof fn replays_alike(skeins: Map<SkeinId, Skein>, before: [Entry], after: [Ent
     }
   }
 }
+
+pub proof fn lots_spend_nothing(before: Diary, after: Diary) {
+  require history.differ_only_in_lots(before, after)
+  claim if Tally.of(before) returns was and Tally.of(after) returns now {
+    identical(now.usage, was.usage)
+  }
+
+  replays_alike_in_any_lots(before.skeins, after.skeins, before.entries)
+}
+
+proof fn replays_alike_in_any_lots(
+  before: Map<SkeinId, Skein>,
+  after: Map<SkeinId, Skein>,
+  entries: [Entry],
+) {
+  require history.have_same_lengths(before, after)
+  claim if usage_of(before, entries) returns was and usage_of(after, entries) returns now {
+    identical(now, was)
+  }
+
+  if usage_of(before, entries) returns _ and usage_of(after, entries) returns _ {
+    prove every at in 0..=entries.size {
+      identical(
+        usage_of.given(before, entries).after(at).usage,
+        usage_of.given(after, entries).after(at).usage,
+      )
+    }
+  }
+}
