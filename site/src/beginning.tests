@@ -1,8 +1,12 @@
 // The warning before a motif is begun from a skein that would leave some motif short.
+import random
 import test_tabs { BrowserTab, css }
 import ./pages { log_stitches, open_with, standings }
 import ./rules/diary { Diary }
 import ./rules/fixtures { add_commission, bare_banner, draw, lot_a, sew }
+import ./rules/forecast { Forecast }
+import ./rules/plain_patches { lacks }
+import ./rules/units { CommissionId, LotId, MotifId }
 
 with test_tabs
 
@@ -40,4 +44,48 @@ test "it isn't named for a skein of another lot" {
   expect warnings(tab) == [
     "The plan has this motif in lot B. Beginning it from this skein leaves nothing else short, but a change of lot may show more.",
   ]
+}
+
+// Two commissions want about all that two or three lots have, and some of their motifs are begun.
+fn tight_box(edit rng: random.Rng) -> Diary {
+  var diary = bare_banner(["A", "B", "C"][..2 + rng.below(2)])
+  _ = add_commission(edit diary, "Cushion", 30)
+  for name in ["Rose", "Bud", "Peony", "Daisy", "Poppy"] {
+    (commission, stitches) = (CommissionId(1 + rng.below(2)), 50 * (3 + rng.below(14)))
+    id = draw(edit diary, name, stitches, rng.below(121), rng.below(60), commission: commission)
+    if rng.below(4) == 0 {
+      sew(edit diary, id, LotId(1 + rng.below(diary.lots.size)), 100)
+    }
+  }
+
+  diary
+}
+
+// Those that would lack more thread than they do, and the motif itself if it would lack any.
+fn harmed_by(before: Forecast, motif: MotifId, lot: LotId) -> List<MotifId> {
+  var diary = copy before.diary
+  sew(edit diary, motif, lot, 1)
+  after = Forecast.of(diary)
+  diary.motifs.keys()
+    .filter(id => lacks(after, id) > if id == motif { 0 } else { lacks(before, id) })
+}
+
+test "the form names just the motifs that a first stitch would make short, or shorter" {
+  set_time_limit(2m)
+  var rng = random.new(each(0..60))
+  diary = tight_box(edit rng)
+  before = Forecast.of(diary)
+  tab = open_with(diary)
+  for id, motif in diary.motifs.filter((id, _) => before.done(id) == 0) {
+    show(tab, diary.commissions[motif.commission].name)
+    tab.click(motif.name)
+    for lot in diary.lots.keys() {
+      if before.standing(id).lot() == lot { continue }
+      tab.type("From", "{Int(lot)}")
+      said = warnings(tab).filter(it => not it.contains("would spoil")).join(" ")
+      harmed = harmed_by(before, id, lot)
+      expect diary.motifs.filter((_, it) => said.contains(it.name)).keys() == harmed
+      expect said.contains("nothing else short") == harmed.is_empty()
+    }
+  }
 }

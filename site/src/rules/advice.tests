@@ -72,7 +72,7 @@ test "beginning a motif in the wrong lot is seen to cost another its thread" {
   expect left_short_by(forecast, peony, SkeinId(2), january(1)) == [peony]
 }
 
-test "a motif that was short already is named only if it's the one being begun" {
+test "a motif that wasn't covered anyway is named only if it's the one being begun" {
   var diary = begun_rose()
   peony = add_motif(edit diary, satin(banner, "Peony", 900, 100))
   _ = add_motif(edit diary, satin(banner, "Dahlia", 900, 60))

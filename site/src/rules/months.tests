@@ -9,7 +9,7 @@ import ./diary { Color, Commission, Diary, Lot, Motif, Spot }
 import ./edits { attempt, log }
 import ./fixtures { add_commission, begun_rose, january, red, satin }
 import ./forecast { Forecast }
-import ./plain_patches { all_but, oldest_first, spoiled_or_passed_over }
+import ./plain_patches { all_but, lacks, oldest_first, spoiled_or_passed_over }
 import ./plain_shopping { expect_either_purchase_to_do }
 import ./seams
 import ./units { ColorId, CommissionId, LotId, MotifId, SkeinId, Stitch }
@@ -121,7 +121,7 @@ fn expect_advice_to_do(forecast: Forecast) {
 }
 
 // Whichever open skein she picks for a motif that isn't begun, the warning names just those that
-// its first stitch would leave short, and the patches that it would spoil.
+// its first stitch would make short or shorter, and the patches that it would spoil.
 fn expect_warning_before_beginning(forecast: Forecast, id: MotifId) {
   motif = forecast.diary.motifs[id]
   if forecast.done(id) > 0 { return }
@@ -131,8 +131,8 @@ fn expect_warning_before_beginning(forecast: Forecast, id: MotifId) {
     after = Forecast.of(diary)
     named = advice.left_short_by(forecast, id, skein, january(20))
     expect diary.motifs.all((other, _) => {
-      is_news = other == id or not forecast.standing(other).is_short()
-      named.has(other) == (is_news and after.standing(other).is_short())
+      known = if other == id { 0 } else { lacks(forecast, other) }
+      named.has(other) == (lacks(after, other) > known)
     })
 
     kept = all_but(forecast, motif.color, spoiled_or_passed_over(forecast, motif.color))

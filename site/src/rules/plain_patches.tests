@@ -18,6 +18,13 @@ pub fn need(forecast: Forecast, id: MotifId) -> Int {
   forecast.estimate.need(id, forecast.diary.motifs[id])
 }
 
+pub fn lacks(forecast: Forecast, id: MotifId) -> Int {
+  match forecast.standing(id) {
+    :stranded(_, length) | :uncovered(length) => length
+    else => 0
+  }
+}
+
 pub fn sewn_in(forecast: Forecast, id: MotifId) -> LotId? {
   forecast.estimate.tally.progress.lot(id)
 }
