@@ -46,6 +46,17 @@ test "it isn't named for a skein of another lot" {
   ]
 }
 
+test "those that would be short are told from those that would be shorter" {
+  var diary = short_rose_and_later_daisy(["A", "B"])
+  diary.motifs[MotifId(2)].stitches = 700
+  tab = open_with(diary)
+  show(tab, "Cushion")
+  tab.type("From", "1")
+  expect warnings(tab) == [
+    "The plan has this motif in lot B. Beginning it from this skein would leave Daisy short, and Rose shorter than before.",
+  ]
+}
+
 // Two commissions want about all that two or three lots have, and some of their motifs are begun.
 fn tight_box(edit rng: random.Rng) -> Diary {
   var diary = bare_banner(["A", "B", "C"][..2 + rng.below(2)])

@@ -1,7 +1,7 @@
 // How the page words lengths, names and the state of things.
 import locale
 import ./rules/diary { Diary, Shade }
-import ./rules/forecast { Standing }
+import ./rules/forecast { Forecast, Standing }
 import ./rules/refusal { Refusal }
 import ./rules/units { LotId, MotifId, SkeinId }
 
@@ -52,6 +52,16 @@ pub fn standing(diary: Diary, state: Standing) -> Text {
     :uncovered(_) => "Not covered"
     :put_away(_) => "Put away"
   }
+}
+
+// How a first stitch would leave these motifs, some of which may be begun and short already.
+pub fn left_short(forecast: Forecast, ids: [MotifId]) -> Text {
+  shorter = ids.filter(id => forecast.standing(id) is :stranded(_, _))
+  short = ids.filter(id => not shorter.has(id))
+  var parts = List<Text>()
+  if not short.is_empty() { parts.push("{motifs(forecast.diary, short)} short") }
+  if not shorter.is_empty() { parts.push("{motifs(forecast.diary, shorter)} shorter than before") }
+  parts.join(", and ")
 }
 
 // A lot's skeins are numbered in the order that they were added.

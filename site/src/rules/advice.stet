@@ -140,8 +140,8 @@ fn thread_used(forecast: Forecast, color: ColorId, event: Event) -> Int {
   forecast.estimate.rates.length_of(Map.of_pairs([(stitch, count * strands)]))
 }
 
-// The motifs that it would leave short to begin one from this open skein. That may be the motif
-// itself, or others whose thread it would take.
+// The motifs that it would make short, or shorter, to begin one from this open skein. That may be
+// the motif itself, or others whose thread it would take.
 pub fn left_short_by(
   forecast: Forecast,
   motif: MotifId,
@@ -152,7 +152,7 @@ pub fn left_short_by(
   after = Forecast.of(diary) catch _ { panic("any open skein of its color can begin a motif") }
   shortages(after)
     .flat_map(shortage => shortage.motifs)
-    .filter(id => id == motif or not forecast.standing(id).is_short())
+    .filter(id => id == motif or after.standing(id).missing() > forecast.standing(id).missing())
 }
 
 // The patches that the second purchase keeps whole now, and wouldn't if a motif were begun from

@@ -128,6 +128,10 @@ pub fn Standing.lot(self) -> LotId? {
 
 pub fn Standing.is_short(self) -> Bool { self is :stranded(_, _) | :uncovered(_) }
 
+pub fn Standing.missing(self) -> Int {
+  if self is :stranded(_, length) | :uncovered(length) { length } else { 0 }
+}
+
 // The motifs that a commission's design has now.
 pub fn Forecast.motifs_of(self, commission: CommissionId) -> List<MotifId> {
   @diary.motifs.filter((_, motif) => motif.commission == commission and not motif.is_dropped).keys()

@@ -185,7 +185,7 @@ view BeforeBeginning(motif: MotifId, skein: SkeinId?) {
         if short.is_empty() {
           "Beginning it from this skein leaves nothing else short, but a change of lot may show more."
         } else {
-          "Beginning it from this skein would leave {words.motifs(store.diary, short)} short."
+          "Beginning it from this skein would leave {words.left_short(store.forecast, short)}."
         }
       </p>
     }
