@@ -57,6 +57,22 @@ test "those that would be short are told from those that would be shorter" {
   ]
 }
 
+test "she's warned on the planned lot too, of a motif that the plan would then leave out" {
+  var diary = bare_banner(["A", "B"])
+  _ = draw(edit diary, "Rose", 550, 80, 40)
+  _ = draw(edit diary, "Bud", 350, 30, 60)
+  _ = draw(edit diary, "Peony", 550, 90, 50)
+  _ = draw(edit diary, "Daisy", 200, 20, 40, commission: add_commission(edit diary, "Cushion", 30))
+  tab = open_with(diary)
+  expect standings(tab) == ["Planned in lot A", "Planned in lot B", "Not covered"]
+  show(tab, "Cushion")
+  expect standings(tab) == ["Planned in lot B"] and tab.value("From") == "2"
+  expect warnings(tab) == ["Beginning it from this skein would leave Rose short."]
+  log_stitches(tab, "10")
+  show(tab, "Banner")
+  expect standings(tab) == ["Not covered", "Planned in lot A", "Not covered"]
+}
+
 // Two commissions want about all that two or three lots have, and some of their motifs are begun.
 fn tight_box(edit rng: random.Rng) -> Diary {
   var diary = bare_banner(["A", "B", "C"][..2 + rng.below(2)])
