@@ -97,22 +97,35 @@ fn harmed_by(before: Forecast, motif: MotifId, lot: LotId) -> List<MotifId> {
     .filter(id => lacks(after, id) > if id == motif { 0 } else { lacks(before, id) })
 }
 
+fn is_harmful_as_planned(forecast: Forecast) -> Bool {
+  forecast.diary.motifs.any(
+    (id, _) => forecast.standing(id) is :planned(lot)
+      and not harmed_by(forecast, id, lot).is_empty()
+  )
+}
+
 test "the form names just the motifs that a first stitch would make short, or shorter" {
   set_time_limit(2m)
-  var rng = random.new(each(0..60))
-  diary = tight_box(edit rng)
+  var rng = random.new(each(0..60)), diary = tight_box(edit rng)
+
+  // Few boxes have a plan that does harm when it's followed, so those are looked for.
+  if rng.below(4) == 0 {
+    while not is_harmful_as_planned(Forecast.of(diary)) { diary = tight_box(edit rng) }
+  }
+
   before = Forecast.of(diary)
   tab = open_with(diary)
   for id, motif in diary.motifs.filter((id, _) => before.done(id) == 0) {
     show(tab, diary.commissions[motif.commission].name)
-    tab.click(motif.name)
+    tab.press_in("{motif.name} on the cloth", "enter")
     for lot in diary.lots.keys() {
-      if before.standing(id).lot() == lot { continue }
       tab.type("From", "{Int(lot)}")
       said = warnings(tab).filter(it => not it.contains("would spoil")).join(" ")
       harmed = harmed_by(before, id, lot)
       expect diary.motifs.filter((_, it) => said.contains(it.name)).keys() == harmed
-      expect said.contains("nothing else short") == harmed.is_empty()
+      is_planned = before.standing(id).lot() == lot
+      expect said.contains("nothing else short") == (harmed.is_empty() and not is_planned)
+      expect said.is_empty() == (harmed.is_empty() and is_planned)
     }
   }
 }
