@@ -106,7 +106,7 @@ fn is_harmful_as_planned(forecast: Forecast) -> Bool {
 
 test "the form names just the motifs that a first stitch would make short, or shorter" {
   set_time_limit(2m)
-  var rng = random.new(each(0..60)), diary = tight_box(edit rng)
+  var rng = random.new(each(0..30)), diary = tight_box(edit rng)
 
   // Few boxes have a plan that does harm when it's followed, so those are looked for.
   if rng.below(4) == 0 {

@@ -6,6 +6,7 @@ import ./edits
 import ./estimate { Estimate }
 import ./forecast { Forecast }
 import ./patches { Patch }
+import ./planning
 import ./seams { Spacing }
 import ./units { ColorId, CommissionId, LotId, MotifId, SkeinId }
 
@@ -149,10 +150,18 @@ pub fn left_short_by(
   today: time.Date,
 ) -> List<MotifId> {
   diary = with_first_stitch(forecast.diary, motif, skein, today)
-  after = Forecast.of(diary) catch _ { panic("any open skein of its color can begin a motif") }
-  shortages(after)
-    .flat_map(shortage => shortage.motifs)
-    .filter(id => id == motif or after.standing(id).missing() > forecast.standing(id).missing())
+  estimate = Estimate.of(diary) catch _ { panic("any open skein of its color can begin a motif") }
+
+  // Planning is slow, and a stitch reaches other colors only by the share that's been unpicked.
+  is_share_the_same = estimate.redo_percent == forecast.estimate.redo_percent
+  diary.colors.keys()
+    .filter(color => color == diary.motifs[motif].color or not is_share_the_same)
+    .flat_map(color => planning.plan_color(diary, estimate, color).bookings)
+    .filter_map(booking => {
+      id = booking.demand.motif
+      known = if id == motif { 0 } else { forecast.standing(id).missing() }
+      if booking.missing > known { some(id) } else { none }
+    })
 }
 
 // The patches that the second purchase keeps whole now, and wouldn't if a motif were begun from

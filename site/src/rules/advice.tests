@@ -1,7 +1,7 @@
-import ./diary { Diary }
+import ./diary { Diary, Lot, Motif }
 import ./edits { add_motif, log }
 import ./fixtures {
-  banner, begun_rose, buy, january, old_lot, old_skein, one_rose, red, rose, satin,
+  add_commission, banner, begun_rose, buy, january, old_lot, old_skein, one_rose, red, rose, satin,
 }
 
 test "a change of lot is foreseen, with the two motifs where it shows most" {
@@ -80,4 +80,18 @@ test "a motif that wasn't covered anyway is named only if it's the one being beg
 
   // The peony would also take the thread that the bud has now, though not the begun rose's.
   expect left_short_by(Forecast.of(diary), peony, old_skein, january(1)) == [peony, bud]
+}
+
+test "a motif of another color is named, if one more stitch would change that color's plan" {
+  var diary = begun_rose()
+  log(edit diary, january(2), :unpicked(rose, 10))
+  bud = add_motif(edit diary, satin(banner, "Bud", 100, 60))
+  blue = edits.add_color(edit diary, copy diary.colors[red])
+  edits.buy(edit diary, Lot { color: blue, label: "B", shade: 0 }, 1, 8000)
+  cushion = add_commission(edit diary, "Cushion", 30)
+  _ = add_motif(edit diary, Motif { ..satin(banner, "Sloe", 670, 90), color: blue })
+  iris = add_motif(edit diary, Motif { ..satin(cushion, "Iris", 100, 90), color: blue })
+
+  // The share that's unpicked falls from 10% to 9%, and the sloe's need from 8.04 m to 7.97 m.
+  expect left_short_by(Forecast.of(diary), bud, old_skein, january(2)) == [iris]
 }

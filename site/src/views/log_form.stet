@@ -178,10 +178,13 @@ view BeforeBeginning(motif: MotifId, skein: SkeinId?) {
   live planned = store.forecast.standing(motif).lot()
 
   if skein is some(chosen) {
-    if store.forecast.lot_of(chosen) != @planned {
-      short = advice.left_short_by(store.forecast, motif, chosen, store.today)
+    is_off_plan = store.forecast.lot_of(chosen) != @planned
+    short = advice.left_short_by(store.forecast, motif, chosen, store.today)
+    if is_off_plan or not short.is_empty() {
       <p class="alert warning" role="status">
-        if @planned is some(lot) { "The plan has this motif in {words.lot(store.diary, lot)}. " }
+        if is_off_plan and @planned is some(lot) {
+          "The plan has this motif in {words.lot(store.diary, lot)}. "
+        }
         if short.is_empty() {
           "Beginning it from this skein leaves nothing else short, but a change of lot may show more."
         } else {
