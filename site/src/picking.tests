@@ -1,0 +1,58 @@
+// Which motif a press on the cloth goes to, where several reach.
+import test_tabs { BrowserTab, css }
+import ./pages { open_with }
+import ./rules/diary { Diary, Motif, Shape, Spot }
+import ./rules/edits
+import ./rules/fixtures { banner, bare_banner, satin }
+
+with test_tabs
+
+fn add(edit diary: Diary, name: Str, shape: Shape, spot: Spot) {
+  _ = edits.add_motif(edit diary, Motif { ..satin(banner, name, 100, 0), shape, spot })
+}
+
+fn in_the_hoop(tab: BrowserTab) -> Text { tab.texts(css("#motif-panel h2")).join("") }
+
+fn place(tab: BrowserTab, name: Str) -> Text? { tab.attribute("{name} on the cloth", "transform") }
+
+fn click_at(tab: BrowserTab, x: F64, y: F64) {
+  tab.point_at(css("#cloth"), x, y)
+  tab.pointer_down()
+  tab.pointer_up()
+}
+
+// Either may have been added first, and either may be in the hoop.
+fn open_berry_and_stem(is_berry_first: Bool, picked: Str) -> BrowserTab {
+  var diary = bare_banner(["A"])
+  berry = Spot { x: 48, y: 45, radius: 4 }
+  if is_berry_first { add(edit diary, "Berry", :berries, berry) }
+  add(edit diary, "Stem", :sprig, Spot { x: 60, y: 45, radius: 20 })
+  if not is_berry_first { add(edit diary, "Berry", :berries, berry) }
+  tab = open_with(diary)
+  tab.press_in("{picked} on the cloth", "enter")
+  tab
+}
+
+test "a click or a tap picks a small motif beside a larger one" {
+  tab = open_berry_and_stem(each(true, false), each("Stem", "Berry"))
+  is_touch = each(false, true)
+  for (x, name) in [(48.0, "Berry"), (60.0, "Stem"), (48.0, "Berry")] {
+    if is_touch {
+      tab.finger_down(css("#cloth"), x, 45.0)
+      tab.finger_up()
+    } else {
+      click_at(tab, x, 45.0)
+    }
+
+    expect in_the_hoop(tab) == name
+  }
+}
+
+test "a drag moves the small one, and leaves the larger where it is" {
+  tab = open_berry_and_stem(each(true, false), each("Stem", "Berry"))
+  tab.point_at(css("#cloth"), 48.0, 45.0)
+  tab.pointer_down()
+  tab.point_at(css("#cloth"), 32.0, 45.0)
+  tab.pointer_up()
+  expect place(tab, "Berry") == "translate(32 45)" and place(tab, "Stem") == "translate(60 45)"
+}
