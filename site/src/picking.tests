@@ -1,4 +1,5 @@
 // Which motif a press on the cloth goes to, where several reach.
+import random
 import test_tabs { BrowserTab, css }
 import ./pages { open_with }
 import ./rules/diary { Diary, Motif, Shape, Spot }
@@ -55,4 +56,32 @@ test "a drag moves the small one, and leaves the larger where it is" {
   tab.point_at(css("#cloth"), 32.0, 45.0)
   tab.pointer_up()
   expect place(tab, "Berry") == "translate(32 45)" and place(tab, "Stem") == "translate(60 45)"
+}
+
+// How far inside a motif's reach a point is.
+fn depth(spot: Spot, x: F64, y: F64) -> F64 {
+  F64(spot.radius) - (x - F64(spot.x)).hypot(y - F64(spot.y))
+}
+
+test "of all that reach a point, a click picks the smallest, and then the one added last" {
+  set_time_limit(2m)
+  var rng = random.new(each(0..6)), diary = bare_banner(["A"])
+  for number in 1..=8 {
+    radius = [4, 8, 8, 20][rng.below(4)]
+    spot = Spot { x: 48 + rng.below(25), y: 33 + rng.below(25), radius }
+    add(edit diary, "Motif {number}", :rose, spot)
+  }
+
+  tab = open_with(diary)
+  motifs = diary.motifs.values()
+  for _ in 0..25 {
+    (x, y) = (F64(45 + rng.below(31)), F64(30 + rng.below(31)))
+
+    // A pointer lands on a whole pixel, so on a motif's very edge it could be either side.
+    if motifs.any(it => depth(it.spot, x, y).abs() < 0.3) { continue }
+    reaching = motifs.filter(it => depth(it.spot, x, y) > 0.0)
+    smallest = reaching.map(it => it.spot.radius).min() else continue
+    click_at(tab, x, y)
+    expect reaching.last_where(it => it.spot.radius == smallest)?.name == in_the_hoop(tab)
+  }
 }
