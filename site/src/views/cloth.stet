@@ -13,6 +13,10 @@ pub view Cloth(commission: CommissionId) {
   var held: (MotifId, Spot)? = none
   var pressed_at = (0.0, 0.0)
 
+  // A press goes to whichever motif is drawn last. Those of one size stay in the order of adding.
+  live largest_first =
+    store.forecast.motifs_of(commission).sorted_by(id => -store.diary.motifs[id].spot.radius)
+
   live drag = dragging.drag<MotifId>(
     on.lift: lift(value),
     on.follow: follow(),
@@ -51,7 +55,7 @@ pub view Cloth(commission: CommissionId) {
   >
     <svg id="cloth" viewBox="0 0 {cloth_width} {cloth_height}" role="group" aria-label="The cloth">
       if selection.motif is some(id) { <Hoop spot={shown_spot(id)}/> }
-      for id in store.forecast.motifs_of(commission) key id {
+      for id in @largest_first key id {
         <Piece
           id={id}
           spot={shown_spot(id)}
