@@ -1,11 +1,11 @@
-// A skein that's filed under the wrong lot.
+// A skein that's filed under the wrong lot, or a whole lot that has the wrong number.
 import test_tabs { BrowserTab, css, open_blank_tab, open_tab }
 import ./pages {
   log_stitches, motif_figures, open_with, problems, shopping_list, skein_choices, standings,
 }
 import ./rules/diary { Diary, Lot }
 import ./rules/edits
-import ./rules/fixtures { add_commission, bare_banner, draw, january, lot_b, red }
+import ./rules/fixtures { add_commission, bare_banner, draw, january, lot_a, lot_b, red, sew }
 import ./rules/units { MotifId, SkeinId }
 
 with test_tabs
@@ -181,6 +181,7 @@ test "the same lot changes nothing, a blank is refused, and another color's numb
 
 const in_two_lots = "would be in two lots, with stitches from both this skein and another, and a motif never mixes lots."
 const or_delete = "If an entry names the wrong skein, delete that in the Diary."
+const or_edit = "If all of this lot's skeins have the wrong number, edit the lot instead."
 
 test "a motif that's from two skeins is named, and the lot can change once it's unpicked" {
   var diary = rose_begun_from_one_of_two(700)
@@ -276,5 +277,66 @@ test "the sample's thread box and the dialog fit a phone" {
     expect not tab.overflows_horizontally(css("html, dialog[open]"))
     box = tab.bounding_box(css("dialog[open]"))
     expect box.x >= 0.0 and box.x + box.width <= 360.0
+  }
+}
+
+fn type_lot_number(tab: BrowserTab, lot: Str, number: Str) {
+  tab.click("Thread box")
+  tab.click(css("[aria-label=Red] [aria-label='Edit lot {lot}']"))
+  tab.type("Dye lot", number)
+}
+
+test "a mistyped lot joins the right one, though a motif has used two of its skeins" {
+  var diary = box_of([("4471", 2), ("4417", 2)])
+  rose = draw(edit diary, "Rose", 2000, 20, 20)
+  sew_from(edit diary, rose, 3, 800)
+  edits.log(edit diary, january(2), :measured(SkeinId(3), 0, true))
+  sew_from(edit diary, rose, 4, 100)
+  tab = open_with(diary)
+  expect standings(tab) == ["5.1 m short in lot 4417"]
+  change_lot(tab, "skein 2 of lot 4417", "4471")
+  expect problems(tab)[0].starts_with("Rose (Banner) {in_two_lots}")
+  expect problems(tab)[0].ends_with(or_edit)
+  tab.click("Cancel")
+  type_lot_number(tab, "4417", "4471")
+  expect tab.texts(css("dialog [role=status]"))
+    == ["All of this lot's skeins will join lot 4471, with their stitches, and lot 4417 will go."]
+  tab.click("Save lot")
+  expect tab.count(css("dialog[open]")) == 0
+  expect thread_box(tab) == [
+    "Lot 4471", "True to color · 1 skein used up",
+    "Skein 4", "about 7.0 m", "Skein 1", sealed, "Skein 2", sealed,
+  ]
+  expect standings(tab) == ["Under way in lot 4471"]
+  expect motif_figures(tab)[0] == "900 of 2,000 stitches"
+  expect skein_choices(tab) == ["Skein 4 of lot 4471 (about 7.0 m left)"]
+    and tab.value("From") == "4"
+  expect shopping_list(tab) == ["There's nothing to buy."]
+  tab.click("Undo")
+  expect standings(tab) == ["5.1 m short in lot 4417"] and tab.is_disabled("Undo")
+}
+
+test "the lot that stays keeps its number and its shade, and another color's is left alone" {
+  var diary = bare_banner(["A", "B"])
+  diary.lots[lot_b].shade = -2
+  blue = edits.add_color(edit diary, copy diary.colors[red])
+  diary.colors[blue].name = "Blue"
+  edits.buy(edit diary, Lot { color: blue, label: "B", shade: 1 }, 1, 8000)
+  sew(edit diary, draw(edit diary, "Rose", 400, 20, 20), lot_a, 100)
+  sew(edit diary, draw(edit diary, "Peony", 400, 32, 20), lot_b, 100)
+  tab = open_with(diary)
+  expect tab.texts(css(".lot-change p")) == ["It's likely to show, since Rose and Peony touch."]
+  type_lot_number(tab, "A", " b")
+  tab.click("Save lot")
+  for _ in 0..2 {
+    expect thread_box(tab) == [
+      "Lot B", "Clearly darker", "Skein 1", "about 7.0 m", "Skein 2", "about 7.0 m",
+      "Lot B", "A touch lighter", "Skein 1", sealed,
+    ]
+    expect standings(tab) == ["Under way in lot B", "Under way in lot B"]
+    expect tab.count(css(".all-clear")) == 1
+    tab.press_in("Rose on the cloth", "enter")
+    expect tab.value("From") == "1" and skein_choices(tab)[0].starts_with("Skein 1 of lot B")
+    tab.reload()
   }
 }
