@@ -1,4 +1,6 @@
 // A skein that's filed under the wrong lot, or a whole lot that has the wrong number.
+import json
+import random
 import test_tabs { BrowserTab, css, open_blank_tab, open_tab }
 import ./pages {
   log_stitches, motif_figures, open_with, problems, shopping_list, skein_choices, standings,
@@ -6,7 +8,8 @@ import ./pages {
 import ./rules/diary { Diary, Lot }
 import ./rules/edits
 import ./rules/fixtures { add_commission, bare_banner, draw, january, lot_a, lot_b, red, sew }
-import ./rules/units { MotifId, SkeinId }
+import ./rules/units { LotId, MotifId, SkeinId }
+import ./store
 
 with test_tabs
 
@@ -339,4 +342,48 @@ test "the lot that stays keeps its number and its shade, and another color's is 
     expect tab.value("From") == "1" and skein_choices(tab)[0].starts_with("Skein 1 of lot B")
     tab.reload()
   }
+}
+
+// Three lots have their skeins in any order, and each has a motif that's stitched from them.
+fn worked_box(edit rng: random.Rng) -> Diary {
+  var diary = box_of([("A", 1), ("B", 1), ("C", 1)])
+  for _, edit lot in diary.lots { lot.shade = rng.below(5) - 2 }
+  for x in [20, 32, 90] { _ = draw(edit diary, "Rose", 900, x, 20) }
+  for _ in 0..6 {
+    edits.add_skeins(edit diary, LotId(1 + rng.below(3)), 1, 8000)
+  }
+
+  for id, skein in copy diary.skeins {
+    if rng.below(3) == 0 { continue }
+    sew_from(edit diary, MotifId(Int(skein.lot)), Int(id), 100)
+    if rng.below(2) == 0 {
+      edits.log(edit diary, january(3), :measured(id, 3000 * rng.below(3), true))
+    }
+  }
+
+  diary
+}
+
+fn saved_diary(tab: BrowserTab) -> Diary? {
+  store.read_saved(try tab.stored(:unsent, "thread-diary"))?.diary
+}
+
+test "whatever has been stitched, any lot can join any other, and nothing else changes" {
+  var rng = random.new(each(0..12))
+  diary = worked_box(edit rng)
+  at = rng.below(3)
+  (from, to) = (LotId(1 + at), LotId(1 + (at + 1 + rng.below(2)) % 3))
+  tab = open_with(diary)
+  type_lot_number(tab, diary.lots[from].label, "{diary.lots[to].label.lower_ascii()} ")
+  tab.click("Save lot")
+  var joined = copy diary
+  joined.lots.retain((id, _) => id != from)
+  for _, edit skein in joined.skeins {
+    if skein.lot == from { skein.lot = to }
+  }
+
+  // JSON has the lots and the skeins in their order, which `==` would overlook.
+  expect saved_diary(tab).map(it => json.encode(it)) == json.encode(joined)
+  tab.click("Undo")
+  expect saved_diary(tab).map(it => json.encode(it)) == json.encode(diary)
 }
