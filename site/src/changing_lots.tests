@@ -191,8 +191,9 @@ test "a motif that's from two skeins is named, and the lot can change once it's 
   sew_from(edit diary, MotifId(1), 2, 100)
   tab = open_with(diary)
   change_lot(tab, "skein 2 of lot A", "C")
-  expect problems(tab)
-    == ["Rose (Banner) {in_two_lots} The lot can change once all of it is unpicked. {or_delete}"]
+  expect problems(tab) == [
+    "Rose (Banner) {in_two_lots} The lot can change once all of it is unpicked. {or_delete} {or_edit}",
+  ]
   tab.click("Cancel")
   expect tab.texts(css(".lot h4")) == ["Lot A"] and tab.is_disabled("Undo")
   tab.click("Worktable")
@@ -222,7 +223,7 @@ test "each motif that's in the way is named, even if it's finished, put away or 
   if is_removed { edits.remove_motif(edit diary, bud) }
   tab = open_with(diary)
   change_lot(tab, "skein 1 of lot A", "C")
-  expect problems(tab) == ["Bud (Banner) and Poppy (Cushion) {in_two_lots} {cure}"]
+  expect problems(tab) == ["Bud (Banner) and Poppy (Cushion) {in_two_lots} {cure} {or_edit}"]
 }
 
 test "the dialog goes by the diary as it is when she saves, whatever another tab has done" {
@@ -341,6 +342,32 @@ test "the lot that stays keeps its number and its shade, and another color's is 
     tab.press_in("Rose on the cloth", "enter")
     expect tab.value("From") == "1" and skein_choices(tab)[0].starts_with("Skein 1 of lot B")
     tab.reload()
+  }
+}
+
+test "a lot's own number in another case joins nothing, and its shade can still be changed" {
+  tab = open_with(box_of([("A", 1), ("B", 1)]))
+  type_lot_number(tab, "A", "b")
+  expect tab.count(css("dialog [role=status]")) == 1 and not tab.is_visible("Clearly darker")
+  tab.type("Dye lot", " a")
+  expect tab.count(css("dialog [role=status]")) == 0
+  tab.click("Clearly darker")
+  tab.click("Save lot")
+  expect thread_box(tab)
+    == ["Lot a", "Clearly darker", "Skein 1", sealed, "Lot B", "True to color", "Skein 1", sealed]
+}
+
+test "a join goes by the diary as it is when she saves, and closes another tab's dialog" {
+  tab = open_with(box_of([("A", 1), ("B", 1)]))
+  type_lot_number(tab, "A", "C")
+  (other, editing) = (open_tab("/"), open_tab("/"))
+  type_lot_number(editing, "A", "D")
+  type_lot_number(other, "B", "c")
+  other.click("Save lot")
+  expect tab.has_text(css("dialog [role=status]"), "will join lot c,")
+  tab.click("Save lot")
+  for each_tab in [tab, other, editing] {
+    expect thread_box(each_tab) == ["Lot c", "True to color", "Skein 1", sealed, "Skein 2", sealed]
   }
 }
 

@@ -89,9 +89,9 @@ test "colors and lots can be corrected, but not removed once they're used" {
   tab.click("Edit lot A1")
   tab.click("Remove")
   expect problems(tab) == ["A skein of this lot has been opened, so it has to stay."]
-  tab.type("Dye lot", "b2")
+  tab.type("Dye lot", " ")
   tab.click("Save lot")
-  expect problems(tab) == ["This color already has a lot B2."]
+  expect problems(tab) == ["Give the lot a number."]
   tab.type("Dye lot", "A7")
   tab.click("Save lot")
   tab.click("Edit lot B2")

@@ -115,7 +115,7 @@ pub fn refused_lot_change(diary: Diary, reason: Refusal) -> Text {
     "The lot can change once all of {if mixed.size == 1 { "it" } else { "each" }} is unpicked. If an entry names the wrong skein, delete that in the Diary."
   }
 
-  "{named} would be in two lots, with stitches from both this skein and another, and a motif never mixes lots. {cure}"
+  "{named} would be in two lots, with stitches from both this skein and another, and a motif never mixes lots. {cure} If all of this lot's skeins have the wrong number, edit the lot instead."
 }
 
 pub table shade(value: Shade) -> Str {

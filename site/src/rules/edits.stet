@@ -98,6 +98,39 @@ pub fn change_lot(edit diary: Diary, id: SkeinId, label: Str, shade: Shade) {
   if not diary.skeins.any((_, skein) => skein.lot == from) { remove_lot(edit diary, from) }
 }
 
+// If another lot of its color has this number, it joins that one, which keeps its own shade.
+pub fn edit_lot(edit diary: Diary, id: LotId, label: Str, shade: Shade) {
+  spec was = old diary
+  claim succeeds == was.lots.has(id)
+  claim history.differ_only_in_lots(was, diary)
+
+  // Every other lot stays as it was.
+  claim every other: LotId { other == id or diary.lots.get(other) == was.lots.get(other) }
+
+  // In a join all of its skeins move, and no others, and it goes. Otherwise none moves.
+  claim if succeeds {
+    color = was.lots[id].color
+    if was.find_lot(color, label) is some(known) and known != id {
+      not diary.lots.has(id) and every skein, it in was.skeins {
+        diary.skeins.get(skein)?.lot == if it.lot == id { known } else { it.lot }
+      }
+    } else {
+      diary.lots.get(id) == Lot { color, label, shade } and identical(diary.skeins, was.skeins)
+    }
+  }
+
+  color = diary.lots.get(id)?.color else fail Refusal.missing
+  if diary.find_lot(color, label) is some(known) and known != id {
+    for _, edit skein in diary.skeins {
+      if skein.lot == id { skein.lot = known }
+    }
+
+    remove_lot(edit diary, id)
+  } else {
+    diary.lots[id] = Lot { color, label, shade }
+  }
+}
+
 pub fn add_commission(edit diary: Diary, commission: Commission) -> CommissionId {
   claim not (old diary.commissions).has(result)
 

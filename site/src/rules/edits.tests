@@ -131,9 +131,12 @@ test "a motif that's from two skeins is in the way until all of it is unpicked" 
   add_skeins(edit diary, old_lot, 1, 8000)
   log(edit diary, january(2), :opened(second))
   log(edit diary, january(2), :stitched(rose, second, 50, :satin, 2))
-  log(edit diary, january(3), :unpicked(rose, 149))
+
+  // It isn't enough to unpick as many as came from that skein.
+  unpicked = each(50, 149)
+  log(edit diary, january(3), :unpicked(rose, unpicked))
   expect attempt(edit diary, it => change_lot(edit it, second, "B2", 0)) fails :mixes_lots(_)
-  log(edit diary, january(3), :unpicked(rose, 1))
+  log(edit diary, january(3), :unpicked(rose, 150 - unpicked))
   log(edit diary, january(4), :stitched(rose, old_skein, 10, :satin, 2))
   attempt(edit diary, it => change_lot(edit it, second, "B2", 0))
   expect Tally.of(diary).progress.lot(rose) == old_lot

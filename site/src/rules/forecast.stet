@@ -227,7 +227,8 @@ pub proof fn unpicking_returns_no_thread(
   tally.unpicking_spends_nothing(was.diary, motif, count, now.diary)
 }
 
-// Changing a skein's lot alters no count, no remaining length, and nothing that's been learned.
+// Changing a skein's lot, or joining two lots, alters no count, no remaining length, and nothing
+// that's been learned.
 pub proof fn changing_lots_moves_no_thread(was: Forecast, now: Forecast) {
   require history.differ_only_in_lots(was.diary, now.diary)
 

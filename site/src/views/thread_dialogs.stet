@@ -150,16 +150,14 @@ pub view LotDialog(id: LotId, on.close) {
   var problem: Text? = none
 
   live color = store.diary.lots[id].color
+  live known_lot = store.diary.find_lot(@color, @label)
 
   fn save() {
-    lot = Lot { color: @color, label: unicode.trim(@label), shade: @shade }
-    if lot.label.is_empty() {
+    (edited, typed, chosen) = (id, Text(unicode.trim(@label)), @shade)
+    if typed.is_empty() {
       @problem = "Give the lot a number."
-    } else if store.diary.find_lot(@color, lot.label) is some(other) and other != id {
-      @problem = "This color already has a {words.lot(store.diary, other)}."
     } else {
-      edited = id
-      store.change(it => it.lots[edited] = lot)
+      store.change(it => edits.edit_lot(edit it, edited, typed, chosen))
       on.close()
     }
   }
@@ -179,7 +177,13 @@ pub view LotDialog(id: LotId, on.close) {
     on.close={on.close()}
   >
     <label>"Dye lot" <input autocomplete="off" value={edit @label}/></label>
-    <ShadeField color={@color} shade={edit @shade}/>
+    if @known_lot is some(known) and known != id {
+      <p class="muted" role="status">
+        "All of this lot's skeins will join {words.lot(store.diary, known)}, with their stitches, and {words.lot(store.diary, id)} will go."
+      </p>
+    } else {
+      <ShadeField color={@color} shade={edit @shade}/>
+    }
     view other_buttons() { <RemoveButton on.click={remove()}/> }
   </FormDialog>
 }
