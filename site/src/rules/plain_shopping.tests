@@ -10,7 +10,7 @@ import ./plain_patches {
 import ./shopping { Item }
 import ./units { ColorId, LotId, MotifId }
 
-fn lots_of(forecast: Forecast, color: ColorId) -> List<LotId> {
+pub fn lots_of(forecast: Forecast, color: ColorId) -> List<LotId> {
   forecast.diary.lots.filter((_, it) => it.color == color).keys()
 }
 
@@ -28,7 +28,7 @@ fn loose_needs(forecast: Forecast, color: ColorId, named: [List<MotifId>]) -> Li
   patches.map(it => unbegun_need(forecast, it)) + motifs.map(id => need(forecast, id))
 }
 
-fn can_all_go_in(needs: [Int], rooms: [Int]) -> Bool {
+pub fn can_all_go_in(needs: [Int], rooms: [Int]) -> Bool {
   first = needs.first() else return true
   if needs.sum() > rooms.sum() { return false }
   any at, length in rooms {
