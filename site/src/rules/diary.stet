@@ -138,6 +138,11 @@ pub fn Diary.queue(self) -> List<CommissionId> {
   @commissions.keys().sorted_by(id => (@commissions[id].is_put_away, @commissions[id].due))
 }
 
+// The place of a motif's commission in the queue.
+pub fn Diary.rank(self, motif: Motif) -> Size {
+  @queue().find(motif.commission) else panic("a motif has no commission")
+}
+
 pub fn Diary.color_of(self, skein: Skein) -> ColorId? { @lots.get(skein.lot)?.color }
 
 // "A1" and " a1" are one lot, or a begun motif could be kept from thread that matches it.

@@ -1,12 +1,10 @@
 // Makes a color's plan from the diary. Every commission is in the one plan, so they can't each
 // count on the same thread.
-import ./allotment { Allotment, Parcel }
 import ./diary { Diary, Motif }
 import ./estimate { Estimate }
-import ./patches
 import ./plan { Demand, Plan, Stock }
-import ./search { Job, Stitched, Supply }
 import ./units { ColorId, LotId, MotifId }
+import ./wishing
 
 pub fn plan_color(diary: Diary, estimate: Estimate, color: ColorId) -> Plan {
   claim lists_the_skeins(diary, estimate, color, result.stock)
@@ -14,7 +12,7 @@ pub fn plan_color(diary: Diary, estimate: Estimate, color: ColorId) -> Plan {
 
   stock = stock_of(diary, estimate, color)
   demands = demands_of(diary, estimate, color)
-  Plan(stock, with_wishes(demands, find_wishes(diary, estimate, color, demands)))
+  Plan(stock, with_wishes(demands, wishing.find_wishes(diary, estimate, color, demands)))
 }
 
 // A plan draws on all the skeins of its color as they are now, on no others, and on none twice.
@@ -115,7 +113,7 @@ fn demands_of(diary: Diary, estimate: Estimate, color: ColorId) -> List<Demand> 
     }
   }
 
-  demands.sorted_by(demand => (rank(diary, diary.motifs[demand.motif]), -demand.need))
+  demands.sorted_by(demand => (diary.rank(diary.motifs[demand.motif]), -demand.need))
 }
 
 // The motifs that the search left waiting come last, so that they can't take what it meant for
@@ -134,63 +132,4 @@ fn with_wishes(demands: [Demand], wishes: Map<MotifId, LotId>) -> List<Demand> {
   demands
     .map(demand => Demand { ..demand, wish: wishes.get(demand.motif) })
     .sorted_by(demand => demand.wish is none)
-}
-
-fn rank(diary: Diary, motif: Motif) -> Size {
-  diary.queue().find(motif.commission) else panic("a motif has no commission")
-}
-
-// Patches are kept whole if the box has the thread for that. Otherwise each motif goes by itself.
-fn find_wishes(
-  diary: Diary,
-  estimate: Estimate,
-  color: ColorId,
-  demands: [Demand],
-) -> Map<MotifId, LotId> {
-  whole = Allotment.of_box(diary, estimate, color, patches.of_color(diary, estimate, color))
-  if whole.fit() is some(places) { return search_lots(diary, estimate, color, whole, places) }
-  rooms = allotment.rooms_of(allotment.spare_by_lot(diary, estimate, color))
-  parcels = demands
-    .filter(demand => demand.begun_in is none)
-    .map(demand => Parcel { motifs: [demand.motif], need: demand.need })
-  search_lots(diary, estimate, color, Allotment { rooms, parcels }, none)
-}
-
-fn search_lots(
-  diary: Diary,
-  estimate: Estimate,
-  color: ColorId,
-  allotted: Allotment,
-  known_fit: List<Size>?,
-) -> Map<MotifId, LotId> {
-  supplies = allotted.rooms.map((lot, room) => Supply { lot, shade: diary.lots[lot].shade, room })
-
-  // A motif that's tied to a lot is as good as stitched in it.
-  stitched = diary.motifs.filter_map((id, motif) => {
-    if motif.color != color or not diary.is_wanted(motif) { return none }
-    lot = estimate.tally.progress.lot(id) else try allotted.tied.get(id)
-    Stitched { rank: rank(diary, motif), spot: motif.spot, lot }
-  })
-
-  jobs = allotted.parcels.map(parcel => Job {
-    rank: rank(diary, diary.motifs[parcel.motifs[0]]),
-    spots: parcel.motifs.map(id => diary.motifs[id].spot),
-    need: parcel.need,
-  })
-
-  order = List.filled_by(jobs.size, at => at).sorted_by(at => (jobs[at].rank, -jobs[at].need))
-  chosen = search.choose_lots(
-    order.map(at => jobs[at]),
-    stitched,
-    supplies,
-    known_fit: known_fit.map(places => order.map(at => places[at])),
-  )
-
-  var wishes = copy allotted.tied
-  for turn, choice in chosen {
-    lot = choice else continue
-    for id in allotted.parcels[order[turn]].motifs { wishes[id] = lot }
-  }
-
-  wishes
 }

@@ -8,6 +8,7 @@ import ./fixtures {
 }
 import ./forecast { Forecast }
 import ./plain_patches { all_but, are_whole, spoiled_or_passed_over }
+import ./search { Job, Stitched, Supply }
 import ./units { CommissionId, SkeinId }
 
 type Small = Int where 0 <= it <= 9
