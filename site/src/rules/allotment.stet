@@ -124,3 +124,13 @@ pub fn Allotment.fit(self) -> List<Size>? {
   places = packing.pack(@needs(), @rooms.values())
   if places.has(none) { none } else { places.filter_map(place => place) }
 }
+
+// A lot for each of its motifs, if they all fit in the box.
+pub fn Allotment.lots(self) -> Map<MotifId, LotId>? {
+  var lots = copy @tied
+  for at, place in try @fit() {
+    for id in @parcels[at].motifs { lots[id] = @rooms.key_at(place) }
+  }
+
+  lots
+}

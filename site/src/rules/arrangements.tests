@@ -13,6 +13,16 @@ pub fn can_be_done(jobs: [Job], supplies: [Supply], arrangement: [Int]) -> Bool 
   score(jobs, [], supplies, arrangement) is not none
 }
 
+pub fn the_best(
+  jobs: [Job],
+  stitched: [Stitched],
+  supplies: [Supply],
+  among: [List<Int>],
+) -> List<List<Int>> {
+  best = among.filter_map(it => score(jobs, stitched, supplies, it)).min() else return []
+  among.filter(it => score(jobs, stitched, supplies, it) == best)
+}
+
 pub fn expect_the_best(
   jobs: [Job],
   stitched: [Stitched],

@@ -100,7 +100,8 @@ fn expect_lot_changes(forecast: Forecast, commission: CommissionId, color: Color
   }
 }
 
-// One new lot of just the length that's advised covers every motif that isn't begun.
+// One new lot of just the length that's advised covers every motif that isn't begun. The exception
+// is in a later commission that has a begun motif short, since no patch is split for that.
 fn expect_advice_to_do(forecast: Forecast) {
   var diary = copy forecast.diary
   for shortage in advice.shortages(forecast) {
@@ -117,7 +118,12 @@ fn expect_advice_to_do(forecast: Forecast) {
   }
 
   after = Forecast.of(diary)
-  expect not diary.motifs.any((id, _) => after.standing(id) is :uncovered(_))
+  for id, motif in diary.motifs {
+    if after.standing(id) is not :uncovered(_) { continue }
+    expect diary.rank(motif) > 0
+      and after.motifs_of(motif.commission)
+        .any(it => diary.motifs[it].color == motif.color and after.standing(it) is :stranded(_, _))
+  }
 }
 
 // Whichever open skein she picks for a motif that isn't begun, the warning names just those that

@@ -132,3 +132,9 @@ pub fn Patch.tied_to(self, estimate: Estimate) -> LotId? {
 pub fn Patch.unbegun(self, estimate: Estimate) -> List<MotifId> {
   @motifs.filter(id => estimate.tally.progress.lot(id) is none)
 }
+
+// Whether all of it would be in one lot, if its unbegun motifs had these.
+pub fn Patch.is_whole_with(self, estimate: Estimate, wishes: Map<MotifId, LotId>) -> Bool {
+  lots = @motifs.filter_map(id => estimate.tally.progress.lot(id) else try wishes.get(id))
+  lots.size == @motifs.size and lots.all(lot => lot == lots[0])
+}

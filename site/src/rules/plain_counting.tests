@@ -6,8 +6,13 @@ import ./plain_patches {
 import ./plain_shopping { can_all_go_in, lots_of }
 import ./units { ColorId, MotifId }
 
-// `aside` are the motifs of spoiled patches that get thread in their commission's turn.
-pub data Counted { patches: List<List<MotifId>> = [], aside: List<MotifId> = [] }
+// `aside` are the motifs of spoiled patches that get thread in their commission's turn, and
+// `left_out` are those that don't.
+pub data Counted {
+  patches: List<List<MotifId>> = [],
+  aside: List<MotifId> = [],
+  left_out: List<MotifId> = [],
+}
 
 fn can_keep(forecast: Forecast, color: ColorId, counted: Counted) -> Bool {
   rooms = lots_of(forecast, color).map(lot => {
@@ -32,7 +37,7 @@ pub fn count(forecast: Forecast, color: ColorId) -> Counted {
     unbegun = named.flat_map(it => it).filter(id => own.has(id) and sewn_in(forecast, id) is none)
     for id in unbegun.sorted_by(id => (need(forecast, id), Int(id))) {
       with_it = Counted { ..counted, aside: counted.aside + [id] }
-      if can_keep(forecast, color, with_it) { counted = with_it }
+      if can_keep(forecast, color, with_it) { counted = with_it } else { counted.left_out.push(id) }
     }
   }
 

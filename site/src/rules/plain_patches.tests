@@ -101,7 +101,7 @@ pub fn spoiled_or_passed_over(forecast: Forecast, color: ColorId) -> List<List<M
 }
 
 // Whether each of these patches is in one lot, if the unbegun motifs get the lots that are
-// numbered.
+// numbered. One that gets 0 has to wait.
 pub fn are_whole(
   forecast: Forecast,
   patches: [List<MotifId>],
@@ -115,7 +115,7 @@ pub fn are_whole(
       sewn_in(forecast, id) else panic("it's begun")
     })
 
-    used.all(lot => lot == used[0])
+    used.all(lot => lot == used[0] and lot != LotId(0))
   })
 }
 

@@ -130,4 +130,9 @@ pub fn expect_either_purchase_to_do(forecast: Forecast, color: ColorId, shade: S
   expect motifs_of(new_lot.spoiled) == spoiled_or_passed_over(forecast, color)
   expect new_lot.short.all(id => sewn_in(forecast, id) is not none)
   expect_only_these(Forecast.of(diary), color, new_lot.short, motifs_of(new_lot.spoiled))
+  if new_lot.only_to_cover is some(count) {
+    var covered = copy forecast.diary
+    edits.buy(edit covered, Lot { color, label: "New", shade }, count, sold_in)
+    expect short_motifs(Forecast.of(covered), color) == Set.of(new_lot.short)
+  }
 }

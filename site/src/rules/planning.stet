@@ -1,5 +1,6 @@
 // Makes a color's plan from the diary. Every commission is in the one plan, so they can't each
 // count on the same thread.
+import ./allotment
 import ./diary { Diary, Motif }
 import ./estimate { Estimate }
 import ./plan { Demand, Plan, Stock }
@@ -12,7 +13,12 @@ pub fn plan_color(diary: Diary, estimate: Estimate, color: ColorId) -> Plan {
 
   stock = stock_of(diary, estimate, color)
   demands = demands_of(diary, estimate, color)
-  Plan(stock, with_wishes(demands, wishing.find_wishes(diary, estimate, color, demands)))
+  begun = Plan(stock, demands.filter(demand => demand.begun_in is not none))
+  stranded = begun.bookings.filter(it => it.missing > 0).map(it => it.demand.motif)
+  unbegun = demands.filter(demand => demand.begun_in is none).map(demand => demand.motif)
+  spare = allotment.spare_by_lot(diary, estimate, color)
+  wishes = wishing.find_wishes(diary, estimate, color, spare, unbegun, stranded)
+  Plan(stock, with_wishes(demands, wishes))
 }
 
 // A plan draws on all the skeins of its color as they are now, on no others, and on none twice.

@@ -1,5 +1,7 @@
 // The lots that the page shows for a commission that's part done, against every arrangement.
-import ./arrangements { can_be_done, every_arrangement, expect_no_better_swap, expect_the_best }
+import ./arrangements {
+  can_be_done, every_arrangement, expect_no_better_swap, expect_the_best, the_best,
+}
 import ./diary { Lot, Shade, Spot }
 import ./edits { add_motif, log }
 import ./fixtures {
@@ -7,6 +9,7 @@ import ./fixtures {
   satin, sew,
 }
 import ./forecast { Forecast }
+import ./plain_counting
 import ./plain_patches { all_but, are_whole, spoiled_or_passed_over }
 import ./search { Job, Stitched, Supply }
 import ./units { CommissionId, SkeinId }
@@ -110,7 +113,23 @@ test "the motifs that aren't begun get the best lots, given what's on the cloth"
   whole = all.filter(
     it => not it.has(0) and are_whole(forecast, kept, ids, it) and can_be_done(jobs, supplies, it)
   )
-  expect_the_best(jobs, stitched, supplies, chosen, if whole.is_empty() { all } else { whole })
+  counted = plain_counting.count(forecast, red)
+  best = the_best(jobs, stitched, supplies, all)
+  if not whole.is_empty() {
+    expect_the_best(jobs, stitched, supplies, chosen, whole)
+  } else if best.all(it => are_whole(forecast, counted.patches, ids, it)) {
+    expect best.has(chosen)
+  } else {
+    // turns.tests says which counted patches it may split. What their commissions' spoiled patches
+    // get is settled beforehand, and the rest is the best that's left.
+    intact = counted.patches.filter(patch => plain_counting.is_planned_whole(forecast, patch))
+    among = all.filter(
+      it => are_whole(forecast, intact, ids, it) and every at, id in ids {
+        not (counted.aside + counted.left_out).has(id) or (it[at] == 0) == (chosen[at] == 0)
+      }
+    )
+    expect_the_best(jobs, stitched, supplies, chosen, among)
+  }
 
   // Begun motifs have first call, so they lack only what their lot couldn't give them in any case.
   for at, (size, _) in stock {

@@ -35,22 +35,23 @@ type Search {
   has_skipped: Bool = false,
 }
 
-// The jobs have to be in order of rank. One gets none if it has to wait for more thread, and none
-// has to if `known_fit` has the position of a supply for each.
+// The jobs have to be in order of rank. One gets none if it has to wait for more thread. Each of
+// `known_fits` has the position of a supply for some of the jobs. If that's all of the first few
+// commissions' jobs and no others, none of them has to wait.
 pub fn choose_lots(
   jobs: [Job],
   stitched: [Stitched],
   supplies: [Supply],
-  known_fit: List<Size>? = none,
+  known_fits: [List<Size?>] = [],
 ) -> List<LotId?> {
-  arrange(jobs, stitched, supplies, known_fit).map(choice => supplies.get(choice)?.lot)
+  arrange(jobs, stitched, supplies, known_fits).map(choice => supplies.get(choice)?.lot)
 }
 
 fn arrange(
   jobs: [Job],
   stitched: [Stitched],
   supplies: [Supply],
-  known_fit: List<Choice>?,
+  known_fits: [List<Size?>],
 ) -> List<Choice> {
   var search = Search(jobs, stitched, supplies), detours = 0
 
@@ -69,10 +70,10 @@ fn arrange(
       and jobs.sum(job => job.need) <= supplies.sum(it => it.room)
       and supplies.last() is some(newest) {
     older = supplies[..supplies.size - 1]
-    search.consider(arrange(jobs, stitched.filter(it => it.lot != newest.lot), older, none))
+    search.consider(arrange(jobs, stitched.filter(it => it.lot != newest.lot), older, []))
   }
 
-  if known_fit is some(choices) { search.consider(choices) }
+  for places in known_fits { search.consider(search.filled_in(places)) }
   search.tidy()
   search.best_choices()
 }
@@ -302,6 +303,20 @@ fn Search.move_in_table(self, edit shows: List<List<Int>>, moved: Size, from: Ch
       amount += @nearness[at][moved] * (@contrasts[choice][to] - @contrasts[choice][from])
     }
   }
+}
+
+// Each job that has no place yet takes the first lot that still has room for it, or else waits.
+fn Search.filled_in(self, places: [Size?]) -> List<Choice> {
+  var choices: List<Choice> = places.map(place => place else @rooms.size)
+  var spare = @slack(choices).spare
+  for at, job in @jobs {
+    if places[at] is none and spare.find_where(room => room >= job.need) is some(choice) {
+      choices[at] = choice
+      spare[choice] -= job.need
+    }
+  }
+
+  choices
 }
 
 // Keeps a whole arrangement if it's the best so far.

@@ -1,10 +1,12 @@
 // What to buy so that every motif is covered, and no change of lot falls within a patch.
 import ./advice { Shortage }
 import ./allotment { Allotment }
-import ./diary { SkeinLength }
+import ./diary { Lot, SkeinLength }
+import ./edits
 import ./forecast { Forecast }
 import ./patches { Patch }
 import ./units { ColorId, LotId, MotifId }
+import ./wishing
 
 // The two purchases for a color, which has no `own_lots` if it has no lot. `split` are the patches
 // that change lot as the plan stands, and that aren't spoiled.
@@ -74,12 +76,27 @@ fn new_lot(forecast: Forecast, color: ColorId, found: [Patch], shortage: read Sh
   as_it_is = Allotment.of_box(diary, estimate, color, found)
   skeins = if as_it_is.fit() is none { skeins_for(as_it_is.left_out(), sold_in) } else { 0 }
   to_cover = skeins_for(shortage?.uncovered_need else 0, sold_in)
+  short = (shortage?.motifs else []).filter(id => forecast.standing(id) is :stranded(_, _))
+  is_offered = 0 < to_cover < skeins and would_cover(forecast, color, to_cover * sold_in, short)
   NewLot {
     skeins,
-    only_to_cover: if 0 < to_cover < skeins { to_cover } else { none },
+    only_to_cover: if is_offered { to_cover } else { none },
     spoiled: as_it_is.spoiled,
-    short: (shortage?.motifs else []).filter(id => forecast.standing(id) is :stranded(_, _)),
+    short,
   }
+}
+
+// A new lot that's enough for the waiting motifs may go to keep a patch whole instead, if they're
+// in a later commission that has a stranded motif.
+fn would_cover(forecast: Forecast, color: ColorId, length: Int, stranded: [MotifId]) -> Bool {
+  if stranded.is_empty() { return true }
+  var diary = copy forecast.diary, spare = allotment.spare_by_lot(diary, forecast.estimate, color)
+  spare[edits.add_lot(edit diary, Lot { color, label: "", shade: 0 })] = length
+  unbegun = forecast.plans[color].bookings
+    .filter(it => it.demand.begun_in is none)
+    .map(it => it.demand.motif)
+  wishes = wishing.find_wishes(diary, forecast.estimate, color, spare, unbegun, stranded)
+  unbegun.all(id => wishes.has(id))
 }
 
 fn skeins_for(length: Int, sold_in: SkeinLength) -> Size {

@@ -77,6 +77,15 @@ test "a begun motif that's short is topped up or named, and what that leaves ove
   expect purchases(diary) == [first, "1 new, Rose short"]
 }
 
+test "no amount is given that only covers, if the plan would spend it on an earlier patch" {
+  (iris, second) = each((700, "4 new, 2 to cover"), (900, "4 new, Iris short"))
+  var diary = rose_and_peony(["A", "B", "C"], 400)
+  cushion = add_commission(edit diary, "Cushion", 30)
+  sew(edit diary, draw(edit diary, "Iris", iris, 90, 80, commission: cushion), LotId(3), 100)
+  _ = draw(edit diary, "Wreath", 1400, 20, 20, commission: cushion)
+  expect purchases(diary)[1] == second
+}
+
 test "tied patches take turns by due date, then by the larger need, then by age" {
   (due, stitches, passed_over) =
     each((25, 500, "Second"), (15, 500, "First"), (20, 500, "First"), (20, 300, "Second"))

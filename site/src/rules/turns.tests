@@ -71,14 +71,17 @@ fn turn(forecast: Forecast, id: MotifId) -> Size {
   forecast.diary.queue().find(forecast.diary.motifs[id].commission) else panic("it has no turn")
 }
 
-// For each commission in turn, whether it would be short if the unbegun motifs had these lots.
-fn short_with(forecast: Forecast, unbegun: [MotifId], lots: [Int]) -> List<Bool> {
+// For each commission in turn, whether it would be short if the unbegun motifs had these lots. A
+// begun motif that's short counts only in a commission after the one whose turn is `after`.
+fn short_with(forecast: Forecast, unbegun: [MotifId], lots: [Int], after: Int) -> List<Bool> {
   forecast.diary.queue().map(commission => forecast.motifs_of(commission).any(id => {
-    if unbegun.find(id) is some(at) { lots[at] == 0 } else { forecast.standing(id).is_short() }
+    at = unbegun.find(id)
+      else return turn(forecast, id) > after and forecast.standing(id).is_short()
+    lots[at] == 0
   }))
 }
 
-test "a counted patch is split only if keeping it would leave another commission short" {
+test "a counted patch is split only to cover all of a commission, and always is for that" {
   set_time_limit(2m)
   var rng = random.new(each(0..600))
   forecast = Forecast.of(small_shop(edit rng))
@@ -91,27 +94,25 @@ test "a counted patch is split only if keeping it would leave another commission
   })
 
   chosen = unbegun.map(id => Int(forecast.standing(id).lot() else LotId(0)))
-  short = short_with(forecast, unbegun, chosen)
 
-  // No commission's motif waits for thread that a later one has taken.
-  expect can_be_done(jobs, supplies, chosen)
+  // In each of these, no commission's motif waits for thread that a later one has taken.
+  possible = every_arrangement(6).filter(lots => can_be_done(jobs, supplies, lots))
+  expect possible.has(chosen)
+
+  // Covering comes first. The one that's due soonest does, even if it has a begun motif short.
+  most_covered = possible.min_by(lots => short_with(forecast, unbegun, lots, 2)) else panic("none")
+  expect short_with(forecast, unbegun, chosen, -1)
+    <= short_with(forecast, unbegun, most_covered, -1)
+
   patches = count(forecast, red).patches
   whole = patches.filter(patch => is_planned_whole(forecast, patch))
-  if whole == patches { return }
-
-  // A commission that's short keeps its turn, so what it has may not go to cover a later one.
-  last = jobs.filter(it => not short[it.rank]).map(it => it.rank).max()
-  as_good = every_arrangement(6).filter(
-    lots => can_be_done(jobs, supplies, lots)
-      and every at, job in jobs { lots[at] > 0 or chosen[at] == 0 or job.rank > (last else -1) }
-  )
   for patch in patches.filter(it => not whole.has(it)) {
-    expect not as_good.any(lots => {
-      is_covered = every at, id in unbegun {
-        lots[at] > 0 or not (whole + [patch]).any(it => it.has(id))
-      }
-
-      is_covered and are_whole(forecast, whole + [patch], unbegun, lots)
-    })
+    // Nothing may be taken from a commission that's covered, or from any that's due before it.
+    short = short_with(forecast, unbegun, chosen, turn(forecast, patch[0]))
+    last = jobs.map(it => it.rank).filter(rank => not short[rank]).max() else -1
+    expect not possible.any(
+      lots => are_whole(forecast, whole + [patch], unbegun, lots)
+        and every at, job in jobs { lots[at] > 0 or chosen[at] == 0 or job.rank > last }
+    )
   }
 }

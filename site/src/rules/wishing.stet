@@ -1,47 +1,145 @@
 // Proposes a lot for each unbegun motif of one color. `plan` keeps its rules whatever these are.
-import ./allotment { Allotment, Parcel }
+import ./allotment { Allotment }
 import ./diary { Diary }
 import ./estimate { Estimate }
-import ./patches
-import ./plan { Demand }
+import ./patches { Patch }
 import ./search { Job, Stitched, Supply }
 import ./units { ColorId, LotId, MotifId }
 
-// Patches are kept whole if the box has the thread for that. Otherwise each motif goes by itself.
+// A motif that has to wait for thread isn't listed.
+pub type Wishes = Map<MotifId, LotId>
+
+// `spare` is what each lot has beyond its begun motifs, of which the `stranded` are short.
+type Sharing {
+  diary: read Diary,
+  estimate: read Estimate,
+  color: ColorId,
+  spare: Map<LotId, Int>,
+  unbegun: [MotifId],
+  stranded: [MotifId],
+}
+
+// The first `turns` commissions, whose `patches` the box could all keep whole. `fit` is one way to
+// do that, and also has those motifs of their spoiled patches that there's thread for.
+data Counted { turns: Size = 0, patches: List<Patch> = [], fit: Wishes = Map() }
+
+// Patches are kept whole if the box has the thread for that. Otherwise each motif goes by itself,
+// unless that would split a counted patch.
 pub fn find_wishes(
   diary: Diary,
   estimate: Estimate,
   color: ColorId,
-  demands: [Demand],
-) -> Map<MotifId, LotId> {
-  whole = Allotment.of_box(diary, estimate, color, patches.of_color(diary, estimate, color))
-  if whole.fit() is some(places) { return search_lots(diary, estimate, color, whole, places) }
-  rooms = allotment.rooms_of(allotment.spare_by_lot(diary, estimate, color))
-  parcels = demands
-    .filter(demand => demand.begun_in is none)
-    .map(demand => Parcel { motifs: [demand.motif], need: demand.need })
-  search_lots(diary, estimate, color, Allotment { rooms, parcels }, none)
+  spare: Map<LotId, Int>,
+  unbegun: [MotifId],
+  stranded: [MotifId],
+) -> Wishes {
+  sharing = Sharing { diary, estimate, color, spare, unbegun, stranded }
+  found = patches.of_color(diary, estimate, color)
+  whole = Allotment(diary, estimate, found, spare)
+  if whole.lots() is some(fit) { return sharing.search_lots(whole, [fit]) }
+  singly = sharing.search_lots(sharing.allot([], unbegun), [])
+  sharing.mend(singly, sharing.count(found, whole.spoiled))
 }
 
-fn search_lots(
-  diary: Diary,
-  estimate: Estimate,
-  color: ColorId,
-  allotted: Allotment,
-  known_fit: List<Size>?,
-) -> Map<MotifId, LotId> {
-  supplies = allotted.rooms.map((lot, room) => Supply { lot, shade: diary.lots[lot].shade, room })
+// `kept` are patches that the second purchase keeps whole too. Each of the other `motifs` goes by
+// itself.
+fn Sharing.allot(self, kept: [Patch], motifs: [MotifId]) -> Allotment {
+  var allotted = Allotment(@diary, @estimate, kept, @spare)
+  in_patches = Set.of(kept.flat_map(patch => patch.motifs))
+  for id in motifs {
+    if not in_patches.has(id) {
+      allotted.parcels.push(allotment.parcel(@diary, @estimate, [id]))
+    }
+  }
+
+  allotted
+}
+
+fn Sharing.keeps(self, wishes: Wishes, kept: [Patch]) -> Bool {
+  kept.all(patch => patch.is_whole_with(@estimate, wishes))
+}
+
+fn Sharing.rank(self, id: MotifId) -> Size { @diary.rank(@diary.motifs[id]) }
+
+fn Sharing.count(self, found: [Patch], spoiled: [Patch]) -> Counted {
+  var counted = Counted {}
+  for rank, commission in @diary.queue() {
+    own = found.filter(patch => patch.commission == commission)
+    if own.all(patch => patch.unbegun(@estimate).is_empty()) { continue }
+    kept = counted.patches + own.filter(patch => not spoiled.has(patch))
+    aside = own.filter(patch => spoiled.has(patch)).flat_map(patch => patch.unbegun(@estimate))
+    fit = @fit_beside(kept, counted.fit.keys(), aside) else break
+    counted = Counted { turns: rank + 1, patches: kept, fit }
+  }
+
+  counted
+}
+
+// Places `kept` and `earlier`, and then as many of `more` as it can, smallest first. So none that's
+// left out could have had the thread that goes to a later commission.
+fn Sharing.fit_beside(self, kept: [Patch], earlier: [MotifId], more: [MotifId]) -> Wishes? {
+  motifs = earlier + more.sorted_by(id => (@estimate.need(id, @diary.motifs[id]), Int(id)))
+  var fit = try @allot(kept, earlier).lots(), placed = earlier.size, most = motifs.size
+  while placed < most {
+    tried = (placed + most + 1) / 2
+    match @allot(kept, motifs[..tried]).lots() {
+      some(larger) => (fit, placed) = (larger, tried)
+      none => most = tried - 1
+    }
+  }
+
+  fit
+}
+
+// Keeps the counted patches whole, but for any that has to be split to cover all of a commission.
+fn Sharing.mend(self, singly: Wishes, counted: Counted) -> Wishes {
+  split = counted.patches.filter(patch => not @keeps(singly, [patch]))
+  first = @rank((split.first() else return singly).motifs[0])
+  short = @shortfalls(singly, first)
+
+  // While these have thread, every commission that `singly` covers is still covered.
+  last_covered = @unbegun.map(id => @rank(id)).filter(rank => not short[rank]).max() else -1
+  held = @unbegun.filter(id => singly.has(id) and @rank(id) <= last_covered)
+
+  wanting = @unbegun.filter(id => counted.fit.has(id) or @rank(id) >= counted.turns)
+  covering = @allot(counted.patches, wanting.filter(id => counted.fit.has(id) or held.has(id)))
+  fits = [some(counted.fit), covering.lots()].filter_map(fit => fit)
+  all_whole = @search_lots(@allot(counted.patches, wanting), fits)
+  if @shortfalls(all_whole, first) <= short { return all_whole }
+
+  // Some patch has to be split, but maybe not all that were.
+  var kept = counted.patches.filter(patch => not split.has(patch)), best: Wishes? = none
+  for patch in split {
+    kept.push(patch)
+    if @allot(kept, held).lots() is some(fit) { best = fit } else { kept.pop() }
+  }
+
+  fit = best else return singly
+  mended = @search_lots(@allot(kept, @unbegun.filter(id => wanting.has(id) or held.has(id))), [fit])
+  if @keeps(mended, kept) and @shortfalls(mended, first) <= short { mended } else { singly }
+}
+
+// For each commission in its turn, whether it would be short. One that comes after `rank` is short
+// anyway if it has a stranded motif, so it's no reason to split an earlier one's patch.
+fn Sharing.shortfalls(self, wishes: Wishes, rank: Size) -> List<Bool> {
+  waiting = @unbegun.filter(id => not wishes.has(id))
+  short = Set.of((waiting + @stranded.filter(id => @rank(id) > rank)).map(id => @rank(id)))
+  List.filled_by(@diary.commissions.size, turn => short.has(turn))
+}
+
+fn Sharing.search_lots(self, allotted: Allotment, known_fits: [Wishes]) -> Wishes {
+  supplies = allotted.rooms.map((lot, room) => Supply { lot, shade: @diary.lots[lot].shade, room })
 
   // A motif that's tied to a lot is as good as stitched in it.
-  stitched = diary.motifs.filter_map((id, motif) => {
-    if motif.color != color or not diary.is_wanted(motif) { return none }
-    lot = estimate.tally.progress.lot(id) else try allotted.tied.get(id)
-    Stitched { rank: diary.rank(motif), spot: motif.spot, lot }
+  stitched = @diary.motifs.filter_map((id, motif) => {
+    if motif.color != @color or not @diary.is_wanted(motif) { return none }
+    lot = @estimate.tally.progress.lot(id) else try allotted.tied.get(id)
+    Stitched { rank: @rank(id), spot: motif.spot, lot }
   })
 
   jobs = allotted.parcels.map(parcel => Job {
-    rank: diary.rank(diary.motifs[parcel.motifs[0]]),
-    spots: parcel.motifs.map(id => diary.motifs[id].spot),
+    rank: @rank(parcel.motifs[0]),
+    spots: parcel.motifs.map(id => @diary.motifs[id].spot),
     need: parcel.need,
   })
 
@@ -50,7 +148,10 @@ fn search_lots(
     order.map(at => jobs[at]),
     stitched,
     supplies,
-    known_fit: known_fit.map(places => order.map(at => places[at])),
+    known_fits: known_fits.map(fit => order.map(at => {
+      lot = try fit.get(allotted.parcels[at].motifs[0])
+      supplies.find_where(supply => supply.lot == lot)
+    })),
   )
 
   var wishes = copy allotted.tied
