@@ -6,9 +6,9 @@ import ./edits
 import ./fixtures { add_commission, bare_banner, draw, lot_a, red, sew }
 import ./forecast { Forecast }
 import ./plain_counting { count, is_planned_whole }
-import ./plain_patches { after_begun, are_whole, need, sewn_in, wanted }
+import ./plain_patches { after_begun, all_patches, are_whole, need, sewn_in, wanted }
 import ./search { Job, Supply }
-import ./units { CommissionId, LotId, MotifId }
+import ./units { CommissionId, LotId, MotifId, SkeinId }
 
 // Up to twelve patches, each a row of motifs that touch, in a box that has just enough to keep them
 // whole. They're shared between two commissions.
@@ -31,11 +31,7 @@ fn rows_that_just_fit(edit rng: Rng) -> Diary {
   diary
 }
 
-test "within twelve patches, later commissions that are short anyway split none of them" {
-  set_time_limit(2m)
-  var rng = random.new(each(0..150)), diary = rows_that_just_fit(edit rng)
-  patches = count(Forecast.of(diary), red).patches
-  expect patches.sum(patch => patch.size) == diary.motifs.size
+fn add_hopeless_commissions(edit diary: Diary, edit rng: Rng) {
   for due in 26..27 + rng.below(2) {
     later = add_commission(edit diary, "Order", due)
     _ = draw(edit diary, "Wreath", 20_000, 20, 20, commission: later)
@@ -43,9 +39,32 @@ test "within twelve patches, later commissions that are short anyway split none 
       _ = draw(edit diary, "Daisy", 20 + rng.below(300), rng.below(121), 60, commission: later)
     }
   }
+}
 
+test "within twelve patches, later commissions that are short anyway split none of them" {
+  set_time_limit(2m)
+  var rng = random.new(each(0..150)), diary = rows_that_just_fit(edit rng)
+  patches = count(Forecast.of(diary), red).patches
+  expect patches.sum(patch => patch.size) == diary.motifs.size
+  add_hopeless_commissions(edit diary, edit rng)
   forecast = Forecast.of(diary)
   expect patches.all(patch => is_planned_whole(forecast, patch))
+}
+
+test "nor do they split one that was whole in a commission that isn't counted" {
+  set_time_limit(2m)
+  var rng = random.new(each(0..150)), diary = rows_that_just_fit(edit rng)
+
+  // Some thread goes from one lot to another, so the patches may no longer all fit.
+  moved = diary.skeins[SkeinId(1)].length / 4
+  diary.skeins[SkeinId(1)].length -= moved
+  diary.skeins[SkeinId(2)].length += moved + rng.below(1000)
+  before = Forecast.of(diary)
+  add_hopeless_commissions(edit diary, edit rng)
+  after = Forecast.of(diary)
+  for patch in all_patches(before, red).filter(it => is_planned_whole(before, it)) {
+    expect Set.of(patch.map(id => after.standing(id).lot())).size == 1
+  }
 }
 
 // Three commissions want a little more than three lots have, in six motifs that aren't begun. Those
