@@ -1,7 +1,7 @@
 // Fits as much as it can into several rooms, without dividing any item.
 
 // Up to this many items, every set of them is tried.
-const exact_items = 12
+pub const exact_items = 12
 
 // With more, each room gets this many steps of search, so that the page never hangs.
 const steps_a_room = 5000

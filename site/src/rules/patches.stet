@@ -133,8 +133,12 @@ pub fn Patch.unbegun(self, estimate: Estimate) -> List<MotifId> {
   @motifs.filter(id => estimate.tally.progress.lot(id) is none)
 }
 
-// Whether all of it would be in one lot, if its unbegun motifs had these.
-pub fn Patch.is_whole_with(self, estimate: Estimate, wishes: Map<MotifId, LotId>) -> Bool {
-  lots = @motifs.filter_map(id => estimate.tally.progress.lot(id) else try wishes.get(id))
-  lots.size == @motifs.size and lots.all(lot => lot == lots[0])
+// The lots that it would be in if its unbegun motifs had these, and none if some would have to
+// wait.
+pub fn Patch.lots_with(self, estimate: Estimate, wishes: Map<MotifId, LotId>) -> Set<LotId?> {
+  Set.of(@motifs.map(id => if estimate.tally.progress.lot(id) is some(lot) {
+    some(lot)
+  } else {
+    wishes.get(id)
+  }))
 }

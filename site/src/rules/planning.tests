@@ -9,8 +9,8 @@ import ./fixtures {
   satin, sew,
 }
 import ./forecast { Forecast }
-import ./plain_counting
-import ./plain_patches { all_but, are_whole, spoiled_or_passed_over }
+import ./plain_counting { is_planned_whole }
+import ./plain_patches { all_but, all_patches, are_whole, spoiled_or_passed_over }
 import ./search { Job, Stitched, Supply }
 import ./units { CommissionId, SkeinId }
 
@@ -79,6 +79,19 @@ fn owed(history: [Worked], lot: Int) -> Int {
   history.filter(it => it.fate == :under_way and it.lot == lot).sum(it => it.piece.size * 1100)
 }
 
+// Whether the cushion is planned just as it is without the banner's unbegun motifs, where the
+// banner is short anyway and one of the `best` arrangements would split a patch that's then whole.
+fn is_shielded(forecast: Forecast, ids: [MotifId], best: [List<Int>]) -> Bool {
+  var diary = copy forecast.diary
+  diary.motifs.retain((id, motif) => motif.commission != banner or not ids.has(id))
+  alone = Forecast.of(diary)
+  own = forecast.motifs_of(cushion)
+  whole = all_patches(alone, red).filter(it => own.has(it[0]) and is_planned_whole(alone, it))
+  forecast.motifs_of(banner).any(id => forecast.standing(id).is_short())
+    and best.any(it => not are_whole(forecast, whole, ids, it))
+    and own.all(id => forecast.standing(id) == alone.standing(id))
+}
+
 test "the motifs that aren't begun get the best lots, given what's on the cloth" (
   pieces: [Piece; 5],
   history: [Worked; 4],
@@ -117,12 +130,14 @@ test "the motifs that aren't begun get the best lots, given what's on the cloth"
   best = the_best(jobs, stitched, supplies, all)
   if not whole.is_empty() {
     expect_the_best(jobs, stitched, supplies, chosen, whole)
+  } else if is_shielded(forecast, ids, best) {
+    expect can_be_done(jobs, supplies, chosen)
   } else if best.all(it => are_whole(forecast, counted.patches, ids, it)) {
     expect best.has(chosen)
   } else {
     // turns.tests says which counted patches it may split. What their commissions' spoiled patches
     // get is settled beforehand, and the rest is the best that's left.
-    intact = counted.patches.filter(patch => plain_counting.is_planned_whole(forecast, patch))
+    intact = counted.patches.filter(patch => is_planned_whole(forecast, patch))
     among = all.filter(
       it => are_whole(forecast, intact, ids, it) and every at, id in ids {
         not (counted.aside + counted.left_out).has(id) or (it[at] == 0) == (chosen[at] == 0)

@@ -67,6 +67,18 @@ test "nor do they split one that was whole in a commission that isn't counted" {
   }
 }
 
+test "a patch stays whole, though splitting it would leave thread for a stranded commission" {
+  var diary = bare_banner(["A", "B"])
+  diary.skeins[SkeinId(1)].length = 11_000
+  rose = draw(edit diary, "Rose", 500, 20, 20)
+  peony = draw(edit diary, "Peony", 400, 20, 20)
+  for stitches in [200, 500] { _ = draw(edit diary, "Bud", stitches, 80, 20) }
+  cushion = add_commission(edit diary, "Cushion", 30)
+  sew(edit diary, draw(edit diary, "Iris", 900, 20, 20, commission: cushion), LotId(2), 100)
+  _ = draw(edit diary, "Daisy", 400, 20, 20, commission: cushion)
+  expect is_planned_whole(Forecast.of(diary), [rose, peony])
+}
+
 // Three commissions want a little more than three lots have, in six motifs that aren't begun. Those
 // that are begun may tie a patch, spoil it or be short.
 fn small_shop(edit rng: Rng) -> Diary {

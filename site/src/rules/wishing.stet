@@ -2,6 +2,7 @@
 import ./allotment { Allotment }
 import ./diary { Diary }
 import ./estimate { Estimate }
+import ./packing
 import ./patches { Patch }
 import ./search { Job, Stitched, Supply }
 import ./units { ColorId, LotId, MotifId }
@@ -9,13 +10,15 @@ import ./units { ColorId, LotId, MotifId }
 // A motif that has to wait for thread isn't listed.
 pub type Wishes = Map<MotifId, LotId>
 
-// `spare` is what each lot has beyond its begun motifs, of which the `stranded` are short.
+// The patches of some commissions, and their `unbegun` motifs. `spare` is what each lot has for
+// them, and `stranded` are the begun motifs that are short.
 type Sharing {
   diary: read Diary,
   estimate: read Estimate,
   color: ColorId,
+  found: List<Patch>,
+  unbegun: List<MotifId>,
   spare: Map<LotId, Int>,
-  unbegun: [MotifId],
   stranded: [MotifId],
 }
 
@@ -23,8 +26,6 @@ type Sharing {
 // do that, and also has those motifs of their spoiled patches that there's thread for.
 data Counted { turns: Size = 0, patches: List<Patch> = [], fit: Wishes = Map() }
 
-// Patches are kept whole if the box has the thread for that. Otherwise each motif goes by itself,
-// unless that would split a counted patch.
 pub fn find_wishes(
   diary: Diary,
   estimate: Estimate,
@@ -33,12 +34,18 @@ pub fn find_wishes(
   unbegun: [MotifId],
   stranded: [MotifId],
 ) -> Wishes {
-  sharing = Sharing { diary, estimate, color, spare, unbegun, stranded }
   found = patches.of_color(diary, estimate, color)
-  whole = Allotment(diary, estimate, found, spare)
-  if whole.lots() is some(fit) { return sharing.search_lots(whole, [fit]) }
-  singly = sharing.search_lots(sharing.allot([], unbegun), [])
-  sharing.mend(singly, sharing.count(found, whole.spoiled))
+  Sharing { diary, estimate, color, found, unbegun, spare, stranded }.wishes()
+}
+
+// Patches are kept whole if the box has the thread for that. Otherwise each motif goes by itself,
+// and then the splits that aren't called for are undone.
+fn Sharing.wishes(self) -> Wishes {
+  whole = Allotment(@diary, @estimate, @found, @spare)
+  if whole.lots() is some(fit) { return @search_lots(whole, [fit]) }
+  singly = @search_lots(@allot([], @unbegun), [])
+  counted = @count(whole.spoiled)
+  @shield(@mend(singly, counted), counted.turns)
 }
 
 // `kept` are patches that the second purchase keeps whole too. Each of the other `motifs` goes by
@@ -56,15 +63,17 @@ fn Sharing.allot(self, kept: [Patch], motifs: [MotifId]) -> Allotment {
 }
 
 fn Sharing.keeps(self, wishes: Wishes, kept: [Patch]) -> Bool {
-  kept.all(patch => patch.is_whole_with(@estimate, wishes))
+  kept.map(patch => patch.lots_with(@estimate, wishes)).all(it => it.size == 1 and not it.has(none))
 }
 
 fn Sharing.rank(self, id: MotifId) -> Size { @diary.rank(@diary.motifs[id]) }
 
-fn Sharing.count(self, found: [Patch], spoiled: [Patch]) -> Counted {
+fn Sharing.need(self, id: MotifId) -> Int { @estimate.need(id, @diary.motifs[id]) }
+
+fn Sharing.count(self, spoiled: [Patch]) -> Counted {
   var counted = Counted {}
   for rank, commission in @diary.queue() {
-    own = found.filter(patch => patch.commission == commission)
+    own = @found.filter(patch => patch.commission == commission)
     if own.all(patch => patch.unbegun(@estimate).is_empty()) { continue }
     kept = counted.patches + own.filter(patch => not spoiled.has(patch))
     aside = own.filter(patch => spoiled.has(patch)).flat_map(patch => patch.unbegun(@estimate))
@@ -78,7 +87,7 @@ fn Sharing.count(self, found: [Patch], spoiled: [Patch]) -> Counted {
 // Places `kept` and `earlier`, and then as many of `more` as it can, smallest first. So none that's
 // left out could have had the thread that goes to a later commission.
 fn Sharing.fit_beside(self, kept: [Patch], earlier: [MotifId], more: [MotifId]) -> Wishes? {
-  motifs = earlier + more.sorted_by(id => (@estimate.need(id, @diary.motifs[id]), Int(id)))
+  motifs = earlier + more.sorted_by(id => (@need(id), Int(id)))
   var fit = try @allot(kept, earlier).lots(), placed = earlier.size, most = motifs.size
   while placed < most {
     tried = (placed + most + 1) / 2
@@ -119,9 +128,45 @@ fn Sharing.mend(self, singly: Wishes, counted: Counted) -> Wishes {
   if @keeps(mended, kept) and @shortfalls(mended, first) <= short { mended } else { singly }
 }
 
+// A later commission that's short anyway can lead the search to split a patch that isn't counted.
+// If the patch is whole without it, the earlier commissions are planned first, and it gets the
+// rest.
+fn Sharing.shield(self, wishes: Wishes, counted_turns: Size) -> Wishes {
+  short = @shortfalls(wishes, -1)
+  last_short = @unbegun.map(id => @rank(id)).filter(rank => short[rank]).max() else return wishes
+  split = @found.filter(it => @rank(it.motifs[0]) < last_short and @might_mend(wishes, it))
+  last_split = split.map(patch => @rank(patch.motifs[0])).max() else return wishes
+  turns = max(last_split + 1, counted_turns)
+  earlier = @found.count(it => @rank(it.motifs[0]) < turns and not it.unbegun(@estimate).is_empty())
+  if turns > last_short or earlier > packing.exact_items { return wishes }
+
+  without = @only(rank => rank < turns or not short[rank]).wishes()
+  if not split.any(patch => @keeps(without, [patch])) { return wishes }
+  var together = without.filter((id, _) => @rank(id) < turns), later = @only(rank => rank >= turns)
+  for id, lot in together { later.spare[lot] -= @need(id) }
+  for id, lot in later.wishes() { together[id] = lot }
+  if @shortfalls(together, -1) <= short { together } else { wishes }
+}
+
+// Whether a patch would change lot, though some lot has enough for all of it.
+fn Sharing.might_mend(self, wishes: Wishes, patch: Patch) -> Bool {
+  need = patch.unbegun(@estimate).sum(id => @need(id))
+  patch.lots_with(@estimate, wishes).size > 1
+    and not patch.is_spoiled(@estimate)
+    and @spare.any((_, length) => length >= need)
+}
+
+fn Sharing.only(self, is_in: fn(Size) -> Bool) -> Sharing {
+  Sharing {
+    ..self,
+    found: @found.filter(patch => is_in(@rank(patch.motifs[0]))),
+    unbegun: @unbegun.filter(id => is_in(@rank(id))),
+  }
+}
+
 // For each commission in its turn, whether it would be short. One that comes after `rank` is short
 // anyway if it has a stranded motif, so it's no reason to split an earlier one's patch.
-fn Sharing.shortfalls(self, wishes: Wishes, rank: Size) -> List<Bool> {
+fn Sharing.shortfalls(self, wishes: Wishes, rank: Int) -> List<Bool> {
   waiting = @unbegun.filter(id => not wishes.has(id))
   short = Set.of((waiting + @stranded.filter(id => @rank(id) > rank)).map(id => @rank(id)))
   List.filled_by(@diary.commissions.size, turn => short.has(turn))
