@@ -69,6 +69,18 @@ test "a skein with 500 entries changes lot in a large diary" with test_tabs {
   expect skein_choices(tab) == ["Skein 1 of lot L2 (about 3.0 m left)"]
 }
 
+test "a lot with 500 entries joins another in a large diary" with test_tabs {
+  set_time_limit(3m)
+  tab = open_with(busy_shop())
+  tab.click("Thread box")
+  tab.click(css("[aria-label='Color 1'] [aria-label='Edit lot L0']"))
+  tab.type("Dye lot", "L2")
+  tab.click("Save lot")
+  tab.click("Worktable")
+  expect motif_figures(tab) == ["500 of 600 stitches", "needs 1.1 m"]
+  expect skein_choices(tab) == ["Skein 1 of lot L2 (about 3.0 m left)"]
+}
+
 test "a large diary of the first version opens, and takes a correction and a new skein"
     with test_tabs {
   set_time_limit(3m)

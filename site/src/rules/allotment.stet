@@ -40,7 +40,7 @@ pub fn spare_by_lot(diary: Diary, estimate: Estimate, color: ColorId) -> Map<Lot
   spare
 }
 
-pub fn rooms_of(spare: Map<LotId, Int>) -> Map<LotId, Size> {
+fn rooms_of(spare: Map<LotId, Int>) -> Map<LotId, Size> {
   Map.of_pairs(spare.map((lot, length) => (lot, Size(max(0, length)))))
 }
 

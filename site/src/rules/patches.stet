@@ -133,12 +133,7 @@ pub fn Patch.unbegun(self, estimate: Estimate) -> List<MotifId> {
   @motifs.filter(id => estimate.tally.progress.lot(id) is none)
 }
 
-// The lots that it would be in if its unbegun motifs had these, and none if some would have to
-// wait.
+// Its lots, if its unbegun motifs had these. That's `none` for any that has to wait.
 pub fn Patch.lots_with(self, estimate: Estimate, wishes: Map<MotifId, LotId>) -> Set<LotId?> {
-  Set.of(@motifs.map(id => if estimate.tally.progress.lot(id) is some(lot) {
-    some(lot)
-  } else {
-    wishes.get(id)
-  }))
+  Set.of(@motifs.map(id => estimate.tally.progress.lot(id) else wishes.get(id)))
 }

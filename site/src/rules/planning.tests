@@ -126,12 +126,13 @@ test "the motifs that aren't begun get the best lots, given what's on the cloth"
   whole = all.filter(
     it => not it.has(0) and are_whole(forecast, kept, ids, it) and can_be_done(jobs, supplies, it)
   )
+  expect can_be_done(jobs, supplies, chosen)
   counted = plain_counting.count(forecast, red)
   best = the_best(jobs, stitched, supplies, all)
   if not whole.is_empty() {
     expect_the_best(jobs, stitched, supplies, chosen, whole)
   } else if is_shielded(forecast, ids, best) {
-    expect can_be_done(jobs, supplies, chosen)
+    // The cushion's plan is then the one that this test checks when it's alone.
   } else if best.all(it => are_whole(forecast, counted.patches, ids, it)) {
     expect best.has(chosen)
   } else {

@@ -104,7 +104,7 @@ fn Sharing.fit_beside(self, kept: [Patch], earlier: [MotifId], more: [MotifId]) 
 fn Sharing.mend(self, singly: Wishes, counted: Counted) -> Wishes {
   split = counted.patches.filter(patch => not @keeps(singly, [patch]))
   first = @rank((split.first() else return singly).motifs[0])
-  short = @shortfalls(singly, first)
+  short = @shortfalls(singly, after: first)
 
   // While these have thread, every commission that `singly` covers is still covered.
   last_covered = @unbegun.map(id => @rank(id)).filter(rank => not short[rank]).max() else -1
@@ -114,7 +114,7 @@ fn Sharing.mend(self, singly: Wishes, counted: Counted) -> Wishes {
   covering = @allot(counted.patches, wanting.filter(id => counted.fit.has(id) or held.has(id)))
   fits = [some(counted.fit), covering.lots()].filter_map(fit => fit)
   all_whole = @search_lots(@allot(counted.patches, wanting), fits)
-  if @shortfalls(all_whole, first) <= short { return all_whole }
+  if @shortfalls(all_whole, after: first) <= short { return all_whole }
 
   // Some patch has to be split, but maybe not all that were.
   var kept = counted.patches.filter(patch => not split.has(patch)), best: Wishes? = none
@@ -125,14 +125,14 @@ fn Sharing.mend(self, singly: Wishes, counted: Counted) -> Wishes {
 
   fit = best else return singly
   mended = @search_lots(@allot(kept, @unbegun.filter(id => wanting.has(id) or held.has(id))), [fit])
-  if @keeps(mended, kept) and @shortfalls(mended, first) <= short { mended } else { singly }
+  if @keeps(mended, kept) and @shortfalls(mended, after: first) <= short { mended } else { singly }
 }
 
-// A later commission that's short anyway can lead the search to split a patch that isn't counted.
-// If the patch is whole without it, the earlier commissions are planned first, and it gets the
-// rest.
+// A later commission that's short anyway can lead the search to split even a patch that isn't
+// counted. If that's whole without it, the earlier commissions are planned first, and it gets what
+// they leave.
 fn Sharing.shield(self, wishes: Wishes, counted_turns: Size) -> Wishes {
-  short = @shortfalls(wishes, -1)
+  short = @shortfalls(wishes)
   last_short = @unbegun.map(id => @rank(id)).filter(rank => short[rank]).max() else return wishes
   split = @found.filter(it => @rank(it.motifs[0]) < last_short and @might_mend(wishes, it))
   last_split = split.map(patch => @rank(patch.motifs[0])).max() else return wishes
@@ -145,7 +145,7 @@ fn Sharing.shield(self, wishes: Wishes, counted_turns: Size) -> Wishes {
   var together = without.filter((id, _) => @rank(id) < turns), later = @only(rank => rank >= turns)
   for id, lot in together { later.spare[lot] -= @need(id) }
   for id, lot in later.wishes() { together[id] = lot }
-  if @shortfalls(together, -1) <= short { together } else { wishes }
+  if @shortfalls(together) <= short { together } else { wishes }
 }
 
 // Whether a patch would change lot, though some lot has enough for all of it.
@@ -164,11 +164,12 @@ fn Sharing.only(self, is_in: fn(Size) -> Bool) -> Sharing {
   }
 }
 
-// For each commission in its turn, whether it would be short. One that comes after `rank` is short
-// anyway if it has a stranded motif, so it's no reason to split an earlier one's patch.
-fn Sharing.shortfalls(self, wishes: Wishes, rank: Int) -> List<Bool> {
+// For each commission in its turn, whether it would be short. One that has a stranded motif is
+// short anyway, and so is no reason to split an earlier patch. That's left aside for the ranks up
+// to `after`, which keep their turn.
+fn Sharing.shortfalls(self, wishes: Wishes, after: Int = -1) -> List<Bool> {
   waiting = @unbegun.filter(id => not wishes.has(id))
-  short = Set.of((waiting + @stranded.filter(id => @rank(id) > rank)).map(id => @rank(id)))
+  short = Set.of((waiting + @stranded.filter(id => @rank(id) > after)).map(id => @rank(id)))
   List.filled_by(@diary.commissions.size, turn => short.has(turn))
 }
 
