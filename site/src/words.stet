@@ -60,7 +60,10 @@ pub fn left_short(forecast: Forecast, ids: [MotifId]) -> Text {
   short = ids.filter(id => not shorter.has(id))
   var parts = List<Text>()
   if not short.is_empty() { parts.push("{motifs(forecast.diary, short)} short") }
-  if not shorter.is_empty() { parts.push("{motifs(forecast.diary, shorter)} shorter than before") }
+  if not shorter.is_empty() {
+    parts.push("{motifs(forecast.diary, shorter)} shorter than before")
+  }
+
   parts.join(", and ")
 }
 
