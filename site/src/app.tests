@@ -1,5 +1,5 @@
 import test_tabs { BrowserTab, css, open_tab, role }
-import ./pages { log_stitches, motif_figures, open_with }
+import ./pages { log_stitches, motif_figures, open_with, shopping_list, skein_choices }
 import ./rules/edits { add_motif }
 import ./rules/fixtures { add_commission, banner, begun_rose, satin }
 
@@ -13,6 +13,26 @@ test "a first visit shows the sample, with the latest motif in the hoop" {
   expect tab.count(css(".motif")) == 8
   tab.click("Far star on the cloth")
   expect tab.texts(css("#motif-panel .standing")) == ["Not covered"]
+}
+
+test "the example in README.md runs as shown" {
+  tab = open_tab("/")
+  expect tab.texts(css("#motif-panel h2")) == ["Left rose"]
+  expect motif_figures(tab) == ["380 of 560 stitches", "needs 1.8 m"]
+  expect skein_choices(tab) == ["Skein 2 of lot 4471 (about 3.3 m left)"]
+  log_stitches(tab, "50")
+  expect motif_figures(tab) == ["430 of 560 stitches", "needs 1.3 m"]
+  expect skein_choices(tab) == ["Skein 2 of lot 4471 (about 2.8 m left)"]
+  log_stitches(tab, "20", button: "Unpick")
+  expect motif_figures(tab) == ["410 of 560 stitches", "needs 1.5 m"]
+  expect skein_choices(tab) == ["Skein 2 of lot 4471 (about 2.8 m left)"]
+  expect shopping_list(tab) == [
+    "If the shop has your lots",
+    "Buy 1 skein of 8 m from lot 0913.",
+    "If it hasn't",
+    "Buy 1 skein of 8 m from one new lot.",
+  ]
+  expect tab.texts(css(".item h3")) == ["Old gold"]
 }
 
 test "the worktable shows each motif's progress, need and lot" {

@@ -58,6 +58,21 @@ test "a drag moves the small one, and leaves the larger where it is" {
   expect place(tab, "Berry") == "translate(32 45)" and place(tab, "Stem") == "translate(60 45)"
 }
 
+test "the Tab key goes from the largest motif to the smallest, and else in the order of adding" {
+  var diary = bare_banner(["A"])
+  add(edit diary, "Berry", :berries, Spot { x: 20, y: 20, radius: 4 })
+  add(edit diary, "Stem", :sprig, Spot { x: 60, y: 45, radius: 20 })
+  add(edit diary, "Rose", :rose, Spot { x: 100, y: 20, radius: 6 })
+  add(edit diary, "Peony", :rose, Spot { x: 100, y: 70, radius: 6 })
+  tab = open_with(diary)
+  tab.focus("Stem on the cloth")
+  for name in ["Rose", "Peony", "Berry"] {
+    tab.press("tab")
+    tab.press("enter")
+    expect in_the_hoop(tab) == name
+  }
+}
+
 // How far inside a motif's reach a point is.
 fn depth(spot: Spot, x: F64, y: F64) -> F64 {
   F64(spot.radius) - (x - F64(spot.x)).hypot(y - F64(spot.y))

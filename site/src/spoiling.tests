@@ -1,6 +1,6 @@
 // The warning before a motif is begun from a skein that would spoil a patch.
 import test_tabs { BrowserTab, css }
-import ./pages { log_stitches, motif_figures, open_with }
+import ./pages { log_stitches, motif_figures, open_with, standings }
 import ./rules/fixtures {
   add_commission, add_tied_patch, banner, bare_banner, draw, lot_a, rose_and_peony, sew,
 }
@@ -53,4 +53,19 @@ test "there's no warning of a patch that's passed over already" {
   tab = open_with(diary)
   tab.click("Peony")
   expect tab.value("From") == "2" and warnings(tab).is_empty()
+}
+
+test "a motif that would be short is named before a patch that would be spoiled" {
+  var diary = bare_banner(["A", "B"])
+  add_tied_patch(edit diary, "Peony", 300, banner)
+  _ = draw(edit diary, "Rose", 700, 90, 60)
+  tab = open_with(diary)
+  expect standings(tab) == ["Planned in lot A", "Planned in lot B", "Finished in lot A"]
+  tab.click("Peony")
+  expect tab.value("From") == "1" and warnings(tab).is_empty()
+  tab.type("From", "2")
+  expect warnings(tab) == [
+    "The plan has this motif in lot A. Beginning it from this skein would leave Rose short.",
+    spoils("Bud and Peony (Banner)"),
+  ]
 }

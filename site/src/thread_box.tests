@@ -1,7 +1,10 @@
 import test_tabs { BrowserTab, css }
-import ./pages { open_with, problems }
+import ./pages { open_with, problems, standings }
 import ./rules/edits { add_motif }
-import ./rules/fixtures { add_commission, begun_rose, buy, january, old_lot, old_skein, satin }
+import ./rules/fixtures {
+  add_commission, bare_banner, begun_rose, buy, draw, january, lot_a, old_lot, old_skein, one_rose,
+  satin, sew,
+}
 
 with test_tabs
 
@@ -62,6 +65,22 @@ test "more of a known lot joins it, and rescues a stranded motif" {
   expect tab.texts(css(".lot h4")) == ["Lot A1", "Lot B2"]
   expect tab.texts(css(".lot header small"))[1] == "A touch darker"
   expect tab.texts(css(".totals dd")) == ["2.2 m", "18.5 m", "16.3 m"]
+}
+
+test "skeins that join a lot take its shade, whichever was chosen before" {
+  var diary = bare_banner(["A"])
+  diary.lots[lot_a].shade = -2
+  tab = open_with(diary)
+  tab.click("Thread box")
+  tab.click("Add skeins of Red")
+  tab.type("Dye lot", "B")
+  tab.click("Clearly lighter")
+  tab.type("Dye lot", " a")
+  expect tab.texts(css("dialog [role=status]")) == ["These will join lot A."]
+  expect tab.count(css("dialog [name=shade]")) == 0
+  tab.click("Add to the box")
+  expect tab.texts(css(".lot :is(h4, header small, .name b)"))
+    == ["Lot A", "Clearly darker", "Skein 1", "Skein 2"]
 }
 
 test "a half-filled purchase is explained, and canceling adds nothing" {
@@ -126,4 +145,32 @@ test "a stranded motif has the rest of its lot, and only what it lacks is not co
   tab.click("Thread box")
   expect tab.texts(css(".totals dd")) == ["2.2 m", "1.5 m", "0 m", "70 cm"]
   expect tab.texts(css(".shares span")) == ["Banner 1.5 m"]
+}
+
+test "a lot stays when its last skein is removed, until it's removed itself" {
+  var diary = one_rose()
+  _ = buy(edit diary, "B2", 8000)
+  tab = open_with(diary)
+  contents = css(".lot :is(h4, .name b)")
+  tab.click("Thread box")
+  tab.click("Remove skein 1 of lot B2")
+  expect tab.texts(contents) == ["Lot A1", "Skein 1", "Lot B2"]
+  tab.click("Undo")
+  expect tab.texts(contents) == ["Lot A1", "Skein 1", "Lot B2", "Skein 1"]
+  tab.click("Redo")
+  expect tab.texts(contents) == ["Lot A1", "Skein 1", "Lot B2"]
+  tab.click("Edit lot B2")
+  tab.click("Remove")
+  expect tab.texts(contents) == ["Lot A1", "Skein 1"]
+}
+
+test "a skein that's empty by the log stays in the box, to be measured" {
+  var diary = bare_banner(["A"])
+  sew(edit diary, draw(edit diary, "Rose", 900, 20, 20), lot_a, 800)
+  tab = open_with(diary)
+  expect standings(tab) == ["1.1 m short in lot A"]
+  tab.click("Thread box")
+  expect tab.texts(css(".skein :is(.name small, .shares)"))
+    == ["about 0 m", "By the log it's empty. Measure it to be sure."]
+  expect tab.texts(css(".skein button")) == ["Change lot", "Measure"]
 }

@@ -3,8 +3,8 @@ import random { Rng }
 import ./arrangements { can_be_done, every_arrangement }
 import ./diary { Diary, Lot }
 import ./edits
-import ./fixtures { add_commission, bare_banner, draw, lot_a, red, sew }
-import ./forecast { Forecast }
+import ./fixtures { add_commission, bare_banner, draw, lot_a, lot_b, red, sew }
+import ./forecast { Forecast, Standing }
 import ./plain_counting { count, is_planned_whole }
 import ./plain_patches { after_begun, all_patches, are_whole, need, sewn_in, wanted }
 import ./search { Job, Supply }
@@ -77,6 +77,22 @@ test "a patch stays whole, though splitting it would leave thread for a stranded
   sew(edit diary, draw(edit diary, "Iris", 900, 20, 20, commission: cushion), LotId(2), 100)
   _ = draw(edit diary, "Daisy", 400, 20, 20, commission: cushion)
   expect is_planned_whole(Forecast.of(diary), [rose, peony])
+}
+
+test "a counted patch is split to cover all of its own commission, and not for less" {
+  (peony_stitches, expected) = each(
+    (400, [Standing.planned(lot_a), :planned(lot_b), :planned(lot_b), :planned(lot_a)]),
+    (700, [Standing.planned(lot_a), :uncovered(7700), :planned(lot_b), :planned(lot_b)]),
+  )
+  var diary = bare_banner(["A", "B"])
+  sew(edit diary, draw(edit diary, "Bud", 50, 20, 20), lot_a, 50)
+  sew(edit diary, draw(edit diary, "Hip", 50, 44, 20), lot_b, 50)
+  rose = draw(edit diary, "Rose", 400, 32, 20)
+  peony = draw(edit diary, "Peony", peony_stitches, 32, 32)
+  daisy = draw(edit diary, "Daisy", 200, 80, 70)
+  poppy = draw(edit diary, "Poppy", 200, 92, 70)
+  forecast = Forecast.of(diary)
+  expect [rose, peony, daisy, poppy].map(id => forecast.standing(id)) == expected
 }
 
 // Three commissions want a little more than three lots have, in six motifs that aren't begun. Those
