@@ -1,7 +1,7 @@
 // The plain model of the search, which scores whole arrangements. Lots are numbered from 1, and a
 // motif that has to wait gets lot 0.
 import ./diary { Spot }
-import ./search { Job, Stitched, Supply }
+import ./scoring { Job, Stitched, Supply }
 import ./seams
 
 // Every way to give some jobs one of three lots, or none.

@@ -11,7 +11,7 @@ import ./fixtures {
 import ./forecast { Forecast }
 import ./plain_counting { is_planned_whole }
 import ./plain_patches { all_but, all_patches, are_whole, spoiled_or_passed_over }
-import ./search { Job, Stitched, Supply }
+import ./scoring { Job, Stitched, Supply }
 import ./units { CommissionId, SkeinId }
 
 type Small = Int where 0 <= it <= 9

@@ -2,6 +2,7 @@ import random
 import ./arrangements {
   every_arrangement, expect_no_better_swap, expect_no_easy_gain, expect_the_best,
 }
+import ./diary { Shade, Spot }
 
 fn supply(lot: Int, room: Int, shade: Shade = 0) -> Supply {
   Supply { lot: LotId(lot), shade, room }
@@ -162,12 +163,12 @@ fn is_covered_by_just_enough(
   stitched: [Stitched] = [],
 ) -> Bool {
   supplies = [supply(1, first), supply(2, second, shade: 1)]
-  var waiting = 0
+  var left_out = 0
   for at, lot in lots(jobs, supplies, stitched) {
-    if lot == 0 { waiting += jobs[at].need }
+    if lot == 0 { left_out += jobs[at].need }
   }
 
-  not lots(jobs, [supplies[0], supplies[1], supply(3, waiting, shade: -1)], stitched).has(0)
+  not lots(jobs, [supplies[0], supplies[1], supply(3, left_out, shade: -1)], stitched).has(0)
 }
 
 test "a new lot that's just enough covers three commissions' waiting motifs" {

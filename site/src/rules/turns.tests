@@ -7,7 +7,7 @@ import ./fixtures { add_commission, bare_banner, draw, lot_a, lot_b, red, sew }
 import ./forecast { Forecast, Standing }
 import ./plain_counting { count, is_planned_whole }
 import ./plain_patches { after_begun, all_patches, are_whole, need, sewn_in, wanted }
-import ./search { Job, Supply }
+import ./scoring { Job, Supply }
 import ./units { CommissionId, LotId, MotifId, SkeinId }
 
 // Up to twelve patches, each a row of motifs that touch, in a box that has just enough to keep them

@@ -4,7 +4,8 @@ import ./diary { Diary }
 import ./estimate { Estimate }
 import ./packing
 import ./patches { Patch }
-import ./search { Job, Stitched, Supply }
+import ./scoring { Job, Stitched, Supply }
+import ./search
 import ./units { ColorId, LotId, MotifId }
 
 // A motif that has to wait for thread isn't listed.
