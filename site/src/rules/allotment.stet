@@ -18,6 +18,10 @@ pub data Allotment {
   parcels: List<Parcel> = [],
 }
 
+// Each parcel's place among the lots, by its first motif. All of a color's allotments have the lots
+// in the same order, so one's fit can be used for another that has the same parcels and more.
+pub type Fit = Map<MotifId, Size>
+
 // What each lot has beyond the needs of its begun motifs. It's negative if one of them is short.
 pub fn spare_by_lot(diary: Diary, estimate: Estimate, color: ColorId) -> Map<LotId, Int> {
   var spare = Map<LotId, Int>()
@@ -65,11 +69,11 @@ pub fn Allotment.new(
   }
 
   var allotment = Allotment { rooms: rooms_of(spare) }
-  turns = found
+  in_order = found
     .map(patch => (patch, parcel(diary, estimate, patch.unbegun(estimate))))
     .sorted_by(((patch, rest)) => (diary.commissions[patch.commission].due, -rest.need))
-  for at, (patch, rest) in turns {
-    invariant every (done, _) in turns[..at] {
+  for at, (patch, rest) in in_order {
+    invariant every (done, _) in in_order[..at] {
       if done.is_spoiled(estimate) { allotment.spoiled.has(done) }
     }
 
@@ -118,19 +122,16 @@ pub fn Allotment.newest_last(self) -> (List<Size>, Size) {
 
 // Each parcel's place among the lots, if they all fit in the box. A large packing can miss a tight
 // fit, so the first that's tried is the one that she bought the newest lot for.
-pub fn Allotment.fit(self) -> List<Size>? {
+fn Allotment.places(self) -> List<Size>? {
   if @needs().sum() > @rooms.values().sum() { return none }
   if not @rooms.is_empty() and @newest_last() is (places, 0) { return places }
   places = packing.pack(@needs(), @rooms.values())
   if places.has(none) { none } else { places.filter_map(place => place) }
 }
 
-// A lot for each of its motifs, if they all fit in the box.
-pub fn Allotment.lots(self) -> Map<MotifId, LotId>? {
-  var lots = copy @tied
-  for at, place in try @fit() {
-    for id in @parcels[at].motifs { lots[id] = @rooms.key_at(place) }
-  }
-
-  lots
+// One way to fit all the parcels in the box, if there is one.
+pub fn Allotment.fit(self) -> Fit? {
+  var fit = Map<MotifId, Size>()
+  for at, place in try @places() { fit[@parcels[at].motifs[0]] = place }
+  fit
 }

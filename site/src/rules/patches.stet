@@ -133,7 +133,9 @@ pub fn Patch.unbegun(self, estimate: Estimate) -> List<MotifId> {
   @motifs.filter(id => estimate.tally.progress.lot(id) is none)
 }
 
-// Its lots, if its unbegun motifs had these. That's `none` for any that has to wait.
-pub fn Patch.lots_with(self, estimate: Estimate, wishes: Map<MotifId, LotId>) -> Set<LotId?> {
-  Set.of(@motifs.map(id => estimate.tally.progress.lot(id) else wishes.get(id)))
+// Whether its motifs differ in their lots. One that has none waits for a lot that has yet to be
+// bought, which is unlike any in the box.
+pub fn Patch.changes_lot(self, lot_of: fn(MotifId) -> LotId?) -> Bool {
+  lots = @motifs.map(id => lot_of(id))
+  lots.any(lot => lot != lots[0])
 }

@@ -1,9 +1,9 @@
 // Makes a color's plan from the diary. Every commission is in the one plan, so they can't each
 // count on the same thread.
-import ./allotment
 import ./diary { Diary, Motif }
 import ./estimate { Estimate }
 import ./plan { Demand, Plan, Stock }
+import ./sharing { Sharing }
 import ./units { ColorId, LotId, MotifId }
 import ./wishing
 
@@ -14,10 +14,7 @@ pub fn plan_color(diary: Diary, estimate: Estimate, color: ColorId) -> Plan {
   stock = stock_of(diary, estimate, color)
   demands = demands_of(diary, estimate, color)
   begun = Plan(stock, demands.filter(demand => demand.begun_in is not none))
-  stranded = begun.bookings.filter(it => it.missing > 0).map(it => it.demand.motif)
-  unbegun = demands.filter(demand => demand.begun_in is none).map(demand => demand.motif)
-  spare = allotment.spare_by_lot(diary, estimate, color)
-  wishes = wishing.find_wishes(diary, estimate, color, spare, unbegun, stranded)
+  wishes = wishing.find_wishes(Sharing(diary, estimate, color, demands, begun))
   Plan(stock, with_wishes(demands, wishes))
 }
 

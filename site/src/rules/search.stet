@@ -6,7 +6,7 @@ import ./scoring { Choice, Job, Scoring, Stitched, Supply, from_supply, waiting 
 import ./units { LotId }
 
 // The position of a supply for some of the jobs, and none for those that it leaves open.
-pub type Fit = List<Size?>
+pub type Places = List<Size?>
 
 // The jobs have to be in order of rank. One gets none if it has to wait for more thread. If one of
 // `known_fits` places all of the first few commissions' jobs and no others, none of them has to
@@ -15,7 +15,7 @@ pub fn choose_lots(
   jobs: [Job],
   stitched: [Stitched],
   supplies: [Supply],
-  known_fits: [Fit] = [],
+  known_fits: [Places] = [],
 ) -> List<LotId?> {
   arrange(jobs, stitched, supplies, known_fits).map(choice => supplies[try choice.supply()].lot)
 }
@@ -24,14 +24,14 @@ fn arrange(
   jobs: [Job],
   stitched: [Stitched],
   supplies: [Supply],
-  known_fits: [Fit],
+  known_fits: [Places],
 ) -> List<Choice> {
   scoring = Scoring(jobs, stitched, supplies)
   explored = exploring.explore(scoring)
   if not explored.is_cut_short { return explored.best.choices }
 
   // Exploring may have missed a tight fit, so each one that's known is tried too.
-  var fits: List<Fit> = copy known_fits
+  var fits: List<Places> = copy known_fits
   if explored.best.choices.has(waiting) and fit_bought_for(jobs, stitched, supplies) is some(fit) {
     fits.insert(0, fit)
   }
@@ -41,7 +41,7 @@ fn arrange(
 
 // She may have just bought the newest lot for the motifs that were waiting. This is the plan as it
 // was without that lot, with those motifs put in it.
-fn fit_bought_for(jobs: [Job], stitched: [Stitched], supplies: [Supply]) -> Fit? {
+fn fit_bought_for(jobs: [Job], stitched: [Stitched], supplies: [Supply]) -> Places? {
   if jobs.sum(job => job.need) > supplies.sum(supply => supply.room) { return none }
   newest = try supplies.last()
   older = supplies[..supplies.size - 1]
@@ -50,7 +50,7 @@ fn fit_bought_for(jobs: [Job], stitched: [Stitched], supplies: [Supply]) -> Fit?
 }
 
 // Each job that a fit leaves open takes the first lot that still has room for it, or else waits.
-fn filled_in(scoring: Scoring, fit: Fit) -> List<Choice> {
+fn filled_in(scoring: Scoring, fit: Places) -> List<Choice> {
   var choices = fit.map(place => place.map(from_supply) else waiting)
   var spare = scoring.spare(choices)
   for at, job in scoring.jobs {

@@ -1,10 +1,10 @@
 // What to buy so that every motif is covered, and no change of lot falls within a patch.
 import ./advice { Shortage }
 import ./allotment { Allotment }
-import ./diary { Lot, SkeinLength }
-import ./edits
+import ./diary { SkeinLength }
 import ./forecast { Forecast }
 import ./patches { Patch }
+import ./sharing { Sharing }
 import ./units { ColorId, LotId, MotifId }
 import ./wishing
 
@@ -31,7 +31,10 @@ pub fn list(forecast: Forecast) -> List<Item> {
   for color, _ in forecast.diary.colors {
     shortage: read Shortage? = shortages.first_where(it => it.color == color)
     found = patches.of_color(forecast.diary, forecast.estimate, color)
-    split = found.filter(it => not it.is_spoiled(forecast.estimate) and changes_lot(forecast, it))
+    split = found.filter(
+      it => not it.is_spoiled(forecast.estimate)
+        and it.changes_lot(id => forecast.standing(id).lot())
+    )
 
     // The plan then shows that the box is enough for either purchase.
     if shortage is none and split.is_empty() { continue }
@@ -44,11 +47,6 @@ pub fn list(forecast: Forecast) -> List<Item> {
   }
 
   items
-}
-
-fn changes_lot(forecast: Forecast, patch: Patch) -> Bool {
-  lots = patch.motifs.map(id => forecast.standing(id).lot())
-  lots.any(lot => lot != lots[0])
 }
 
 fn own_lots(forecast: Forecast, color: ColorId, found: [Patch]) -> OwnLots? {
@@ -90,13 +88,12 @@ fn new_lot(forecast: Forecast, color: ColorId, found: [Patch], shortage: read Sh
 // in a later commission that has a stranded motif.
 fn would_cover(forecast: Forecast, color: ColorId, length: Int, stranded: [MotifId]) -> Bool {
   if stranded.is_empty() { return true }
-  var diary = copy forecast.diary, spare = allotment.spare_by_lot(diary, forecast.estimate, color)
-  spare[edits.add_lot(edit diary, Lot { color, label: "", shade: 0 })] = length
-  unbegun = forecast.plans[color].bookings
-    .filter(it => it.demand.begun_in is none)
-    .map(it => it.demand.motif)
-  wishes = wishing.find_wishes(diary, forecast.estimate, color, spare, unbegun, stranded)
-  unbegun.all(id => wishes.has(id))
+  plan = forecast.plans[color]
+  demands = plan.bookings.map(booking => booking.demand)
+  var trial = Sharing(forecast.diary, forecast.estimate, color, demands, plan)
+  trial.add_new_lot(length)
+  wishes = wishing.find_wishes(trial)
+  trial.unbegun.all(id => wishes.has(id))
 }
 
 fn skeins_for(length: Int, sold_in: SkeinLength) -> Size {
