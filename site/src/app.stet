@@ -4,9 +4,9 @@ import widgets/dialog
 import widgets/tabs
 import widgets/toasts
 import widgets/tooltips
-import ./rules/advice
 import ./rules/edits
 import ./rules/logging
+import ./rules/trials
 import ./sample
 import ./store
 import ./views/journal { Journal }
@@ -30,12 +30,7 @@ claim before store.replace_all(_) { dialog.confirm returned true }
 
 // An entry is written only by way of the check on its skein, except in the sample or in a trial
 // that isn't saved. That check is waived only if she has just said that it should be.
-claim never uses edits.log except [
-  logging.log,
-  sample.diary,
-  advice.left_short_by,
-  advice.spoiled_by,
-]
+claim never uses edits.log except [logging.log, sample.diary, trials.first_stitch]
 
 claim before logging.log(_, _, _, _, is_confirmed) {
   not is_confirmed or dialog.confirm returned true

@@ -1,14 +1,9 @@
 // What the stitcher should know ahead of time.
 import time
-import ./allotment { Allotment }
-import ./diary { Diary, Event }
-import ./edits
-import ./estimate { Estimate }
+import ./diary { Event }
 import ./forecast { Forecast }
-import ./patches { Patch }
-import ./planning
 import ./seams { Spacing }
-import ./units { ColorId, CommissionId, LotId, MotifId, SkeinId }
+import ./units { ColorId, CommissionId, LotId, MotifId }
 
 // The motifs of one lot, or of the lot that has yet to be bought.
 pub data LotGroup { lot: LotId?, motifs: List<MotifId> }
@@ -139,50 +134,4 @@ fn thread_used(forecast: Forecast, color: ColorId, event: Event) -> Int {
   :stitched(motif, _, count, stitch, strands) = event else return 0
   if forecast.diary.motifs[motif].color != color { return 0 }
   forecast.estimate.rates.length_of(Map.of_pairs([(stitch, count * strands)]))
-}
-
-// The motifs that it would make short, or shorter, to begin one from this open skein. That may be
-// the motif itself, or others whose thread it would take.
-pub fn left_short_by(
-  forecast: Forecast,
-  motif: MotifId,
-  skein: SkeinId,
-  today: time.Date,
-) -> List<MotifId> {
-  diary = with_first_stitch(forecast.diary, motif, skein, today)
-  estimate = Estimate.of(diary) catch _ { panic("any open skein of its color can begin a motif") }
-
-  // Planning is slow, and a stitch reaches other colors only by the share that's been unpicked.
-  is_share_the_same = estimate.redo_percent == forecast.estimate.redo_percent
-  diary.colors.keys()
-    .filter(color => color == diary.motifs[motif].color or not is_share_the_same)
-    .flat_map(color => planning.plan_color(diary, estimate, color).bookings)
-    .filter_map(booking => {
-      id = booking.demand.motif
-      known = if id == motif { 0 } else { forecast.standing(id).missing() }
-      if booking.missing > known { some(id) } else { none }
-    })
-}
-
-// The patches that the second purchase keeps whole now, and wouldn't if a motif were begun from
-// this open skein. That may be its own patch, or others whose thread it would take.
-pub fn spoiled_by(
-  forecast: Forecast,
-  motif: MotifId,
-  skein: SkeinId,
-  today: time.Date,
-) -> List<Patch> {
-  color = forecast.diary.motifs[motif].color
-  found = patches.of_color(forecast.diary, forecast.estimate, color)
-  diary = with_first_stitch(forecast.diary, motif, skein, today)
-  estimate = Estimate.of(diary) catch _ { panic("any open skein of its color can begin a motif") }
-  before = Allotment.of_box(forecast.diary, forecast.estimate, color, found).spoiled
-  Allotment.of_box(diary, estimate, color, found).spoiled.filter(patch => not before.has(patch))
-}
-
-// A trial, which is never saved.
-fn with_first_stitch(diary: Diary, motif: MotifId, skein: SkeinId, today: time.Date) -> Diary {
-  var trial = copy diary
-  edits.log(edit trial, today, diary.new_stitches(motif, skein, 1))
-  trial
 }

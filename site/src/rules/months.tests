@@ -12,6 +12,7 @@ import ./forecast { Forecast }
 import ./plain_patches { all_but, lacks, oldest_first, spoiled_or_passed_over }
 import ./plain_shopping { expect_either_purchase_to_do }
 import ./seams
+import ./trials
 import ./units { ColorId, CommissionId, LotId, MotifId, SkeinId, Stitch }
 
 type Change =
@@ -135,15 +136,15 @@ fn expect_warning_before_beginning(forecast: Forecast, id: MotifId) {
     var diary = copy forecast.diary
     log(edit diary, january(20), diary.new_stitches(id, skein, 1))
     after = Forecast.of(diary)
-    named = advice.left_short_by(forecast, id, skein, january(20))
+    harm = trials.first_stitch(forecast, id, skein, january(20))
     expect diary.motifs.all((other, _) => {
       known = if other == id { 0 } else { lacks(forecast, other) }
-      named.has(other) == (lacks(after, other) > known)
+      harm.short.has(other) == (lacks(after, other) > known)
     })
 
     kept = all_but(forecast, motif.color, spoiled_or_passed_over(forecast, motif.color))
     lost = spoiled_or_passed_over(after, motif.color)
-    spoils = advice.spoiled_by(forecast, id, skein, january(20)).map(patch => patch.motifs)
+    spoils = harm.spoiled.map(patch => patch.motifs)
     expect oldest_first(spoils) == kept.filter(patch => lost.has(patch))
   }
 }

@@ -4,9 +4,8 @@ import ./allotment { Allotment }
 import ./diary { SkeinLength }
 import ./forecast { Forecast }
 import ./patches { Patch }
-import ./sharing { Sharing }
+import ./trials
 import ./units { ColorId, LotId, MotifId }
-import ./wishing
 
 // The two purchases for a color, which has no `own_lots` if it has no lot. `split` are the patches
 // that change lot as the plan stands, and that aren't spoiled.
@@ -75,25 +74,17 @@ fn new_lot(forecast: Forecast, color: ColorId, found: [Patch], shortage: read Sh
   skeins = if as_it_is.fit() is none { skeins_for(as_it_is.left_out(), sold_in) } else { 0 }
   to_cover = skeins_for(shortage?.uncovered_need else 0, sold_in)
   short = (shortage?.motifs else []).filter(id => forecast.standing(id) is :stranded(_, _))
-  is_offered = 0 < to_cover < skeins and would_cover(forecast, color, to_cover * sold_in, short)
+
+  // A new lot that's enough for the waiting motifs may go to keep a patch whole instead, but only
+  // if they're in a later commission that has a stranded motif.
+  is_offered = 0 < to_cover < skeins
+    and (short.is_empty() or trials.new_lot_covers(forecast, color, to_cover * sold_in))
   NewLot {
     skeins,
     only_to_cover: if is_offered { to_cover } else { none },
     spoiled: as_it_is.spoiled,
     short,
   }
-}
-
-// A new lot that's enough for the waiting motifs may go to keep a patch whole instead, if they're
-// in a later commission that has a stranded motif.
-fn would_cover(forecast: Forecast, color: ColorId, length: Int, stranded: [MotifId]) -> Bool {
-  if stranded.is_empty() { return true }
-  plan = forecast.plans[color]
-  demands = plan.bookings.map(booking => booking.demand)
-  var trial = Sharing(forecast.diary, forecast.estimate, color, demands, plan)
-  trial.add_new_lot(length)
-  wishes = wishing.find_wishes(trial)
-  trial.unbegun.all(id => wishes.has(id))
 }
 
 fn skeins_for(length: Int, sold_in: SkeinLength) -> Size {

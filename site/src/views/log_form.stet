@@ -1,10 +1,10 @@
 // Where a sitting's stitches, or its unpicking, are written down.
 import widgets/dialog
 import widgets/toasts
-import ../rules/advice
 import ../rules/diary { Event }
 import ../rules/logging
 import ../rules/refusal { Refusal }
+import ../rules/trials
 import ../rules/units { MotifId, SkeinId, StitchCount }
 import ../selection
 import ../store
@@ -179,20 +179,20 @@ view BeforeBeginning(motif: MotifId, skein: SkeinId?) {
 
   if skein is some(chosen) {
     is_off_plan = store.forecast.lot_of(chosen) != @planned
-    short = advice.left_short_by(store.forecast, motif, chosen, store.today)
-    if is_off_plan or not short.is_empty() {
+    harm = trials.first_stitch(store.forecast, motif, chosen, store.today)
+    if is_off_plan or not harm.short.is_empty() {
       <p class="alert warning" role="status">
         if is_off_plan and @planned is some(lot) {
           "The plan has this motif in {words.lot(store.diary, lot)}. "
         }
-        if short.is_empty() {
+        if harm.short.is_empty() {
           "Beginning it from this skein leaves nothing else short, but a change of lot may show more."
         } else {
-          "Beginning it from this skein would leave {words.left_short(store.forecast, short)}."
+          "Beginning it from this skein would leave {words.left_short(store.forecast, harm.short)}."
         }
       </p>
     }
-    for patch in advice.spoiled_by(store.forecast, motif, chosen, store.today) key patch.motifs[0] {
+    for patch in harm.spoiled key patch.motifs[0] {
       <p class="alert warning" role="status">
         "Beginning it from this skein would spoil {words.motifs_in_commission(store.diary, patch.motifs)}, which can still be kept in one lot."
       </p>

@@ -1,0 +1,41 @@
+import ./diary { Lot, Motif }
+import ./edits { add_motif, log }
+import ./fixtures {
+  add_commission, banner, begun_rose, buy, january, old_skein, one_rose, red, rose, satin,
+}
+
+test "beginning a motif in the wrong lot is seen to cost another its thread" {
+  var diary = one_rose()
+  peony = add_motif(edit diary, satin(banner, "Peony", 700, 100))
+  _ = buy(edit diary, "B2", 4000)
+  log(edit diary, january(1), :opened(old_skein))
+  log(edit diary, january(1), :opened(SkeinId(2)))
+  forecast = Forecast.of(diary)
+  expect first_stitch(forecast, rose, SkeinId(2), january(1)).short.is_empty()
+  expect first_stitch(forecast, rose, old_skein, january(1)).short == [peony]
+  expect first_stitch(forecast, peony, SkeinId(2), january(1)).short == [peony]
+}
+
+test "a motif that wasn't covered anyway is named only if it's the one being begun" {
+  var diary = begun_rose()
+  peony = add_motif(edit diary, satin(banner, "Peony", 900, 100))
+  _ = add_motif(edit diary, satin(banner, "Dahlia", 900, 60))
+  bud = add_motif(edit diary, satin(banner, "Bud", 100, 30))
+
+  // The peony would also take the thread that the bud has now, though not the begun rose's.
+  expect first_stitch(Forecast.of(diary), peony, old_skein, january(1)).short == [peony, bud]
+}
+
+test "a motif of another color is named, if one more stitch would change that color's plan" {
+  var diary = begun_rose()
+  log(edit diary, january(2), :unpicked(rose, 10))
+  bud = add_motif(edit diary, satin(banner, "Bud", 100, 60))
+  blue = edits.add_color(edit diary, copy diary.colors[red])
+  edits.buy(edit diary, Lot { color: blue, label: "B", shade: 0 }, 1, 8000)
+  cushion = add_commission(edit diary, "Cushion", 30)
+  _ = add_motif(edit diary, Motif { ..satin(banner, "Sloe", 670, 90), color: blue })
+  iris = add_motif(edit diary, Motif { ..satin(cushion, "Iris", 100, 90), color: blue })
+
+  // The share that's unpicked falls from 10% to 9%, and the sloe's need from 8.04 m to 7.97 m.
+  expect first_stitch(Forecast.of(diary), bud, old_skein, january(2)).short == [iris]
+}
