@@ -68,7 +68,9 @@ pub fn unread_text() -> Text? {
   if @is_unreadable { Storage.get(:unsent, "thread-diary") } else { @unread_copy.found }
 }
 
-// With `joins_last_step`, Undo takes this change back together with the one before.
+// `make_change` has to be pure, so it can't read a var, a live value or a view's parameter. A view
+// passes those in under local names. With `joins_last_step`, Undo takes this change back together
+// with the one before.
 pub fn change<R: Owned>(
   make_change: pure fn(edit Diary) -> R fails Refusal,
   joins_last_step: Bool = false,

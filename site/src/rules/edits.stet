@@ -1,6 +1,8 @@
 // The ways to change a diary.
 import time
-import ./diary { Color, Commission, Diary, Entry, Event, Lot, Motif, Shade, Skein, SkeinLength }
+import ./diary {
+  Color, Commission, Diary, Entry, Event, Lot, Motif, Shade, Skein, SkeinLength, Spot,
+}
 import ./history
 import ./refusal { Refusal }
 import ./tally { Tally }
@@ -34,6 +36,8 @@ pub fn add_color(edit diary: Diary, color: Color) -> ColorId {
   diary.colors[id] = color
   id
 }
+
+pub fn change_color(edit diary: Diary, id: ColorId, color: Color) { diary.colors[id] = color }
 
 pub fn add_lot(edit diary: Diary, lot: Lot) -> LotId {
   claim not (old diary.lots).has(result)
@@ -139,6 +143,10 @@ pub fn add_commission(edit diary: Diary, commission: Commission) -> CommissionId
   id
 }
 
+pub fn change_commission(edit diary: Diary, id: CommissionId, commission: Commission) {
+  diary.commissions[id] = commission
+}
+
 pub fn add_motif(edit diary: Diary, motif: Motif) -> MotifId {
   claim not (old diary.motifs).has(result)
 
@@ -175,6 +183,11 @@ pub fn change_motif(edit diary: Diary, id: MotifId, motif: Motif, corrects_entri
   }
 }
 
+// Another tab may have removed the motif while it was being dragged, and then nothing moves.
+pub fn move_motif(edit diary: Diary, id: MotifId, to: Spot) {
+  if edit diary.motifs.get(id) is some(motif) { motif.spot = to }
+}
+
 pub fn log(edit diary: Diary, day: time.Date, event: Event, note: Str = "") {
   claim history.logs(old diary, event, diary)
 
@@ -193,6 +206,16 @@ pub fn remove_motif(edit diary: Diary, id: MotifId) {
   } else {
     diary.motifs.retain((other, _) => other != id)
   }
+}
+
+// Its lot stays, even if that has no other skein. `attempt` refuses this if the log names the
+// skein.
+pub fn remove_skein(edit diary: Diary, id: SkeinId) {
+  claim every other: SkeinId {
+    diary.skeins.get(other) == if other == id { none } else { (old diary.skeins).get(other) }
+  }
+
+  diary.skeins.retain((other, _) => other != id)
 }
 
 // `attempt` refuses each of the next three if the log or a motif still names what's removed. None

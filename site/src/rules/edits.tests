@@ -17,6 +17,16 @@ test "unpicking takes back stitches and no thread, so doing them again costs twi
   expect (Tally.of(diary).progress.done(rose), left(diary)) == (100, 6600)
 }
 
+test "a move changes only a motif's spot, and nothing if the motif is gone" {
+  var diary = begun_rose(), expected = begun_rose()
+  to = Spot { x: 90, y: 10, radius: 6 }
+  move_motif(edit diary, MotifId(2), to)
+  expect diary == expected
+  move_motif(edit diary, rose, to)
+  expected.motifs[rose].spot = to
+  expect diary == expected
+}
+
 test "a stitched motif that's removed keeps its thread spent" {
   var stitched = begun_rose(), untouched = one_rose()
   attempt(edit stitched, it => remove_motif(edit it, rose))
@@ -73,6 +83,7 @@ test "a change that contradicts the log is refused" {
   expect attempt(edit diary, it => it.motifs[rose].color = blue) fails :wrong_color
   expect attempt(edit diary, it => remove_entry(edit it, 0, opening)) fails :not_open
   expect attempt(edit diary, it => remove_entry(edit it, 1, opening)) fails :missing
+  expect attempt(edit diary, it => remove_skein(edit it, old_skein)) fails :missing
   expect attempt(edit diary, it => remove_lot(edit it, old_lot)) fails :missing
   expect attempt(edit diary, it => remove_color(edit it, red)) fails :missing
   expect attempt(edit diary, it => remove_commission(edit it, banner)) fails :missing

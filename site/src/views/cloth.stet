@@ -2,6 +2,7 @@
 import page
 import extra/sortable/dragging
 import ../rules/diary { Spot, cloth_height, cloth_width }
+import ../rules/edits
 import ../rules/units { CommissionId, MotifId }
 import ../selection
 import ../store
@@ -72,10 +73,7 @@ pub view Cloth(commission: CommissionId) {
 
 // A key that's held down is one step for Undo, as a drag is.
 fn move(id: MotifId, to: Spot, is_repeat: Bool = false) {
-  store.change(
-    it => if edit it.motifs.get(id) is some(motif) { motif.spot = to },
-    joins_last_step: is_repeat,
-  )
+  store.change(it => edits.move_motif(edit it, id, to), joins_last_step: is_repeat)
 }
 
 view Piece(id: MotifId, spot: Spot, ...g) {

@@ -33,7 +33,7 @@ pub view CommissionDialog(id: CommissionId?, on.close) {
 
   fn keep(commission: Commission) {
     if id is some(known) {
-      store.change(it => it.commissions[known] = commission)
+      store.change(it => edits.change_commission(edit it, known, commission))
       selection.pick_commission(known)
     } else {
       selection.pick_commission(store.change(it => edits.add_commission(edit it, commission)))

@@ -2,6 +2,7 @@
 import colors { Color }
 import icons { Icon }
 import widgets/toasts
+import ../rules/edits
 import ../rules/units { SkeinId }
 import ../store
 import ../words
@@ -21,9 +22,8 @@ pub view SkeinRow(id: SkeinId, color: Color) {
 
   fn percent(length: Int) -> F64 { F64(length) * 100.0 / F64(store.diary.skeins[id].length) }
 
-  fn remove() {
-    skein = id
-    store.change(it => it.skeins.retain((other, _) => other != skein)) catch _ {
+  fn remove(skein: SkeinId) {
+    store.change(it => edits.remove_skein(edit it, skein)) catch _ {
       toasts.show("That skein is in the diary, so it can't be removed.", kind: :error)
     }
   }
@@ -72,7 +72,7 @@ pub view SkeinRow(id: SkeinId, color: Color) {
           class="small ghost icon"
           aria-label="Remove {@name}"
           data-tip="Remove"
-          on.click={remove()}
+          on.click={remove(id)}
         >
           <Icon name={icons.x}/>
         </button>

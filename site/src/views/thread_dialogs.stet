@@ -41,7 +41,7 @@ pub view ColorDialog(id: ColorId?, on.add: ColorId, on.close) {
     }
 
     if id is some(known) {
-      store.change(it => it.colors[known] = color)
+      store.change(it => edits.change_color(edit it, known, color))
     } else {
       on.add(store.change(it => edits.add_color(edit it, color)))
     }
