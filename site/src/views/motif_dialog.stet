@@ -7,9 +7,9 @@ import ../rules/units { ColorId, CommissionId, MotifId, Stitch, StitchCount, Str
 import ../selection
 import ../store
 import ../words
+import ./color_dialog { ColorDialog }
 import ./floss { Embroidery }
 import ./parts { FormDialog, RemoveButton }
-import ./thread_dialogs { ColorDialog }
 
 // Changes the motif that has this id, or else adds one. Designs repeat themselves, so a new motif
 // starts out like the one in the hoop.

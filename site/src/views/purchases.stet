@@ -2,7 +2,7 @@
 import ../rules/shopping { Item }
 import ../shopping_words
 import ../store
-import ./thread_dialogs { BuyButton }
+import ./buy_button { BuyButton }
 
 pub view Purchases(item: Item) {
   for purchase in shopping_words.purchases(store.diary, item) key purchase.heading {

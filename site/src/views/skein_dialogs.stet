@@ -5,11 +5,8 @@ import ../rules/opening
 import ../rules/units { Length, SkeinId }
 import ../store
 import ../words
+import ./meters { Meters, to_length }
 import ./parts { FormDialog }
-
-pub type Meters = Decimal(2)
-
-pub fn to_length(meters: Meters?) -> Length? { Length.of(try (try meters).units.checked_mul(10)) }
 
 pub view OpenDialog(sealed: [SkeinId], suggested: SkeinId, on.open: SkeinId, on.close) {
   var picked = Int(suggested)

@@ -6,8 +6,8 @@ import ../rules/edits
 import ../rules/units { SkeinId }
 import ../store
 import ../words
+import ./lot_dialogs { ChangeLotDialog }
 import ./skein_dialogs { MeasureDialog, OpenDialog }
-import ./thread_dialogs { ChangeLotDialog }
 
 pub view SkeinRow(id: SkeinId, color: Color) {
   var is_opening = false

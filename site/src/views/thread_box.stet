@@ -2,10 +2,12 @@
 import ../rules/units { ColorId, LotId, SkeinId }
 import ../store
 import ../words
+import ./buy_button { BuyButton }
+import ./color_dialog { ColorDialog }
 import ./floss
+import ./lot_dialogs { LotDialog }
 import ./parts { EditButton, Swatch }
 import ./skein_row { SkeinRow }
-import ./thread_dialogs { BuyButton, ColorDialog, LotDialog }
 
 pub view ThreadBox() {
   var is_adding = false

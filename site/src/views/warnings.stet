@@ -8,10 +8,10 @@ import ../rules/units { ColorId, CommissionId, MotifId }
 import ../selection
 import ../store
 import ../words
+import ./buy_button { BuyButton }
 import ./floss
 import ./parts { Swatch }
 import ./purchases { Purchases }
-import ./thread_dialogs { BuyButton }
 
 pub view Warnings(commission: CommissionId) {
   live changes = advice.lot_changes(store.forecast, commission)
