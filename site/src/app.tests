@@ -1,5 +1,8 @@
 import test_tabs { BrowserTab, css, open_tab, role }
-import ./pages { log_stitches, motif_figures, open_with, shopping_list, skein_choices }
+import ./pages {
+  log_stitches, motif_figures, motif_standing, open_with, pick_commission, shopping_list,
+  skein_choices,
+}
 import ./rules/edits { add_motif }
 import ./rules/fixtures { add_commission, banner, begun_rose, satin }
 
@@ -9,10 +12,10 @@ test "a first visit shows the sample, with the latest motif in the hoop" {
   tab = open_tab("/")
   expect tab.count(css(".motif")) == 17
   expect tab.texts(css("#motif-panel h2")) == ["Left rose"]
-  tab.click(css(".commission", showing: "Choir banner"))
+  pick_commission(tab, "Choir banner")
   expect tab.count(css(".motif")) == 8
   tab.click("Far star on the cloth")
-  expect tab.texts(css("#motif-panel .standing")) == ["Not covered"]
+  expect motif_standing(tab) == ["Not covered"]
 }
 
 test "the example in README.md runs as shown" {

@@ -1,6 +1,8 @@
 import json
-import test_tabs { BrowserTab, css, open_tab }
-import ./pages { log_stitches, motif_figures, open_with, problems }
+import test_tabs { css, open_tab }
+import ./pages {
+  log_stitches, motif_figures, motif_standing, open_with, pick_commission, place, problems,
+}
 import ./rules/diary { Diary }
 import ./rules/edits { add_motif }
 import ./rules/fixtures {
@@ -10,8 +12,6 @@ import ./rules/units { MotifId }
 import ./store { Saved }
 
 with test_tabs
-
-fn standing(tab: BrowserTab) -> List<Text> { tab.texts(css("#motif-panel .standing")) }
 
 test "an empty diary leads from a commission to a planned motif" {
   tab = open_with(Diary())
@@ -32,11 +32,11 @@ test "an empty diary leads from a commission to a planned motif" {
   tab.click("Save color")
   tab.click("Save motif")
   expect motif_figures(tab) == ["0 of 500 stitches", "needs 3.3 m"]
-  expect standing(tab) == ["Not covered"]
+  expect motif_standing(tab) == ["Not covered"]
   tab.click("Add skeins of Moss")
   tab.type("Dye lot", "77")
   tab.click("Add to the box")
-  expect standing(tab) == ["Planned in lot 77"]
+  expect motif_standing(tab) == ["Planned in lot 77"]
 }
 
 test "a stitched motif keeps its color and its stitches, and its thread when it's removed" {
@@ -66,8 +66,8 @@ test "putting a commission away frees its thread, and one that's unstitched can 
   expect problems(tab)[0].starts_with("Thread has gone into this commission")
   tab.click("Put it away, and free its thread")
   tab.click("Save commission")
-  expect tab.count(css(".shortage")) == 0 and standing(tab) == ["Put away"]
-  tab.click(css(".commission", showing: "Cushion"))
+  expect tab.count(css(".shortage")) == 0 and motif_standing(tab) == ["Put away"]
+  pick_commission(tab, "Cushion")
   tab.click("Edit Cushion")
   tab.click("Remove")
   expect tab.texts(css(".commission strong")) == ["Banner"]
@@ -82,8 +82,6 @@ fn three_roses() -> Diary {
   _ = buy(edit diary, "B2", 8000)
   diary
 }
-
-fn place(tab: BrowserTab, name: Str) -> Text? { tab.attribute("{name} on the cloth", "transform") }
 
 test "dragging a motif away moves the change of lot to it, in one step of Undo" {
   tab = open_with(three_roses())
@@ -144,7 +142,7 @@ test "a motif is added to the commission on the table, and stays in it when it's
   var diary = begun_rose()
   _ = add_motif(edit diary, satin(add_commission(edit diary, "Cushion", 30), "Poppy", 100, 20))
   tab = open_with(diary)
-  tab.click(css(".commission", showing: "Cushion"))
+  pick_commission(tab, "Cushion")
   tab.click("Add a motif")
   tab.type("Name", "Tulip")
   tab.click("Save motif")
@@ -152,7 +150,7 @@ test "a motif is added to the commission on the table, and stays in it when it's
   tab.type("Name", "Iris")
   tab.click("Save motif")
   expect tab.texts(css(".motifs tbody td:first-child")) == ["Poppy", "Iris"]
-  tab.click(css(".commission", showing: "Banner"))
+  pick_commission(tab, "Banner")
   expect tab.texts(css(".motifs tbody td:first-child")) == ["Rose"]
 }
 

@@ -1,6 +1,6 @@
 // What a later commission may do to an earlier one's patches.
 import test_tabs { BrowserTab, css }
-import ./pages { open_with, shopping_list, standings }
+import ./pages { open_with, pick_commission, shopping_list, standings }
 import ./rules/diary { Diary }
 import ./rules/edits
 import ./rules/fixtures { add_commission, bare_banner, draw, lot_a, lot_b, rose_and_peony, sew }
@@ -12,7 +12,7 @@ const cushion = CommissionId(2)
 const lot_c = LotId(3)
 
 fn standings_in(tab: BrowserTab, commission: Str) -> List<Text> {
-  tab.click(css(".commission", showing: commission))
+  pick_commission(tab, commission)
   standings(tab)
 }
 

@@ -1,5 +1,5 @@
 import test_tabs { css, open_tab }
-import ./pages { log_stitches, motif_figures, open_with, problems, skein_choices }
+import ./pages { log_stitches, motif_figures, motif_standing, open_with, problems, skein_choices }
 import ./rules/edits
 import ./rules/fixtures { begun_rose, buy, january, old_lot, one_rose }
 import ./rules/units { SkeinId }
@@ -37,7 +37,7 @@ test "stitches need an open skein" {
   tab.click("Open a skein…")
   tab.click("Open it")
   tab.click("Log stitches")
-  expect tab.texts(css("#motif-panel .standing")) == ["Finished in lot A1"]
+  expect motif_standing(tab) == ["Finished in lot A1"]
 }
 
 test "a begun motif is offered only its own lot, until it's all unpicked" {
@@ -83,7 +83,7 @@ test "a measurement corrects the skein, and teaches unless thread went elsewhere
   tab.click("Measure or use up…")
   tab.click("Some was lost or used elsewhere, so don't learn from this")
   tab.click("It's used up")
-  expect tab.texts(css("#motif-panel .standing")) == ["2.2 m short in lot A1"]
+  expect motif_standing(tab) == ["2.2 m short in lot A1"]
   tab.click("Undo")
   expect tab.count(css("dialog")) == 0
 }
@@ -118,7 +118,7 @@ test "the skein that's offered for opening is of the planned lot" {
   diary.skeins[SkeinId(1)].length = 1000
   _ = buy(edit diary, "B2", 8000)
   tab = open_with(diary)
-  expect tab.texts(css("#motif-panel .standing")) == ["Planned in lot B2"]
+  expect motif_standing(tab) == ["Planned in lot B2"]
   tab.click("Open a skein…")
   tab.click("Open it")
   expect skein_choices(tab) == ["Skein 1 of lot B2 (about 8.0 m left)"]

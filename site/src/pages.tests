@@ -11,6 +11,15 @@ pub fn open_with(diary: Diary) -> BrowserTab {
   tab
 }
 
+pub fn pick_commission(tab: BrowserTab, name: Str) { tab.click(css(".commission", showing: name)) }
+
+// Where a motif is drawn on the cloth.
+pub fn place(tab: BrowserTab, name: Str) -> Text? {
+  tab.attribute("{name} on the cloth", "transform")
+}
+
+pub fn motif_standing(tab: BrowserTab) -> List<Text> { tab.texts(css("#motif-panel .standing")) }
+
 pub fn motif_figures(tab: BrowserTab) -> List<Text> { tab.texts(css("#motif-panel .figures span")) }
 
 pub fn log_stitches(tab: BrowserTab, count: Str, button: Str = "Log stitches") {

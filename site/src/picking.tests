@@ -1,7 +1,7 @@
 // Which motif a press on the cloth goes to, where several reach.
 import random
 import test_tabs { BrowserTab, css }
-import ./pages { open_with }
+import ./pages { open_with, place }
 import ./rules/diary { Diary, Motif, Shape, Spot }
 import ./rules/edits
 import ./rules/fixtures { banner, bare_banner, satin }
@@ -13,8 +13,6 @@ fn add(edit diary: Diary, name: Str, shape: Shape, spot: Spot) {
 }
 
 fn in_the_hoop(tab: BrowserTab) -> Text { tab.texts(css("#motif-panel h2")).join("") }
-
-fn place(tab: BrowserTab, name: Str) -> Text? { tab.attribute("{name} on the cloth", "transform") }
 
 fn click_at(tab: BrowserTab, x: F64, y: F64) {
   tab.point_at(css("#cloth"), x, y)

@@ -1,6 +1,8 @@
 // Logging more stitches than their skein has thread for.
 import test_tabs { BrowserTab, css, open_tab }
-import ./pages { log_stitches, motif_figures, open_with, problems, skein_choices }
+import ./pages {
+  log_stitches, motif_figures, motif_standing, open_with, pick_commission, problems, skein_choices,
+}
 import ./rules/edits
 import ./rules/fixtures { add_commission, january, old_lot, old_skein, one_rose, rose, satin }
 
@@ -55,9 +57,9 @@ test "if she says that they all came from it, they're logged as one step for Und
   tab.type("Note", "A long day")
   log_stitches(tab, "1200")
   tab.click(yes)
-  expect tab.texts(css("#motif-panel .standing")) == ["Finished in lot A1"]
-  tab.click(css(".commission", showing: "Cushion"))
-  expect tab.texts(css("#motif-panel .standing")) == ["Planned in lot A1"]
+  expect motif_standing(tab) == ["Finished in lot A1"]
+  pick_commission(tab, "Cushion")
+  expect motif_standing(tab) == ["Planned in lot A1"]
   tab.click("Diary")
   expect tab.is_visible("A long day")
   tab.click("Thread box")

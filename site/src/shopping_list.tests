@@ -1,9 +1,10 @@
 import test_tabs { BrowserTab, css }
-import ./pages { log_stitches, open_with, purchases, sell_red_in, shopping_list, standings }
+import ./pages {
+  log_stitches, open_with, pick_commission, purchases, sell_red_in, shopping_list, standings,
+}
 import ./rules/edits
 import ./rules/fixtures {
-  add_commission, add_tied_patch, banner, bare_banner, draw, january, lot_a, red, rose_and_peony,
-  sew,
+  add_commission, add_tied_patch, banner, bare_banner, draw, lot_a, red, rose_and_peony, sew,
 }
 
 with test_tabs
@@ -161,7 +162,7 @@ test "it doesn't give them for a change in another design" {
   var diary = rose_and_peony(["A", "B"], 400)
   _ = draw(edit diary, "Star", 100, 20, 20, commission: add_commission(edit diary, "Cushion", 25))
   tab = open_with(diary)
-  tab.click(css(".commission", showing: "Cushion"))
+  pick_commission(tab, "Cushion")
   expect purchases(tab).is_empty() and tab.count(css(".all-clear")) == 1
 }
 
@@ -189,9 +190,9 @@ test "a new lot goes to the earlier commission, if that keeps a later one's patc
   sew(edit diary, draw(edit diary, "Bud", 300, 20, 20, commission: cushion), lot_a, 300)
   _ = draw(edit diary, "Peony", 400, 32, 20, commission: cushion)
   tab = open_with(diary)
-  tab.click(css(".commission", showing: "Cushion"))
+  pick_commission(tab, "Cushion")
   expect standings(tab) == ["Not covered", "Finished in lot A"]
-  tab.click(css(".commission", showing: "Banner"))
+  pick_commission(tab, "Banner")
   expect standings(tab) == ["Planned in lot A"]
   expect shopping_list(tab) == either([one_of_a], [one_new])
   tab.click("Worktable")
@@ -199,6 +200,6 @@ test "a new lot goes to the earlier commission, if that keeps a later one's patc
   tab.type("Dye lot", "B")
   tab.click("Add to the box")
   expect standings(tab) == ["Planned in lot B"]
-  tab.click(css(".commission", showing: "Cushion"))
+  pick_commission(tab, "Cushion")
   expect standings(tab) == ["Planned in lot A", "Finished in lot A"]
 }

@@ -1,14 +1,13 @@
-import json
+// What Looking ahead says, and the marks that the plan leaves on the cloth.
 import test_tabs { css }
 import time
-import ./pages { log_stitches, open_with }
-import ./rules/diary { Color, Event, Lot, Motif, Spot }
+import ./pages { log_stitches, open_with, pick_commission }
+import ./rules/diary { Color, Lot, Motif, Spot }
 import ./rules/edits { add_motif, log }
 import ./rules/fixtures {
   add_commission, banner, begun_rose, buy, january, old_skein, one_rose, red, rose, satin,
 }
 import ./rules/units { SkeinId }
-import ./store { Saved }
 
 with test_tabs
 
@@ -135,37 +134,6 @@ test "a shortage has a date once there's a pace to go by" {
   expect tab.texts(css(".shortage p")) == advice
 }
 
-test "she's warned before she begins a motif outside the plan" {
-  var diary = one_rose()
-  _ = add_motif(edit diary, satin(banner, "Peony", 700, 100))
-  _ = buy(edit diary, "B2", 4000)
-  log(edit diary, january(1), :opened(old_skein))
-  tab = open_with(diary)
-  expect tab.texts(css(".log [role=status]")) == ["Open a skein of lot B2 to begin this motif."]
-  tab.type("From", "1")
-  expect tab.texts(css(".log [role=status]"))
-    == ["The plan has this motif in lot B2. Beginning it from this skein would leave Peony short."]
-  tab.click("Open a skein…")
-  expect not tab.is_checked("Skein 1 of lot A1 is used up")
-  tab.click("Open it")
-  expect tab.value("From") == "2" and tab.count(css(".log [role=status]")) == 0
-}
-
-test "that warning goes when another tab begins the motif, or uses up the skein" {
-  var diary = one_rose()
-  _ = add_motif(edit diary, satin(banner, "Peony", 700, 100))
-  _ = buy(edit diary, "B2", 4000)
-  log(edit diary, january(1), :opened(old_skein))
-  log(edit diary, january(1), :opened(SkeinId(2)))
-  tab = open_with(diary)
-  tab.type("From", "1")
-  expect tab.count(css(".log .warning")) == 1
-  event = each(diary.new_stitches(rose, SkeinId(2), 5), Event.measured(old_skein, 0, false))
-  log(edit diary, january(2), event)
-  tab.store(:unsent, "thread-diary", json.encode(Saved { diary }))
-  expect tab.count(css(".log .warning")) == 0 and tab.value("From") == "2"
-}
-
 test "each color that changes lot has its warning, and each motif is shown in its own lot" {
   var diary = begun_rose()
   _ = add_motif(edit diary, satin(banner, "Peony", 700, 100))
@@ -205,7 +173,7 @@ test "a shortage has no date that's after the first short commission is due" {
   _ = add_motif(edit diary, satin(banner, "Peony", 900, 100))
   _ = add_motif(edit diary, satin(add_commission(edit diary, "Cushion", 30), "Poppy", 900, 20))
   tab = open_with(diary)
-  tab.click(css(".commission", showing: "Banner"))
+  pick_commission(tab, "Banner")
 
   // The rose's last 1.1 m would take until March 31, which is in time only for the banner.
   log_stitches(tab, "100")

@@ -1,6 +1,7 @@
 import ./edits { add_motif, attempt, log }
 import ./fixtures {
-  add_commission, banner, begun_rose, buy, january, old_lot, old_skein, one_rose, red, rose, satin,
+  add_commission, banner, begun_rose, buy, draw, january, old_lot, old_skein, one_rose, red, rose,
+  satin,
 }
 import ./units { SkeinId }
 

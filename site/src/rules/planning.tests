@@ -136,8 +136,8 @@ test "the motifs that aren't begun get the best lots, given what's on the cloth"
   } else if best.all(it => are_whole(forecast, counted.patches, ids, it)) {
     expect best.has(chosen)
   } else {
-    // turns.tests says which counted patches it may split. What their commissions' spoiled patches
-    // get is settled beforehand, and the rest is the best that's left.
+    // wishing.tests says which counted patches it may split. What their commissions' spoiled
+    // patches get is settled beforehand, and the rest is the best that's left.
     intact = counted.patches.filter(patch => is_planned_whole(forecast, patch))
     among = all.filter(
       it => are_whole(forecast, intact, ids, it) and every at, id in ids {

@@ -114,16 +114,22 @@ fn small_shop(edit rng: Rng) -> Diary {
   diary
 }
 
-fn turn(forecast: Forecast, id: MotifId) -> Size {
-  forecast.diary.queue().find(forecast.diary.motifs[id].commission) else panic("it has no turn")
+fn rank_of(forecast: Forecast, id: MotifId) -> Size {
+  forecast.diary.queue().find(forecast.diary.motifs[id].commission)
+    else panic("it has no commission")
 }
 
-// For each commission in turn, whether it would be short if the unbegun motifs had these lots. A
-// begun motif that's short counts only in a commission after the one whose turn is `after`.
-fn short_with(forecast: Forecast, unbegun: [MotifId], lots: [Int], after: Int) -> List<Bool> {
+// For each commission by rank, whether it would be short if the unbegun motifs had these lots. A
+// begun motif that's short counts only from the rank `stranded_from` on.
+fn short_with(
+  forecast: Forecast,
+  unbegun: [MotifId],
+  lots: [Int],
+  stranded_from: Int,
+) -> List<Bool> {
   forecast.diary.queue().map(commission => forecast.motifs_of(commission).any(id => {
     at = unbegun.find(id)
-      else return turn(forecast, id) > after and forecast.standing(id).is_short()
+      else return rank_of(forecast, id) >= stranded_from and forecast.standing(id).is_short()
     lots[at] == 0
   }))
 }
@@ -133,7 +139,7 @@ test "a counted patch is split only to cover all of a commission, and always is 
   var rng = random.new(each(0..600))
   forecast = Forecast.of(small_shop(edit rng))
   unbegun = wanted(forecast, red).filter(id => sewn_in(forecast, id) is none)
-  jobs = unbegun.map(id => Job { rank: turn(forecast, id), spots: [], need: need(forecast, id) })
+  jobs = unbegun.map(id => Job { rank: rank_of(forecast, id), spots: [], need: need(forecast, id) })
   supplies = forecast.diary.lots.map((lot, _) => Supply {
     lot,
     shade: 0,
@@ -147,15 +153,14 @@ test "a counted patch is split only to cover all of a commission, and always is 
   expect possible.has(chosen)
 
   // Covering comes first. The one that's due soonest does, even if it has a begun motif short.
-  most_covered = possible.min_by(lots => short_with(forecast, unbegun, lots, 2)) else panic("none")
-  expect short_with(forecast, unbegun, chosen, -1)
-    <= short_with(forecast, unbegun, most_covered, -1)
+  most_covered = possible.min_by(lots => short_with(forecast, unbegun, lots, 3)) else panic("none")
+  expect short_with(forecast, unbegun, chosen, 0) <= short_with(forecast, unbegun, most_covered, 0)
 
   patches = count(forecast, red).patches
   whole = patches.filter(patch => is_planned_whole(forecast, patch))
   for patch in patches.filter(it => not whole.has(it)) {
     // Nothing may be taken from a commission that's covered, or from any that's due before it.
-    short = short_with(forecast, unbegun, chosen, turn(forecast, patch[0]))
+    short = short_with(forecast, unbegun, chosen, rank_of(forecast, patch[0]) + 1)
     last = jobs.map(it => it.rank).filter(rank => not short[rank]).max() else -1
     expect not possible.any(
       lots => are_whole(forecast, whole + [patch], unbegun, lots)
