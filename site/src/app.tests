@@ -48,7 +48,7 @@ test "the worktable shows each motif's progress, need and lot" {
   expect tab.texts(css(".commission .badge")) == ["1 not covered"]
   expect motif_figures(tab) == ["100 of 300 stitches", "needs 2.2 m"]
   expect tab.texts(css(".motifs tbody td")) == [
-    "Rose", "Red", "200", "2.2 m", "Under way in lot A1",
+    "Rose", "Red", "200", "2.2 m", "Under way in lot A",
     "Peony", "Red", "500", "5.5 m", "Not covered",
   ]
   tab.click("Peony")

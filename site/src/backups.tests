@@ -71,7 +71,7 @@ test "a backup brings the diary back in another browser" {
 
 fn rose_in_two_lots() -> Text {
   var mixed = begun_rose()
-  _ = buy(edit mixed, "B2", 8000)
+  _ = buy(edit mixed, "B", 8000)
   edits.log(edit mixed, january(2), :opened(SkeinId(2)))
   edits.log(edit mixed, january(2), :stitched(rose, SkeinId(2), 5, :satin, 2))
   json.encode(Saved { diary: mixed })

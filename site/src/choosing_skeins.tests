@@ -3,7 +3,7 @@ import test_tabs { open_tab }
 import ./pages { log_stitches, open_with, skein_choices }
 import ./rules/diary { Diary, Event }
 import ./rules/edits
-import ./rules/fixtures { banner, january, old_lot, old_skein, one_rose, rose, satin }
+import ./rules/fixtures { banner, january, lot_a, one_rose, rose, satin, skein_a }
 import ./rules/units { MotifId, SkeinId }
 
 with test_tabs
@@ -13,7 +13,7 @@ fn open_skeins(count: Int) -> Diary {
   var diary = one_rose()
   diary.motifs[rose].stitches = 400
   _ = edits.add_motif(edit diary, satin(banner, "Bud", 100, 60))
-  edits.add_skeins(edit diary, old_lot, count - 1, 8000)
+  edits.add_skeins(edit diary, lot_a, count - 1, 8000)
   for id in 1..=count { edits.log(edit diary, january(1), :opened(SkeinId(id))) }
 
   diary
@@ -31,7 +31,7 @@ test "From comes back to the skein that she's stitching from, until it's used up
   expect tab.value("From") == "2"
   log_stitches(tab, "100")
   expect skein_choices(tab)
-    == ["Skein 1 of lot A1 (about 8.0 m left)", "Skein 2 of lot A1 (about 6.0 m left)"]
+    == ["Skein 1 of lot A (about 8.0 m left)", "Skein 2 of lot A (about 6.0 m left)"]
   tab.click("Measure or use up…")
   tab.click("It's used up")
   expect tab.value("From") == "1"
@@ -48,7 +48,7 @@ test "From goes by the motif's own latest stitches, and else starts on the lot's
     (:unpicked(rose, 100), "1"),
     (:measured(SkeinId(3), 4000, false), "3"),
     (:measured(SkeinId(3), 0, false), "1"),
-    (:stitched(rose, old_skein, 1, :satin, 2), "1"),
+    (:stitched(rose, skein_a, 1, :satin, 2), "1"),
   )
   edits.log(edit diary, january(1), event)
   tab = open_with(diary)
@@ -67,7 +67,7 @@ test "From follows another tab's stitches, except while she's typing an entry" {
   log_stitches(other, "100")
   tab.click("Log stitches")
   expect skein_choices(tab)
-    == ["Skein 1 of lot A1 (about 7.0 m left)", "Skein 2 of lot A1 (about 6.5 m left)"]
+    == ["Skein 1 of lot A (about 7.0 m left)", "Skein 2 of lot A (about 6.5 m left)"]
   log_stitches(other, "10")
   expect tab.value("From") == "1"
 }

@@ -5,9 +5,7 @@ import ./pages {
 }
 import ./rules/diary { Diary }
 import ./rules/edits { add_motif }
-import ./rules/fixtures {
-  add_commission, banner, begun_rose, buy, january, old_lot, old_skein, satin,
-}
+import ./rules/fixtures { add_commission, banner, begun_rose, buy, january, lot_a, satin, skein_a }
 import ./rules/units { MotifId }
 import ./store { Saved }
 
@@ -79,7 +77,7 @@ fn three_roses() -> Diary {
   var diary = begun_rose()
   _ = add_motif(edit diary, satin(banner, "Bud", 400, 40))
   _ = add_motif(edit diary, satin(banner, "Stray", 400, 70))
-  _ = buy(edit diary, "B2", 8000)
+  _ = buy(edit diary, "B", 8000)
   diary
 }
 
@@ -180,7 +178,7 @@ test "a dialog saves all that it shows, over another tab's edit" {
 test "no dialog of the worktable closes when another tab changes what would be shown first" {
   set_time_limit(2m)
   var diary = three_roses()
-  edits.add_skeins(edit diary, old_lot, 1, 8000)
+  edits.add_skeins(edit diary, lot_a, 1, 8000)
   tab = open_with(diary)
   tab.click(
     each(
@@ -194,7 +192,7 @@ test "no dialog of the worktable closes when another tab changes what would be s
   )
   shown = tab.texts(css("dialog h2, .design h2, #motif-panel h2"))
   if each(true, false) {
-    edits.log(edit diary, january(2), diary.new_stitches(MotifId(2), old_skein, 5))
+    edits.log(edit diary, january(2), diary.new_stitches(MotifId(2), skein_a, 5))
   } else {
     _ = add_commission(edit diary, "Urgent", 5)
   }

@@ -9,8 +9,8 @@ import ./pages {
 import ./rules/diary { Diary, Event }
 import ./rules/edits { add_motif, log }
 import ./rules/fixtures {
-  add_commission, add_tied_patch, banner, bare_banner, buy, draw, january, lot_a, old_skein,
-  one_rose, rose, rose_and_peony, satin, sew,
+  add_commission, add_tied_patch, banner, bare_banner, buy, draw, january, lot_a, one_rose, rose,
+  rose_and_peony, satin, sew, skein_a,
 }
 import ./rules/forecast { Forecast }
 import ./rules/plain_patches { lacks }
@@ -24,15 +24,15 @@ fn warnings(tab: BrowserTab) -> List<Text> { tab.texts(css(".log .warning")) }
 test "she's warned before she begins a motif outside the plan" {
   var diary = one_rose()
   _ = add_motif(edit diary, satin(banner, "Peony", 700, 100))
-  _ = buy(edit diary, "B2", 4000)
-  log(edit diary, january(1), :opened(old_skein))
+  _ = buy(edit diary, "B", 4000)
+  log(edit diary, january(1), :opened(skein_a))
   tab = open_with(diary)
-  expect tab.texts(css(".log [role=status]")) == ["Open a skein of lot B2 to begin this motif."]
+  expect tab.texts(css(".log [role=status]")) == ["Open a skein of lot B to begin this motif."]
   tab.type("From", "1")
   expect tab.texts(css(".log [role=status]"))
-    == ["The plan has this motif in lot B2. Beginning it from this skein would leave Peony short."]
+    == ["The plan has this motif in lot B. Beginning it from this skein would leave Peony short."]
   tab.click("Open a skein…")
-  expect not tab.is_checked("Skein 1 of lot A1 is used up")
+  expect not tab.is_checked("Skein 1 of lot A is used up")
   tab.click("Open it")
   expect tab.value("From") == "2" and tab.count(css(".log [role=status]")) == 0
 }
@@ -40,13 +40,13 @@ test "she's warned before she begins a motif outside the plan" {
 test "that warning goes when another tab begins the motif, or uses up the skein" {
   var diary = one_rose()
   _ = add_motif(edit diary, satin(banner, "Peony", 700, 100))
-  _ = buy(edit diary, "B2", 4000)
-  log(edit diary, january(1), :opened(old_skein))
+  _ = buy(edit diary, "B", 4000)
+  log(edit diary, january(1), :opened(skein_a))
   log(edit diary, january(1), :opened(SkeinId(2)))
   tab = open_with(diary)
   tab.type("From", "1")
   expect warnings(tab).size == 1
-  event = each(diary.new_stitches(rose, SkeinId(2), 5), Event.measured(old_skein, 0, false))
+  event = each(diary.new_stitches(rose, SkeinId(2), 5), Event.measured(skein_a, 0, false))
   log(edit diary, january(2), event)
   tab.store(:unsent, "thread-diary", json.encode(Saved { diary }))
   expect warnings(tab).is_empty() and tab.value("From") == "2"

@@ -2,7 +2,7 @@ import test_tabs { css, open_blank_tab, wait }
 import ./pages { log_stitches, open_with }
 import ./rules/diary { Event }
 import ./rules/edits { log }
-import ./rules/fixtures { begun_rose, buy, january, old_skein, rose }
+import ./rules/fixtures { begun_rose, buy, january, rose, skein_a }
 import ./rules/tally { Tally }
 import ./rules/units { SkeinId, Stitch }
 
@@ -10,9 +10,9 @@ with test_tabs
 
 test "the diary lists what was logged, newest first" {
   var diary = begun_rose()
-  log(edit diary, january(1), :stitched(rose, old_skein, 20, :satin, 2))
+  log(edit diary, january(1), :stitched(rose, skein_a, 20, :satin, 2))
   log(edit diary, january(2), :unpicked(rose, 30))
-  log(edit diary, january(3), :measured(old_skein, 6500, true))
+  log(edit diary, january(3), :measured(skein_a, 6500, true))
   tab = open_with(diary)
   tab.type("Note", "Good light today")
   log_stitches(tab, "5")
@@ -21,7 +21,7 @@ test "the diary lists what was logged, newest first" {
     "Mar 1, 2027",
     "5 stitches on Rose",
     "Satin, 2 strands",
-    "Red, skein 1 of lot A1",
+    "Red, skein 1 of lot A",
     "Banner",
     "Good light today",
     "",
@@ -46,7 +46,7 @@ test "every stitch and number of strands is shown with its entry, on a phone too
   var diary = begun_rose(), shown: List<Text> = ["Satin, 2 strands"]
   for at, stitch in Stitch.all {
     strands = 1 + at % 6
-    log(edit diary, january(2), :stitched(rose, old_skein, 10, stitch, strands))
+    log(edit diary, january(2), :stitched(rose, skein_a, 10, stitch, strands))
     shown.push("{stitch.label}, {strands} {if strands == 1 { "strand" } else { "strands" }}")
   }
 
@@ -87,7 +87,7 @@ test "an unpicking that a smaller count depends on is explained" {
 
 test "an unpicking that keeps a motif out of two lots is explained" {
   var diary = begun_rose()
-  _ = buy(edit diary, "B2", 8000)
+  _ = buy(edit diary, "B", 8000)
   log(edit diary, january(2), :opened(SkeinId(2)))
   log(edit diary, january(2), :stitched(rose, SkeinId(2), 50, :satin, 2))
   log(edit diary, january(3), :unpicked(rose, 150))
@@ -103,10 +103,10 @@ test "a later entry is blamed for a refused deletion just when one is in the way
   var diary = begun_rose()
   for event in [
     Event.unpicked(rose, 80),
-    :measured(old_skein, 5000, true),
-    :stitched(rose, old_skein, 30, :satin, 2),
+    :measured(skein_a, 5000, true),
+    :stitched(rose, skein_a, 30, :satin, 2),
     :unpicked(rose, 40),
-    :measured(old_skein, 0, true),
+    :measured(skein_a, 0, true),
   ] {
     log(edit diary, january(2), event)
   }
@@ -127,7 +127,7 @@ test "a later entry is blamed for a refused deletion just when one is in the way
 test "a double click deletes one entry" {
   var diary = begun_rose()
   for count in [11, 12, 13] {
-    log(edit diary, january(2), :stitched(rose, old_skein, count, :satin, 2))
+    log(edit diary, january(2), :stitched(rose, skein_a, count, :satin, 2))
   }
 
   tab = open_with(diary)

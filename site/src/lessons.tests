@@ -1,13 +1,13 @@
 import test_tabs { css }
 import ./pages { open_with }
 import ./rules/edits { log }
-import ./rules/fixtures { begun_rose, january, old_skein, rose }
+import ./rules/fixtures { begun_rose, january, rose, skein_a }
 
 test "the learned figures follow the log, and unpicked stitches count as thread used"
     with test_tabs {
   var diary = begun_rose()
   log(edit diary, january(2), :unpicked(rose, 7))
-  log(edit diary, january(2), :measured(old_skein, 5000, true))
+  log(edit diary, january(2), :measured(skein_a, 5000, true))
   tab = open_with(diary)
   tab.click("Your stitches")
 

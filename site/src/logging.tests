@@ -1,7 +1,7 @@
 import test_tabs { css, open_tab }
 import ./pages { log_stitches, motif_figures, motif_standing, open_with, problems, skein_choices }
 import ./rules/edits
-import ./rules/fixtures { begun_rose, buy, january, old_lot, one_rose }
+import ./rules/fixtures { begun_rose, buy, january, lot_a, one_rose }
 import ./rules/units { SkeinId }
 
 with test_tabs
@@ -10,11 +10,11 @@ test "stitching uses thread, and unpicking doesn't give it back" {
   tab = open_with(begun_rose())
   log_stitches(tab, "100")
   expect motif_figures(tab) == ["200 of 300 stitches", "needs 1.1 m"]
-  expect skein_choices(tab) == ["Skein 1 of lot A1 (about 6.0 m left)"]
+  expect skein_choices(tab) == ["Skein 1 of lot A (about 6.0 m left)"]
   log_stitches(tab, "40", button: "Unpick")
   tab.reload()
   expect motif_figures(tab) == ["160 of 300 stitches", "needs 1.8 m"]
-  expect skein_choices(tab) == ["Skein 1 of lot A1 (about 6.0 m left)"]
+  expect skein_choices(tab) == ["Skein 1 of lot A (about 6.0 m left)"]
 }
 
 test "a mistaken count is explained, and a second press logs nothing more" {
@@ -37,34 +37,34 @@ test "stitches need an open skein" {
   tab.click("Open a skein…")
   tab.click("Open it")
   tab.click("Log stitches")
-  expect motif_standing(tab) == ["Finished in lot A1"]
+  expect motif_standing(tab) == ["Finished in lot A"]
 }
 
 test "a begun motif is offered only its own lot, until it's all unpicked" {
   var diary = begun_rose()
-  _ = buy(edit diary, "B2", 8000)
+  _ = buy(edit diary, "B", 8000)
   edits.log(edit diary, january(2), :opened(SkeinId(2)))
   tab = open_with(diary)
   expect skein_choices(tab).size == 1
   log_stitches(tab, "100", button: "Unpick")
   expect skein_choices(tab)
-    == ["Skein 1 of lot A1 (about 7.0 m left)", "Skein 1 of lot B2 (about 8.0 m left)"]
+    == ["Skein 1 of lot A (about 7.0 m left)", "Skein 1 of lot B (about 8.0 m left)"]
 }
 
 test "opening the next skein teaches how far the last one went, unless it isn't used up" {
   var diary = begun_rose()
-  edits.add_skeins(edit diary, old_lot, 1, 8000)
+  edits.add_skeins(edit diary, lot_a, 1, 8000)
   tab = open_with(diary)
   tab.click("Open a skein…")
-  tab.click("Skein 1 of lot A1 is used up")
+  tab.click("Skein 1 of lot A is used up")
   tab.click("Open it")
 
   // With the rule of thumb's meter, 200 stitches took 9 m. The other 200 need that and a tenth.
   expect motif_figures(tab)[1] == "needs 9.9 m"
-  expect skein_choices(tab) == ["Skein 2 of lot A1 (about 8.0 m left)"]
+  expect skein_choices(tab) == ["Skein 2 of lot A (about 8.0 m left)"]
   tab.click("Undo")
   tab.click("Open a skein…")
-  tab.click("Skein 1 of lot A1 is still in use")
+  tab.click("Skein 1 of lot A is still in use")
   tab.click("Open it")
   expect motif_figures(tab)[1] == "needs 2.2 m" and skein_choices(tab).size == 2
 }
@@ -78,12 +78,12 @@ test "a measurement corrects the skein, and teaches unless thread went elsewhere
   tab.type("Meters left", "6")
   tab.click("Save")
   expect motif_figures(tab)[1] == "needs 3.3 m"
-  expect skein_choices(tab) == ["Skein 1 of lot A1 (about 6.0 m left)"]
+  expect skein_choices(tab) == ["Skein 1 of lot A (about 6.0 m left)"]
   tab.click("Undo")
   tab.click("Measure or use up…")
   tab.click("Some was lost or used elsewhere, so don't learn from this")
   tab.click("It's used up")
-  expect motif_standing(tab) == ["2.2 m short in lot A1"]
+  expect motif_standing(tab) == ["2.2 m short in lot A"]
   tab.click("Undo")
   expect tab.count(css("dialog")) == 0
 }
@@ -104,24 +104,24 @@ test "two tabs add to one log, and Undo can't erase the other's work" {
 
 test "stitches come from the skein that she picked, of two that are open" {
   var diary = begun_rose()
-  edits.add_skeins(edit diary, old_lot, 1, 8000)
+  edits.add_skeins(edit diary, lot_a, 1, 8000)
   edits.log(edit diary, january(2), :opened(SkeinId(2)))
   tab = open_with(diary)
   tab.type("From", "2")
   log_stitches(tab, "50")
   expect skein_choices(tab)
-    == ["Skein 1 of lot A1 (about 7.0 m left)", "Skein 2 of lot A1 (about 7.5 m left)"]
+    == ["Skein 1 of lot A (about 7.0 m left)", "Skein 2 of lot A (about 7.5 m left)"]
 }
 
 test "the skein that's offered for opening is of the planned lot" {
   var diary = one_rose()
   diary.skeins[SkeinId(1)].length = 1000
-  _ = buy(edit diary, "B2", 8000)
+  _ = buy(edit diary, "B", 8000)
   tab = open_with(diary)
-  expect motif_standing(tab) == ["Planned in lot B2"]
+  expect motif_standing(tab) == ["Planned in lot B"]
   tab.click("Open a skein…")
   tab.click("Open it")
-  expect skein_choices(tab) == ["Skein 1 of lot B2 (about 8.0 m left)"]
+  expect skein_choices(tab) == ["Skein 1 of lot B (about 8.0 m left)"]
 }
 
 test "Undo goes back 50 steps, and a save that changes nothing isn't one" {

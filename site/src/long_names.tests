@@ -3,7 +3,7 @@ import test_tabs { BrowserTab, css, role, wait }
 import ./pages { log_stitches, open_with }
 import ./rules/diary { Diary }
 import ./rules/edits
-import ./rules/fixtures { banner, begun_rose, buy, january, old_lot, old_skein, satin }
+import ./rules/fixtures { banner, begun_rose, buy, january, lot_a, satin, skein_a }
 
 with test_tabs
 
@@ -23,7 +23,7 @@ test "no screen scrolls sideways when a color, a lot and a client are given long
   tab.resize(360, 740)
   for (screen, what, field, save) in [
     ("Thread box", "Red", "Color name", "Save color"),
-    ("Thread box", "lot A1", "Dye lot", "Save lot"),
+    ("Thread box", "lot A", "Dye lot", "Save lot"),
     ("Worktable", "Banner", "For", "Save commission"),
   ] {
     tab.click(role(:tab, screen))
@@ -38,11 +38,11 @@ test "no screen scrolls sideways when a color, a lot and a client are given long
 // second lot, and one that isn't covered.
 fn long_everywhere() -> Diary {
   var diary = begun_rose()
-  edits.add_skeins(edit diary, old_lot, 1, 500)
-  _ = buy(edit diary, "B2", 8000)
+  edits.add_skeins(edit diary, lot_a, 1, 500)
+  _ = buy(edit diary, "B", 8000)
   _ = edits.add_motif(edit diary, satin(banner, "Peony", 700, 60))
   _ = edits.add_motif(edit diary, satin(banner, "Dahlia", 900, 100))
-  edits.log(edit diary, january(2), :measured(old_skein, 1500, false), note: long)
+  edits.log(edit diary, january(2), :measured(skein_a, 1500, false), note: long)
   for _, edit color in diary.colors { color.name = long }
   for id, edit lot in diary.lots { lot.label = "{long}{Int(id)}" }
   for id, edit motif in diary.motifs { motif.name = "{long}{Int(id)}" }

@@ -2,7 +2,7 @@
 import test_tabs { BrowserTab, css, open_tab }
 import ./pages { log_stitches, motif_figures, open_with, skein_choices }
 import ./rules/edits
-import ./rules/fixtures { january, old_skein, one_rose, rose }
+import ./rules/fixtures { january, one_rose, rose, skein_a }
 
 with test_tabs
 
@@ -10,7 +10,7 @@ with test_tabs
 fn open_heavy_rose() -> BrowserTab {
   var diary = one_rose()
   diary.motifs[rose].strands = 4
-  edits.log(edit diary, january(1), :opened(old_skein))
+  edits.log(edit diary, january(1), :opened(skein_a))
   open_with(diary)
 }
 
@@ -33,7 +33,7 @@ test "unpicked thread stays spent when the motif is to be redone another way" {
   log_stitches(tab, "300")
   log_stitches(tab, "300", button: "Unpick")
   change_rose(tab, field, value)
-  expect skein_choices(tab).last() == "Skein 1 of lot A1 (about 2.0 m left)"
+  expect skein_choices(tab).last() == "Skein 1 of lot A (about 2.0 m left)"
   expect tab.texts(css(".shortage li"))
     == ["Rose (Banner) needs {need}, and no one lot has that to spare."]
 }
@@ -43,7 +43,7 @@ test "each entry keeps its strands, through a reload and a backup" {
   log_stitches(tab, "100")
   change_rose(tab, "Strands", "2")
   log_stitches(tab, "100")
-  expect skein_choices(tab) == ["Skein 1 of lot A1 (about 5.0 m left)"]
+  expect skein_choices(tab) == ["Skein 1 of lot A (about 5.0 m left)"]
   expect motif_figures(tab)[1] == "needs 1.1 m"
   tab.reload()
   tab.click("Backups")
@@ -51,14 +51,14 @@ test "each entry keeps its strands, through a reload and a backup" {
   phone = open_tab("/", browser: "phone")
   restore(phone, tab.downloads()[0].body)
   for page in [tab, phone] {
-    expect skein_choices(page) == ["Skein 1 of lot A1 (about 5.0 m left)"]
+    expect skein_choices(page) == ["Skein 1 of lot A (about 5.0 m left)"]
     expect motif_figures(page)[1] == "needs 1.1 m"
   }
 
   phone.click("Diary")
   phone.click("Delete entry 2")
   phone.click("Worktable")
-  expect skein_choices(phone) == ["Skein 1 of lot A1 (about 7.0 m left)"]
+  expect skein_choices(phone) == ["Skein 1 of lot A (about 7.0 m left)"]
 }
 
 const correction = "The earlier entries were wrong too, so give them this stitch and these strands"
@@ -70,17 +70,17 @@ test "a slip in typing is corrected in the earlier entries, as one step for Undo
   tab.type("Strands", "2")
   tab.click(correction)
   tab.click("Save motif")
-  expect skein_choices(tab) == ["Skein 1 of lot A1 (about 7.0 m left)"]
+  expect skein_choices(tab) == ["Skein 1 of lot A (about 7.0 m left)"]
   expect motif_figures(tab)[1] == "needs 2.2 m"
   tab.click("Undo")
-  expect skein_choices(tab) == ["Skein 1 of lot A1 (about 6.0 m left)"]
+  expect skein_choices(tab) == ["Skein 1 of lot A (about 6.0 m left)"]
   expect motif_figures(tab)[1] == "needs 4.4 m"
   expect tab.has_text(css("#motif-panel"), "4 strands")
 }
 
 test "the diary shows each entry's own stitch and strands, until they're corrected" {
   var diary = one_rose()
-  edits.log(edit diary, january(1), :opened(old_skein))
+  edits.log(edit diary, january(1), :opened(skein_a))
   tab = open_with(diary)
   log_stitches(tab, "100")
   change_rose(tab, "Strands", "4")
@@ -120,7 +120,7 @@ test "stitches that another tab logs during an edit keep their strands, unless t
   second = open_tab("/")
   log_stitches(second, "100")
   first.click("Save motif")
-  expect skein_choices(second) == ["Skein 1 of lot A1 (about {left} left)"]
+  expect skein_choices(second) == ["Skein 1 of lot A (about {left} left)"]
 }
 
 test "a measurement goes on teaching the stitch that was worked" {

@@ -4,7 +4,7 @@ import ./pages {
   log_stitches, motif_figures, motif_standing, open_with, pick_commission, problems, skein_choices,
 }
 import ./rules/edits
-import ./rules/fixtures { add_commission, january, old_lot, old_skein, one_rose, rose, satin }
+import ./rules/fixtures { add_commission, january, lot_a, one_rose, rose, satin, skein_a }
 
 with test_tabs
 
@@ -15,12 +15,12 @@ const no = "No"
 fn open_large_rose() -> BrowserTab {
   var diary = one_rose()
   diary.motifs[rose].stitches = 1200
-  edits.add_skeins(edit diary, old_lot, 1, 8000)
+  edits.add_skeins(edit diary, lot_a, 1, 8000)
   _ = edits.add_motif(
     edit diary,
     satin(add_commission(edit diary, "Cushion", 30), "Peony", 700, 20),
   )
-  edits.log(edit diary, january(1), :opened(old_skein))
+  edits.log(edit diary, january(1), :opened(skein_a))
   open_with(diary)
 }
 
@@ -31,7 +31,7 @@ test "stitches that ran into the next skein are logged against each, so a later 
   tab.type("Note", "A long day")
   log_stitches(tab, "1200")
   expect question(tab) == [
-    "Did all 1,200 stitches come from skein 1 of lot A1?",
+    "Did all 1,200 stitches come from skein 1 of lot A?",
     "By the log, it has thread for 800 stitches. That's only an estimate.",
   ]
   expect motif_figures(tab)[0] == "0 of 1,200 stitches"
@@ -44,7 +44,7 @@ test "stitches that ran into the next skein are logged against each, so a later 
   log_stitches(tab, "800")
   tab.click("Open a skein…")
   tab.click("Open it")
-  expect skein_choices(tab) == ["Skein 2 of lot A1 (about 8.0 m left)"]
+  expect skein_choices(tab) == ["Skein 2 of lot A (about 8.0 m left)"]
   log_stitches(tab, "400")
   expect tab.texts(css(".shortage li"))
     == ["Peony (Cushion) needs 7.7 m, and no one lot has that to spare."]
@@ -57,9 +57,9 @@ test "if she says that they all came from it, they're logged as one step for Und
   tab.type("Note", "A long day")
   log_stitches(tab, "1200")
   tab.click(yes)
-  expect motif_standing(tab) == ["Finished in lot A1"]
+  expect motif_standing(tab) == ["Finished in lot A"]
   pick_commission(tab, "Cushion")
-  expect motif_standing(tab) == ["Planned in lot A1"]
+  expect motif_standing(tab) == ["Planned in lot A"]
   tab.click("Diary")
   expect tab.is_visible("A long day")
   tab.click("Thread box")
@@ -80,7 +80,7 @@ test "one stitch too many is queried, but not an exact fit, a refused entry or a
   log_stitches(tab, "800")
   expect question(tab).is_empty() and motif_figures(tab)[0] == "800 of 1,200 stitches"
   last_stitch: List<Text> = [
-    "Did that stitch come from skein 1 of lot A1?",
+    "Did that stitch come from skein 1 of lot A?",
     "By the log, it has thread for 0 stitches. That's only an estimate.",
   ]
   log_stitches(tab, "1")
@@ -132,6 +132,6 @@ test "stitches beyond their skein stand in a saved diary, a backup and Redo, wit
   for page in [tab, phone] {
     expect question(page).is_empty()
     expect motif_figures(page) == ["1,000 of 1,200 stitches", "needs 2.2 m"]
-    expect skein_choices(page) == ["Skein 1 of lot A1 (about 0 m left)"]
+    expect skein_choices(page) == ["Skein 1 of lot A (about 0 m left)"]
   }
 }

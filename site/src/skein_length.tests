@@ -14,7 +14,7 @@ test "Add skeins starts on the color's length, and skeins in the box keep theirs
   tab.reload()
   tab.click("Add skeins of Red")
   expect tab.value("Meters each") == "8.25"
-  tab.type("Dye lot", "B2")
+  tab.type("Dye lot", "B")
   tab.click("Add to the box")
   expect tab.texts(css(".skein .name small")) == ["about 7.0 m", "sealed, 8.3 m"]
 }
@@ -48,7 +48,7 @@ test "the advice counts in the color's length" {
   sell_red_in(tab, "2.5")
   tab.click("Worktable")
   expect tab.texts(css(".shortage p"))
-    == ["Buy 2 skeins of 2.5 m from lot A1.", "Buy 4 skeins of 2.5 m from one new lot."]
+    == ["Buy 2 skeins of 2.5 m from lot A.", "Buy 4 skeins of 2.5 m from one new lot."]
 }
 
 test "an older diary opens as it was, and its colors are sold in 8 m" {

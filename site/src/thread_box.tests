@@ -2,15 +2,14 @@ import test_tabs { BrowserTab, css }
 import ./pages { open_with, problems, standings }
 import ./rules/edits { add_motif }
 import ./rules/fixtures {
-  add_commission, bare_banner, begun_rose, buy, draw, january, lot_a, old_lot, old_skein, one_rose,
-  satin, sew,
+  add_commission, bare_banner, begun_rose, buy, draw, january, lot_a, one_rose, satin, sew, skein_a,
 }
 
 with test_tabs
 
 test "a skein that two commissions share is promised no further than it goes" {
   var diary = begun_rose()
-  edits.add_skeins(edit diary, old_lot, 1, 8000)
+  edits.add_skeins(edit diary, lot_a, 1, 8000)
   cushion = add_commission(edit diary, "Cushion", 30)
   _ = add_motif(edit diary, satin(cushion, "Poppy", 800, 20))
   _ = add_motif(edit diary, satin(cushion, "Tulip", 500, 100))
@@ -29,15 +28,15 @@ test "a skein that two commissions share is promised no further than it goes" {
 
 test "skeins are opened, used up and removed from the box" {
   var diary = begun_rose()
-  edits.add_skeins(edit diary, old_lot, 2, 8000)
+  edits.add_skeins(edit diary, lot_a, 2, 8000)
   tab = open_with(diary)
   tab.click("Thread box")
-  tab.click("Remove skein 3 of lot A1")
-  tab.click("Open skein 2 of lot A1")
-  tab.click("Skein 1 of lot A1 is used up")
+  tab.click("Remove skein 3 of lot A")
+  tab.click("Open skein 2 of lot A")
+  tab.click("Skein 1 of lot A is used up")
   tab.click("Open it")
   expect tab.texts(css(".lot header small")) == ["True to color · 1 skein used up"]
-  tab.click("Measure skein 2 of lot A1")
+  tab.click("Measure skein 2 of lot A")
   tab.type("Meters left", "2.5")
   tab.click("Save")
   expect tab.texts(css(".skein .name small")) == ["about 2.5 m"]
@@ -52,17 +51,17 @@ fn add_skeins(tab: BrowserTab, lot: Str, count: Str, meters: Str) {
 
 test "more of a known lot joins it, and rescues a stranded motif" {
   var diary = begun_rose()
-  edits.log(edit diary, january(2), :measured(old_skein, 0, false))
+  edits.log(edit diary, january(2), :measured(skein_a, 0, false))
   tab = open_with(diary)
   tab.click("Add skeins of Red")
   tab.click("A touch darker")
-  add_skeins(tab, "B2", "2", "8")
+  add_skeins(tab, "B", "2", "8")
   expect tab.count(css(".shortage")) == 1
   tab.click("Add skeins of Red")
-  add_skeins(tab, " a1 ", "1", "2.5")
+  add_skeins(tab, " a ", "1", "2.5")
   expect tab.count(css(".shortage")) == 0
   tab.click("Thread box")
-  expect tab.texts(css(".lot h4")) == ["Lot A1", "Lot B2"]
+  expect tab.texts(css(".lot h4")) == ["Lot A", "Lot B"]
   expect tab.texts(css(".lot header small"))[1] == "A touch darker"
   expect tab.texts(css(".totals dd")) == ["2.2 m", "18.5 m", "16.3 m"]
 }
@@ -89,8 +88,8 @@ test "a half-filled purchase is explained, and canceling adds nothing" {
   tab.click("Add skeins of Red")
   for (lot, count, meters, start) in [
     (" ", "1", "8", "Enter the lot number"),
-    ("B2", "0", "8", "Add from 1 to 100"),
-    ("B2", "1", "0", "A skein's length"),
+    ("B", "0", "8", "Add from 1 to 100"),
+    ("B", "1", "0", "A skein's length"),
   ] {
     add_skeins(tab, lot, count, meters)
     expect problems(tab)[0].starts_with(start)
@@ -102,20 +101,20 @@ test "a half-filled purchase is explained, and canceling adds nothing" {
 
 test "colors and lots can be corrected, but not removed once they're used" {
   var diary = begun_rose()
-  _ = buy(edit diary, "B2", 8000)
+  _ = buy(edit diary, "B", 8000)
   tab = open_with(diary)
   tab.click("Thread box")
-  tab.click("Edit lot A1")
+  tab.click("Edit lot A")
   tab.click("Remove")
   expect problems(tab) == ["A skein of this lot has been opened, so it has to stay."]
   tab.type("Dye lot", " ")
   tab.click("Save lot")
   expect problems(tab) == ["Give the lot a number."]
-  tab.type("Dye lot", "A7")
+  tab.type("Dye lot", "D")
   tab.click("Save lot")
-  tab.click("Edit lot B2")
+  tab.click("Edit lot B")
   tab.click("Remove")
-  expect tab.texts(css(".lot h4")) == ["Lot A7"]
+  expect tab.texts(css(".lot h4")) == ["Lot D"]
   tab.click("Edit Red")
   tab.click("Remove")
   expect problems(tab) == ["A motif or a diary entry uses this color, so it has to stay."]
@@ -126,21 +125,21 @@ test "colors and lots can be corrected, but not removed once they're used" {
 
 test "removing a skein leaves the others, and renumbering a lot leaves its shade" {
   var diary = begun_rose()
-  edits.add_skeins(edit diary, old_lot, 1, 5000)
-  _ = buy(edit diary, "B2", 3000)
+  edits.add_skeins(edit diary, lot_a, 1, 5000)
+  _ = buy(edit diary, "B", 3000)
   tab = open_with(diary)
   tab.click("Thread box")
-  tab.click("Remove skein 2 of lot A1")
+  tab.click("Remove skein 2 of lot A")
   expect tab.texts(css(".skein .name small")) == ["about 7.0 m", "sealed, 3.0 m"]
-  tab.click("Edit lot B2")
-  tab.type("Dye lot", "B3")
+  tab.click("Edit lot B")
+  tab.type("Dye lot", "C")
   tab.click("Save lot")
   expect tab.texts(css(".lot header small")) == ["True to color", "A touch lighter"]
 }
 
 test "a stranded motif has the rest of its lot, and only what it lacks is not covered" {
   var diary = begun_rose()
-  edits.log(edit diary, january(2), :measured(old_skein, 1500, false))
+  edits.log(edit diary, january(2), :measured(skein_a, 1500, false))
   tab = open_with(diary)
   tab.click("Thread box")
   expect tab.texts(css(".totals dd")) == ["2.2 m", "1.5 m", "0 m", "70 cm"]
@@ -149,19 +148,19 @@ test "a stranded motif has the rest of its lot, and only what it lacks is not co
 
 test "a lot stays when its last skein is removed, until it's removed itself" {
   var diary = one_rose()
-  _ = buy(edit diary, "B2", 8000)
+  _ = buy(edit diary, "B", 8000)
   tab = open_with(diary)
   contents = css(".lot :is(h4, .name b)")
   tab.click("Thread box")
-  tab.click("Remove skein 1 of lot B2")
-  expect tab.texts(contents) == ["Lot A1", "Skein 1", "Lot B2"]
+  tab.click("Remove skein 1 of lot B")
+  expect tab.texts(contents) == ["Lot A", "Skein 1", "Lot B"]
   tab.click("Undo")
-  expect tab.texts(contents) == ["Lot A1", "Skein 1", "Lot B2", "Skein 1"]
+  expect tab.texts(contents) == ["Lot A", "Skein 1", "Lot B", "Skein 1"]
   tab.click("Redo")
-  expect tab.texts(contents) == ["Lot A1", "Skein 1", "Lot B2"]
-  tab.click("Edit lot B2")
+  expect tab.texts(contents) == ["Lot A", "Skein 1", "Lot B"]
+  tab.click("Edit lot B")
   tab.click("Remove")
-  expect tab.texts(contents) == ["Lot A1", "Skein 1"]
+  expect tab.texts(contents) == ["Lot A", "Skein 1"]
 }
 
 test "a skein that's empty by the log stays in the box, to be measured" {

@@ -5,7 +5,7 @@ import ./pages { log_stitches, open_with, pick_commission }
 import ./rules/diary { Color, Lot, Motif, Spot }
 import ./rules/edits { add_motif, log }
 import ./rules/fixtures {
-  add_commission, banner, begun_rose, buy, january, old_skein, one_rose, red, rose, satin,
+  add_commission, banner, begun_rose, buy, january, one_rose, red, rose, satin, skein_a,
 }
 import ./rules/units { SkeinId }
 
@@ -20,13 +20,13 @@ test "a change of lot is listed and tagged, and put on the motif that stands apa
   var diary = begun_rose()
   _ = add_motif(edit diary, satin(banner, "Stray", 400, 100))
   _ = add_motif(edit diary, satin(banner, "Bud", 400, 30))
-  _ = buy(edit diary, "B2", 8000)
+  _ = buy(edit diary, "B", 8000)
   tab = open_with(diary)
   expect tab.texts(css(".lot-change dt, .lot-change dd"))
-    == ["Lot A1", "Rose and Bud", "Lot B2", "Stray"]
+    == ["Lot A", "Rose and Bud", "Lot B", "Stray"]
   expect tab.texts(css(".lot-change p"))
     == ["It should be hard to see. The nearest two, Bud and Stray, are well apart."]
-  expect tab.texts(css(".tag text")) == ["A1", "B2", "A1"]
+  expect tab.texts(css(".tag text")) == ["A", "B", "A"]
   expect ["transform", "x1", "x2"].map(name => tab.attribute(css(".seam"), name) else "")
     == ["translate(30 45) rotate(0)", "5", "65"]
 }
@@ -35,7 +35,7 @@ test "a change that can't be hidden is owned up to" {
   x = each(30, 38)
   var diary = begun_rose()
   _ = add_motif(edit diary, satin(banner, "Peony", 700, x))
-  _ = buy(edit diary, "B2", 8000)
+  _ = buy(edit diary, "B", 8000)
   expect open_with(diary).texts(css(".lot-change p")) == [
     if x == 30 {
       "It's likely to show, since Rose and Peony touch."
@@ -51,7 +51,7 @@ test "a change that's already stitched doesn't hide the one that's coming" {
     (100, 70, "It should be hard to see. The nearest two, Rose and Peony, are well apart."),
   )
   var diary = one_rose()
-  _ = buy(edit diary, "B2", 8000)
+  _ = buy(edit diary, "B", 8000)
   diary.motifs[rose].stitches = 700
   diary.motifs[rose].spot = Spot { x: 20, y: 20, radius: 6 }
   bud = add_motif(edit diary, Motif {
@@ -64,7 +64,7 @@ test "a change that's already stitched doesn't hide the one that's coming" {
     spot: Spot { x, y, radius: 6 },
   })
 
-  for (motif, skein) in [(rose, old_skein), (bud, SkeinId(2))] {
+  for (motif, skein) in [(rose, skein_a), (bud, SkeinId(2))] {
     log(edit diary, january(1), :opened(skein))
     log(edit diary, january(1), diary.new_stitches(motif, skein, diary.motifs[motif].stitches))
   }
@@ -72,7 +72,7 @@ test "a change that's already stitched doesn't hide the one that's coming" {
   tab = open_with(diary)
   expect tab.texts(css(".lot-change p")) == [warning]
   expect tab.texts(css(".lot-change dt, .lot-change dd"))
-    == ["Lot A1", "Rose", "Lot B2", "Bud and Peony"]
+    == ["Lot A", "Rose", "Lot B", "Bud and Peony"]
 
   // The line on the cloth runs from the rose down to the peony, and not across to the bud.
   if x == 20 {
@@ -82,22 +82,22 @@ test "a change that's already stitched doesn't hide the one that's coming" {
 
 test "every motif that isn't covered is named, whichever commission it's in" {
   var diary = begun_rose()
-  log(edit diary, january(2), :measured(old_skein, 1500, false))
+  log(edit diary, january(2), :measured(skein_a, 1500, false))
   cushion = add_commission(edit diary, "Cushion", 30)
   _ = add_motif(edit diary, satin(cushion, "Poppy", 500, 20))
   _ = add_motif(edit diary, satin(cushion, "Tulip", 900, 60))
   tab = open_with(diary)
   expect tab.texts(css(".shortage li")) == [
-    "Rose (Banner) is begun in lot A1, which is 70 cm short. Measure to be sure. Then find more of that lot, or unpick it and begin again in another.",
+    "Rose (Banner) is begun in lot A, which is 70 cm short. Measure to be sure. Then find more of that lot, or unpick it and begin again in another.",
     "Tulip (Cushion) needs 9.9 m, and no one lot has that to spare.",
     "Poppy (Cushion) needs 5.5 m, and no one lot has that to spare.",
   ]
   expect tab.texts(css(".shortage p")) == [
-    "Buy 3 skeins of 8 m from lot A1.",
+    "Buy 3 skeins of 8 m from lot A.",
     "Buy 2 skeins of 8 m from one new lot.",
     "Rose (Banner) will still be short.",
   ]
-  expect tab.texts(css(".tag text")) == ["A1 short"]
+  expect tab.texts(css(".tag text")) == ["A short"]
   tab.click("Show Poppy")
   expect tab.texts(css(".tag text")) == ["to buy", "to buy"]
 }
@@ -108,7 +108,7 @@ test "the advice is to buy enough to avoid a change, and not only to cover" {
   _ = add_motif(edit diary, satin(banner, "Twin", 700, 30))
   expect open_with(diary).texts(css(".warnings p")) == [
     "It's likely to show, since Rose and Twin touch.",
-    "Buy 1 skein of 8 m from lot A1.",
+    "Buy 1 skein of 8 m from lot A.",
     "Buy 2 skeins of 8 m from one new lot.",
     "1 skein would be enough only to cover.",
   ]
@@ -118,12 +118,12 @@ test "a shortage has a date once there's a pace to go by" {
   var diary = one_rose()
   diary.commissions[banner].due = time.Date { year: 2027, month: 6, day: 1 }
   _ = add_motif(edit diary, satin(banner, "Peony", 900, 100))
-  log(edit diary, january(1), :opened(old_skein))
+  log(edit diary, january(1), :opened(skein_a))
   tab = open_with(diary)
   log_stitches(tab, "100")
 
   // It's March 1. A meter has taken 28 days, so the rose's other 2.2 m will take 61.
-  advice: List<Text> = ["Buy 1 skein of 8 m from lot A1.", "Buy 2 skeins of 8 m from one new lot."]
+  advice: List<Text> = ["Buy 1 skein of 8 m from lot A.", "Buy 2 skeins of 8 m from one new lot."]
   expect tab.texts(css(".shortage p"))
     == ["At your recent pace, what's planned lasts until about May 1."] + advice
 
@@ -137,9 +137,9 @@ test "a shortage has a date once there's a pace to go by" {
 test "each color that changes lot has its warning, and each motif is shown in its own lot" {
   var diary = begun_rose()
   _ = add_motif(edit diary, satin(banner, "Peony", 700, 100))
-  _ = buy(edit diary, "B2", 8000)
+  _ = buy(edit diary, "B", 8000)
   blue = edits.add_color(edit diary, Color { ..diary.colors[red], name: "Blue" })
-  for (label, name, size) in [("C3", "Sloe", 200), ("D4", "Iris", 100)] {
+  for (label, name, size) in [("C", "Sloe", 200), ("D", "Iris", 100)] {
     edits.buy(edit diary, Lot { color: blue, label, shade: 0 }, 1, size * 11)
     _ = add_motif(edit diary, Motif { ..satin(banner, name, size, size / 3), color: blue })
   }
@@ -147,7 +147,7 @@ test "each color that changes lot has its warning, and each motif is shown in it
   tab = open_with(diary)
   expect tab.texts(css(".warnings h3")) == ["Red changes lot", "Blue changes lot"]
   expect tab.texts(css(".motifs .standing"))
-    == ["Under way in lot A1", "Planned in lot B2", "Planned in lot C3", "Planned in lot D4"]
+    == ["Under way in lot A", "Planned in lot B", "Planned in lot C", "Planned in lot D"]
   expect tab.count(css(".all-clear")) == 0
 }
 
@@ -178,5 +178,5 @@ test "a shortage has no date that's after the first short commission is due" {
   // The rose's last 1.1 m would take until March 31, which is in time only for the banner.
   log_stitches(tab, "100")
   expect tab.texts(css(".shortage p"))
-    == ["Buy 2 skeins of 8 m from lot A1.", "Buy 3 skeins of 8 m from one new lot."]
+    == ["Buy 2 skeins of 8 m from lot A.", "Buy 3 skeins of 8 m from one new lot."]
 }

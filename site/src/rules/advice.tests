@@ -1,8 +1,6 @@
 import ./diary { Diary }
 import ./edits { add_motif, log }
-import ./fixtures {
-  banner, begun_rose, buy, january, old_lot, old_skein, one_rose, red, rose, satin,
-}
+import ./fixtures { banner, begun_rose, buy, january, lot_a, one_rose, red, rose, satin, skein_a }
 import ./units { SkeinId }
 
 test "a change of lot is foreseen, with the two motifs where it shows most" {
@@ -10,7 +8,7 @@ test "a change of lot is foreseen, with the two motifs where it shows most" {
   bud = add_motif(edit diary, satin(banner, "Bud", 400, 30))
   expect lot_changes(Forecast.of(diary), banner).is_empty()
   stray = add_motif(edit diary, satin(banner, "Stray", 400, 100))
-  groups = [LotGroup { lot: old_lot, motifs: [rose, bud] }, LotGroup { lot: none, motifs: [stray] }]
+  groups = [LotGroup { lot: lot_a, motifs: [rose, bud] }, LotGroup { lot: none, motifs: [stray] }]
   expect lot_changes(Forecast.of(diary), banner)
     == [LotChange { color: red, groups, nearest: (bud, stray), spacing: :apart }]
   expect shortages(Forecast.of(diary))
@@ -26,7 +24,7 @@ test "thread lasts by the pace of the last four weeks" {
   expect lasts(one_rose(), 5) is none
   expect lasts(diary, 5) == january(16)  // A meter took five days, and 2.2 m is promised.
   expect lasts(diary, 29) is none
-  log(edit diary, january(20), :stitched(rose, old_skein, 190, :satin, 2))
+  log(edit diary, january(20), :stitched(rose, skein_a, 190, :satin, 2))
   expect lasts(diary, 29) == january(30)  // That's 1.9 m in 28 days, with 11 cm promised.
 }
 
@@ -40,11 +38,11 @@ test "the pace goes by the stitch and strands that were logged" {
 test "a color that's finished needs no warning, though it has two lots" {
   var diary = begun_rose()
   bud = add_motif(edit diary, satin(banner, "Bud", 50, 30))
-  _ = buy(edit diary, "B2", 8000)
+  _ = buy(edit diary, "B", 8000)
   log(edit diary, january(2), :opened(SkeinId(2)))
   log(edit diary, january(2), :stitched(bud, SkeinId(2), 50, :satin, 2))
   expect lot_changes(Forecast.of(diary), banner).size == 1
-  log(edit diary, january(2), :stitched(rose, old_skein, 200, :satin, 2))
+  log(edit diary, january(2), :stitched(rose, skein_a, 200, :satin, 2))
   expect lot_changes(Forecast.of(diary), banner).is_empty()
 }
 
@@ -56,7 +54,7 @@ test "one color's stitching sets no pace for another" {
 
 test "entries from the future set no pace" {
   var diary = one_rose()
-  log(edit diary, january(20), :opened(old_skein))
-  log(edit diary, january(20), :stitched(rose, old_skein, 100, :satin, 2))
+  log(edit diary, january(20), :opened(skein_a))
+  log(edit diary, january(20), :stitched(rose, skein_a, 100, :satin, 2))
   expect lasts(diary, 5) is none
 }

@@ -1,19 +1,19 @@
 import colors
 import json
-import ./fixtures { banner, begun_rose, january, old_lot, old_skein, one_rose, red, rose, satin }
+import ./fixtures { banner, begun_rose, january, lot_a, one_rose, red, rose, satin, skein_a }
 import ./rates { learn }
 import ./units { Stitch, Strands }
 
 fn left(diary: Diary) -> Int {
   usage = Tally.of(diary).usage
-  usage.left(old_skein, 8000, learn(usage.samples))
+  usage.left(skein_a, 8000, learn(usage.samples))
 }
 
 test "unpicking takes back stitches and no thread, so doing them again costs twice" {
   var diary = begun_rose()
   log(edit diary, january(2), :unpicked(rose, 40))
   expect (Tally.of(diary).progress.done(rose), left(diary)) == (60, 7000)
-  log(edit diary, january(2), :stitched(rose, old_skein, 40, :satin, 2))
+  log(edit diary, january(2), :stitched(rose, skein_a, 40, :satin, 2))
   expect (Tally.of(diary).progress.done(rose), left(diary)) == (100, 6600)
 }
 
@@ -43,8 +43,8 @@ test "a skein loses what each stitch took when it was logged, until its motif is
 ) {
   var diary = one_rose()
   bud = add_motif(edit diary, satin(banner, "Bud", 300, 60))
-  diary.skeins[old_skein].length = 1_000_000
-  log(edit diary, january(1), :opened(old_skein))
+  diary.skeins[skein_a].length = 1_000_000
+  log(edit diary, january(1), :opened(skein_a))
 
   // For the rose and the bud, the stitches ever made and the micrometers that they took.
   var made = [0, 0], spent = [0, 0]
@@ -53,7 +53,7 @@ test "a skein loses what each stitch took when it was logged, until its motif is
     motif = copy diary.motifs[id]
     match step {
       :stitch(count) => {
-        event = diary.new_stitches(id, old_skein, count)
+        event = diary.new_stitches(id, skein_a, count)
         attempt(edit diary, it => log(edit it, january(2), event)) catch _ { continue }
         made[at] += count
         spent[at] += count * motif.strands * motif.stitch.usual_rate
@@ -70,7 +70,7 @@ test "a skein loses what each stitch took when it was logged, until its motif is
       }
     }
 
-    expect Tally.of(diary).usage.left(old_skein, 1_000_000, learn([]))
+    expect Tally.of(diary).usage.left(skein_a, 1_000_000, learn([]))
       == 1_000_000 - spent.sum().ceil_div(1000)
   }
 }
@@ -83,8 +83,8 @@ test "a change that contradicts the log is refused" {
   expect attempt(edit diary, it => it.motifs[rose].color = blue) fails :wrong_color
   expect attempt(edit diary, it => remove_entry(edit it, 0, opening)) fails :not_open
   expect attempt(edit diary, it => remove_entry(edit it, 1, opening)) fails :missing
-  expect attempt(edit diary, it => remove_skein(edit it, old_skein)) fails :missing
-  expect attempt(edit diary, it => remove_lot(edit it, old_lot)) fails :missing
+  expect attempt(edit diary, it => remove_skein(edit it, skein_a)) fails :missing
+  expect attempt(edit diary, it => remove_lot(edit it, lot_a)) fails :missing
   expect attempt(edit diary, it => remove_color(edit it, red)) fails :missing
   expect attempt(edit diary, it => remove_commission(edit it, banner)) fails :missing
 }
@@ -96,7 +96,7 @@ test "a motif can be made smaller after unpicking, but not smaller than what's o
   attempt(edit diary, it => it.motifs[rose].stitches = 60)
   expect attempt(
     edit diary,
-    it => log(edit it, january(3), :stitched(rose, old_skein, 1, :satin, 2)),
+    it => log(edit it, january(3), :stitched(rose, skein_a, 1, :satin, 2)),
   ) fails :more_than_remain(0)
 }
 
@@ -109,48 +109,48 @@ test "what was never used can be removed, with all that belongs to it" {
 
 test "a skein takes its stitches to a new lot, and only the lot that it empties goes" {
   var diary = begun_rose()
-  empty = add_lot(edit diary, Lot { color: red, label: "B2", shade: 1 })
-  attempt(edit diary, it => change_lot(edit it, old_skein, "C3", -2))
+  empty = add_lot(edit diary, Lot { color: red, label: "B", shade: 1 })
+  attempt(edit diary, it => change_lot(edit it, skein_a, "C", -2))
   expect diary.lots.map((id, lot) => (id, lot.label, lot.shade))
-    == [(empty, "B2", 1), (LotId(3), "C3", -2)]
+    == [(empty, "B", 1), (LotId(3), "C", -2)]
   expect Tally.of(diary).progress.lot(rose) == LotId(3)
   expect (Tally.of(diary).progress.done(rose), left(diary)) == (100, 7000)
 }
 
 test "a lot that a skein joins keeps its number and shade, even if that's its own" {
   var diary = begun_rose()
-  attempt(edit diary, it => change_lot(edit it, old_skein, " a1 ", -2))
+  attempt(edit diary, it => change_lot(edit it, skein_a, " a ", -2))
   expect diary == begun_rose()
-  empty = add_lot(edit diary, Lot { color: red, label: "B2", shade: 1 })
-  attempt(edit diary, it => change_lot(edit it, old_skein, "b2", -2))
-  expect diary.lots.map((id, lot) => (id, lot.label, lot.shade)) == [(empty, "B2", 1)]
+  empty = add_lot(edit diary, Lot { color: red, label: "B", shade: 1 })
+  attempt(edit diary, it => change_lot(edit it, skein_a, "b", -2))
+  expect diary.lots.map((id, lot) => (id, lot.label, lot.shade)) == [(empty, "B", 1)]
 }
 
 test "a skein can't change lot if it's gone, or if that would leave a motif in two" {
   var diary = begun_rose()
-  expect attempt(edit diary, it => change_lot(edit it, SkeinId(2), "B2", 0)) fails :missing
-  add_skeins(edit diary, old_lot, 1, 8000)
+  expect attempt(edit diary, it => change_lot(edit it, SkeinId(2), "B", 0)) fails :missing
+  add_skeins(edit diary, lot_a, 1, 8000)
   log(edit diary, january(2), :opened(SkeinId(2)))
   log(edit diary, january(2), :stitched(rose, SkeinId(2), 1, :satin, 2))
   skein = SkeinId(each(1, 2))
-  expect attempt(edit diary, it => change_lot(edit it, skein, "B2", 0)) fails :mixes_lots(_)
+  expect attempt(edit diary, it => change_lot(edit it, skein, "B", 0)) fails :mixes_lots(_)
 }
 
 test "a motif that's from two skeins is in the way until all of it is unpicked" {
   var diary = begun_rose()
   second = SkeinId(2)
-  add_skeins(edit diary, old_lot, 1, 8000)
+  add_skeins(edit diary, lot_a, 1, 8000)
   log(edit diary, january(2), :opened(second))
   log(edit diary, january(2), :stitched(rose, second, 50, :satin, 2))
 
   // It isn't enough to unpick as many as came from that skein.
   unpicked = each(50, 149)
   log(edit diary, january(3), :unpicked(rose, unpicked))
-  expect attempt(edit diary, it => change_lot(edit it, second, "B2", 0)) fails :mixes_lots(_)
+  expect attempt(edit diary, it => change_lot(edit it, second, "B", 0)) fails :mixes_lots(_)
   log(edit diary, january(3), :unpicked(rose, 150 - unpicked))
-  log(edit diary, january(4), :stitched(rose, old_skein, 10, :satin, 2))
-  attempt(edit diary, it => change_lot(edit it, second, "B2", 0))
-  expect Tally.of(diary).progress.lot(rose) == old_lot
+  log(edit diary, january(4), :stitched(rose, skein_a, 10, :satin, 2))
+  attempt(edit diary, it => change_lot(edit it, second, "B", 0))
+  expect Tally.of(diary).progress.lot(rose) == lot_a
 
   // It can't be mixed again, by new stitches or by deleting the unpicking.
   (more, unpicking) = (diary.new_stitches(rose, second, 1), copy diary.entries[5])

@@ -1,5 +1,5 @@
 import ./edits { add_motif }
-import ./fixtures { banner, january, old_skein, one_rose, rose, satin }
+import ./fixtures { banner, january, one_rose, rose, satin, skein_a }
 
 const ivy = MotifId(2)
 
@@ -17,12 +17,12 @@ fn saved_with(event: EventV1) -> Text {
 }
 
 const upgrades: List<(EventV1, Event)> = [
-  (:stitched(rose, old_skein, 100), :stitched(rose, old_skein, 100, :satin, 2)),
-  (:stitched(ivy, old_skein, 30), :stitched(ivy, old_skein, 30, :stem, 3)),
+  (:stitched(rose, skein_a, 100), :stitched(rose, skein_a, 100, :satin, 2)),
+  (:stitched(ivy, skein_a, 30), :stitched(ivy, skein_a, 30, :stem, 3)),
   (:unpicked(ivy, 20), :unpicked(ivy, 20)),
-  (:opened(old_skein), :opened(old_skein)),
-  (:measured(old_skein, 5000, true), :measured(old_skein, 5000, true)),
-  (:measured(old_skein, 0, false), :measured(old_skein, 0, false)),
+  (:opened(skein_a), :opened(skein_a)),
+  (:measured(skein_a, 5000, true), :measured(skein_a, 5000, true)),
+  (:measured(skein_a, 0, false), :measured(skein_a, 0, false)),
 ]
 
 test "old stitches take the stitch and strands of their own motif, and all else is kept" {
@@ -34,6 +34,6 @@ test "old stitches take the stitch and strands of their own motif, and all else 
 }
 
 test "an old diary that has stitches on an unknown motif isn't read" {
-  text = saved_with(:stitched(rose, old_skein, 5)).replace(`"stitched":[1,`, `"stitched":[3,`)
+  text = saved_with(:stitched(rose, skein_a, 5)).replace(`"stitched":[1,`, `"stitched":[3,`)
   expect json.try_decode<Diary>(text) is none
 }

@@ -7,8 +7,9 @@ import ./edits
 import ./units { ColorId, CommissionId, LotId, MotifId, SkeinId, StitchCount }
 
 pub const red = ColorId(1)
-pub const old_lot = LotId(1)
-pub const old_skein = SkeinId(1)
+pub const lot_a = LotId(1)
+pub const lot_b = LotId(2)
+pub const skein_a = SkeinId(1)
 pub const banner = CommissionId(1)
 pub const rose = MotifId(1)
 
@@ -23,8 +24,8 @@ pub fn satin(commission: CommissionId, name: Str, stitches: StitchCount, x: Int)
 pub fn one_rose() -> Diary {
   var diary = Diary()
   _ = edits.add_color(edit diary, Color { name: "Red", swatch: colors.rgb(200, 30, 50) })
-  _ = edits.add_lot(edit diary, Lot { color: red, label: "A1", shade: 0 })
-  edits.add_skeins(edit diary, old_lot, 1, 8000)
+  _ = edits.add_lot(edit diary, Lot { color: red, label: "A", shade: 0 })
+  edits.add_skeins(edit diary, lot_a, 1, 8000)
   _ = edits.add_commission(edit diary, Commission { name: "Banner", client: "", due: january(20) })
   _ = edits.add_motif(edit diary, satin(banner, "Rose", 300, 20))
   diary
@@ -33,8 +34,8 @@ pub fn one_rose() -> Diary {
 // The same, with the skein open and 100 of the rose's stitches done.
 pub fn begun_rose() -> Diary {
   var diary = one_rose()
-  edits.log(edit diary, january(1), :opened(old_skein))
-  edits.log(edit diary, january(1), :stitched(rose, old_skein, 100, :satin, 2))
+  edits.log(edit diary, january(1), :opened(skein_a))
+  edits.log(edit diary, january(1), :stitched(rose, skein_a, 100, :satin, 2))
   diary
 }
 
@@ -48,9 +49,6 @@ pub fn buy(edit diary: Diary, label: Str, length: SkeinLength) -> LotId {
 pub fn add_commission(edit diary: Diary, name: Str, due_day: Int) -> CommissionId {
   edits.add_commission(edit diary, Commission { name, client: "", due: january(due_day) })
 }
-
-pub const lot_a = LotId(1)
-pub const lot_b = LotId(2)
 
 // A banner with no motifs. Each lot is true to color, and has one open skein of 8 m.
 pub fn bare_banner(labels: [Str]) -> Diary {

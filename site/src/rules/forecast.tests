@@ -1,7 +1,7 @@
 import ./edits { add_motif, attempt, log }
 import ./fixtures {
-  add_commission, banner, begun_rose, buy, draw, january, old_lot, old_skein, one_rose, red, rose,
-  satin,
+  add_commission, banner, begun_rose, buy, draw, january, lot_a, one_rose, red, rose, satin,
+  skein_a,
 }
 import ./units { SkeinId }
 
@@ -18,66 +18,66 @@ test "a motif needs its remaining stitches, a tenth to spare, and her share of u
 
 test "a measurement that shows heavier use can strand a motif" {
   var diary = begun_rose()
-  expect Forecast.of(diary).standing(rose) == :under_way(old_lot)
-  log(edit diary, january(2), :measured(old_skein, 3000, true))
-  _ = buy(edit diary, "B2", 20_000)
+  expect Forecast.of(diary).standing(rose) == :under_way(lot_a)
+  log(edit diary, january(2), :measured(skein_a, 3000, true))
+  _ = buy(edit diary, "B", 20_000)
 
   // A strand of satin is now 6 m for 400, so the other 200 stitches need 6.6 m.
-  expect Forecast.of(diary).standing(rose) == :stranded(old_lot, 3600)
+  expect Forecast.of(diary).standing(rose) == :stranded(lot_a, 3600)
 }
 
 test "of two commissions that want one skein, the earlier gets it, unless the other has begun" {
   var diary = one_rose()
   poppy = add_motif(edit diary, satin(add_commission(edit diary, "Cushion", 10), "Poppy", 600, 20))
-  expect Forecast.of(diary).standing(poppy) == :planned(old_lot)
+  expect Forecast.of(diary).standing(poppy) == :planned(lot_a)
   expect Forecast.of(diary).standing(rose) == :uncovered(3300)
   diary.entries = begun_rose().entries
   expect Forecast.of(diary).standing(poppy) == :uncovered(6600)
   diary.commissions[banner].is_put_away = true
-  expect Forecast.of(diary).standing(poppy) == :planned(old_lot)
-  expect Forecast.of(diary).standing(rose) == :put_away(old_lot)
+  expect Forecast.of(diary).standing(poppy) == :planned(lot_a)
+  expect Forecast.of(diary).standing(rose) == :put_away(lot_a)
 }
 
 test "of two begun motifs, the one that's due sooner has first call, however small it is" {
   var diary = begun_rose()
   cushion = add_commission(edit diary, "Cushion", 10)
   poppy = add_motif(edit diary, satin(cushion, "Poppy", 200, 20))
-  log(edit diary, january(2), :stitched(poppy, old_skein, 100, :satin, 2))
-  log(edit diary, january(2), :measured(old_skein, 3000, false))
+  log(edit diary, january(2), :stitched(poppy, skein_a, 100, :satin, 2))
+  log(edit diary, january(2), :measured(skein_a, 3000, false))
   forecast = Forecast.of(diary)
   expect (forecast.standing(poppy), forecast.standing(rose))
-    == (:under_way(old_lot), :stranded(old_lot, 300))
-  expect forecast.promises(old_skein) == [(cushion, 1100), (banner, 1900)]
+    == (:under_way(lot_a), :stranded(lot_a, 300))
+  expect forecast.promises(skein_a) == [(cushion, 1100), (banner, 1900)]
 }
 
 test "a begun motif that its lot can finish isn't stranded by one that it can't" {
   var diary = begun_rose()
   commission = if each(true, false) { banner } else { add_commission(edit diary, "Cushion", 10) }
   peony = add_motif(edit diary, satin(commission, "Peony", 900, 80))
-  log(edit diary, january(2), :stitched(peony, old_skein, 100, :satin, 2))
+  log(edit diary, january(2), :stitched(peony, skein_a, 100, :satin, 2))
 
   // Of the 6 m that's left, the rose needs 2.2 m and the peony 8.8 m.
   forecast = Forecast.of(diary)
   expect (forecast.standing(rose), forecast.standing(peony))
-    == (:under_way(old_lot), :stranded(old_lot, 5000))
+    == (:under_way(lot_a), :stranded(lot_a, 5000))
 }
 
 test "a commission that's short in any case keeps its turn" {
   var diary = begun_rose()
-  log(edit diary, january(2), :measured(old_skein, 1500, false))
-  new_lot = buy(edit diary, "B2", 8000)
+  log(edit diary, january(2), :measured(skein_a, 1500, false))
+  new_lot = buy(edit diary, "B", 8000)
   peony = add_motif(edit diary, satin(banner, "Peony", 700, 80))
   poppy = add_motif(edit diary, satin(add_commission(edit diary, "Cushion", 30), "Poppy", 700, 20))
   forecast = Forecast.of(diary)
   expect [rose, peony, poppy].map(id => forecast.standing(id))
-    == [:stranded(old_lot, 700), :planned(new_lot), :uncovered(7700)]
+    == [:stranded(lot_a, 700), :planned(new_lot), :uncovered(7700)]
 }
 
 test "a commission is 100% stitched only once its last stitch is in" {
   var diary = begun_rose()
-  log(edit diary, january(2), :stitched(rose, old_skein, 199, :satin, 2))
+  log(edit diary, january(2), :stitched(rose, skein_a, 199, :satin, 2))
   expect Forecast.of(diary).percent_done(banner) == 99
-  log(edit diary, january(2), :stitched(rose, old_skein, 1, :satin, 2))
+  log(edit diary, january(2), :stitched(rose, skein_a, 1, :satin, 2))
   expect Forecast.of(diary).percent_done(banner) == 100
 }
 
@@ -92,20 +92,20 @@ test "a motif that's finished, removed, put away or of another color leaves no o
     "put away" => diary.commissions[banner].is_put_away = true
     else => {
       blue = edits.add_color(edit diary, copy diary.colors[red])
-      log(edit diary, january(2), :measured(old_skein, 7000, false))
+      log(edit diary, january(2), :measured(skein_a, 7000, false))
       _ = diary.entries.remove(1)  // Only a motif with no stitches can change color.
       diary.motifs[rose].color = blue
     }
   }
 
   forecast = Forecast.of(diary)
-  expect forecast.standing(poppy) == :planned(old_lot)
-  expect forecast.promises(old_skein) == [(cushion, 6600)]
+  expect forecast.standing(poppy) == :planned(lot_a)
+  expect forecast.promises(skein_a) == [(cushion, 6600)]
 }
 
 test "an open skein is promised before a sealed one" {
   var diary = one_rose()
-  edits.add_skeins(edit diary, old_lot, 1, 8000)
+  edits.add_skeins(edit diary, lot_a, 1, 8000)
   log(edit diary, january(1), :opened(SkeinId(2)))
   expect Forecast.of(diary).plans[red].stock.map(skein => (Int(skein.id), Int(skein.free)))
     == [(2, 4700), (1, 8000)]
@@ -114,16 +114,16 @@ test "an open skein is promised before a sealed one" {
 test "thread use goes by the strands in the needle" {
   var diary = begun_rose()
   diary.motifs[rose].strands = 3
-  expect (Forecast.of(diary).left(old_skein), need(diary)) == (7000, 3300)
-  log(edit diary, january(2), diary.new_stitches(rose, old_skein, 100))
-  expect (Forecast.of(diary).left(old_skein), need(diary)) == (5500, 1650)
+  expect (Forecast.of(diary).left(skein_a), need(diary)) == (7000, 3300)
+  log(edit diary, january(2), diary.new_stitches(rose, skein_a, 100))
+  expect (Forecast.of(diary).left(skein_a), need(diary)) == (5500, 1650)
 }
 
 test "the nearer shade stands in when a lot runs out" {
   var diary = begun_rose()
   peony = add_motif(edit diary, satin(banner, "Peony", 700, 80))
-  pale = buy(edit diary, "B2", 8000)
-  nearer = buy(edit diary, "C3", 8000)
+  pale = buy(edit diary, "B", 8000)
+  nearer = buy(edit diary, "C", 8000)
   diary.lots[pale].shade = 2
   expect Forecast.of(diary).standing(peony) == :planned(nearer)
 }
@@ -132,7 +132,7 @@ test "a large motif that stands apart waits, so that the thread goes where it mu
   var diary = begun_rose()
   stray = add_motif(edit diary, satin(banner, "Stray", 400, 100))
   bud = add_motif(edit diary, satin(banner, "Bud", 300, 30))
-  expect Forecast.of(diary).standing(bud) == :planned(old_lot)
+  expect Forecast.of(diary).standing(bud) == :planned(lot_a)
   expect Forecast.of(diary).standing(stray) == :uncovered(4400)
 }
 

@@ -5,8 +5,7 @@ import ./arrangements {
 import ./diary { Lot, Shade, Spot }
 import ./edits { add_motif, log }
 import ./fixtures {
-  add_commission, bare_banner, buy, draw, january, lot_a, lot_b, old_lot, one_rose, red, rose,
-  satin, sew,
+  add_commission, bare_banner, buy, draw, january, lot_a, lot_b, one_rose, red, rose, satin, sew,
 }
 import ./forecast { Forecast }
 import ./plain_counting { is_planned_whole }
@@ -164,7 +163,7 @@ test "the motifs that aren't begun get the best lots, given what's on the cloth"
 test "thirty motifs in two beds are all covered, and no swap of two would show less" {
   var diary = one_rose(), jobs = List<Job>(), ids = List<MotifId>()
   edits.remove_motif(edit diary, rose)
-  edits.add_skeins(edit diary, old_lot, 10, 8000)
+  edits.add_skeins(edit diary, lot_a, 10, 8000)
   lighter = buy(edit diary, "B", 8000)
   edits.add_skeins(edit diary, lighter, 5, 8000)
   beds: List<(Int, List<Hundreds>)> = [
@@ -183,7 +182,7 @@ test "thirty motifs in two beds are all covered, and no swap of two would show l
   chosen = ids.map(id => Int(forecast.standing(id).lot() else LotId(0)))
   expect not chosen.has(0)
   supplies = [
-    Supply { lot: old_lot, shade: 0, room: 88_000 },
+    Supply { lot: lot_a, shade: 0, room: 88_000 },
     Supply { lot: lighter, shade: 1, room: 48_000 },
   ]
   expect_no_better_swap(jobs, [], supplies, chosen)

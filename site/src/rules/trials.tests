@@ -1,18 +1,18 @@
 import ./diary { Lot, Motif }
 import ./edits { add_motif, log }
 import ./fixtures {
-  add_commission, banner, begun_rose, buy, january, old_skein, one_rose, red, rose, satin,
+  add_commission, banner, begun_rose, buy, january, one_rose, red, rose, satin, skein_a,
 }
 
 test "beginning a motif in the wrong lot is seen to cost another its thread" {
   var diary = one_rose()
   peony = add_motif(edit diary, satin(banner, "Peony", 700, 100))
-  _ = buy(edit diary, "B2", 4000)
-  log(edit diary, january(1), :opened(old_skein))
+  _ = buy(edit diary, "B", 4000)
+  log(edit diary, january(1), :opened(skein_a))
   log(edit diary, january(1), :opened(SkeinId(2)))
   forecast = Forecast.of(diary)
   expect first_stitch(forecast, rose, SkeinId(2), january(1)).short.is_empty()
-  expect first_stitch(forecast, rose, old_skein, january(1)).short == [peony]
+  expect first_stitch(forecast, rose, skein_a, january(1)).short == [peony]
   expect first_stitch(forecast, peony, SkeinId(2), january(1)).short == [peony]
 }
 
@@ -23,7 +23,7 @@ test "a motif that wasn't covered anyway is named only if it's the one being beg
   bud = add_motif(edit diary, satin(banner, "Bud", 100, 30))
 
   // The peony would also take the thread that the bud has now, though not the begun rose's.
-  expect first_stitch(Forecast.of(diary), peony, old_skein, january(1)).short == [peony, bud]
+  expect first_stitch(Forecast.of(diary), peony, skein_a, january(1)).short == [peony, bud]
 }
 
 test "a motif of another color is named, if one more stitch would change that color's plan" {
@@ -37,5 +37,5 @@ test "a motif of another color is named, if one more stitch would change that co
   iris = add_motif(edit diary, Motif { ..satin(cushion, "Iris", 100, 90), color: blue })
 
   // The share that's unpicked falls from 10% to 9%, and the sloe's need from 8.04 m to 7.97 m.
-  expect first_stitch(Forecast.of(diary), bud, old_skein, january(2)).short == [iris]
+  expect first_stitch(Forecast.of(diary), bud, skein_a, january(2)).short == [iris]
 }
