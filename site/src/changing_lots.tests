@@ -7,31 +7,13 @@ import ./pages {
 }
 import ./rules/diary { Diary, Lot }
 import ./rules/edits
-import ./rules/fixtures { add_commission, bare_banner, draw, january, lot_a, lot_b, red, sew }
+import ./rules/fixtures {
+  add_commission, bare_banner, box_of, draw, january, lot_b, red, sew, skein_a, skein_b,
+}
 import ./rules/units { LotId, MotifId, SkeinId }
 import ./store
 
 with test_tabs
-
-// Each lot has this many sealed skeins.
-fn box_of(lots: [(Str, Int)]) -> Diary {
-  var diary = bare_banner([])
-  for (label, count) in lots {
-    edits.buy(edit diary, Lot { color: red, label, shade: 0 }, count, 8000)
-  }
-
-  diary
-}
-
-// The skein is opened, if it has to be.
-fn sew_from(edit diary: Diary, motif: MotifId, number: Int, count: Int) {
-  skein = SkeinId(number)
-  if not diary.entries.any(it => it.event == :opened(skein)) {
-    edits.log(edit diary, january(1), :opened(skein))
-  }
-
-  edits.log(edit diary, january(2), diary.new_stitches(motif, skein, count))
-}
 
 fn change_lot(tab: BrowserTab, skein: Str, lot: Str, shade: Str? = none) {
   tab.click("Thread box")
@@ -70,7 +52,7 @@ test "a skein joins a lot that's in the box, in the order that it was added" {
 
 fn rose_begun_from_one_of_two(stitches: Int) -> Diary {
   var diary = box_of([("A", 2)])
-  sew_from(edit diary, draw(edit diary, "Rose", stitches, 20, 20), 1, 300)
+  sew(edit diary, draw(edit diary, "Rose", stitches, 20, 20), SkeinId(1), 300)
   diary
 }
 
@@ -147,7 +129,7 @@ test "a lot stays for the sake of a skein that's used up" {
 
 test "a finished motif changes lot with its skein, and its neighbor follows" {
   var diary = box_of([("A", 2)])
-  sew_from(edit diary, draw(edit diary, "Bud", 100, 20, 20), 1, 100)
+  sew(edit diary, draw(edit diary, "Bud", 100, 20, 20), SkeinId(1), 100)
   _ = draw(edit diary, "Peony", 300, 32, 20)
   tab = open_with(diary)
 
@@ -188,7 +170,7 @@ const or_edit = "If all of this lot's skeins have the wrong number, edit the lot
 
 test "a motif that's from two skeins is named, and the lot can change once it's unpicked" {
   var diary = rose_begun_from_one_of_two(700)
-  sew_from(edit diary, MotifId(1), 2, 100)
+  sew(edit diary, MotifId(1), SkeinId(2), 100)
   tab = open_with(diary)
   change_lot(tab, "skein 2 of lot A", "C")
   expect problems(tab) == [
@@ -212,7 +194,7 @@ test "each motif that's in the way is named, even if it's finished, put away or 
   bud = draw(edit diary, "Bud", 100, 60, 20)
   poppy = draw(edit diary, "Poppy", 200, 20, 20, commission: cushion)
   for motif in [bud, poppy] {
-    for skein in [1, 2] { sew_from(edit diary, motif, skein, 50) }
+    for skein in [1, 2] { sew(edit diary, motif, SkeinId(skein), 50) }
   }
 
   diary.commissions[cushion].is_put_away = true
@@ -251,7 +233,7 @@ test "the dialog goes by the diary as it is when she saves, whatever another tab
 
 test "when a lot goes, another tab keeps its entry and closes its dialogs for that lot" {
   var diary = box_of([("A", 1)])
-  sew_from(edit diary, draw(edit diary, "Rose", 1000, 20, 20), 1, 300)
+  sew(edit diary, draw(edit diary, "Rose", 1000, 20, 20), SkeinId(1), 300)
   tab = open_with(diary)
   tab.type("Stitches", "50")
   (editing, refiling) = (open_tab("/?screen=thread"), open_tab("/?screen=thread"))
@@ -293,9 +275,9 @@ fn type_lot_number(tab: BrowserTab, lot: Str, number: Str) {
 test "a mistyped lot joins the right one, though a motif has used two of its skeins" {
   var diary = box_of([("4471", 2), ("4417", 2)])
   rose = draw(edit diary, "Rose", 2000, 20, 20)
-  sew_from(edit diary, rose, 3, 800)
+  sew(edit diary, rose, SkeinId(3), 800)
   edits.log(edit diary, january(2), :measured(SkeinId(3), 0, true))
-  sew_from(edit diary, rose, 4, 100)
+  sew(edit diary, rose, SkeinId(4), 100)
   tab = open_with(diary)
   expect standings(tab) == ["5.1 m short in lot 4417"]
   change_lot(tab, "skein 2 of lot 4417", "4471")
@@ -326,8 +308,8 @@ test "the lot that stays keeps its number and its shade, and another color's is 
   blue = edits.add_color(edit diary, copy diary.colors[red])
   diary.colors[blue].name = "Blue"
   edits.buy(edit diary, Lot { color: blue, label: "B", shade: 1 }, 1, 8000)
-  sew(edit diary, draw(edit diary, "Rose", 400, 20, 20), lot_a, 100)
-  sew(edit diary, draw(edit diary, "Peony", 400, 32, 20), lot_b, 100)
+  sew(edit diary, draw(edit diary, "Rose", 400, 20, 20), skein_a, 100)
+  sew(edit diary, draw(edit diary, "Peony", 400, 32, 20), skein_b, 100)
   tab = open_with(diary)
   expect tab.texts(css(".lot-change p")) == ["It's likely to show, since Rose and Peony touch."]
   type_lot_number(tab, "A", " b")
@@ -382,7 +364,7 @@ fn worked_box(edit rng: random.Rng) -> Diary {
 
   for id, skein in copy diary.skeins {
     if rng.below(3) == 0 { continue }
-    sew_from(edit diary, MotifId(Int(skein.lot)), Int(id), 100)
+    sew(edit diary, MotifId(Int(skein.lot)), id, 100)
     if rng.below(2) == 0 {
       edits.log(edit diary, january(3), :measured(id, 3000 * rng.below(3), true))
     }

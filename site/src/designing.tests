@@ -77,7 +77,7 @@ fn three_roses() -> Diary {
   var diary = begun_rose()
   _ = add_motif(edit diary, satin(banner, "Bud", 400, 40))
   _ = add_motif(edit diary, satin(banner, "Stray", 400, 70))
-  _ = buy(edit diary, "B", 8000)
+  _ = buy(edit diary, "B", 8000, shade: 1)
   diary
 }
 

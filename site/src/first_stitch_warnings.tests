@@ -9,12 +9,12 @@ import ./pages {
 import ./rules/diary { Diary, Event }
 import ./rules/edits { add_motif, log }
 import ./rules/fixtures {
-  add_commission, add_tied_patch, banner, bare_banner, buy, draw, january, lot_a, one_rose, rose,
+  add_commission, add_tied_patch, banner, bare_banner, buy, draw, january, one_rose, rose,
   rose_and_peony, satin, sew, skein_a,
 }
 import ./rules/forecast { Forecast }
 import ./rules/plain_patches { lacks }
-import ./rules/units { CommissionId, LotId, MotifId, SkeinId }
+import ./rules/units { CommissionId, MotifId, SkeinId }
 import ./store { Saved }
 
 with test_tabs
@@ -24,7 +24,7 @@ fn warnings(tab: BrowserTab) -> List<Text> { tab.texts(css(".log .warning")) }
 test "she's warned before she begins a motif outside the plan" {
   var diary = one_rose()
   _ = add_motif(edit diary, satin(banner, "Peony", 700, 100))
-  _ = buy(edit diary, "B", 4000)
+  _ = buy(edit diary, "B", 4000, shade: 1)
   log(edit diary, january(1), :opened(skein_a))
   tab = open_with(diary)
   expect tab.texts(css(".log [role=status]")) == ["Open a skein of lot B to begin this motif."]
@@ -40,7 +40,7 @@ test "she's warned before she begins a motif outside the plan" {
 test "that warning goes when another tab begins the motif, or uses up the skein" {
   var diary = one_rose()
   _ = add_motif(edit diary, satin(banner, "Peony", 700, 100))
-  _ = buy(edit diary, "B", 4000)
+  _ = buy(edit diary, "B", 4000, shade: 1)
   log(edit diary, january(1), :opened(skein_a))
   log(edit diary, january(1), :opened(SkeinId(2)))
   tab = open_with(diary)
@@ -55,7 +55,7 @@ test "that warning goes when another tab begins the motif, or uses up the skein"
 // Rose lacks only some of its spare.
 fn short_rose_and_later_daisy(labels: [Str]) -> Diary {
   var diary = bare_banner(labels)
-  sew(edit diary, draw(edit diary, "Rose", 750, 20, 20), lot_a, 100)
+  sew(edit diary, draw(edit diary, "Rose", 750, 20, 20), skein_a, 100)
   _ = draw(edit diary, "Daisy", 500, 20, 20, commission: add_commission(edit diary, "Cushion", 30))
   diary
 }
@@ -119,7 +119,7 @@ fn tight_box(edit rng: random.Rng) -> Diary {
     (commission, stitches) = (CommissionId(1 + rng.below(2)), 50 * (3 + rng.below(14)))
     id = draw(edit diary, name, stitches, rng.below(121), rng.below(60), commission: commission)
     if rng.below(4) == 0 {
-      sew(edit diary, id, LotId(1 + rng.below(diary.lots.size)), 100)
+      sew(edit diary, id, SkeinId(1 + rng.below(diary.skeins.size)), 100)
     }
   }
 
@@ -127,9 +127,9 @@ fn tight_box(edit rng: random.Rng) -> Diary {
 }
 
 // Those that would lack more thread than they do, and the motif itself if it would lack any.
-fn harmed_by(before: Forecast, motif: MotifId, lot: LotId) -> List<MotifId> {
+fn harmed_by(before: Forecast, motif: MotifId, skein: SkeinId) -> List<MotifId> {
   var diary = copy before.diary
-  sew(edit diary, motif, lot, 1)
+  sew(edit diary, motif, skein, 1)
   after = Forecast.of(diary)
   diary.motifs.keys()
     .filter(id => lacks(after, id) > if id == motif { 0 } else { lacks(before, id) })
@@ -137,8 +137,10 @@ fn harmed_by(before: Forecast, motif: MotifId, lot: LotId) -> List<MotifId> {
 
 fn is_harmful_as_planned(forecast: Forecast) -> Bool {
   forecast.diary.motifs.any(
-    (id, _) => forecast.standing(id) is :planned(lot)
-      and not harmed_by(forecast, id, lot).is_empty()
+    (id, _) => forecast.diary.skeins.any(
+      (skein, it) => forecast.standing(id) == :planned(it.lot)
+        and not harmed_by(forecast, id, skein).is_empty()
+    )
   )
 }
 
@@ -156,12 +158,12 @@ test "the form names just the motifs that a first stitch would make short, or sh
   for id, motif in diary.motifs.filter((id, _) => before.done(id) == 0) {
     pick_commission(tab, diary.commissions[motif.commission].name)
     tab.press_in("{motif.name} on the cloth", "enter")
-    for lot in diary.lots.keys() {
-      tab.type("From", "{Int(lot)}")
+    for skein in diary.skeins.keys() {
+      tab.type("From", "{Int(skein)}")
       said = warnings(tab).filter(it => not it.contains("would spoil")).join(" ")
-      harmed = harmed_by(before, id, lot)
+      harmed = harmed_by(before, id, skein)
       expect diary.motifs.filter((_, it) => said.contains(it.name)).keys() == harmed
-      is_planned = before.standing(id).lot() == lot
+      is_planned = before.standing(id).lot() == diary.skeins[skein].lot
       expect said.contains("nothing else short") == (harmed.is_empty() and not is_planned)
       expect said.is_empty() == (harmed.is_empty() and is_planned)
     }
@@ -189,7 +191,7 @@ test "she's warned of a patch in another commission, whose thread the motif woul
   var diary = bare_banner(["A"])
   _ = draw(edit diary, "Star", 400, 20, 20)
   cushion = add_commission(edit diary, "Cushion", 25)
-  sew(edit diary, draw(edit diary, "Bud", 300, 20, 20, commission: cushion), lot_a, 300)
+  sew(edit diary, draw(edit diary, "Bud", 300, 20, 20, commission: cushion), skein_a, 300)
   _ = draw(edit diary, "Peony", 400, 32, 20, commission: cushion)
   tab = open_with(diary)
   pick_commission(tab, "Banner")

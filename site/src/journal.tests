@@ -87,7 +87,7 @@ test "an unpicking that a smaller count depends on is explained" {
 
 test "an unpicking that keeps a motif out of two lots is explained" {
   var diary = begun_rose()
-  _ = buy(edit diary, "B", 8000)
+  _ = buy(edit diary, "B", 8000, shade: 1)
   log(edit diary, january(2), :opened(SkeinId(2)))
   log(edit diary, january(2), :stitched(rose, SkeinId(2), 50, :satin, 2))
   log(edit diary, january(3), :unpicked(rose, 150))

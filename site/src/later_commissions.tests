@@ -3,13 +3,14 @@ import test_tabs { BrowserTab, css }
 import ./pages { open_with, pick_commission, shopping_list, standings }
 import ./rules/diary { Diary }
 import ./rules/edits
-import ./rules/fixtures { add_commission, bare_banner, draw, lot_a, lot_b, rose_and_peony, sew }
-import ./rules/units { CommissionId, LotId }
+import ./rules/fixtures {
+  add_commission, bare_banner, draw, lot_a, lot_b, lot_c, rose_and_peony, sew, skein_c,
+}
+import ./rules/units { CommissionId }
 
 with test_tabs
 
 const cushion = CommissionId(2)
-const lot_c = LotId(3)
 
 fn standings_in(tab: BrowserTab, commission: Str) -> List<Text> {
   pick_commission(tab, commission)
@@ -78,7 +79,7 @@ test "it isn't split if that commission is short anyway" {
 
 test "nor is it if all that the later commission would still lack is for a begun motif" {
   var diary = banner_and_cushion(["A", "B", "C"], 400)
-  sew(edit diary, draw(edit diary, "Iris", 900, 60, 80, commission: cushion), lot_c, 100)
+  sew(edit diary, draw(edit diary, "Iris", 900, 60, 80, commission: cushion), skein_c, 100)
   tab = open_with(diary)
   expect standings_in(tab, "Banner") == ["Planned in lot A", "Planned in lot A"]
   expect standings_in(tab, "Cushion").sorted()

@@ -42,7 +42,7 @@ test "stitches need an open skein" {
 
 test "a begun motif is offered only its own lot, until it's all unpicked" {
   var diary = begun_rose()
-  _ = buy(edit diary, "B", 8000)
+  _ = buy(edit diary, "B", 8000, shade: 1)
   edits.log(edit diary, january(2), :opened(SkeinId(2)))
   tab = open_with(diary)
   expect skein_choices(tab).size == 1
@@ -116,7 +116,7 @@ test "stitches come from the skein that she picked, of two that are open" {
 test "the skein that's offered for opening is of the planned lot" {
   var diary = one_rose()
   diary.skeins[SkeinId(1)].length = 1000
-  _ = buy(edit diary, "B", 8000)
+  _ = buy(edit diary, "B", 8000, shade: 1)
   tab = open_with(diary)
   expect motif_standing(tab) == ["Planned in lot B"]
   tab.click("Open a skein…")

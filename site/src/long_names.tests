@@ -39,7 +39,7 @@ test "no screen scrolls sideways when a color, a lot and a client are given long
 fn long_everywhere() -> Diary {
   var diary = begun_rose()
   edits.add_skeins(edit diary, lot_a, 1, 500)
-  _ = buy(edit diary, "B", 8000)
+  _ = buy(edit diary, "B", 8000, shade: 1)
   _ = edits.add_motif(edit diary, satin(banner, "Peony", 700, 60))
   _ = edits.add_motif(edit diary, satin(banner, "Dahlia", 900, 100))
   edits.log(edit diary, january(2), :measured(skein_a, 1500, false), note: long)

@@ -91,7 +91,7 @@ test "a skein of another lot than the one picked starts as still in use, however
   (done, left) = each((750, "50 cm"), (100, "7.0 m"))
   var diary = two_skeins(done)
   edits.log(edit diary, january(2), :unpicked(rose, done))
-  _ = buy(edit diary, "B", 8000)
+  _ = buy(edit diary, "B", 8000, shade: 1)
   tab = open_with(diary)
   tab.click("Open a skein…")
   tab.type("Skein", "2")

@@ -4,7 +4,7 @@ import ./pages {
 }
 import ./rules/edits
 import ./rules/fixtures {
-  add_commission, add_tied_patch, banner, bare_banner, draw, lot_a, red, rose_and_peony, sew,
+  add_commission, add_tied_patch, banner, bare_banner, draw, red, rose_and_peony, sew, skein_a,
 }
 
 with test_tabs
@@ -117,7 +117,7 @@ test "once a patch is begun, only more of its lot can keep it whole" {
 test "a begun motif that's short is named, since a new lot can't help it" {
   daisy = each(600, 500)
   var diary = bare_banner(["A", "B"])
-  sew(edit diary, draw(edit diary, "Rose", 1000, 20, 20), lot_a, 500)
+  sew(edit diary, draw(edit diary, "Rose", 1000, 20, 20), skein_a, 500)
   _ = draw(edit diary, "Peony", 700, 100, 70)
   _ = draw(edit diary, "Daisy", daisy, 100, 20)
   expect shopping_list(open_with(diary))
@@ -187,7 +187,7 @@ test "a new lot goes to the earlier commission, if that keeps a later one's patc
   var diary = bare_banner(["A"])
   _ = draw(edit diary, "Star", 400, 20, 20)
   cushion = add_commission(edit diary, "Cushion", 25)
-  sew(edit diary, draw(edit diary, "Bud", 300, 20, 20, commission: cushion), lot_a, 300)
+  sew(edit diary, draw(edit diary, "Bud", 300, 20, 20, commission: cushion), skein_a, 300)
   _ = draw(edit diary, "Peony", 400, 32, 20, commission: cushion)
   tab = open_with(diary)
   pick_commission(tab, "Cushion")

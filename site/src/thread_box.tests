@@ -101,7 +101,7 @@ test "a half-filled purchase is explained, and canceling adds nothing" {
 
 test "colors and lots can be corrected, but not removed once they're used" {
   var diary = begun_rose()
-  _ = buy(edit diary, "B", 8000)
+  _ = buy(edit diary, "B", 8000, shade: 1)
   tab = open_with(diary)
   tab.click("Thread box")
   tab.click("Edit lot A")
@@ -126,7 +126,7 @@ test "colors and lots can be corrected, but not removed once they're used" {
 test "removing a skein leaves the others, and renumbering a lot leaves its shade" {
   var diary = begun_rose()
   edits.add_skeins(edit diary, lot_a, 1, 5000)
-  _ = buy(edit diary, "B", 3000)
+  _ = buy(edit diary, "B", 3000, shade: 1)
   tab = open_with(diary)
   tab.click("Thread box")
   tab.click("Remove skein 2 of lot A")
@@ -148,7 +148,7 @@ test "a stranded motif has the rest of its lot, and only what it lacks is not co
 
 test "a lot stays when its last skein is removed, until it's removed itself" {
   var diary = one_rose()
-  _ = buy(edit diary, "B", 8000)
+  _ = buy(edit diary, "B", 8000, shade: 1)
   tab = open_with(diary)
   contents = css(".lot :is(h4, .name b)")
   tab.click("Thread box")
@@ -165,7 +165,7 @@ test "a lot stays when its last skein is removed, until it's removed itself" {
 
 test "a skein that's empty by the log stays in the box, to be measured" {
   var diary = bare_banner(["A"])
-  sew(edit diary, draw(edit diary, "Rose", 900, 20, 20), lot_a, 800)
+  sew(edit diary, draw(edit diary, "Rose", 900, 20, 20), skein_a, 800)
   tab = open_with(diary)
   expect standings(tab) == ["1.1 m short in lot A"]
   tab.click("Thread box")

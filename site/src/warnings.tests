@@ -20,7 +20,7 @@ test "a change of lot is listed and tagged, and put on the motif that stands apa
   var diary = begun_rose()
   _ = add_motif(edit diary, satin(banner, "Stray", 400, 100))
   _ = add_motif(edit diary, satin(banner, "Bud", 400, 30))
-  _ = buy(edit diary, "B", 8000)
+  _ = buy(edit diary, "B", 8000, shade: 1)
   tab = open_with(diary)
   expect tab.texts(css(".lot-change dt, .lot-change dd"))
     == ["Lot A", "Rose and Bud", "Lot B", "Stray"]
@@ -35,7 +35,7 @@ test "a change that can't be hidden is owned up to" {
   x = each(30, 38)
   var diary = begun_rose()
   _ = add_motif(edit diary, satin(banner, "Peony", 700, x))
-  _ = buy(edit diary, "B", 8000)
+  _ = buy(edit diary, "B", 8000, shade: 1)
   expect open_with(diary).texts(css(".lot-change p")) == [
     if x == 30 {
       "It's likely to show, since Rose and Peony touch."
@@ -51,7 +51,7 @@ test "a change that's already stitched doesn't hide the one that's coming" {
     (100, 70, "It should be hard to see. The nearest two, Rose and Peony, are well apart."),
   )
   var diary = one_rose()
-  _ = buy(edit diary, "B", 8000)
+  _ = buy(edit diary, "B", 8000, shade: 1)
   diary.motifs[rose].stitches = 700
   diary.motifs[rose].spot = Spot { x: 20, y: 20, radius: 6 }
   bud = add_motif(edit diary, Motif {
@@ -137,7 +137,7 @@ test "a shortage has a date once there's a pace to go by" {
 test "each color that changes lot has its warning, and each motif is shown in its own lot" {
   var diary = begun_rose()
   _ = add_motif(edit diary, satin(banner, "Peony", 700, 100))
-  _ = buy(edit diary, "B", 8000)
+  _ = buy(edit diary, "B", 8000, shade: 1)
   blue = edits.add_color(edit diary, Color { ..diary.colors[red], name: "Blue" })
   for (label, name, size) in [("C", "Sloe", 200), ("D", "Iris", 100)] {
     edits.buy(edit diary, Lot { color: blue, label, shade: 0 }, 1, size * 11)

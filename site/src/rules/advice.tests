@@ -38,7 +38,7 @@ test "the pace goes by the stitch and strands that were logged" {
 test "a color that's finished needs no warning, though it has two lots" {
   var diary = begun_rose()
   bud = add_motif(edit diary, satin(banner, "Bud", 50, 30))
-  _ = buy(edit diary, "B", 8000)
+  _ = buy(edit diary, "B", 8000, shade: 1)
   log(edit diary, january(2), :opened(SkeinId(2)))
   log(edit diary, january(2), :stitched(bud, SkeinId(2), 50, :satin, 2))
   expect lot_changes(Forecast.of(diary), banner).size == 1

@@ -2,14 +2,17 @@
 // strands takes 10 mm, and the plan adds a tenth to that.
 import colors
 import time
-import ./diary { Color, Commission, Diary, Lot, Motif, SkeinLength, Spot }
+import ./diary { Color, Commission, Diary, Lot, Motif, Shade, SkeinLength, Spot }
 import ./edits
 import ./units { ColorId, CommissionId, LotId, MotifId, SkeinId, StitchCount }
 
 pub const red = ColorId(1)
 pub const lot_a = LotId(1)
 pub const lot_b = LotId(2)
+pub const lot_c = LotId(3)
 pub const skein_a = SkeinId(1)
+pub const skein_b = SkeinId(2)
+pub const skein_c = SkeinId(3)
 pub const banner = CommissionId(1)
 pub const rose = MotifId(1)
 
@@ -39,27 +42,34 @@ pub fn begun_rose() -> Diary {
   diary
 }
 
-// Adds a lot of red that has one skein.
-pub fn buy(edit diary: Diary, label: Str, length: SkeinLength) -> LotId {
-  lot = edits.add_lot(edit diary, Lot { color: red, label, shade: 1 })
-  edits.add_skeins(edit diary, lot, 1, length)
-  lot
-}
-
 pub fn add_commission(edit diary: Diary, name: Str, due_day: Int) -> CommissionId {
   edits.add_commission(edit diary, Commission { name, client: "", due: january(due_day) })
 }
 
-// A banner with no motifs. Each lot is true to color, and has one open skein of 8 m.
-pub fn bare_banner(labels: [Str]) -> Diary {
+// Adds a lot of red that has one sealed skein.
+pub fn buy(edit diary: Diary, label: Str, length: SkeinLength, shade: Shade = 0) -> LotId {
+  lot = edits.add_lot(edit diary, Lot { color: red, label, shade })
+  edits.add_skeins(edit diary, lot, 1, length)
+  lot
+}
+
+// A banner with no motifs, and lots of red that are true to color. Each has this many sealed skeins
+// of 8 m.
+pub fn box_of(lots: [(Str, Int)]) -> Diary {
   var diary = Diary()
   _ = edits.add_color(edit diary, Color { name: "Red", swatch: colors.rgb(200, 30, 50) })
   _ = add_commission(edit diary, "Banner", 20)
-  for at, label in labels {
-    edits.buy(edit diary, Lot { color: red, label, shade: 0 }, 1, 8000)
-    edits.log(edit diary, january(1), :opened(SkeinId(at + 1)))
+  for (label, count) in lots {
+    edits.buy(edit diary, Lot { color: red, label, shade: 0 }, count, 8000)
   }
 
+  diary
+}
+
+// The same, where each lot has one skein and that's open.
+pub fn bare_banner(labels: [Str]) -> Diary {
+  var diary = box_of(labels.map(label => (label, 1)))
+  for skein in diary.skeins.keys() { edits.log(edit diary, january(1), :opened(skein)) }
   diary
 }
 
@@ -76,9 +86,13 @@ pub fn draw(
   edits.add_motif(edit diary, Motif { ..satin(commission, name, stitches, 0), spot })
 }
 
-// The stitches come from the first skein of a lot of `bare_banner`.
-pub fn sew(edit diary: Diary, motif: MotifId, lot: LotId, count: StitchCount) {
-  edits.log(edit diary, january(2), diary.new_stitches(motif, SkeinId(Int(lot)), count))
+// The skein is opened, if it has to be.
+pub fn sew(edit diary: Diary, motif: MotifId, skein: SkeinId, count: StitchCount) {
+  if not diary.entries.any(it => it.event == :opened(skein)) {
+    edits.log(edit diary, january(1), :opened(skein))
+  }
+
+  edits.log(edit diary, january(2), diary.new_stitches(motif, skein, count))
 }
 
 pub fn rose_and_peony(labels: [Str], stitches: Int, peony_x: Int = 32) -> Diary {
@@ -90,6 +104,6 @@ pub fn rose_and_peony(labels: [Str], stitches: Int, peony_x: Int = 32) -> Diary 
 
 // A bud that's finished in lot A, and an unbegun peony that touches it.
 pub fn add_tied_patch(edit diary: Diary, name: Str, stitches: Int, commission: CommissionId) {
-  sew(edit diary, draw(edit diary, "Bud", 100, 20, 20, commission: commission), lot_a, 100)
+  sew(edit diary, draw(edit diary, "Bud", 100, 20, 20, commission: commission), skein_a, 100)
   _ = draw(edit diary, name, stitches, 32, 20, commission: commission)
 }

@@ -20,7 +20,7 @@ test "a measurement that shows heavier use can strand a motif" {
   var diary = begun_rose()
   expect Forecast.of(diary).standing(rose) == :under_way(lot_a)
   log(edit diary, january(2), :measured(skein_a, 3000, true))
-  _ = buy(edit diary, "B", 20_000)
+  _ = buy(edit diary, "B", 20_000, shade: 1)
 
   // A strand of satin is now 6 m for 400, so the other 200 stitches need 6.6 m.
   expect Forecast.of(diary).standing(rose) == :stranded(lot_a, 3600)
@@ -65,7 +65,7 @@ test "a begun motif that its lot can finish isn't stranded by one that it can't"
 test "a commission that's short in any case keeps its turn" {
   var diary = begun_rose()
   log(edit diary, january(2), :measured(skein_a, 1500, false))
-  new_lot = buy(edit diary, "B", 8000)
+  new_lot = buy(edit diary, "B", 8000, shade: 1)
   peony = add_motif(edit diary, satin(banner, "Peony", 700, 80))
   poppy = add_motif(edit diary, satin(add_commission(edit diary, "Cushion", 30), "Poppy", 700, 20))
   forecast = Forecast.of(diary)
@@ -122,8 +122,8 @@ test "thread use goes by the strands in the needle" {
 test "the nearer shade stands in when a lot runs out" {
   var diary = begun_rose()
   peony = add_motif(edit diary, satin(banner, "Peony", 700, 80))
-  pale = buy(edit diary, "B", 8000)
-  nearer = buy(edit diary, "C", 8000)
+  pale = buy(edit diary, "B", 8000, shade: 1)
+  nearer = buy(edit diary, "C", 8000, shade: 1)
   diary.lots[pale].shade = 2
   expect Forecast.of(diary).standing(peony) == :planned(nearer)
 }
@@ -153,7 +153,7 @@ fn take_step(edit diary: Diary, step: Step) {
       commission = if is_later { CommissionId(2) } else { banner }
       _ = add_motif(edit diary, satin(commission, "Bud", hundreds * 100, x * 20))
     }
-    :shop(meters) => _ = buy(edit diary, "New", meters * 1000)
+    :shop(meters) => _ = buy(edit diary, "New", meters * 1000, shade: 1)
     :open(skein) => log(edit diary, day, :opened(SkeinId(skein)))
     :stitch(motif, skein, fifties) =>
       log(edit diary, day, :stitched(MotifId(motif), SkeinId(skein), fifties * 50, :satin, 2))

@@ -1,5 +1,5 @@
 import ./edits
-import ./fixtures { add_commission, bare_banner, draw, january, lot_a, lot_b, red, sew }
+import ./fixtures { add_commission, bare_banner, draw, january, lot_a, red, sew, skein_a, skein_b }
 
 fn names(diary: Diary) -> List<Text> {
   of_color(diary, Estimate.of(diary), red)
@@ -47,13 +47,13 @@ test "stitches on the cloth tie a patch and then spoil it, until both motifs are
   rose = draw(edit diary, "Rose", 100, 20, 20)
   peony = draw(edit diary, "Peony", 100, 32, 20)
   expect state(diary) == (none, false)
-  sew(edit diary, rose, lot_a, 100)
+  sew(edit diary, rose, skein_a, 100)
   expect state(diary) == (some(lot_a), false)
-  sew(edit diary, peony, lot_b, 99)
+  sew(edit diary, peony, skein_b, 99)
   expect state(diary) == (none, true)
   edits.log(edit diary, january(2), :unpicked(peony, 99))
   expect state(diary) == (some(lot_a), false)
-  sew(edit diary, peony, lot_b, 100)
+  sew(edit diary, peony, skein_b, 100)
   expect names(diary) == ["Rose", "Peony"]
 }
 

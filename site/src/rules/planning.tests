@@ -6,6 +6,7 @@ import ./diary { Lot, Shade, Spot }
 import ./edits { add_motif, log }
 import ./fixtures {
   add_commission, bare_banner, buy, draw, january, lot_a, lot_b, one_rose, red, rose, satin, sew,
+  skein_a,
 }
 import ./forecast { Forecast }
 import ./plain_counting { is_planned_whole }
@@ -164,7 +165,7 @@ test "thirty motifs in two beds are all covered, and no swap of two would show l
   var diary = one_rose(), jobs = List<Job>(), ids = List<MotifId>()
   edits.remove_motif(edit diary, rose)
   edits.add_skeins(edit diary, lot_a, 10, 8000)
-  lighter = buy(edit diary, "B", 8000)
+  lighter = buy(edit diary, "B", 8000, shade: 1)
   edits.add_skeins(edit diary, lighter, 5, 8000)
   beds: List<(Int, List<Hundreds>)> = [
     (10, [4, 2, 2, 6, 4, 1, 4, 4, 4, 1]),
@@ -200,11 +201,11 @@ test "a tied patch gets its lot ahead of an earlier commission, once the box cov
   var diary = bare_banner(["A"])
   star =
     draw(edit diary, "Star", 400, 20, 20, commission: add_commission(edit diary, "Cushion", 10))
-  sew(edit diary, draw(edit diary, "Bud", 300, 20, 20), lot_a, 300)
+  sew(edit diary, draw(edit diary, "Bud", 300, 20, 20), skein_a, 300)
   peony = draw(edit diary, "Peony", 400, 32, 20)
   expect [star, peony].map(id => Forecast.of(diary).standing(id))
     == [:planned(lot_a), :uncovered(4400)]
-  _ = buy(edit diary, "B", 8000)
+  _ = buy(edit diary, "B", 8000, shade: 1)
   expect [star, peony].map(id => Forecast.of(diary).standing(id))
     == [:planned(lot_b), :planned(lot_a)]
 }

@@ -2,7 +2,8 @@ import random
 import ./diary { Diary, Lot }
 import ./edits
 import ./fixtures {
-  add_commission, add_tied_patch, banner, bare_banner, draw, lot_a, lot_b, red, rose_and_peony, sew,
+  add_commission, add_tied_patch, banner, bare_banner, draw, red, rose_and_peony, sew, skein_a,
+  skein_b, skein_c,
 }
 import ./plain_shopping { expect_either_purchase_to_do, expect_the_fewest }
 import ./units { CommissionId, SkeinId }
@@ -46,14 +47,14 @@ test "skeins are counted in the length that the color is sold in" {
 
 test "a tied patch that its lot can't finish is spoiled only if the shop hasn't that lot" {
   var diary = rose_and_peony(["A"], 700)
-  sew(edit diary, MotifId(1), lot_a, 100)
+  sew(edit diary, MotifId(1), skein_a, 100)
   expect purchases(diary) == ["1 A", "1 new, Rose+Peony spoiled"]
 }
 
 test "both purchases name a patch that's in two lots, and only cover its motifs" {
   var diary = rose_and_peony(["A", "B"], 200)
-  sew(edit diary, MotifId(1), lot_a, 100)
-  sew(edit diary, MotifId(2), lot_b, 100)
+  sew(edit diary, MotifId(1), skein_a, 100)
+  sew(edit diary, MotifId(2), skein_b, 100)
   _ = draw(edit diary, "Bud", 500, 44, 20)
   _ = draw(edit diary, "Star", 500, 56, 20)
   expect purchases(diary) == []
@@ -71,7 +72,7 @@ test "nothing is bought for a commission that's put away" {
 test "a begun motif that's short is topped up or named, and what that leaves over is used" {
   (daisy, first) = each((600, "1 A, 1 B"), (500, "1 A"))
   var diary = bare_banner(["A", "B"])
-  sew(edit diary, draw(edit diary, "Rose", 1000, 20, 20), lot_a, 500)
+  sew(edit diary, draw(edit diary, "Rose", 1000, 20, 20), skein_a, 500)
   _ = draw(edit diary, "Peony", 700, 100, 70)
   _ = draw(edit diary, "Daisy", daisy, 100, 20)
   expect purchases(diary) == [first, "1 new, Rose short"]
@@ -81,7 +82,7 @@ test "no amount is given that only covers, if the plan would spend it on an earl
   (iris, second) = each((700, "4 new, 2 to cover"), (900, "4 new, Iris short"))
   var diary = rose_and_peony(["A", "B", "C"], 400)
   cushion = add_commission(edit diary, "Cushion", 30)
-  sew(edit diary, draw(edit diary, "Iris", iris, 90, 80, commission: cushion), LotId(3), 100)
+  sew(edit diary, draw(edit diary, "Iris", iris, 90, 80, commission: cushion), skein_c, 100)
   _ = draw(edit diary, "Wreath", 1400, 20, 20, commission: cushion)
   expect purchases(diary)[1] == second
 }
@@ -136,7 +137,12 @@ fn random_shop(edit rng: random.Rng, motifs: Int, skeins_a_lot: Int) -> Diary {
     stitches = 50 * (2 + rng.below(9))
     id = draw(edit diary, "Bud", stitches, rng.below(121), rng.below(60), commission: commission)
     if lots > 0 and rng.below(4) == 0 {
-      sew(edit diary, id, LotId(1 + rng.below(lots)), if rng.below(2) == 0 { stitches } else { 50 })
+      sew(
+        edit diary,
+        id,
+        SkeinId(1 + rng.below(lots)),
+        if rng.below(2) == 0 { stitches } else { 50 },
+      )
     }
   }
 

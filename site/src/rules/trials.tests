@@ -7,7 +7,7 @@ import ./fixtures {
 test "beginning a motif in the wrong lot is seen to cost another its thread" {
   var diary = one_rose()
   peony = add_motif(edit diary, satin(banner, "Peony", 700, 100))
-  _ = buy(edit diary, "B", 4000)
+  _ = buy(edit diary, "B", 4000, shade: 1)
   log(edit diary, january(1), :opened(skein_a))
   log(edit diary, january(1), :opened(SkeinId(2)))
   forecast = Forecast.of(diary)

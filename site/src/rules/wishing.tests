@@ -3,7 +3,7 @@ import random { Rng }
 import ./arrangements { can_be_done, every_arrangement }
 import ./diary { Diary, Lot }
 import ./edits
-import ./fixtures { add_commission, bare_banner, draw, lot_a, lot_b, red, sew }
+import ./fixtures { add_commission, bare_banner, draw, lot_a, lot_b, red, sew, skein_a, skein_b }
 import ./forecast { Forecast, Standing }
 import ./plain_counting { count, is_planned_whole }
 import ./plain_patches { after_begun, all_patches, are_whole, need, sewn_in, wanted }
@@ -74,7 +74,7 @@ test "a patch stays whole, though splitting it would leave thread for a stranded
   peony = draw(edit diary, "Peony", 400, 20, 20)
   for stitches in [200, 500] { _ = draw(edit diary, "Bud", stitches, 80, 20) }
   cushion = add_commission(edit diary, "Cushion", 30)
-  sew(edit diary, draw(edit diary, "Iris", 900, 20, 20, commission: cushion), LotId(2), 100)
+  sew(edit diary, draw(edit diary, "Iris", 900, 20, 20, commission: cushion), skein_b, 100)
   _ = draw(edit diary, "Daisy", 400, 20, 20, commission: cushion)
   expect is_planned_whole(Forecast.of(diary), [rose, peony])
 }
@@ -85,8 +85,8 @@ test "a counted patch is split to cover all of its own commission, and not for l
     (700, [Standing.planned(lot_a), :uncovered(7700), :planned(lot_b), :planned(lot_b)]),
   )
   var diary = bare_banner(["A", "B"])
-  sew(edit diary, draw(edit diary, "Bud", 50, 20, 20), lot_a, 50)
-  sew(edit diary, draw(edit diary, "Hip", 50, 44, 20), lot_b, 50)
+  sew(edit diary, draw(edit diary, "Bud", 50, 20, 20), skein_a, 50)
+  sew(edit diary, draw(edit diary, "Hip", 50, 44, 20), skein_b, 50)
   rose = draw(edit diary, "Rose", 400, 32, 20)
   peony = draw(edit diary, "Peony", peony_stitches, 32, 32)
   daisy = draw(edit diary, "Daisy", 200, 80, 70)
@@ -107,7 +107,7 @@ fn small_shop(edit rng: Rng) -> Diary {
       _ = draw(edit diary, "Bud", stitches, x, y, commission: commission)
     } else {
       id = draw(edit diary, "Rose", [50, 50, 100, 900][rng.below(4)], x, y, commission: commission)
-      sew(edit diary, id, LotId(1 + rng.below(3)), 50)
+      sew(edit diary, id, SkeinId(1 + rng.below(3)), 50)
     }
   }
 
