@@ -3,8 +3,7 @@ import ./pages {
   log_stitches, motif_figures, motif_standing, open_with, pick_commission, shopping_list,
   skein_choices,
 }
-import ./rules/edits { add_motif }
-import ./rules/fixtures { add_commission, banner, begun_rose, satin }
+import ./rules/fixtures { add_commission, begun_rose, draw, rose }
 
 with test_tabs
 
@@ -40,7 +39,7 @@ test "the example in README.md runs as shown" {
 
 test "the worktable shows each motif's progress, need and lot" {
   var diary = begun_rose()
-  _ = add_motif(edit diary, satin(banner, "Peony", 500, 80))
+  _ = draw(edit diary, "Peony", 500, 80, 45)
   _ = add_commission(edit diary, "Cushion", 25)
   tab = open_with(diary)
   expect tab.texts(css(".commission small"))
@@ -100,9 +99,11 @@ fn drawn(tab: BrowserTab, class: Str) -> Int {
 }
 
 test "the cloth shows as much of a motif as is stitched" {
-  tab = open_with(begun_rose())
+  var diary = begun_rose()
+  diary.motifs[rose].spot.radius = 5
+  tab = open_with(diary)
 
-  // The rose is drawn in 68 stitches.
+  // A rose of that size is drawn in 68 stitches.
   expect (drawn(tab, ".thread"), drawn(tab, ".sketch")) == (22, 46)
   log_stitches(tab, "200")
   expect (drawn(tab, ".thread"), drawn(tab, ".sketch")) == (68, 0)

@@ -3,7 +3,7 @@ import test_tabs { open_tab }
 import ./pages { log_stitches, open_with, skein_choices }
 import ./rules/diary { Diary, Event }
 import ./rules/edits
-import ./rules/fixtures { banner, january, lot_a, one_rose, rose, satin, skein_a }
+import ./rules/fixtures { draw, january, lot_a, one_rose, rose, skein_a }
 import ./rules/units { MotifId, SkeinId }
 
 with test_tabs
@@ -12,7 +12,7 @@ with test_tabs
 fn open_skeins(count: Int) -> Diary {
   var diary = one_rose()
   diary.motifs[rose].stitches = 400
-  _ = edits.add_motif(edit diary, satin(banner, "Bud", 100, 60))
+  _ = draw(edit diary, "Bud", 100, 60, 45)
   edits.add_skeins(edit diary, lot_a, count - 1, 8000)
   for id in 1..=count { edits.log(edit diary, january(1), :opened(SkeinId(id))) }
 

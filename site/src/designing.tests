@@ -4,8 +4,8 @@ import ./pages {
   log_stitches, motif_figures, motif_standing, open_with, pick_commission, place, problems,
 }
 import ./rules/diary { Diary }
-import ./rules/edits { add_motif }
-import ./rules/fixtures { add_commission, banner, begun_rose, buy, january, lot_a, satin, skein_a }
+import ./rules/edits
+import ./rules/fixtures { add_commission, begun_rose, buy, draw, january, lot_a, skein_a }
 import ./rules/units { MotifId }
 import ./store { Saved }
 
@@ -56,7 +56,7 @@ test "a stitched motif keeps its color and its stitches, and its thread when it'
 
 test "putting a commission away frees its thread, and one that's unstitched can be removed" {
   var diary = begun_rose()
-  _ = add_motif(edit diary, satin(add_commission(edit diary, "Cushion", 30), "Poppy", 600, 20))
+  _ = draw(edit diary, "Poppy", 600, 20, 45, commission: add_commission(edit diary, "Cushion", 30))
   tab = open_with(diary)
   expect tab.count(css(".shortage")) == 1
   tab.click("Edit Banner")
@@ -75,8 +75,8 @@ test "putting a commission away frees its thread, and one that's unstitched can 
 
 fn three_roses() -> Diary {
   var diary = begun_rose()
-  _ = add_motif(edit diary, satin(banner, "Bud", 400, 40))
-  _ = add_motif(edit diary, satin(banner, "Stray", 400, 70))
+  _ = draw(edit diary, "Bud", 400, 40, 45)
+  _ = draw(edit diary, "Stray", 400, 70, 45)
   _ = buy(edit diary, "B", 8000, shade: 1)
   diary
 }
@@ -109,7 +109,7 @@ test "the arrow keys move a motif as far as the cloth's edge" {
   tab = open_with(begun_rose())
   tab.press_in("Rose on the cloth", "down")
   for _ in 0..9 { tab.press("left") }
-  expect place(tab, "Rose") == "translate(5 47)"
+  expect place(tab, "Rose") == "translate(6 47)"
 }
 
 test "each press of an arrow key is one step of Undo, however long it's held" {
@@ -138,7 +138,7 @@ test "each press of an arrow key is one step of Undo, however long it's held" {
 
 test "a motif is added to the commission on the table, and stays in it when it's edited" {
   var diary = begun_rose()
-  _ = add_motif(edit diary, satin(add_commission(edit diary, "Cushion", 30), "Poppy", 100, 20))
+  _ = draw(edit diary, "Poppy", 100, 20, 45, commission: add_commission(edit diary, "Cushion", 30))
   tab = open_with(diary)
   pick_commission(tab, "Cushion")
   tab.click("Add a motif")

@@ -7,10 +7,10 @@ import ./pages {
   log_stitches, motif_figures, motif_standing, open_with, pick_commission, standings,
 }
 import ./rules/diary { Diary, Event }
-import ./rules/edits { add_motif, log }
+import ./rules/edits { log }
 import ./rules/fixtures {
   add_commission, add_tied_patch, banner, bare_banner, buy, draw, january, one_rose, rose,
-  rose_and_peony, satin, sew, skein_a,
+  rose_and_peony, sew, skein_a,
 }
 import ./rules/forecast { Forecast }
 import ./rules/plain_patches { lacks }
@@ -23,7 +23,7 @@ fn warnings(tab: BrowserTab) -> List<Text> { tab.texts(css(".log .warning")) }
 
 test "she's warned before she begins a motif outside the plan" {
   var diary = one_rose()
-  _ = add_motif(edit diary, satin(banner, "Peony", 700, 100))
+  _ = draw(edit diary, "Peony", 700, 100, 45)
   _ = buy(edit diary, "B", 4000, shade: 1)
   log(edit diary, january(1), :opened(skein_a))
   tab = open_with(diary)
@@ -39,7 +39,7 @@ test "she's warned before she begins a motif outside the plan" {
 
 test "that warning goes when another tab begins the motif, or uses up the skein" {
   var diary = one_rose()
-  _ = add_motif(edit diary, satin(banner, "Peony", 700, 100))
+  _ = draw(edit diary, "Peony", 700, 100, 45)
   _ = buy(edit diary, "B", 4000, shade: 1)
   log(edit diary, january(1), :opened(skein_a))
   log(edit diary, january(1), :opened(SkeinId(2)))

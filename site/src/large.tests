@@ -6,7 +6,7 @@ import ./pages { log_stitches, motif_figures, open_with, shopping_list, skein_ch
 import ./rules/advice
 import ./rules/diary { Color, Diary, Lot, Motif, Spot }
 import ./rules/edits
-import ./rules/fixtures { add_commission, banner, bare_banner, january, red, satin }
+import ./rules/fixtures { add_commission, bare_banner, january, red, satin }
 import ./rules/forecast { Forecast }
 import ./rules/plain_shopping { expect_either_purchase_to_do }
 import ./rules/units { ColorId, CommissionId, MotifId, SkeinId }
@@ -28,10 +28,11 @@ fn busy_shop() -> Diary {
   for at in 0..300 {
     spot = Spot { x: 6 + at % 10 * 12, y: 8 + at / 10 % 6 * 14, radius: 5 }
     motif = satin(
-      CommissionId(1 + at / 60),
       "Motif {at + 1}",
       if at < 6 { 600 } else { 600 - at * 37 % 400 },
       0,
+      0,
+      commission: CommissionId(1 + at / 60),
     )
     _ = edits.add_motif(edit diary, Motif { ..motif, color: ColorId(1 + at % 6), spot })
   }
@@ -122,7 +123,7 @@ test "the list can count the largest motifs in the shortest skeins" with test_ta
   diary.colors[red].sold_in = 10
   for x in 0..120 {
     _ = edits.add_motif(edit diary, Motif {
-      ..satin(banner, "Knots", 1_000_000, x),
+      ..satin("Knots", 1_000_000, x, 45),
       stitch: :french_knot,
       strands: 6,
     })

@@ -3,7 +3,7 @@ import test_tabs { BrowserTab, css, role, wait }
 import ./pages { log_stitches, open_with }
 import ./rules/diary { Diary }
 import ./rules/edits
-import ./rules/fixtures { banner, begun_rose, buy, january, lot_a, satin, skein_a }
+import ./rules/fixtures { banner, begun_rose, buy, draw, january, lot_a, skein_a }
 
 with test_tabs
 
@@ -40,8 +40,8 @@ fn long_everywhere() -> Diary {
   var diary = begun_rose()
   edits.add_skeins(edit diary, lot_a, 1, 500)
   _ = buy(edit diary, "B", 8000, shade: 1)
-  _ = edits.add_motif(edit diary, satin(banner, "Peony", 700, 60))
-  _ = edits.add_motif(edit diary, satin(banner, "Dahlia", 900, 100))
+  _ = draw(edit diary, "Peony", 700, 60, 45)
+  _ = draw(edit diary, "Dahlia", 900, 100, 45)
   edits.log(edit diary, january(2), :measured(skein_a, 1500, false), note: long)
   for _, edit color in diary.colors { color.name = long }
   for id, edit lot in diary.lots { lot.label = "{long}{Int(id)}" }

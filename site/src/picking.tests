@@ -4,12 +4,12 @@ import test_tabs { BrowserTab, css }
 import ./pages { open_with, place }
 import ./rules/diary { Diary, Motif, Shape, Spot }
 import ./rules/edits
-import ./rules/fixtures { banner, bare_banner, satin }
+import ./rules/fixtures { bare_banner, satin }
 
 with test_tabs
 
 fn add(edit diary: Diary, name: Str, shape: Shape, spot: Spot) {
-  _ = edits.add_motif(edit diary, Motif { ..satin(banner, name, 100, 0), shape, spot })
+  _ = edits.add_motif(edit diary, Motif { ..satin(name, 100, 0, 0), shape, spot })
 }
 
 fn in_the_hoop(tab: BrowserTab) -> Text { tab.texts(css("#motif-panel h2")).join("") }

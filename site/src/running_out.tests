@@ -4,7 +4,7 @@ import ./pages {
   log_stitches, motif_figures, motif_standing, open_with, pick_commission, problems, skein_choices,
 }
 import ./rules/edits
-import ./rules/fixtures { add_commission, january, lot_a, one_rose, rose, satin, skein_a }
+import ./rules/fixtures { add_commission, draw, january, lot_a, one_rose, rose, skein_a }
 
 with test_tabs
 
@@ -16,10 +16,7 @@ fn open_large_rose() -> BrowserTab {
   var diary = one_rose()
   diary.motifs[rose].stitches = 1200
   edits.add_skeins(edit diary, lot_a, 1, 8000)
-  _ = edits.add_motif(
-    edit diary,
-    satin(add_commission(edit diary, "Cushion", 30), "Peony", 700, 20),
-  )
+  _ = draw(edit diary, "Peony", 700, 20, 45, commission: add_commission(edit diary, "Cushion", 30))
   edits.log(edit diary, january(1), :opened(skein_a))
   open_with(diary)
 }

@@ -2,8 +2,8 @@
 import json
 import test_tabs { css, open_tab }
 import ./pages { motif_figures, open_with, problems, sell_red_in }
-import ./rules/edits { add_motif }
-import ./rules/fixtures { banner, begun_rose, satin }
+import ./rules/edits
+import ./rules/fixtures { begun_rose, draw }
 import ./store { Saved }
 
 with test_tabs
@@ -43,7 +43,7 @@ test "a color's length has a skein's limits" {
 
 test "the advice counts in the color's length" {
   var diary = begun_rose()
-  _ = add_motif(edit diary, satin(banner, "Peony", 700, 100))
+  _ = draw(edit diary, "Peony", 700, 100, 45)
   tab = open_with(diary)
   sell_red_in(tab, "2.5")
   tab.click("Worktable")

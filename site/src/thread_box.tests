@@ -1,8 +1,8 @@
 import test_tabs { BrowserTab, css }
 import ./pages { open_with, problems, standings }
-import ./rules/edits { add_motif }
+import ./rules/edits
 import ./rules/fixtures {
-  add_commission, bare_banner, begun_rose, buy, draw, january, lot_a, one_rose, satin, sew, skein_a,
+  add_commission, bare_banner, begun_rose, buy, draw, january, lot_a, one_rose, sew, skein_a,
 }
 
 with test_tabs
@@ -11,8 +11,8 @@ test "a skein that two commissions share is promised no further than it goes" {
   var diary = begun_rose()
   edits.add_skeins(edit diary, lot_a, 1, 8000)
   cushion = add_commission(edit diary, "Cushion", 30)
-  _ = add_motif(edit diary, satin(cushion, "Poppy", 800, 20))
-  _ = add_motif(edit diary, satin(cushion, "Tulip", 500, 100))
+  _ = draw(edit diary, "Poppy", 800, 20, 45, commission: cushion)
+  _ = draw(edit diary, "Tulip", 500, 100, 45, commission: cushion)
   tab = open_with(diary)
   tab.click("Thread box")
   tab.reload()

@@ -2,12 +2,12 @@
 import test_tabs { css }
 import time
 import ./pages { log_stitches, open_with, pick_commission }
-import ./rules/diary { Color, Lot, Motif, Spot }
+import ./rules/diary { Color, Lot, Motif }
 import ./rules/edits { add_motif, log }
 import ./rules/fixtures {
-  add_commission, banner, begun_rose, buy, january, one_rose, red, rose, satin, skein_a,
+  add_commission, banner, begun_rose, buy, draw, january, one_rose, red, rose, satin, sew, skein_a,
+  skein_b,
 }
-import ./rules/units { SkeinId }
 
 with test_tabs
 
@@ -18,8 +18,8 @@ test "a design that's covered in one lot has no warnings" {
 
 test "a change of lot is listed and tagged, and put on the motif that stands apart" {
   var diary = begun_rose()
-  _ = add_motif(edit diary, satin(banner, "Stray", 400, 100))
-  _ = add_motif(edit diary, satin(banner, "Bud", 400, 30))
+  _ = draw(edit diary, "Stray", 400, 100, 45)
+  _ = draw(edit diary, "Bud", 400, 30, 45)
   _ = buy(edit diary, "B", 8000, shade: 1)
   tab = open_with(diary)
   expect tab.texts(css(".lot-change dt, .lot-change dd"))
@@ -28,13 +28,13 @@ test "a change of lot is listed and tagged, and put on the motif that stands apa
     == ["It should be hard to see. The nearest two, Bud and Stray, are well apart."]
   expect tab.texts(css(".tag text")) == ["A", "B", "A"]
   expect ["transform", "x1", "x2"].map(name => tab.attribute(css(".seam"), name) else "")
-    == ["translate(30 45) rotate(0)", "5", "65"]
+    == ["translate(30 45) rotate(0)", "6", "64"]
 }
 
 test "a change that can't be hidden is owned up to" {
   x = each(30, 38)
   var diary = begun_rose()
-  _ = add_motif(edit diary, satin(banner, "Peony", 700, x))
+  _ = draw(edit diary, "Peony", 700, x, 45)
   _ = buy(edit diary, "B", 8000, shade: 1)
   expect open_with(diary).texts(css(".lot-change p")) == [
     if x == 30 {
@@ -53,22 +53,11 @@ test "a change that's already stitched doesn't hide the one that's coming" {
   var diary = one_rose()
   _ = buy(edit diary, "B", 8000, shade: 1)
   diary.motifs[rose].stitches = 700
-  diary.motifs[rose].spot = Spot { x: 20, y: 20, radius: 6 }
-  bud = add_motif(edit diary, Motif {
-    ..satin(banner, "Bud", 100, 0),
-    spot: Spot { x: 31, y: 20, radius: 6 },
-  })
-
-  _ = add_motif(edit diary, Motif {
-    ..satin(banner, "Peony", 400, 0),
-    spot: Spot { x, y, radius: 6 },
-  })
-
-  for (motif, skein) in [(rose, skein_a), (bud, SkeinId(2))] {
-    log(edit diary, january(1), :opened(skein))
-    log(edit diary, january(1), diary.new_stitches(motif, skein, diary.motifs[motif].stitches))
-  }
-
+  diary.motifs[rose].spot.y = 20
+  bud = draw(edit diary, "Bud", 100, 31, 20)
+  _ = draw(edit diary, "Peony", 400, x, y)
+  sew(edit diary, rose, skein_a, 700)
+  sew(edit diary, bud, skein_b, 100)
   tab = open_with(diary)
   expect tab.texts(css(".lot-change p")) == [warning]
   expect tab.texts(css(".lot-change dt, .lot-change dd"))
@@ -84,8 +73,8 @@ test "every motif that isn't covered is named, whichever commission it's in" {
   var diary = begun_rose()
   log(edit diary, january(2), :measured(skein_a, 1500, false))
   cushion = add_commission(edit diary, "Cushion", 30)
-  _ = add_motif(edit diary, satin(cushion, "Poppy", 500, 20))
-  _ = add_motif(edit diary, satin(cushion, "Tulip", 900, 60))
+  _ = draw(edit diary, "Poppy", 500, 20, 45, commission: cushion)
+  _ = draw(edit diary, "Tulip", 900, 60, 45, commission: cushion)
   tab = open_with(diary)
   expect tab.texts(css(".shortage li")) == [
     "Rose (Banner) is begun in lot A, which is 70 cm short. Measure to be sure. Then find more of that lot, or unpick it and begin again in another.",
@@ -105,7 +94,7 @@ test "every motif that isn't covered is named, whichever commission it's in" {
 test "the advice is to buy enough to avoid a change, and not only to cover" {
   var diary = one_rose()
   diary.motifs[rose].stitches = 700
-  _ = add_motif(edit diary, satin(banner, "Twin", 700, 30))
+  _ = draw(edit diary, "Twin", 700, 30, 45)
   expect open_with(diary).texts(css(".warnings p")) == [
     "It's likely to show, since Rose and Twin touch.",
     "Buy 1 skein of 8 m from lot A.",
@@ -117,7 +106,7 @@ test "the advice is to buy enough to avoid a change, and not only to cover" {
 test "a shortage has a date once there's a pace to go by" {
   var diary = one_rose()
   diary.commissions[banner].due = time.Date { year: 2027, month: 6, day: 1 }
-  _ = add_motif(edit diary, satin(banner, "Peony", 900, 100))
+  _ = draw(edit diary, "Peony", 900, 100, 45)
   log(edit diary, january(1), :opened(skein_a))
   tab = open_with(diary)
   log_stitches(tab, "100")
@@ -136,12 +125,12 @@ test "a shortage has a date once there's a pace to go by" {
 
 test "each color that changes lot has its warning, and each motif is shown in its own lot" {
   var diary = begun_rose()
-  _ = add_motif(edit diary, satin(banner, "Peony", 700, 100))
+  _ = draw(edit diary, "Peony", 700, 100, 45)
   _ = buy(edit diary, "B", 8000, shade: 1)
   blue = edits.add_color(edit diary, Color { ..diary.colors[red], name: "Blue" })
   for (label, name, size) in [("C", "Sloe", 200), ("D", "Iris", 100)] {
     edits.buy(edit diary, Lot { color: blue, label, shade: 0 }, 1, size * 11)
-    _ = add_motif(edit diary, Motif { ..satin(banner, name, size, size / 3), color: blue })
+    _ = add_motif(edit diary, Motif { ..satin(name, size, size / 3, 45), color: blue })
   }
 
   tab = open_with(diary)
@@ -153,7 +142,7 @@ test "each color that changes lot has its warning, and each motif is shown in it
 
 test "she isn't told that all is clear while another commission is short" {
   var diary = begun_rose()
-  _ = add_motif(edit diary, satin(add_commission(edit diary, "Cushion", 30), "Poppy", 600, 20))
+  _ = draw(edit diary, "Poppy", 600, 20, 45, commission: add_commission(edit diary, "Cushion", 30))
   tab = open_with(diary)
   expect tab.texts(css(".warnings h3")) == ["Red runs short"]
   expect tab.count(css(".all-clear")) == 0
@@ -161,7 +150,7 @@ test "she isn't told that all is clear while another commission is short" {
 
 test "she isn't told that every motif is covered in a commission that's put away" {
   var diary = begun_rose()
-  _ = add_motif(edit diary, satin(banner, "Peony", 9000, 100))
+  _ = draw(edit diary, "Peony", 9000, 100, 45)
   diary.commissions[banner].is_put_away = true
   expect open_with(diary).texts(css(".warnings p"))
     == ["This commission is put away, so no thread is kept for it."]
@@ -170,8 +159,8 @@ test "she isn't told that every motif is covered in a commission that's put away
 test "a shortage has no date that's after the first short commission is due" {
   var diary = begun_rose()
   diary.commissions[banner].due = time.Date { year: 2027, month: 6, day: 1 }
-  _ = add_motif(edit diary, satin(banner, "Peony", 900, 100))
-  _ = add_motif(edit diary, satin(add_commission(edit diary, "Cushion", 30), "Poppy", 900, 20))
+  _ = draw(edit diary, "Peony", 900, 100, 45)
+  _ = draw(edit diary, "Poppy", 900, 20, 45, commission: add_commission(edit diary, "Cushion", 30))
   tab = open_with(diary)
   pick_commission(tab, "Banner")
 

@@ -1,13 +1,13 @@
 import ./diary { Diary }
-import ./edits { add_motif, log }
-import ./fixtures { banner, begun_rose, buy, january, lot_a, one_rose, red, rose, satin, skein_a }
+import ./edits { log }
+import ./fixtures { banner, begun_rose, buy, draw, january, lot_a, one_rose, red, rose, skein_a }
 import ./units { SkeinId }
 
 test "a change of lot is foreseen, with the two motifs where it shows most" {
   var diary = begun_rose()
-  bud = add_motif(edit diary, satin(banner, "Bud", 400, 30))
+  bud = draw(edit diary, "Bud", 400, 30, 45)
   expect lot_changes(Forecast.of(diary), banner).is_empty()
-  stray = add_motif(edit diary, satin(banner, "Stray", 400, 100))
+  stray = draw(edit diary, "Stray", 400, 100, 45)
   groups = [LotGroup { lot: lot_a, motifs: [rose, bud] }, LotGroup { lot: none, motifs: [stray] }]
   expect lot_changes(Forecast.of(diary), banner)
     == [LotChange { color: red, groups, nearest: (bud, stray), spacing: :apart }]
@@ -37,7 +37,7 @@ test "the pace goes by the stitch and strands that were logged" {
 
 test "a color that's finished needs no warning, though it has two lots" {
   var diary = begun_rose()
-  bud = add_motif(edit diary, satin(banner, "Bud", 50, 30))
+  bud = draw(edit diary, "Bud", 50, 30, 45)
   _ = buy(edit diary, "B", 8000, shade: 1)
   log(edit diary, january(2), :opened(SkeinId(2)))
   log(edit diary, january(2), :stitched(bud, SkeinId(2), 50, :satin, 2))

@@ -1,6 +1,6 @@
 import colors
 import json
-import ./fixtures { banner, begun_rose, january, lot_a, one_rose, red, rose, satin, skein_a }
+import ./fixtures { banner, begun_rose, draw, january, lot_a, one_rose, red, rose, skein_a }
 import ./rates { learn }
 import ./units { Stitch, Strands }
 
@@ -42,7 +42,7 @@ test "a skein loses what each stitch took when it was logged, until its motif is
   steps: List<(Bool, Step)>,
 ) {
   var diary = one_rose()
-  bud = add_motif(edit diary, satin(banner, "Bud", 300, 60))
+  bud = draw(edit diary, "Bud", 300, 60, 45)
   diary.skeins[skein_a].length = 1_000_000
   log(edit diary, january(1), :opened(skein_a))
 

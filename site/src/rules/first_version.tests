@@ -1,11 +1,11 @@
 import ./edits { add_motif }
-import ./fixtures { banner, january, one_rose, rose, satin, skein_a }
+import ./fixtures { january, one_rose, rose, satin, skein_a }
 
 const ivy = MotifId(2)
 
 fn rose_and_removed_ivy() -> Diary {
   var diary = one_rose()
-  motif = Motif { ..satin(banner, "Ivy", 50, 60), stitch: :stem, strands: 3, is_dropped: true }
+  motif = Motif { ..satin("Ivy", 50, 60, 45), stitch: :stem, strands: 3, is_dropped: true }
   _ = add_motif(edit diary, motif)
   diary
 }

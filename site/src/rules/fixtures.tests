@@ -6,6 +6,8 @@ import ./diary { Color, Commission, Diary, Lot, Motif, Shade, SkeinLength, Spot 
 import ./edits
 import ./units { ColorId, CommissionId, LotId, MotifId, SkeinId, StitchCount }
 
+// Ids go by the order of adding, so a skein is of the lot with its letter only where each lot got
+// one skein.
 pub const red = ColorId(1)
 pub const lot_a = LotId(1)
 pub const lot_b = LotId(2)
@@ -18,43 +20,8 @@ pub const rose = MotifId(1)
 
 pub fn january(day: Int) -> time.Date { time.Date.of(2027, 1, day) else panic("not in January") }
 
-pub fn satin(commission: CommissionId, name: Str, stitches: StitchCount, x: Int) -> Motif {
-  spot = Spot { x, y: 45, radius: 5 }
-  Motif { commission, name, color: red, stitch: :satin, strands: 2, stitches, shape: :rose, spot }
-}
-
-// One sealed skein of red, and a banner that has a rose of 300 stitches.
-pub fn one_rose() -> Diary {
-  var diary = Diary()
-  _ = edits.add_color(edit diary, Color { name: "Red", swatch: colors.rgb(200, 30, 50) })
-  _ = edits.add_lot(edit diary, Lot { color: red, label: "A", shade: 0 })
-  edits.add_skeins(edit diary, lot_a, 1, 8000)
-  _ = edits.add_commission(edit diary, Commission { name: "Banner", client: "", due: january(20) })
-  _ = edits.add_motif(edit diary, satin(banner, "Rose", 300, 20))
-  diary
-}
-
-// The same, with the skein open and 100 of the rose's stitches done.
-pub fn begun_rose() -> Diary {
-  var diary = one_rose()
-  edits.log(edit diary, january(1), :opened(skein_a))
-  edits.log(edit diary, january(1), :stitched(rose, skein_a, 100, :satin, 2))
-  diary
-}
-
-pub fn add_commission(edit diary: Diary, name: Str, due_day: Int) -> CommissionId {
-  edits.add_commission(edit diary, Commission { name, client: "", due: january(due_day) })
-}
-
-// Adds a lot of red that has one sealed skein.
-pub fn buy(edit diary: Diary, label: Str, length: SkeinLength, shade: Shade = 0) -> LotId {
-  lot = edits.add_lot(edit diary, Lot { color: red, label, shade })
-  edits.add_skeins(edit diary, lot, 1, length)
-  lot
-}
-
-// A banner with no motifs, and lots of red that are true to color. Each has this many sealed skeins
-// of 8 m.
+// Every diary starts from this: a banner with no motifs, and lots of red that are true to color.
+// Each has this many sealed skeins of 8 m.
 pub fn box_of(lots: [(Str, Int)]) -> Diary {
   var diary = Diary()
   _ = edits.add_color(edit diary, Color { name: "Red", swatch: colors.rgb(200, 30, 50) })
@@ -66,33 +33,25 @@ pub fn box_of(lots: [(Str, Int)]) -> Diary {
   diary
 }
 
-// The same, where each lot has one skein and that's open.
+// Each lot has one skein, which is open.
 pub fn bare_banner(labels: [Str]) -> Diary {
   var diary = box_of(labels.map(label => (label, 1)))
   for skein in diary.skeins.keys() { edits.log(edit diary, january(1), :opened(skein)) }
   diary
 }
 
-// Two of these touch if their middles are 13 apart, and are close if that's less than 24.
-pub fn draw(
-  edit diary: Diary,
-  name: Str,
-  stitches: StitchCount,
-  x: Int,
-  y: Int,
-  commission: CommissionId = banner,
-) -> MotifId {
-  spot = Spot { x, y, radius: 6 }
-  edits.add_motif(edit diary, Motif { ..satin(commission, name, stitches, 0), spot })
+// One sealed skein of lot A, and a rose of 300 stitches.
+pub fn one_rose() -> Diary {
+  var diary = box_of([("A", 1)])
+  _ = draw(edit diary, "Rose", 300, 20, 45)
+  diary
 }
 
-// The skein is opened, if it has to be.
-pub fn sew(edit diary: Diary, motif: MotifId, skein: SkeinId, count: StitchCount) {
-  if not diary.entries.any(it => it.event == :opened(skein)) {
-    edits.log(edit diary, january(1), :opened(skein))
-  }
-
-  edits.log(edit diary, january(2), diary.new_stitches(motif, skein, count))
+// The same, with the skein open and 100 of the rose's stitches done.
+pub fn begun_rose() -> Diary {
+  var diary = one_rose()
+  sew(edit diary, rose, skein_a, 100)
+  diary
 }
 
 pub fn rose_and_peony(labels: [Str], stitches: Int, peony_x: Int = 32) -> Diary {
@@ -102,7 +61,50 @@ pub fn rose_and_peony(labels: [Str], stitches: Int, peony_x: Int = 32) -> Diary 
   diary
 }
 
-// A bud that's finished in lot A, and an unbegun peony that touches it.
+// Adds a lot of red that has one sealed skein.
+pub fn buy(edit diary: Diary, label: Str, length: SkeinLength, shade: Shade = 0) -> LotId {
+  lot = edits.add_lot(edit diary, Lot { color: red, label, shade })
+  edits.add_skeins(edit diary, lot, 1, length)
+  lot
+}
+
+pub fn add_commission(edit diary: Diary, name: Str, due_day: Int) -> CommissionId {
+  edits.add_commission(edit diary, Commission { name, client: "", due: january(due_day) })
+}
+
+// Two of these touch if their middles are 13 apart, and are close if that's less than 24.
+pub fn satin(
+  name: Str,
+  stitches: StitchCount,
+  x: Int,
+  y: Int,
+  commission: CommissionId = banner,
+) -> Motif {
+  spot = Spot { x, y, radius: 6 }
+  Motif { commission, name, color: red, stitch: :satin, strands: 2, stitches, shape: :rose, spot }
+}
+
+pub fn draw(
+  edit diary: Diary,
+  name: Str,
+  stitches: StitchCount,
+  x: Int,
+  y: Int,
+  commission: CommissionId = banner,
+) -> MotifId {
+  edits.add_motif(edit diary, satin(name, stitches, x, y, commission: commission))
+}
+
+// The skein is opened, if it has to be.
+pub fn sew(edit diary: Diary, motif: MotifId, skein: SkeinId, count: StitchCount) {
+  if not diary.entries.any(it => it.event == :opened(skein)) {
+    edits.log(edit diary, january(1), :opened(skein))
+  }
+
+  edits.log(edit diary, january(1), diary.new_stitches(motif, skein, count))
+}
+
+// A bud that's finished in lot A, and an unbegun motif that touches it.
 pub fn add_tied_patch(edit diary: Diary, name: Str, stitches: Int, commission: CommissionId) {
   sew(edit diary, draw(edit diary, "Bud", 100, 20, 20, commission: commission), skein_a, 100)
   _ = draw(edit diary, name, stitches, 32, 20, commission: commission)

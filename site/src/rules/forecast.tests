@@ -1,7 +1,6 @@
-import ./edits { add_motif, attempt, log }
+import ./edits { attempt, log }
 import ./fixtures {
-  add_commission, banner, begun_rose, buy, draw, january, lot_a, one_rose, red, rose, satin,
-  skein_a,
+  add_commission, banner, begun_rose, buy, draw, january, lot_a, one_rose, red, rose, skein_a,
 }
 import ./units { SkeinId }
 
@@ -28,7 +27,8 @@ test "a measurement that shows heavier use can strand a motif" {
 
 test "of two commissions that want one skein, the earlier gets it, unless the other has begun" {
   var diary = one_rose()
-  poppy = add_motif(edit diary, satin(add_commission(edit diary, "Cushion", 10), "Poppy", 600, 20))
+  poppy =
+    draw(edit diary, "Poppy", 600, 20, 45, commission: add_commission(edit diary, "Cushion", 10))
   expect Forecast.of(diary).standing(poppy) == :planned(lot_a)
   expect Forecast.of(diary).standing(rose) == :uncovered(3300)
   diary.entries = begun_rose().entries
@@ -41,7 +41,7 @@ test "of two commissions that want one skein, the earlier gets it, unless the ot
 test "of two begun motifs, the one that's due sooner has first call, however small it is" {
   var diary = begun_rose()
   cushion = add_commission(edit diary, "Cushion", 10)
-  poppy = add_motif(edit diary, satin(cushion, "Poppy", 200, 20))
+  poppy = draw(edit diary, "Poppy", 200, 20, 45, commission: cushion)
   log(edit diary, january(2), :stitched(poppy, skein_a, 100, :satin, 2))
   log(edit diary, january(2), :measured(skein_a, 3000, false))
   forecast = Forecast.of(diary)
@@ -53,7 +53,7 @@ test "of two begun motifs, the one that's due sooner has first call, however sma
 test "a begun motif that its lot can finish isn't stranded by one that it can't" {
   var diary = begun_rose()
   commission = if each(true, false) { banner } else { add_commission(edit diary, "Cushion", 10) }
-  peony = add_motif(edit diary, satin(commission, "Peony", 900, 80))
+  peony = draw(edit diary, "Peony", 900, 80, 45, commission: commission)
   log(edit diary, january(2), :stitched(peony, skein_a, 100, :satin, 2))
 
   // Of the 6 m that's left, the rose needs 2.2 m and the peony 8.8 m.
@@ -66,8 +66,9 @@ test "a commission that's short in any case keeps its turn" {
   var diary = begun_rose()
   log(edit diary, january(2), :measured(skein_a, 1500, false))
   new_lot = buy(edit diary, "B", 8000, shade: 1)
-  peony = add_motif(edit diary, satin(banner, "Peony", 700, 80))
-  poppy = add_motif(edit diary, satin(add_commission(edit diary, "Cushion", 30), "Poppy", 700, 20))
+  peony = draw(edit diary, "Peony", 700, 80, 45)
+  poppy =
+    draw(edit diary, "Poppy", 700, 20, 45, commission: add_commission(edit diary, "Cushion", 30))
   forecast = Forecast.of(diary)
   expect [rose, peony, poppy].map(id => forecast.standing(id))
     == [:stranded(lot_a, 700), :planned(new_lot), :uncovered(7700)]
@@ -84,7 +85,7 @@ test "a commission is 100% stitched only once its last stitch is in" {
 test "a motif that's finished, removed, put away or of another color leaves no other short" {
   var diary = begun_rose()
   cushion = add_commission(edit diary, "Cushion", 30)
-  poppy = add_motif(edit diary, satin(cushion, "Poppy", 600, 20))
+  poppy = draw(edit diary, "Poppy", 600, 20, 45, commission: cushion)
   expect Forecast.of(diary).standing(poppy) == :uncovered(6600)
   match each("finished", "removed", "put away", "blue") {
     "finished" => diary.motifs[rose].stitches = 100
@@ -121,7 +122,7 @@ test "thread use goes by the strands in the needle" {
 
 test "the nearer shade stands in when a lot runs out" {
   var diary = begun_rose()
-  peony = add_motif(edit diary, satin(banner, "Peony", 700, 80))
+  peony = draw(edit diary, "Peony", 700, 80, 45)
   pale = buy(edit diary, "B", 8000, shade: 1)
   nearer = buy(edit diary, "C", 8000, shade: 1)
   diary.lots[pale].shade = 2
@@ -130,8 +131,8 @@ test "the nearer shade stands in when a lot runs out" {
 
 test "a large motif that stands apart waits, so that the thread goes where it must match" {
   var diary = begun_rose()
-  stray = add_motif(edit diary, satin(banner, "Stray", 400, 100))
-  bud = add_motif(edit diary, satin(banner, "Bud", 300, 30))
+  stray = draw(edit diary, "Stray", 400, 100, 45)
+  bud = draw(edit diary, "Bud", 300, 30, 45)
   expect Forecast.of(diary).standing(bud) == :planned(lot_a)
   expect Forecast.of(diary).standing(stray) == :uncovered(4400)
 }
@@ -151,7 +152,7 @@ fn take_step(edit diary: Diary, step: Step) {
   match step {
     :draw(hundreds, is_later, x) => {
       commission = if is_later { CommissionId(2) } else { banner }
-      _ = add_motif(edit diary, satin(commission, "Bud", hundreds * 100, x * 20))
+      _ = draw(edit diary, "Bud", hundreds * 100, x * 20, 45, commission: commission)
     }
     :shop(meters) => _ = buy(edit diary, "New", meters * 1000, shade: 1)
     :open(skein) => log(edit diary, day, :opened(SkeinId(skein)))

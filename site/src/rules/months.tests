@@ -50,7 +50,14 @@ fn change_something(edit diary: Diary, edit rng: Rng) {
   is_heads = rng.below(2) == 0
   day = january(1 + rng.below(31))
   at = rng.below(diary.entries.size + 1)
-  drawn = Motif { ..satin(commission, "Bud", 2 * count, 0), color, stitch, strands, spot }
+  drawn = Motif {
+    ..satin("Bud", 2 * count, 0, 0, commission: commission),
+    color,
+    stitch,
+    strands,
+    spot,
+  }
+
   change = changes[rng.below(changes.size)]
   attempt(edit diary, it => match change {
     :draw => _ = edits.add_motif(edit it, drawn)

@@ -56,7 +56,7 @@ fn Piece.rank(self) -> Size {
 }
 
 fn Piece.motif(self, y: Int) -> Motif {
-  motif = satin(if @is_later { banner } else { cushion }, "Bud", @size * 100, 0)
+  motif = satin("Bud", @size * 100, 0, 0, commission: if @is_later { banner } else { cushion })
   Motif { ..motif, spot: Spot { x: 5 + @x * 7, y, radius: 3 } }
 }
 
@@ -174,7 +174,7 @@ test "thirty motifs in two beds are all covered, and no swap of two would show l
   for (left, sizes) in beds {
     for at, size in sizes {
       spot = Spot { x: left + at % 4 * 8, y: 10 + at / 4 * 8, radius: 4 }
-      ids.push(add_motif(edit diary, Motif { ..satin(banner, "Bud", size * 100, 0), spot }))
+      ids.push(add_motif(edit diary, Motif { ..satin("Bud", size * 100, 0, 0), spot }))
       jobs.push(Job { rank: 0, spots: [spot], need: size * 1100 })
     }
   }
