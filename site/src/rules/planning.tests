@@ -5,7 +5,7 @@ import ./arrangements {
 import ./diary { Lot, Shade, Spot }
 import ./edits { add_motif, log }
 import ./fixtures {
-  add_commission, bare_banner, buy, draw, january, lot_a, lot_b, one_rose, red, rose, satin, sew,
+  add_commission, banner, bare_banner, box_of, buy, draw, january, lot_a, lot_b, red, satin, sew,
   skein_a,
 }
 import ./forecast { Forecast }
@@ -27,16 +27,13 @@ type Fate = finished | under_way | removed | put_away | blue
 data Worked { piece: Piece, lot: LotNumber, fate: Fate }
 
 // The banner was added first, but the cushion is due sooner.
-const banner = CommissionId(1)
 const cushion = CommissionId(2)
 const shelved = CommissionId(3)
 const blue_skein = SkeinId(4)
 
 // Three lots of red and one of blue, which each have one long skein open.
 fn shop(shades: [Shade]) -> Diary {
-  var diary = one_rose()
-  edits.remove_motif(edit diary, rose)
-  edits.remove_lot(edit diary, LotId(1))
+  var diary = box_of([])
   _ = add_commission(edit diary, "Cushion", 10)
   _ = add_commission(edit diary, "Shelved", 5)
   diary.commissions[shelved].is_put_away = true
@@ -72,84 +69,144 @@ fn add_worked(edit diary: Diary, worked: Worked) {
   }
 
   id = add_motif(edit diary, motif)
-  log(edit diary, january(2), diary.new_stitches(id, skein, 100))
+  sew(edit diary, id, skein, 100)
 }
 
 fn owed(history: [Worked], lot: Int) -> Int {
   history.filter(it => it.fate == :under_way and it.lot == lot).sum(it => it.piece.size * 1100)
 }
 
-// Whether the cushion is planned just as it is without the banner's unbegun motifs, where the
-// banner is short anyway and one of the `best` arrangements would split a patch that's then whole.
-fn is_shielded(forecast: Forecast, ids: [MotifId], best: [List<Int>]) -> Bool {
-  var diary = copy forecast.diary
-  diary.motifs.retain((id, motif) => motif.commission != banner or not ids.has(id))
-  alone = Forecast.of(diary)
-  own = forecast.motifs_of(cushion)
+// Each lot of red is measured, and has this many lengths of 2.2 m left.
+type Leftovers = [(Small, Shade); 3]
+
+fn worked_shop(history: [Worked], leftovers: Leftovers, pieces: [Piece]) -> (Diary, List<MotifId>) {
+  var diary = shop(leftovers.map(it => it.1))
+  for worked in history { add_worked(edit diary, worked) }
+  ids = pieces.map(piece => add_motif(edit diary, piece.motif(45)))
+  for at, (size, _) in leftovers {
+    log(edit diary, january(3), :measured(SkeinId(at + 1), size * 2200, false))
+  }
+
+  (diary, ids)
+}
+
+// A forecast, beside what the plain model is told of it. `ids` are the unbegun motifs, and each has
+// its job.
+data Example {
+  forecast: Forecast,
+  ids: List<MotifId>,
+  jobs: List<Job>,
+  stitched: List<Stitched>,
+  supplies: List<Supply>,
+}
+
+fn Example.new(history: [Worked], leftovers: Leftovers, pieces: [Piece]) -> Example {
+  (diary, ids) = worked_shop(history, leftovers, pieces)
+  Example {
+    forecast: Forecast.of(diary),
+    ids,
+    jobs: pieces.map(it => Job {
+      rank: it.rank(),
+      spots: [it.motif(45).spot],
+      need: it.size * 1100,
+    }),
+    stitched: history.filter(it => it.fate is :finished | :under_way).map(it => Stitched {
+      rank: it.piece.rank(),
+      spot: it.piece.motif(54).spot,
+      lot: LotId(it.lot),
+    }),
+    supplies: List.filled_by(3, at => Supply {
+      lot: LotId(at + 1),
+      shade: leftovers[at].1,
+      room: max(0, leftovers[at].0 * 2200 - owed(history, at + 1)),
+    }),
+  }
+}
+
+fn Example.without_the_banners_jobs(self) -> Example {
+  var diary = copy @forecast.diary
+  diary.motifs.retain((id, motif) => motif.commission != banner or not @ids.has(id))
+  Example {
+    ..self,
+    forecast: Forecast.of(diary),
+    ids: @ids.filter(id => diary.motifs.has(id)),
+    jobs: @jobs.filter(job => job.rank == 0),
+  }
+}
+
+fn Example.chosen(self) -> List<Int> {
+  @ids.map(id => Int(@forecast.standing(id).lot() else LotId(0)))
+}
+
+fn Example.best(self) -> List<List<Int>> {
+  the_best(@jobs, @stitched, @supplies, every_arrangement(@ids.size))
+}
+
+// The arrangements that cover every motif, and keep whole each patch that can be.
+fn Example.all_whole(self) -> List<List<Int>> {
+  kept = all_but(@forecast, red, spoiled_or_passed_over(@forecast, red))
+  every_arrangement(@ids.size).filter(
+    it => not it.has(0)
+      and are_whole(@forecast, kept, @ids, it)
+      and can_be_done(@jobs, @supplies, it)
+  )
+}
+
+// The arrangements that the rules for patches leave to choose from.
+fn Example.allowed(self) -> List<List<Int>> {
+  all_whole = @all_whole()
+  if not all_whole.is_empty() { return all_whole }
+  (counted, best) = (plain_counting.count(@forecast, red), @best())
+  if best.all(it => are_whole(@forecast, counted.patches, @ids, it)) { return best }
+
+  // wishing.tests says which counted patches it may split. What their commissions' spoiled patches
+  // get is settled beforehand.
+  intact = counted.patches.filter(patch => is_planned_whole(@forecast, patch))
+  (settled, chosen) = (counted.aside + counted.left_out, @chosen())
+  every_arrangement(@ids.size).filter(
+    it => are_whole(@forecast, intact, @ids, it)
+      and every at, id in @ids { not settled.has(id) or (it[at] == 0) == (chosen[at] == 0) }
+  )
+}
+
+// Whether the cushion is planned just as it is `alone`, where the banner is short anyway and one of
+// the best arrangements would split a patch that's then whole.
+fn Example.has_cushion_planned_first(self, alone: Forecast) -> Bool {
+  own = @forecast.motifs_of(cushion)
   whole = all_patches(alone, red).filter(it => own.has(it[0]) and is_planned_whole(alone, it))
-  forecast.motifs_of(banner).any(id => forecast.standing(id).is_short())
-    and best.any(it => not are_whole(forecast, whole, ids, it))
-    and own.all(id => forecast.standing(id) == alone.standing(id))
+  @forecast.motifs_of(banner).any(id => @forecast.standing(id).is_short())
+    and own.all(id => @forecast.standing(id) == alone.standing(id))
+    and @all_whole().is_empty()
+    and @best().any(it => not are_whole(@forecast, whole, @ids, it))
+}
+
+fn Example.expect_the_best_allowed(self) {
+  expect_the_best(@jobs, @stitched, @supplies, @chosen(), @allowed())
 }
 
 test "the motifs that aren't begun get the best lots, given what's on the cloth" (
   pieces: [Piece; 5],
   history: [Worked; 4],
-  stock: [(Small, Shade); 3],
+  leftovers: Leftovers,
 ) {
-  var diary = shop(stock.map(it => it.1))
-  for worked in history { add_worked(edit diary, worked) }
-  ids = pieces.map(piece => add_motif(edit diary, piece.motif(45)))
-  var supplies = List<Supply>()
-  for at, (size, shade) in stock {
-    log(edit diary, january(3), :measured(SkeinId(at + 1), size * 2200, false))
-    supplies.push(Supply {
-      lot: LotId(at + 1),
-      shade,
-      room: max(0, size * 2200 - owed(history, at + 1)),
-    })
-  }
-
-  stitched = history.filter(it => it.fate is :finished | :under_way).map(it => Stitched {
-    rank: it.piece.rank(),
-    spot: it.piece.motif(54).spot,
-    lot: LotId(it.lot),
-  })
-
-  jobs = pieces.map(it => Job { rank: it.rank(), spots: [it.motif(45).spot], need: it.size * 1100 })
-  forecast = Forecast.of(diary)
-  chosen = ids.map(id => Int(forecast.standing(id).lot() else LotId(0)))
-
-  // If the box can cover them all and keep the patches whole, it has to.
-  all = every_arrangement(5)
-  kept = all_but(forecast, red, spoiled_or_passed_over(forecast, red))
-  whole = all.filter(
-    it => not it.has(0) and are_whole(forecast, kept, ids, it) and can_be_done(jobs, supplies, it)
-  )
-  expect can_be_done(jobs, supplies, chosen)
-  counted = plain_counting.count(forecast, red)
-  best = the_best(jobs, stitched, supplies, all)
-  if not whole.is_empty() {
-    expect_the_best(jobs, stitched, supplies, chosen, whole)
-  } else if is_shielded(forecast, ids, best) {
-    // The cushion's plan is then the one that this test checks when it's alone.
-  } else if best.all(it => are_whole(forecast, counted.patches, ids, it)) {
-    expect best.has(chosen)
+  both = Example(history, leftovers, pieces)
+  expect can_be_done(both.jobs, both.supplies, both.chosen())
+  alone = both.without_the_banners_jobs()
+  if both.has_cushion_planned_first(alone.forecast) {
+    alone.expect_the_best_allowed()
   } else {
-    // wishing.tests says which counted patches it may split. What their commissions' spoiled
-    // patches get is settled beforehand, and the rest is the best that's left.
-    intact = counted.patches.filter(patch => is_planned_whole(forecast, patch))
-    among = all.filter(
-      it => are_whole(forecast, intact, ids, it) and every at, id in ids {
-        not (counted.aside + counted.left_out).has(id) or (it[at] == 0) == (chosen[at] == 0)
-      }
-    )
-    expect_the_best(jobs, stitched, supplies, chosen, among)
+    both.expect_the_best_allowed()
   }
+}
 
-  // Begun motifs have first call, so they lack only what their lot couldn't give them in any case.
-  for at, (size, _) in stock {
-    missing = diary.motifs.keys().sum(id => {
+test "begun motifs lack only what their lot couldn't give them in any case" (
+  pieces: [Piece; 5],
+  history: [Worked; 4],
+  leftovers: Leftovers,
+) {
+  forecast = Forecast.of(worked_shop(history, leftovers, pieces).0)
+  for at, (size, _) in leftovers {
+    missing = forecast.diary.motifs.keys().sum(id => {
       if forecast.standing(id) is :stranded(lot, length) and lot == LotId(at + 1) {
         length
       } else {
@@ -162,9 +219,7 @@ test "the motifs that aren't begun get the best lots, given what's on the cloth"
 }
 
 test "thirty motifs in two beds are all covered, and no swap of two would show less" {
-  var diary = one_rose(), jobs = List<Job>(), ids = List<MotifId>()
-  edits.remove_motif(edit diary, rose)
-  edits.add_skeins(edit diary, lot_a, 10, 8000)
+  var diary = box_of([("A", 11)]), jobs = List<Job>(), ids = List<MotifId>()
   lighter = buy(edit diary, "B", 8000, shade: 1)
   edits.add_skeins(edit diary, lighter, 5, 8000)
   beds: List<(Int, List<Hundreds>)> = [
